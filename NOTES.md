@@ -1,0 +1,23 @@
+# Notes
+
+## Open questions
+SPEC.md is a short brief, so these were decided here. The owner may want them otherwise.
+- **Should the mixer be told of plans that may still change?** It isn't. An instruction is handed
+  over only once it's final, so there is no way to withdraw one, and an overtaken change is never
+  seen. The price is that the game can't preload a clip much earlier than the lookahead.
+- **What is a matching key?** The same name, letter for letter. Relative keys don't match, and
+  there is no flourish that suits every key.
+- **Which waits, a flourish or a change of mood?** Whichever was reported second. A flourish that
+  was handed over plays to its end, so it can hold up a change for its wait and its length.
+- **May a score be one-way, with a mood that can't be reached again?** No. It's refused when it's
+  loaded, so that the composer finds out, and not a player. An ending needs an exit too.
+
+## Rules that must always hold
+1. The music only leaves a segment at an exit that I, the composer, allowed, for a segment that I
+   allowed there. It never runs out.
+2. Every beat is on its exact sample, however long the music has been looping.
+3. What my mixer has been told stands. Nothing that the game reports later touches the lookahead.
+4. A flourish is never heard over music in another key, be it a lead-in or a fading tail.
+5. The music heads for the mood that the game reported last, by the quickest route. A change that
+   was overtaken in time is never heard.
+6. I don't hear the same variation twice running, where the composer wrote another.

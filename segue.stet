@@ -1,0 +1,1 @@
+// Plans a game's music.
