@@ -4,7 +4,7 @@
 
 pub type SampleRate = Int where 1000 <= it <= 1_000_000
 
-type Thousandths = Decimal(3)
+pub type Thousandths = Decimal(3)
 pub type Bpm = Thousandths where 1 <= it <= 1000
 
 pub const ticks_per_sample: i128 = 1 << 64

@@ -1,0 +1,61 @@
+// The composer's map, with its names resolved, and checked so that the music can always go on.
+
+import ./tempo { BeatLength, ticks_per_sample }
+
+// A length within a clip.
+pub type Samples = Int where 0 <= it < 1 << 32
+
+// A number of beats from a segment's first downbeat.
+pub type Beats = Int where 1 <= it <= 1 << 24
+pub type BeatsPerBar = u8 where it >= 1
+
+// A place where a segment may give way to the segment at index `to`, whose first downbeat then
+// falls there. The old segment fades out from that point.
+pub data Exit { beat: Beats, to: Size, fade_beats: u8 }
+
+pub data Segment {
+  name: Text,
+  key: Text,
+  // The moods that it suits. A bridge has none.
+  moods: List<Text>,
+  beat_length: BeatLength,
+  beats_per_bar: BeatsPerBar,
+  // How long its clips play before the first downbeat.
+  lead_in: Samples,
+  variations: List<Text>,
+  exits: List<Exit>,
+} where not variations.is_empty()
+
+// Why a score was refused, in words for the composer.
+pub data BadScore { reason: Text }
+
+pub type Score { pub readonly segments: List<Segment> }
+  claim every segment in @segments { can_be_left(@segments, segment) }
+
+// No lead-in begins before the downbeat of the segment that it follows. So when a segment is
+// chosen, all of its exits are still to come.
+pub spec fn can_be_left(segments: [Segment], segment: Segment) -> Bool {
+  not segment.exits.is_empty() and every exit in segment.exits {
+    exit.to < segments.size
+      and segments[exit.to].lead_in * ticks_per_sample <= exit.beat * segment.beat_length
+  }
+}
+
+pub fn Score.new(take segments: List<Segment>) -> Score {
+  for segment in segments { check_exits(segments, segment) }
+  Score { segments }
+}
+
+fn check_exits(segments: [Segment], segment: Segment) {
+  claim succeeds == can_be_left(segments, segment)
+
+  if segment.exits.is_empty() { refuse("segment {segment.name} has no exit") }
+  for exit in segment.exits {
+    next = segments.get(exit.to) else refuse("segment {segment.name} has an exit to nowhere")
+    if next.lead_in * ticks_per_sample > exit.beat * segment.beat_length {
+      refuse("the lead-in of {next.name} doesn't fit in {exit.beat} beats of {segment.name}")
+    }
+  }
+}
+
+pub fn refuse(take reason: Text) -> never { fail BadScore { reason } }

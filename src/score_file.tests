@@ -1,0 +1,59 @@
+import ./score { BadScore }
+
+const waltz = """
+  \{"sample_rate": 1000, "moods": ["calm"], "segments": [
+    \{"name": "waltz", "key": "D", "moods": ["calm"], "bpm": 120, "beats_per_bar": 3, "bars": 4,
+     "lead_in_samples": 1000, "variations": ["one", "two"],
+     "exits": [\{"after_bars": [4], "after_beats": [2], "to": ["waltz"], "fade_beats": 1}]}]}
+  """
+
+// Returns why the waltz is refused once a part of it has been replaced.
+fn refusal(part: Str, replacement: Str) -> Text {
+  expect waltz.count(part) == 1
+  _ = parse(waltz.replace(part, replacement)) catch BadScore(bad) { return bad.reason }
+  "accepted"
+}
+
+test "exits are counted in beats, whether they were given in bars or beats" {
+  segment = parse(waltz).segments[0]
+  expect segment.exits
+    == [Exit { beat: 12, to: 0, fade_beats: 1 }, Exit { beat: 2, to: 0, fade_beats: 1 }]
+  expect segment.beat_length == 500 << 64 and segment.lead_in == 1000
+}
+
+test "a tempo may have a fraction, and names may be in Vietnamese" {
+  expect refusal("120", "92.125") == "accepted"
+  expect parse(waltz.replace("waltz", "điệu ru")).segments[0].name == "điệu ru"
+}
+
+test "a mistake in the JSON is refused with its place" {
+  expect refusal("120", "0").contains("segments[0].bpm")
+  expect refusal("120", "92.1255").contains("segments[0].bpm")
+  expect refusal("fade_beats", "fade_beets").contains("fade_beets")
+  expect refusal(`"beats_per_bar": 3`, `"beats_per_bar": 0`).contains("beats_per_bar")
+}
+
+test "names have to be known, and unique" {
+  expect refusal(`["waltz"]`, `["tango"]`) == "segment waltz names an unknown segment, tango"
+  expect refusal(`["calm"], "bpm"`, `["clam"], "bpm"`)
+    == "segment waltz names an unknown mood, clam"
+  expect refusal(`["calm"], "seg`, `["calm", "calm"], "seg`) == "mood calm is listed twice"
+  expect refusal(`"two"`, `"one"`) == "variation one is listed twice"
+}
+
+test "a score that would leave nothing to play is refused" {
+  expect refusal(`["calm"], "seg`, `[], "seg`) == "the score has no moods"
+  expect refusal(`"one", "two"`, "") == "segment waltz has no variations"
+  expect refusal(`{"after_bars": [4], "after_beats": [2], "to": ["waltz"], "fade_beats": 1}`, "")
+    == "segment waltz has no exit"
+}
+
+test "an exit that could never be taken is refused" {
+  expect refusal("[4]", "[5]")
+    == "segment waltz is 12 beats long, so it can't have an exit after 15"
+  expect refusal("[2]", "[0]") == "segment waltz is 12 beats long, so it can't have an exit after 0"
+  expect refusal("[2]", "[12]") == "segment waltz has two exits to waltz after 12 beats"
+  expect refusal(`["waltz"]`, "[]") == "segment waltz has an exit that doesn't say when or where"
+  expect refusal(`samples": 1000`, `samples": 1001`)
+    == "the lead-in of waltz doesn't fit in 2 beats of waltz"
+}
