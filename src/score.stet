@@ -1,5 +1,6 @@
 // The composer's map, with its names resolved, and checked so that the music can always go on.
 
+import ./routes
 import ./tempo { BeatLength, ticks_per_sample }
 
 // A length within a clip.
@@ -26,11 +27,22 @@ pub data Segment {
   exits: List<Exit>,
 } where not variations.is_empty()
 
+pub data Mood {
+  name: Text,
+  // The segment that's played if the music starts in this mood.
+  opening: Size,
+  // For each segment, how many samples it takes to get to this mood. That's 0 if it suits it.
+  travel_times: List<Size>,
+}
+
 // Why a score was refused, in words for the composer.
 pub data BadScore { reason: Text }
 
-pub type Score { pub readonly segments: List<Segment> }
+pub type Score { pub readonly segments: List<Segment>, pub readonly moods: List<Mood> }
   claim every segment in @segments { can_be_left(@segments, segment) }
+  claim every mood in @moods {
+    mood.opening < @segments.size and mood.travel_times.size == @segments.size
+  }
 
 // No lead-in begins before the downbeat of the segment that it follows. So when a segment is
 // chosen, all of its exits are still to come.
@@ -41,9 +53,17 @@ pub spec fn can_be_left(segments: [Segment], segment: Segment) -> Bool {
   }
 }
 
-pub fn Score.new(take segments: List<Segment>) -> Score {
+pub fn Score.new(take segments: List<Segment>, mood_names: [Text]) -> Score {
   for segment in segments { check_exits(segments, segment) }
-  Score { segments }
+
+  var moods = List<Mood>()
+  for name in mood_names {
+    opening = segments.find_where(segment => segment.moods.has(name))
+      else refuse("no segment suits the mood {name}")
+    moods.push(Mood { name, opening, travel_times: routes.travel_times(segments, name) })
+  }
+
+  Score { segments, moods }
 }
 
 fn check_exits(segments: [Segment], segment: Segment) {

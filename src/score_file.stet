@@ -78,7 +78,7 @@ pub fn parse(source: [u8]) -> Score {
     })
   }
 
-  Score(segments)
+  Score(segments, file.moods)
 }
 
 fn read_exits(entry: SegmentEntry, segment_names: Names) -> List<Exit> {

@@ -1,0 +1,35 @@
+import ./samples { garden, garden_json }
+import ./score { BadScore }
+import ./score_file
+
+// The segments are garden, slow_rise, rise, chase and fanfare.
+test "the quickest route may pass through bridges and other moods" {
+  segments = garden().segments
+  expect travel_times(segments, "calm") == [0, 7600, 2000, 1600, 4000]
+  expect travel_times(segments, "tense") == [6000, 6000, 2000, 0, 10_000]
+  expect travel_times(segments, "won") == [7600, 7600, 3600, 1600, 0]
+}
+
+test "a mood opens with the first segment that suits it" {
+  expect garden().moods.map(mood => mood.opening) == [0, 0, 3, 4]
+}
+
+test "a mood that can't always be reached is refused" {
+  one_way = garden_json.replace(`["fanfare", "garden"]}]}]`, `["fanfare"]}]}]`)
+  expect score_file.parse(one_way) fails BadScore {
+    reason: "no route leads from segment fanfare to calm",
+  }
+
+  expect score_file.parse(garden_json.replace(`["won"]`, "[]")) fails BadScore {
+    reason: "no segment suits the mood won",
+  }
+}
+
+test "a segment that's too long to time is refused" {
+  endless = garden_json
+    .replace(`"bpm": 60, "bars": 1`, `"bpm": 1, "bars": 20000`)
+    .replace(`[1], "to": ["fanfare"`, `[20000], "to": ["fanfare"`)
+  expect score_file.parse(endless) fails BadScore {
+    reason: "segment fanfare is too long, at 2^32 samples or more",
+  }
+}
