@@ -1,0 +1,167 @@
+// Decides which segment follows which, and when. Everything that starts before `settled` is final.
+// One more change is always planned, and that one is replaced whenever the mood changes.
+
+import random
+import ./routes
+import ./score { Exit, Mood, Score, Segment }
+import ./tempo { Ticks, sample_at, ticks_per_sample }
+
+// A position that the music can be settled up to. It leaves room to plan beyond it.
+pub type Horizon = Int where 0 <= it <= 1 << 52
+
+// One playing of a segment. They're numbered from 0.
+pub data Pass {
+  number: Size,
+  segment: Size,
+  // The sample where its lead-in begins.
+  starts_at: Size,
+  downbeat: Ticks,
+}
+
+pub data Change { from: Pass, exit: Exit, to: Pass }
+
+pub spec fn is_in_time(score: Score, pass: Pass) -> Bool {
+  pass.segment < score.segments.size
+    and pass.starts_at + score.segments[pass.segment].lead_in == pass.downbeat / ticks_per_sample
+    and pass.number * ticks_per_sample <= pass.downbeat
+}
+
+// **Exits.** The composer allowed this change, and the new downbeat is exactly on the exit.
+pub spec fn is_allowed(score: Score, change: Change) -> Bool {
+  is_in_time(score, change.from)
+    and is_in_time(score, change.to)
+    and score.segments[change.from.segment].exits.has(change.exit)
+    and change.to.segment == change.exit.to
+    and change.to.number == change.from.number + 1
+    and change.to.downbeat
+      == change.from.downbeat + change.exit.beat * score.segments[change.from.segment].beat_length
+}
+
+// The changes lead from the first pass to the last, with no gap.
+pub spec fn is_chain(first: Pass, changes: [Change], last: Pass) -> Bool {
+  if changes.is_empty() { return first == last }
+  changes[0].from == first
+    and changes[changes.size - 1].to == last
+    and every i in 1..changes.size { changes[i].from == changes[i - 1].to }
+}
+
+pub type Timeline {
+  pub readonly score: Frozen<Score>,
+  seed: u64,
+  pub readonly mood: Size,
+  pub readonly settled: Horizon,
+  // It's from the latest pass that's final.
+  pub readonly planned: Change,
+}
+  claim @mood < @score.moods.size
+  claim is_allowed(@score, @planned)
+  // **The music never runs out,** since there's always a change that it isn't too late for.
+  claim @planned.from.starts_at <= @settled <= @planned.to.starts_at
+
+// Begins with the mood's opening segment, whose lead-in starts at `start`.
+pub fn Timeline.new(take score: Score, mood: Size, start: Horizon, seed: u64) -> Timeline {
+  require mood < score.moods.size
+  claim never panics
+  claim result.settled == start, result.planned.from.starts_at == start, result.mood == mood
+  claim identical(result.score, score)
+
+  segment = score.moods[mood].opening
+  downbeat = (i128(start) + score.segments[segment].lead_in) * ticks_per_sample
+  first = Pass { number: 0, segment, starts_at: start, downbeat }
+  planned =
+    plan(score, first, mood, start, seed) else panic("all of a new pass's exits are to come")
+  Timeline { score: Frozen.of(score), seed, mood, settled: start, planned }
+}
+
+// Drops the planned change, and plans one for this mood.
+pub fn Timeline.head_for(edit self, mood: Size) {
+  require mood < @score.moods.size
+  claim never panics
+
+  // **What's final stands.**
+  claim @settled == old @settled, @planned.from == old @planned.from
+  claim @mood == mood, identical(@score, old @score)
+
+  @planned =
+    plan(@score, @planned.from, mood, @settled, @seed) else panic("the old plan is still possible")
+  @mood = mood
+}
+
+// Makes final the changes that start before `until`, and returns those that weren't already.
+pub fn Timeline.settle(edit self, until: Horizon) -> List<Change> {
+  claim never panics
+  claim every change in result { is_allowed(@score, change) }
+  claim is_chain(old @planned.from, result, @planned.from)
+
+  // **What's final stands.**
+  claim every change in result { old @settled <= change.to.starts_at < until }
+  claim @settled == max(old @settled, until)
+  claim @mood == old @mood, identical(@score, old @score)
+
+  var changes = List<Change>(), next = @planned
+  while next.to.starts_at < until {
+    changes.push(next)
+    next = plan(@score, next.to, @mood, next.to.starts_at, @seed)
+      else panic("all of a new pass's exits are to come")
+  }
+
+  @planned = next
+  @settled = max(@settled, until)
+  changes
+}
+
+// Returns the best way out of a pass that starts nothing before `not_before`, if there is one.
+fn plan(score: Score, from: Pass, mood: Size, not_before: Size, seed: u64) -> Change? {
+  proved require is_in_time(score, from), from.starts_at <= 1 << 52, mood < score.moods.size
+  claim if result is some(change) {
+    is_allowed(score, change) and change.from == from and change.to.starts_at >= not_before
+  }
+
+  claim (result is none) == every exit in score.segments[from.segment].exits {
+    follow(score, from, exit).starts_at < not_before
+  }
+
+  // Each exit gets the same lot whenever this pass is planned, so a mood that's reported and then
+  // taken back leaves no trace.
+  var lots = random.stream(seed, from.number)
+  var best: (Rank, Change)? = none
+  segment = score.segments[from.segment]
+  for exit in segment.exits {
+    rank = (preference(from.segment, segment, exit, score.moods[mood]), lots.next())
+    to = follow(score, from, exit)
+    if to.starts_at < not_before { continue }
+    if best is some((best_rank, _)) and best_rank <= rank { continue }
+    best = (rank, Change { from, exit, to })
+  }
+
+  best.map(((_, change)) => change)
+}
+
+// The lowest is best.
+type Preference = (Int, Int, Int, Bool)
+type Rank = (Preference, u64)
+
+fn preference(index: Size, segment: Segment, exit: Exit, mood: Mood) -> Preference {
+  proved require index < mood.travel_times.size, exit.to < mood.travel_times.size
+
+  is_repeat = exit.to == index
+  time_left = mood.travel_times[exit.to]
+  if mood.travel_times[index] == 0 {
+    // Stay in the mood if possible, and play as much of this segment as that allows.
+    (if time_left == 0 { 0 } else { 1 }, -exit.beat, time_left, is_repeat)
+  } else {
+    // Arrive as soon as possible, and of equal routes take the one that reacts first.
+    (routes.time_to(segment, exit) + time_left, exit.beat, 0, is_repeat)
+  }
+}
+
+// Returns the pass that would come next, by this exit.
+fn follow(score: Score, from: Pass, exit: Exit) -> Pass {
+  proved require is_in_time(score, from), from.starts_at <= 1 << 52
+  proved require score.segments[from.segment].exits.has(exit)
+  claim is_allowed(score, Change { from, exit, to: result }), result.starts_at >= from.starts_at
+
+  downbeat = from.downbeat + exit.beat * score.segments[from.segment].beat_length
+  starts_at = sample_at(downbeat) - score.segments[exit.to].lead_in
+  Pass { number: from.number + 1, segment: exit.to, starts_at, downbeat }
+}

@@ -1,0 +1,79 @@
+import ./samples { garden, garden_json }
+import ./score_file
+
+const calm = 0
+const tense = 2
+const won = 3
+
+// Settles up to a position, and describes each new pass by its segment, start and downbeat.
+fn Timeline.play(edit self, until: Horizon) -> List<Text> {
+  changes = @settle(until)
+  changes.map(change => {
+    "{@score.segments[change.to.segment].name} {change.to.starts_at} {sample_at(change.to.downbeat)}"
+  })
+}
+
+test "a segment loops in full while the mood stays" {
+  var timeline = Timeline(garden(), calm, 0, 1)
+  expect timeline.play(8000).is_empty()
+  expect timeline.play(16_001) == ["garden 8000 8000", "garden 16000 16000"]
+}
+
+test "a change takes the quickest bridge, and each lead-in begins before its bar" {
+  var timeline = Timeline(garden(), calm, 0, 1)
+  timeline.head_for(tense)
+  expect timeline.play(9000) == ["rise 3750 4000", "chase 5600 6000", "chase 8800 9200"]
+}
+
+test "an exit is missed once its lead-in should have begun" {
+  late = each(false, true)
+  var timeline = Timeline(garden(), calm, 0, 1)
+  _ = timeline.settle(if late { 3751 } else { 3750 })
+  timeline.head_for(tense)
+  expect timeline.play(7751)[0] == if late { "rise 7750 8000" } else { "rise 3750 4000" }
+}
+
+test "a slower bridge is taken if it's too late for the quick one" {
+  var timeline = Timeline(garden(), calm, 0, 1)
+  _ = timeline.settle(7900)
+  timeline.head_for(tense)
+  expect timeline.play(14_000) == ["slow_rise 8000 8000", "chase 13600 14000"]
+}
+
+test "a route may cross another mood" {
+  var timeline = Timeline(garden(), calm, 0, 1)
+  timeline.head_for(won)
+  expect timeline.play(8000) == ["rise 3750 4000", "chase 5600 6000", "fanfare 7600 7600"]
+}
+
+test "a change that's overtaken in time is dropped" {
+  var timeline = Timeline(garden(), calm, 0, 1)
+  timeline.head_for(tense)
+  expect timeline.play(3750).is_empty()
+  timeline.head_for(calm)
+  expect timeline.play(8001) == ["garden 8000 8000"]
+}
+
+test "a bridge that's final still plays, and the music turns back from there" {
+  var timeline = Timeline(garden(), calm, 0, 1)
+  timeline.head_for(tense)
+  expect timeline.play(3751) == ["rise 3750 4000"]
+  timeline.head_for(calm)
+  expect timeline.play(6001) == ["garden 6000 6000"]
+}
+
+test "another segment of the same mood is preferred to a repeat" (seed: u64) {
+  two_calm = garden_json
+    .replace(`["won"]`, `["won", "calm"]`)
+    .replace(`["garden", "slow_rise"]`, `["garden", "slow_rise", "fanfare"]`)
+  var timeline = Timeline(score_file.parse(two_calm), calm, 0, seed)
+  expect timeline.play(20_001) == ["fanfare 8000 8000", "garden 12000 12000", "fanfare 20000 20000"]
+}
+
+test "ten thousand loops of an awkward length don't drift" {
+  // A loop is 16 beats at 110 bpm, which is 96,000 / 11 samples.
+  var timeline = Timeline(score_file.parse(garden_json.replace("120", "110")), calm, 0, 1)
+  changes = timeline.settle(10_000 * 96_000 / 11 + 1)
+  expect changes.size == 10_000
+  for i, change in changes { expect change.to.starts_at == (i + 1) * 96_000 / 11 }
+}
