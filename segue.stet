@@ -1,10 +1,98 @@
-// Plans a game's music.
+// Turns a game's changing mood into instructions for its mixer.
+//
+// Each call takes the mixer's current sample position, and returns the instructions that have
+// become final. The game has to pass them all on.
 
 // A panic would end the game, so every index and sum has to be proved.
 must only panic explicitly
 
-import ./src/score { BadScore, Score }
+import ./src/instructions { Instruction, cue_changes, cue_start }
+import ./src/score { BadScore, Samples, Score }
 import ./src/score_file
+import ./src/timeline { Timeline }
+import ./src/variety { Variety }
+
+// That's over 700 years at 48 kHz.
+export const max_position = 1 << 50
+
+type Position = Int where 0 <= it <= max_position
+
+pub data Settings {
+  // How far beyond the reported position the mixer needs its instructions, in samples. It has to
+  // cover what the mixer renders ahead, plus the longest time between two calls.
+  lookahead: u32,
+  // The same seed and the same reports give the same music.
+  seed: u64,
+}
+
+// Why a call was refused. A refused call changes nothing.
+pub type Refusal = unknown_mood | position_out_of_range | position_went_back
+
+pub type Planner { timeline: Timeline, variety: Variety, lookahead: Samples, position: Position }
+  // **Nothing that's inside the lookahead is still undecided.**
+  claim @timeline.settled >= @position + @lookahead
 
 // Reads and checks a composer's score, which is JSON in UTF-8.
 export fn load_score(source: [u8]) -> Score fails BadScore { score_file.parse(source) }
+
+// Starts the music in a mood, at the end of the lookahead. The planner keeps a copy of the score.
+export fn Planner.start(
+  score: Score,
+  settings: Settings,
+  now: Int,
+  mood: [u8],
+) -> (Planner, List<Instruction>) fails Refusal {
+  position = Position.of(now) else fail :position_out_of_range
+  lookahead = Int(settings.lookahead)
+  timeline = Timeline(score, find_mood(score, mood), position + lookahead, settings.seed)
+
+  var variety = Variety(settings.seed)
+  opening = cue_start(score, timeline.planned.from, edit variety)
+  (Planner { timeline, variety, lookahead, position }, [opening])
+}
+
+// Reports the position. Call it every frame.
+export fn Planner.advance(edit self, now: Int) -> List<Instruction> fails Refusal {
+  claim fails == not (old @position <= now <= max_position)
+  claim if fails { identical(self, old self) }
+  claim if succeeds { @position == now and @lookahead == old @lookahead }
+  claim @timeline.mood == old @timeline.mood, identical(@timeline.score, old @timeline.score)
+
+  // **What the mixer was told stands.**
+  claim if succeeds { begin_from(result, old @horizon()) }
+
+  position = Position.of(now) else fail :position_out_of_range
+  if position < @position { fail :position_went_back }
+
+  changes = @timeline.settle(position + @lookahead)
+  @position = position
+  cue_changes(@timeline.score, changes, edit @variety)
+}
+
+// Reports a mood, which takes the place of any that the music was still heading for.
+export fn Planner.set_mood(edit self, now: Int, mood: [u8]) -> List<Instruction> fails Refusal {
+  claim if fails { identical(self, old self) }
+  claim if succeeds { @timeline.score.moods[@timeline.mood].name.bytes == mood }
+
+  // **What the mixer was told stands.**
+  claim if succeeds { begin_from(result, old @horizon()) and @position == now }
+
+  wanted = find_mood(@timeline.score, mood)
+
+  // What's inside the lookahead by now is settled first, for the old mood.
+  due = @advance(now)
+  @timeline.head_for(wanted)
+  due
+}
+
+// Returns the first sample beyond the lookahead.
+fn Planner.horizon(self) -> Size { @position + @lookahead }
+
+spec fn begin_from(instructions: [Instruction], horizon: Int) -> Bool {
+  every instruction in instructions { instruction.at() >= horizon }
+}
+
+// A name comes in as bytes, so that one that isn't UTF-8 is refused, and doesn't end the game.
+fn find_mood(score: Score, name: [u8]) -> Size fails Refusal {
+  score.moods.find_where(mood => mood.name.bytes == name) else fail :unknown_mood
+}

@@ -18,7 +18,13 @@ pub data Pass {
   downbeat: Ticks,
 }
 
-pub data Change { from: Pass, exit: Exit, to: Pass }
+pub data Change {
+  from: Pass,
+  exit: Exit,
+  to: Pass,
+  // The sample where the old pass has faded out.
+  silent_at: Size,
+}
 
 pub spec fn is_in_time(score: Score, pass: Pass) -> Bool {
   pass.segment < score.segments.size
@@ -28,13 +34,15 @@ pub spec fn is_in_time(score: Score, pass: Pass) -> Bool {
 
 // **Exits.** The composer allowed this change, and the new downbeat is exactly on the exit.
 pub spec fn is_allowed(score: Score, change: Change) -> Bool {
-  is_in_time(score, change.from)
-    and is_in_time(score, change.to)
-    and score.segments[change.from.segment].exits.has(change.exit)
+  if not is_in_time(score, change.from) or not is_in_time(score, change.to) { return false }
+
+  segment = score.segments[change.from.segment]
+  segment.exits.has(change.exit)
     and change.to.segment == change.exit.to
     and change.to.number == change.from.number + 1
-    and change.to.downbeat
-      == change.from.downbeat + change.exit.beat * score.segments[change.from.segment].beat_length
+    and change.to.downbeat == change.from.downbeat + change.exit.beat * segment.beat_length
+    and change.silent_at
+      == (change.to.downbeat + change.exit.fade_beats * segment.beat_length) / ticks_per_sample
 }
 
 // The changes lead from the first pass to the last, with no gap.
@@ -118,7 +126,7 @@ fn plan(score: Score, from: Pass, mood: Size, not_before: Size, seed: u64) -> Ch
   }
 
   claim (result is none) == every exit in score.segments[from.segment].exits {
-    follow(score, from, exit).starts_at < not_before
+    leave_by(score, from, exit).to.starts_at < not_before
   }
 
   // Each exit gets the same lot whenever this pass is planned, so a mood that's reported and then
@@ -128,10 +136,10 @@ fn plan(score: Score, from: Pass, mood: Size, not_before: Size, seed: u64) -> Ch
   segment = score.segments[from.segment]
   for exit in segment.exits {
     rank = (preference(from.segment, segment, exit, score.moods[mood]), lots.next())
-    to = follow(score, from, exit)
-    if to.starts_at < not_before { continue }
+    change = leave_by(score, from, exit)
+    if change.to.starts_at < not_before { continue }
     if best is some((best_rank, _)) and best_rank <= rank { continue }
-    best = (rank, Change { from, exit, to })
+    best = (rank, change)
   }
 
   best.map(((_, change)) => change)
@@ -155,13 +163,15 @@ fn preference(index: Size, segment: Segment, exit: Exit, mood: Mood) -> Preferen
   }
 }
 
-// Returns the pass that would come next, by this exit.
-fn follow(score: Score, from: Pass, exit: Exit) -> Pass {
+fn leave_by(score: Score, from: Pass, exit: Exit) -> Change {
   proved require is_in_time(score, from), from.starts_at <= 1 << 52
   proved require score.segments[from.segment].exits.has(exit)
-  claim is_allowed(score, Change { from, exit, to: result }), result.starts_at >= from.starts_at
+  claim is_allowed(score, result), result.from == from, result.exit == exit
+  claim from.starts_at <= result.to.starts_at <= result.silent_at
 
-  downbeat = from.downbeat + exit.beat * score.segments[from.segment].beat_length
+  beat_length = score.segments[from.segment].beat_length
+  downbeat = from.downbeat + exit.beat * beat_length
   starts_at = sample_at(downbeat) - score.segments[exit.to].lead_in
-  Pass { number: from.number + 1, segment: exit.to, starts_at, downbeat }
+  to = Pass { number: from.number + 1, segment: exit.to, starts_at, downbeat }
+  Change { from, exit, to, silent_at: sample_at(downbeat + exit.fade_beats * beat_length) }
 }

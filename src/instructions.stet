@@ -1,0 +1,78 @@
+// What the mixer is told. Each `at` is a sample position, and each `samples` is a length.
+
+import ./score { Score }
+import ./tempo { sample_at, ticks_per_sample }
+import ./timeline { Change, Pass, is_allowed, is_in_time }
+import ./variety { Variety }
+
+// Play a clip from its first sample, until a StopSegment names its voice.
+pub data StartSegment {
+  at: Int,
+  // Where its lead-in ends and its first bar begins.
+  downbeat: Int,
+  voice: Int,
+  segment: Text,
+  clip: Text,
+}
+
+// Fade a voice to silence, and free it. If `samples` is 0, that's a cut.
+pub data StopSegment { at: Int, samples: Int, voice: Int }
+
+pub type Instruction = start_segment(StartSegment) | stop_segment(StopSegment)
+
+pub fn Instruction.at(self) -> Int {
+  match self {
+    :start_segment(start) => start.at
+    :stop_segment(stop) => stop.at
+  }
+}
+
+pub spec fn starts(score: Score, pass: Pass, instruction: Instruction) -> Bool {
+  instruction is :start_segment(start)
+    and score.segments.get(pass.segment) is some(segment)
+    and start.segment == segment.name
+    and segment.variations.has(start.clip)
+    and start.voice == pass.number
+    and start.downbeat == pass.downbeat / ticks_per_sample
+    and start.at == start.downbeat - segment.lead_in
+}
+
+pub spec fn stops(change: Change, instruction: Instruction) -> Bool {
+  instruction is :stop_segment(stop)
+    and stop.voice == change.from.number
+    and stop.at == change.to.downbeat / ticks_per_sample
+    and stop.at + stop.samples == change.silent_at
+}
+
+// Returns a start and then a stop for each change.
+pub fn cue_changes(score: Score, changes: [Change], edit variety: Variety) -> List<Instruction> {
+  proved require every change in changes { is_allowed(score, change) }
+  claim result.size == 2 * changes.size
+  claim every i, change in changes {
+    starts(score, change.to, result[2 * i]) and stops(change, result[2 * i + 1])
+  }
+
+  var instructions = List<Instruction>()
+  for change in changes {
+    at = sample_at(change.to.downbeat)
+    stop = StopSegment { at, samples: change.silent_at - at, voice: change.from.number }
+    instructions.push(cue_start(score, change.to, edit variety))
+    instructions.push(:stop_segment(stop))
+  }
+
+  instructions
+}
+
+pub fn cue_start(score: Score, pass: Pass, edit variety: Variety) -> Instruction {
+  proved require is_in_time(score, pass)
+  claim starts(score, pass, result)
+
+  segment = score.segments[pass.segment]
+  :start_segment(StartSegment {
+    at: pass.starts_at,
+    downbeat: sample_at(pass.downbeat),
+    voice: pass.number,
+    segment: segment.name,
+    clip: variety.pick(pass.segment, segment.variations),
+  })
+}
