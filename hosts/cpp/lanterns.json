@@ -1,0 +1,38 @@
+{
+  "sample_rate": 48000,
+  "moods": ["calm", "curious", "tense", "solved"],
+  "segments": [
+    {
+      "name": "river", "key": "D", "moods": ["calm", "curious"], "bpm": 92, "bars": 4,
+      "variations": ["river_a", "river_b", "river_c"],
+      "exits": [
+        {"after_bars": [4], "to": ["river"]},
+        {"after_bars": [2, 4], "to": ["rising", "lanterns"], "fade_beats": 1}
+      ]
+    },
+    {
+      "name": "rising", "key": "D", "bpm": 110, "bars": 1, "lead_in_samples": 13000,
+      "variations": ["rising"],
+      "exits": [{"after_bars": [1], "to": ["lion_dance", "river"], "fade_beats": 1}]
+    },
+    {
+      "name": "lion_dance", "key": "A", "moods": ["tense"], "bpm": 132.5, "bars": 4,
+      "lead_in_samples": 21736,
+      "variations": ["lion_dance_a", "lion_dance_b"],
+      "exits": [
+        {"after_bars": [4], "to": ["lion_dance"]},
+        {"after_bars": [1, 2, 3, 4], "to": ["settling"], "fade_beats": 2}
+      ]
+    },
+    {
+      "name": "settling", "key": "D", "bpm": 110, "beats_per_bar": 3, "bars": 1,
+      "variations": ["settling"],
+      "exits": [{"after_bars": [1], "to": ["river", "lanterns"], "fade_beats": 2}]
+    },
+    {
+      "name": "lanterns", "key": "D", "moods": ["solved"], "bpm": 92, "bars": 2,
+      "variations": ["lanterns_a", "lanterns_b"],
+      "exits": [{"after_bars": [2], "to": ["lanterns", "river"], "fade_beats": 1}]
+    }
+  ]
+}

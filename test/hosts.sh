@@ -1,0 +1,21 @@
+#!/bin/sh
+# Builds the library, and runs the C++ tests and the demo. It runs in the package's folder.
+set -eu
+
+stet build --lib c segue.stet -o dist/c
+cc -O2 -c dist/c/segue_rt.c -o dist/segue_rt.o
+
+compile() {
+  name=$1
+  shift
+  c++ -std=c++17 -O2 -Wall -Wextra -Werror "$@" -iquote dist/c "hosts/cpp/$name.cpp" \
+    dist/segue_rt.o dist/c/libsegue.a -pthread -o "dist/$name"
+}
+
+# The sanitizers catch anything that the wrapper leaks, or frees twice.
+compile tests -fsanitize=address,undefined -fno-sanitize-recover=all
+dist/tests
+
+compile demo
+dist/demo hosts/cpp/lanterns.json > dist/demo.txt
+diff hosts/cpp/demo.txt dist/demo.txt
