@@ -4,7 +4,7 @@
 import random
 import ./routes
 import ./score { Exit, Mood, Score, Segment }
-import ./tempo { Ticks, sample_at, ticks_per_sample }
+import ./tempo { BeatLength, Ticks, sample_at, ticks_per_sample }
 
 // A position that the music can be settled up to. It leaves room to plan beyond it.
 pub type Horizon = Int where 0 <= it <= 1 << 52
@@ -60,9 +60,14 @@ pub type Timeline {
   pub readonly settled: Horizon,
   // It's from the latest pass that's final.
   pub readonly planned: Change,
+  // The final changes, in order, apart from those that have been forgotten.
+  recent: List<Change> = [],
 }
   claim @mood < @score.moods.size
   claim is_allowed(@score, @planned)
+  claim every change in @recent {
+    is_allowed(@score, change) and change.to.starts_at <= @settled
+  }
   // **The music never runs out,** since there's always a change that it isn't too late for.
   claim @planned.from.starts_at <= @settled <= @planned.to.starts_at
 
@@ -113,9 +118,56 @@ pub fn Timeline.settle(edit self, until: Horizon) -> List<Change> {
       else panic("all of a new pass's exits are to come")
   }
 
+  @recent.extend(changes)
   @planned = next
   @settled = max(@settled, until)
   changes
+}
+
+// Forgets the passes that are silent by this position, which nothing may ask about again.
+pub fn Timeline.forget(edit self, before: Horizon) {
+  claim @settled == old @settled, @planned == old @planned
+  claim @mood == old @mood, identical(@score, old @score)
+
+  @recent.retain(change => change.silent_at > before)
+}
+
+pub type Grid = beat | bar
+pub data Beat { time: Ticks, length: BeatLength, starts_bar: Bool }
+
+// Returns the first beat or bar line at or after a position. One that's before `settled` is final.
+pub fn Timeline.next_beat(self, from: Horizon, grid: Grid) -> Beat {
+  require from <= @settled
+  claim from * ticks_per_sample <= result.time < (1 << 54) * ticks_per_sample
+
+  for change in @recent {
+    if beat_before_exit(@score, change, from, grid) is some(beat) { return beat }
+  }
+
+  if beat_before_exit(@score, @planned, from, grid) is some(beat) { return beat }
+  next = @planned.to
+  Beat { time: next.downbeat, length: @score.segments[next.segment].beat_length, starts_bar: true }
+}
+
+// Looks only in the pass that the change leaves. The beat at the exit belongs to the next one.
+fn beat_before_exit(score: Score, change: Change, from: Horizon, grid: Grid) -> Beat? {
+  proved require is_allowed(score, change)
+  claim if result is some(beat) { from * ticks_per_sample <= beat.time < change.to.downbeat }
+
+  segment = score.segments[change.from.segment]
+  wait = max(from * ticks_per_sample - change.from.downbeat, 0)
+  first = Int((wait + segment.beat_length - 1) / segment.beat_length)
+  count = match grid {
+    :beat => first
+    :bar => first.round_up(segment.beats_per_bar)
+  }
+
+  if count >= change.exit.beat { return none }
+  Beat {
+    time: change.from.downbeat + count * segment.beat_length,
+    length: segment.beat_length,
+    starts_bar: count % segment.beats_per_bar == 0,
+  }
 }
 
 // Returns the best way out of a pass that starts nothing before `not_before`, if there is one.

@@ -77,3 +77,31 @@ test "ten thousand loops of an awkward length don't drift" {
   expect changes.size == 10_000
   for i, change in changes { expect change.to.starts_at == (i + 1) * 96_000 / 11 }
 }
+
+// The rise is entered at 4000 and the chase at 6000, where a beat becomes 400 samples.
+fn next_line(from: Horizon, grid: Grid) -> Int {
+  var timeline = Timeline(garden(), calm, 0, 1)
+  timeline.head_for(tense)
+  _ = timeline.settle(9500)
+  timeline.forget(from)
+  sample_at(timeline.next_beat(from, grid).time)
+}
+
+test next_line {
+  0, :beat    => 0
+  1, :beat    => 500
+  1, :bar     => 2000
+  3999, :beat => 4000
+  5501, :beat => 6000
+  6001, :beat => 6400
+  6001, :bar  => 7600
+  9201, :bar  => 10_800
+}
+
+test "an exit in the middle of a bar begins a new bar" {
+  early_exit = garden_json.replace(`"after_bars": [2, 4]`, `"after_beats": [3]`)
+  var timeline = Timeline(score_file.parse(early_exit), calm, 0, 1)
+  timeline.head_for(tense)
+  _ = timeline.settle(1)
+  expect sample_at(timeline.next_beat(1, :bar).time) == 1500
+}
