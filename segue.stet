@@ -7,9 +7,11 @@
 must only panic explicitly
 
 import ./src/instructions { Instruction, cue_changes, cue_start }
+import ./src/layers
 import ./src/score { BadScore, Samples, Score }
 import ./src/score_file
-import ./src/timeline { Timeline }
+import ./src/tempo { sample_at }
+import ./src/timeline { Horizon, Timeline }
 import ./src/variety { Variety }
 
 // That's over 700 years at 48 kHz.
@@ -28,7 +30,15 @@ pub data Settings {
 // Why a call was refused. A refused call changes nothing.
 pub type Refusal = unknown_mood | position_out_of_range | position_went_back
 
-pub type Planner { timeline: Timeline, variety: Variety, lookahead: Samples, position: Position }
+pub type Planner {
+  timeline: Timeline,
+  variety: Variety,
+  lookahead: Samples,
+  position: Position,
+  // The mood that the layers were last set for. It catches up with the timeline's on a bar line.
+  layered_mood: Size,
+}
+  claim @layered_mood < @timeline.score.moods.size
   // **Nothing that's inside the lookahead is still undecided.**
   claim @timeline.settled >= @position + @lookahead
 
@@ -44,11 +54,13 @@ export fn Planner.start(
 ) -> (Planner, List<Instruction>) fails Refusal {
   position = Position.of(now) else fail :position_out_of_range
   lookahead = Int(settings.lookahead)
-  timeline = Timeline(score, find_mood(score, mood), position + lookahead, settings.seed)
+  opening_mood = find_mood(score, mood)
+  timeline = Timeline(score, opening_mood, position + lookahead, settings.seed)
 
   var variety = Variety(settings.seed)
-  opening = cue_start(score, timeline.planned.from, edit variety)
-  (Planner { timeline, variety, lookahead, position }, [opening])
+  var opening = layers.switch_on(score.layers, score.moods[opening_mood].name, timeline.settled)
+  opening.push(cue_start(score, timeline.planned.from, edit variety))
+  (Planner { timeline, variety, lookahead, position, layered_mood: opening_mood }, opening)
 }
 
 // Reports the position. Call it every frame.
@@ -65,8 +77,25 @@ export fn Planner.advance(edit self, now: Int) -> List<Instruction> fails Refusa
   if position < @position { fail :position_went_back }
 
   changes = @timeline.settle(position + @lookahead)
+  var due = cue_changes(@timeline.score, changes, edit @variety)
+  due.append(@fade_layers(position + @lookahead))
   @position = position
-  cue_changes(@timeline.score, changes, edit @variety)
+  @timeline.forget(@horizon())
+  due
+}
+
+// Brings the layers into the mood, if a bar line comes between the old horizon and the new one.
+fn Planner.fade_layers(edit self, new_horizon: Size) -> List<Instruction> {
+  claim identical(self, Planner { ..old self, layered_mood: @layered_mood })
+  claim begin_from(result, @horizon())
+
+  if @layered_mood == @timeline.mood { return [] }
+  bar = @timeline.next_beat(@horizon(), :bar)
+  if sample_at(bar.time) >= new_horizon { return [] }
+
+  old_mood = replace(edit @layered_mood, @timeline.mood)
+  score = @timeline.score
+  layers.fade(score.layers, score.moods[old_mood].name, score.moods[@layered_mood].name, bar)
 }
 
 // Reports a mood, which takes the place of any that the music was still heading for.
@@ -86,7 +115,7 @@ export fn Planner.set_mood(edit self, now: Int, mood: [u8]) -> List<Instruction>
 }
 
 // Returns the first sample beyond the lookahead.
-fn Planner.horizon(self) -> Size { @position + @lookahead }
+fn Planner.horizon(self) -> Horizon { @position + @lookahead }
 
 spec fn begin_from(instructions: [Instruction], horizon: Int) -> Bool {
   every instruction in instructions { instruction.at() >= horizon }

@@ -1,4 +1,4 @@
-import ./src/samples { garden }
+import ./src/samples { garden, garden_json }
 
 const settings = Settings { lookahead: 100, seed: 1 }
 
@@ -10,6 +10,9 @@ fn describe(instructions: [Instruction]) -> List<Text> {
   instructions.map(instruction => match instruction {
     :start_segment(start) => "{start.at} start {start.segment} as {start.voice}"
     :stop_segment(stop) => "{stop.at} stop {stop.voice} over {stop.samples}"
+    :fade_layer(fade) => {
+      "{fade.at} {fade.layer} {if fade.is_on { "in" } else { "out" }} over {fade.samples}"
+    }
   })
 }
 
@@ -57,4 +60,39 @@ test "a bad report is refused, and loses nothing" {
 
   expect Planner.start(garden(), settings, 0, [0xff]) fails :unknown_mood
   expect Planner.start(garden(), settings, -1, "calm") fails :position_out_of_range
+}
+
+fn layered_garden() -> Score {
+  layer_list = `
+    "layers": [{"name": "zither", "moods": ["curious", "tense"], "fade_beats": 2},
+               {"name": "flute", "moods": ["calm"]}], "segments"
+    `
+  load_score(
+    garden_json
+      .replace(`"segments"`, layer_list)
+      .replace(`"garden_b"],`, `"garden_b"], "stems": {"zither": "garden_zither"},`)
+  )
+}
+
+test "the opening mood's layers are on from the start, and a segment comes with its stems" {
+  (_, opening) = Planner.start(layered_garden(), settings, 0, "curious")
+  expect describe(opening) == ["100 zither in over 0", "100 start garden as 0"]
+  expect opening[1] is :start_segment(start)
+    and start.stems.map(stem => "{stem.layer}: {stem.clip}") == ["zither: garden_zither"]
+}
+
+test "a mood that the segment also suits only changes the layers, on the next bar line" {
+  var planner = Planner.start(layered_garden(), settings, 0, "calm").0
+  expect planner.set_mood(700, "curious").is_empty() and planner.advance(2000).is_empty()
+  expect describe(planner.advance(2001)) == ["2100 zither in over 1000", "2100 flute out over 0"]
+
+  // The zither belongs to this mood too, so it's left alone.
+  expect planner.set_mood(2500, "tense").is_empty()
+  expect describe(planner.advance(4500)) == ["3850 start rise as 1", "4100 stop 0 over 500"]
+}
+
+test "a layer's fade that's overtaken before its bar line is dropped" {
+  var planner = Planner.start(layered_garden(), settings, 0, "calm").0
+  expect planner.set_mood(700, "curious").is_empty() and planner.set_mood(2000, "calm").is_empty()
+  expect planner.advance(8000).is_empty()
 }

@@ -1,6 +1,6 @@
 // What the mixer is told. Each `at` is a sample position, and each `samples` is a length.
 
-import ./score { Score }
+import ./score { Score, Stem }
 import ./tempo { sample_at, ticks_per_sample }
 import ./timeline { Change, Pass, is_allowed, is_in_time }
 import ./variety { Variety }
@@ -13,17 +13,27 @@ pub data StartSegment {
   voice: Int,
   segment: Text,
   clip: Text,
+  // More clips, which start and stop with that one. Each plays at the volume of its layer.
+  stems: List<Stem>,
 }
 
 // Fade a voice to silence, and free it. If `samples` is 0, that's a cut.
 pub data StopSegment { at: Int, samples: Int, voice: Int }
 
-pub type Instruction = start_segment(StartSegment) | stop_segment(StopSegment)
+// Fade a layer from the volume that it has at that moment, to full volume or to silence. That
+// applies to its stems in every voice, now and later. A layer is silent until it's first faded in.
+pub data FadeLayer { at: Int, samples: Int, layer: Text, is_on: Bool }
+
+pub type Instruction =
+  | start_segment(StartSegment)
+  | stop_segment(StopSegment)
+  | fade_layer(FadeLayer)
 
 pub fn Instruction.at(self) -> Int {
   match self {
     :start_segment(start) => start.at
     :stop_segment(stop) => stop.at
+    :fade_layer(fade) => fade.at
   }
 }
 
@@ -32,6 +42,7 @@ pub spec fn starts(score: Score, pass: Pass, instruction: Instruction) -> Bool {
     and score.segments.get(pass.segment) is some(segment)
     and start.segment == segment.name
     and segment.variations.has(start.clip)
+    and start.stems == segment.stems
     and start.voice == pass.number
     and start.downbeat == pass.downbeat / ticks_per_sample
     and start.at == start.downbeat - segment.lead_in
@@ -74,5 +85,6 @@ pub fn cue_start(score: Score, pass: Pass, edit variety: Variety) -> Instruction
     voice: pass.number,
     segment: segment.name,
     clip: variety.pick(pass.segment, segment.variations),
+    stems: segment.stems,
   })
 }

@@ -4,22 +4,22 @@
 import ./score { Score }
 import ./score_file
 
-pub const garden_json = """
-  \{"sample_rate": 1000, "moods": ["calm", "curious", "tense", "won"], "segments": [
-    \{"name": "garden", "key": "D", "moods": ["calm", "curious"], "bpm": 120, "bars": 4,
+pub const garden_json = `
+  {"sample_rate": 1000, "moods": ["calm", "curious", "tense", "won"], "segments": [
+    {"name": "garden", "key": "D", "moods": ["calm", "curious"], "bpm": 120, "bars": 4,
      "variations": ["garden_a", "garden_b"],
-     "exits": [\{"after_bars": [4], "to": ["garden", "slow_rise"]},
-               \{"after_bars": [2, 4], "to": ["rise"], "fade_beats": 1}]},
-    \{"name": "slow_rise", "key": "D", "bpm": 120, "bars": 3, "variations": ["slow_rise"],
-     "exits": [\{"after_bars": [3], "to": ["chase"]}]},
-    \{"name": "rise", "key": "D", "bpm": 120, "bars": 1, "lead_in_samples": 250,
-     "variations": ["rise"], "exits": [\{"after_bars": [1], "to": ["chase", "garden"]}]},
-    \{"name": "chase", "key": "A", "moods": ["tense"], "bpm": 150, "bars": 2,
+     "exits": [{"after_bars": [4], "to": ["garden", "slow_rise"]},
+               {"after_bars": [2, 4], "to": ["rise"], "fade_beats": 1}]},
+    {"name": "slow_rise", "key": "D", "bpm": 120, "bars": 3, "variations": ["slow_rise"],
+     "exits": [{"after_bars": [3], "to": ["chase"]}]},
+    {"name": "rise", "key": "D", "bpm": 120, "bars": 1, "lead_in_samples": 250,
+     "variations": ["rise"], "exits": [{"after_bars": [1], "to": ["chase", "garden"]}]},
+    {"name": "chase", "key": "A", "moods": ["tense"], "bpm": 150, "bars": 2,
      "lead_in_samples": 400, "variations": ["chase_a", "chase_b", "chase_c"],
-     "exits": [\{"after_bars": [2], "to": ["chase"]},
-               \{"after_bars": [1, 2], "to": ["fanfare", "garden"], "fade_beats": 2}]},
-    \{"name": "fanfare", "key": "D", "moods": ["won"], "bpm": 60, "bars": 1,
-     "variations": ["fanfare"], "exits": [\{"after_bars": [1], "to": ["fanfare", "garden"]}]}]}
-  """
+     "exits": [{"after_bars": [2], "to": ["chase"]},
+               {"after_bars": [1, 2], "to": ["fanfare", "garden"], "fade_beats": 2}]},
+    {"name": "fanfare", "key": "D", "moods": ["won"], "bpm": 60, "bars": 1,
+     "variations": ["fanfare"], "exits": [{"after_bars": [1], "to": ["fanfare", "garden"]}]}]}
+  `
 
 pub fn garden() -> Score { score_file.parse(garden_json) }

@@ -14,6 +14,12 @@ pub type BeatsPerBar = u8 where it >= 1
 // falls there. The old segment fades out from that point.
 pub data Exit { beat: Beats, to: Size, fade_beats: u8 }
 
+// An extra instrument, which is heard while the game is in one of these moods.
+pub data Layer { name: Text, moods: List<Text>, fade_beats: u8 = 0 }
+
+// The clip that has one layer's part in one segment.
+pub data Stem { layer: Text, clip: Text }
+
 pub data Segment {
   name: Text,
   key: Text,
@@ -24,6 +30,7 @@ pub data Segment {
   // How long its clips play before the first downbeat.
   lead_in: Samples,
   variations: List<Text>,
+  stems: List<Stem>,
   exits: List<Exit>,
 } where not variations.is_empty()
 
@@ -38,7 +45,11 @@ pub data Mood {
 // Why a score was refused, in words for the composer.
 pub data BadScore { reason: Text }
 
-pub type Score { pub readonly segments: List<Segment>, pub readonly moods: List<Mood> }
+pub type Score {
+  pub readonly segments: List<Segment>,
+  pub readonly moods: List<Mood>,
+  pub readonly layers: List<Layer>,
+}
   claim every segment in @segments { can_be_left(@segments, segment) }
   claim every mood in @moods {
     mood.opening < @segments.size and mood.travel_times.size == @segments.size
@@ -53,7 +64,11 @@ pub spec fn can_be_left(segments: [Segment], segment: Segment) -> Bool {
   }
 }
 
-pub fn Score.new(take segments: List<Segment>, mood_names: [Text]) -> Score {
+pub fn Score.new(
+  take segments: List<Segment>,
+  mood_names: [Text],
+  take layers: List<Layer>,
+) -> Score {
   for segment in segments { check_exits(segments, segment) }
 
   var moods = List<Mood>()
@@ -63,7 +78,7 @@ pub fn Score.new(take segments: List<Segment>, mood_names: [Text]) -> Score {
     moods.push(Mood { name, opening, travel_times: routes.travel_times(segments, name) })
   }
 
-  Score { segments, moods }
+  Score { segments, moods, layers }
 }
 
 fn check_exits(segments: [Segment], segment: Segment) {

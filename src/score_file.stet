@@ -1,12 +1,13 @@
 // Reads the JSON that the composer writes. README.md describes it.
 
 import json { Json }
-import ./score { BeatsPerBar, Exit, Samples, Score, Segment, refuse }
+import ./score { BeatsPerBar, Exit, Layer, Samples, Score, Segment, Stem, refuse }
 import ./tempo { Bpm, SampleRate, beat_length }
 
 pub data ScoreFile is Json {
   sample_rate: SampleRate,
   moods: List<Text>,
+  layers: List<Layer> = [],
   segments: List<SegmentEntry>,
 }
 
@@ -19,6 +20,8 @@ pub data SegmentEntry {
   bars: u16,
   lead_in_samples: Samples = 0,
   variations: List<Text>,
+  // A clip for each layer that has a part here.
+  stems: Map<Text, Text> = Map(),
   exits: List<ExitEntry>,
 }
 
@@ -58,11 +61,14 @@ pub fn parse(source: [u8]) -> Score {
 
   moods = Names("mood", file.moods)
   segment_names = Names("segment", file.segments.map(entry => entry.name))
+  layer_names = Names("layer", file.layers.map(layer => layer.name))
+  for layer in file.layers { moods.check(layer.moods, "layer {layer.name}") }
 
   var segments = List<Segment>()
   for entry in file.segments {
     user = "segment {entry.name}"
     moods.check(entry.moods, user)
+    layer_names.check(entry.stems.keys(), user)
     if entry.variations.is_empty() { refuse("{user} has no variations") }
     _ = Names("variation", entry.variations)
 
@@ -74,11 +80,12 @@ pub fn parse(source: [u8]) -> Score {
       beats_per_bar: entry.beats_per_bar,
       lead_in: entry.lead_in_samples,
       variations: entry.variations,
+      stems: entry.stems.map((layer, clip) => Stem { layer, clip }),
       exits: read_exits(entry, segment_names),
     })
   }
 
-  Score(segments, file.moods)
+  Score(segments, file.moods, file.layers)
 }
 
 fn read_exits(entry: SegmentEntry, segment_names: Names) -> List<Exit> {

@@ -1,11 +1,11 @@
 import ./score { BadScore }
 
-const waltz = """
-  \{"sample_rate": 1000, "moods": ["calm"], "segments": [
-    \{"name": "waltz", "key": "D", "moods": ["calm"], "bpm": 120, "beats_per_bar": 3, "bars": 4,
+const waltz = `
+  {"sample_rate": 1000, "moods": ["calm"], "segments": [
+    {"name": "waltz", "key": "D", "moods": ["calm"], "bpm": 120, "beats_per_bar": 3, "bars": 4,
      "lead_in_samples": 1000, "variations": ["one", "two"],
-     "exits": [\{"after_bars": [4], "after_beats": [2], "to": ["waltz"], "fade_beats": 1}]}]}
-  """
+     "exits": [{"after_bars": [4], "after_beats": [2], "to": ["waltz"], "fade_beats": 1}]}]}
+  `
 
 // Returns why the waltz is refused once a part of it has been replaced.
 fn refusal(part: Str, replacement: Str) -> Text {
@@ -56,4 +56,11 @@ test "an exit that could never be taken is refused" {
   expect refusal(`["waltz"]`, "[]") == "segment waltz has an exit that doesn't say when or where"
   expect refusal(`samples": 1000`, `samples": 1001`)
     == "the lead-in of waltz doesn't fit in 2 beats of waltz"
+}
+
+test "a layer's moods, and a stem's layer, have to be known" {
+  expect refusal(`"segments"`, `"layers": [{"name": "drum", "moods": ["sad"]}], "segments"`)
+    == "layer drum names an unknown mood, sad"
+  expect refusal(`"exits"`, `"stems": {"drum": "waltz_drum"}, "exits"`)
+    == "segment waltz names an unknown layer, drum"
 }

@@ -13,8 +13,8 @@ struct Report {
 };
 
 constexpr Report story[] = {
-    {2 * second, "tense"},  // The player finds the move in time, so this is never heard.
-    {3 * second, "curious"},
+    {3 * second, "tense"},  // The player finds the move in time, so this is never heard.
+    {4 * second, "curious"},
     {13 * second, "tense"},
     {27 * second, "solved"},
 };

@@ -11,11 +11,20 @@ class PrintingMixer : public segue::Mixer {
 
   void start_segment(const segue_StartSegment &start) override {
     line(start.at) << "start " << segue::view(start.clip) << " as voice " << start.voice
-                   << ", downbeat at " << start.downbeat << '\n';
+                   << ", downbeat at " << start.downbeat;
+    for (size_t i = 0; i < start.stems.size; i++) {
+      out_ << (i == 0 ? ", with " : " and ") << segue::view(start.stems.data[i].clip);
+    }
+    out_ << '\n';
   }
 
   void stop_segment(const segue_StopSegment &stop) override {
     line(stop.at) << "stop voice " << stop.voice << " over " << stop.samples << '\n';
+  }
+
+  void fade_layer(const segue_FadeLayer &fade) override {
+    line(fade.at) << "fade " << segue::view(fade.layer) << (fade.is_on ? " in" : " out") << " over "
+                  << fade.samples << '\n';
   }
 
  private:

@@ -87,6 +87,7 @@ struct Mixer {
   virtual ~Mixer() = default;
   virtual void start_segment(const segue_StartSegment &) = 0;
   virtual void stop_segment(const segue_StopSegment &) = 0;
+  virtual void fade_layer(const segue_FadeLayer &) = 0;
 };
 
 // Use a Planner from one thread at a time. It may allocate, so that shouldn't be the audio thread.
@@ -128,6 +129,7 @@ class SEGUE_VISIBLE Planner {
       switch (instruction.kind) {
         case segue_Instruction_start_segment: mixer_.start_segment(instruction.start_segment); break;
         case segue_Instruction_stop_segment: mixer_.stop_segment(instruction.stop_segment); break;
+        case segue_Instruction_fade_layer: mixer_.fade_layer(instruction.fade_layer); break;
       }
     }
   }

@@ -30,6 +30,7 @@ constexpr segue_Settings settings = {4410, 1};
 struct DownbeatMixer : segue::Mixer {
   void start_segment(const segue_StartSegment &start) override { downbeats.push_back(start.downbeat); }
   void stop_segment(const segue_StopSegment &) override {}
+  void fade_layer(const segue_FadeLayer &) override {}
   std::vector<int64_t> downbeats;
 };
 
