@@ -53,6 +53,20 @@ pub spec fn is_chain(first: Pass, changes: [Change], last: Pass) -> Bool {
     and every i in 1..changes.size { changes[i].from == changes[i - 1].to }
 }
 
+// A stretch of samples in which nothing but one key may be heard.
+pub data Hold { key: Text, from: Size, until: Size }
+
+// The pass that this change ends is in the held key, if any of it is heard during the hold.
+pub spec fn respects(score: Score, change: Change, hold: Hold) -> Bool {
+  if change.from.starts_at < hold.until and hold.from < change.silent_at {
+    has_key(score, change.from, hold.key)
+  }
+}
+
+pub spec fn has_key(score: Score, pass: Pass, key: Str) -> Bool {
+  score.segments.get(pass.segment) is some(segment) and segment.key == key
+}
+
 pub type Timeline {
   pub readonly score: Frozen<Score>,
   seed: u64,
@@ -62,6 +76,10 @@ pub type Timeline {
   pub readonly planned: Change,
   // The final changes, in order, apart from those that have been forgotten.
   recent: List<Change> = [],
+  pub readonly forgotten: Horizon = 0,
+  // Every change that was ever made final, and every hold that was ever granted.
+  pub readonly history: ProofOnly<List<Change>> = proof_only([]),
+  pub readonly holds: ProofOnly<List<Hold>> = proof_only([]),
 }
   claim @mood < @score.moods.size
   claim is_allowed(@score, @planned)
@@ -70,6 +88,20 @@ pub type Timeline {
   }
   // **The music never runs out,** since there's always a change that it isn't too late for.
   claim @planned.from.starts_at <= @settled <= @planned.to.starts_at
+  // **Keys.** No pass ever clashes with a hold, whichever of them was decided first.
+  claim every hold in @holds {
+    hold.until <= @settled
+      and respects(@score, @planned, hold)
+      and every change in @history { respects(@score, change, hold) }
+  }
+  claim every hold in @holds {
+    if @planned.from.starts_at < hold.until { has_key(@score, @planned.from, hold.key) }
+  }
+  claim every change in @history { @recent.has(change) or change.silent_at <= @forgotten }
+  claim every pub method except [hold_key] { @holds == old @holds }
+  claim every pub method except [forget] { @forgotten == old @forgotten }
+  claim every pub method except [head_for] { @mood == old @mood }
+  claim every pub method { identical(@score, old @score) }
 
 // Begins with the mood's opening segment, whose lead-in starts at `start`.
 pub fn Timeline.new(take score: Score, mood: Size, start: Horizon, seed: u64) -> Timeline {
@@ -93,7 +125,7 @@ pub fn Timeline.head_for(edit self, mood: Size) {
 
   // **What's final stands.**
   claim @settled == old @settled, @planned.from == old @planned.from
-  claim @mood == mood, identical(@score, old @score)
+  claim @mood == mood
 
   @planned =
     plan(@score, @planned.from, mood, @settled, @seed) else panic("the old plan is still possible")
@@ -109,7 +141,7 @@ pub fn Timeline.settle(edit self, until: Horizon) -> List<Change> {
   // **What's final stands.**
   claim every change in result { old @settled <= change.to.starts_at < until }
   claim @settled == max(old @settled, until)
-  claim @mood == old @mood, identical(@score, old @score)
+  claim @history == old @history + result
 
   var changes = List<Change>(), next = @planned
   while next.to.starts_at < until {
@@ -119,6 +151,7 @@ pub fn Timeline.settle(edit self, until: Horizon) -> List<Change> {
   }
 
   @recent.extend(changes)
+  @history = proof_only(@history + changes)
   @planned = next
   @settled = max(@settled, until)
   changes
@@ -126,10 +159,47 @@ pub fn Timeline.settle(edit self, until: Horizon) -> List<Change> {
 
 // Forgets the passes that are silent by this position, which nothing may ask about again.
 pub fn Timeline.forget(edit self, before: Horizon) {
-  claim @settled == old @settled, @planned == old @planned
-  claim @mood == old @mood, identical(@score, old @score)
+  claim @settled == old @settled, @planned == old @planned, @history == old @history
+  claim @forgotten == max(old @forgotten, before)
 
   @recent.retain(change => change.silent_at > before)
+  @forgotten = max(@forgotten, before)
+}
+
+// If the music that's planned stays in the key throughout the hold, this settles it to the hold's
+// end, so that no later mood can bring in another key. It returns the changes that became final.
+pub fn Timeline.hold_key(edit self, hold: Hold) -> List<Change>? {
+  require @forgotten <= hold.from < hold.until <= 1 << 52
+  claim if result is none { identical(self, old self) }
+  claim if result is some(changes) {
+    @holds == old @holds + [hold]
+      and @history == old @history + changes
+      and @settled == max(old @settled, hold.until)
+      and is_chain(old @planned.from, changes, @planned.from)
+      and every change in changes {
+        is_allowed(@score, change) and old @settled <= change.to.starts_at
+      }
+  }
+
+  var draft = copy self
+  changes = draft.settle(hold.until)
+  if not draft.stays_in_key(hold) { return none }
+
+  draft.holds = proof_only(draft.holds + [hold])
+  self = draft
+  changes
+}
+
+fn Timeline.stays_in_key(self, hold: Hold) -> Bool {
+  not clashes(@score, @planned, hold) and not @recent.any(change => clashes(@score, change, hold))
+}
+
+fn clashes(score: Score, change: Change, hold: Hold) -> Bool {
+  proved require is_allowed(score, change)
+  claim result == not respects(score, change, hold)
+
+  is_heard = change.from.starts_at < hold.until and hold.from < change.silent_at
+  is_heard and score.segments[change.from.segment].key != hold.key
 }
 
 pub type Grid = beat | bar

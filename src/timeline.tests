@@ -105,3 +105,34 @@ test "an exit in the middle of a bar begins a new bar" {
   _ = timeline.settle(1)
   expect sample_at(timeline.next_beat(1, :bar).time) == 1500
 }
+
+// The chase, in A, has its lead-in from 5600. The rise, in D, is cut at 6000.
+fn can_hold(key: Str, from: Size, until: Horizon) -> Bool {
+  var timeline = Timeline(garden(), calm, 0, 1)
+  timeline.head_for(tense)
+  timeline.hold_key(Hold { key, from, until }) is not none
+}
+
+test can_hold {
+  "D", 0, 5600      => true
+  "D", 0, 5601      => false
+  "A", 0, 100       => false
+  "A", 5999, 7000   => false
+  "A", 6000, 20_000 => true
+}
+
+test "a key can't be held while a segment in another is fading out" {
+  var timeline = Timeline(garden(), tense, 0, 1)
+  timeline.head_for(calm)
+  expect timeline.play(2799) == ["garden 2000 2000"]
+  timeline.forget(2799)
+  expect timeline.hold_key(Hold { key: "D", from: 2799, until: 3000 }) is none
+  expect timeline.hold_key(Hold { key: "D", from: 2800, until: 3000 }) is not none
+}
+
+test "a later mood waits for the first exit after a hold" {
+  var timeline = Timeline(garden(), tense, 0, 1)
+  _ = timeline.hold_key(Hold { key: "A", from: 1000, until: 2001 })
+  timeline.head_for(won)
+  expect timeline.play(4000) == ["fanfare 3600 3600"]
+}
