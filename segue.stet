@@ -6,6 +6,7 @@
 // A panic would end the game, so every index and sum has to be proved.
 must only panic explicitly
 
+import ./src/flourishes { Flourishes }
 import ./src/instructions { Instruction, cue_changes, cue_start }
 import ./src/layers
 import ./src/score { BadScore, Samples, Score }
@@ -28,17 +29,18 @@ pub data Settings {
 }
 
 // Why a call was refused. A refused call changes nothing.
-pub type Refusal = unknown_mood | position_out_of_range | position_went_back
+pub type Refusal = unknown_mood | unknown_reward | position_out_of_range | position_went_back
 
 pub type Planner {
   timeline: Timeline,
   variety: Variety,
+  flourishes: Flourishes,
   lookahead: Samples,
   position: Position,
   // The mood that the layers were last set for. It catches up with the timeline's on a bar line.
   layered_mood: Size,
 }
-  claim @layered_mood < @timeline.score.moods.size
+  claim @layered_mood < @timeline.score.moods.size, @timeline.forgotten <= @position + @lookahead
   // **Nothing that's inside the lookahead is still undecided.**
   claim @timeline.settled >= @position + @lookahead
 
@@ -60,7 +62,17 @@ export fn Planner.start(
   var variety = Variety(settings.seed)
   var opening = layers.switch_on(score.layers, score.moods[opening_mood].name, timeline.settled)
   opening.push(cue_start(score, timeline.planned.from, edit variety))
-  (Planner { timeline, variety, lookahead, position, layered_mood: opening_mood }, opening)
+  flourishes = Flourishes(settings.seed)
+  planner = Planner {
+    timeline,
+    variety,
+    flourishes,
+    lookahead,
+    position,
+    layered_mood: opening_mood,
+  }
+
+  (planner, opening)
 }
 
 // Reports the position. Call it every frame.
@@ -111,6 +123,27 @@ export fn Planner.set_mood(edit self, now: Int, mood: [u8]) -> List<Instruction>
   // What's inside the lookahead by now is settled first, for the old mood.
   due = @advance(now)
   @timeline.head_for(wanted)
+  due
+}
+
+// Reports a reward. The result ends with its flourish, unless none fits soon enough.
+export fn Planner.reward(edit self, now: Int, name: [u8]) -> List<Instruction> fails Refusal {
+  claim if fails { identical(self, old self) }
+  claim @timeline.mood == old @timeline.mood
+
+  // **What the mixer was told stands.**
+  claim if succeeds { begin_from(result, old @horizon()) and @position == now }
+
+  score = @timeline.score
+  reward = score.rewards.first_where(reward => reward.name.bytes == name) else fail :unknown_reward
+
+  var due = @advance(now)
+  horizon = @horizon()
+  if @flourishes.place(edit @timeline, reward, horizon) is some(placement) {
+    due.append(cue_changes(score, placement.changes, edit @variety))
+    due.push(:play_flourish(placement.play))
+  }
+
   due
 }
 

@@ -13,6 +13,7 @@ fn describe(instructions: [Instruction]) -> List<Text> {
     :fade_layer(fade) => {
       "{fade.at} {fade.layer} {if fade.is_on { "in" } else { "out" }} over {fade.samples}"
     }
+    :play_flourish(play) => "{play.at} play {play.clip} on {play.lands_at}"
   })
 }
 
@@ -95,4 +96,74 @@ test "a layer's fade that's overtaken before its bar line is dropped" {
   var planner = Planner.start(layered_garden(), settings, 0, "calm").0
   expect planner.set_mood(700, "curious").is_empty() and planner.set_mood(2000, "calm").is_empty()
   expect planner.advance(8000).is_empty()
+}
+
+fn rewarding_planner() -> Planner {
+  rewards = `
+    "rewards": [
+      {"name": "gem", "max_wait_beats": 4, "flourishes": [
+        {"clip": "gem_d", "key": "D", "lead_in_samples": 100, "length_samples": 700},
+        {"clip": "gem_a", "key": "A", "length_samples": 300}]},
+      {"name": "level", "lands_on": "bar", "flourishes": [
+        {"clip": "level_d", "key": "D", "length_samples": 3000}]},
+      {"name": "combo", "flourishes": [
+        {"clip": "short", "key": "D", "length_samples": 100},
+        {"clip": "long", "key": "D", "length_samples": 6000}]}], "segments"
+    `
+  Planner.start(load_score(garden_json.replace(`"segments"`, rewards)), settings, 0, "calm").0
+}
+
+test "a flourish lands on the first beat or bar that leaves room for its lead-in" {
+  expect describe(rewarding_planner().reward(400, "gem")) == ["500 play gem_d on 600"]
+  expect describe(rewarding_planner().reward(401, "gem")) == ["1000 play gem_d on 1100"]
+  expect describe(rewarding_planner().reward(401, "level")) == ["2100 play level_d on 2100"]
+}
+
+test "a flourish may cross a loop's end, which becomes final early" {
+  var planner = rewarding_planner()
+  expect describe(planner.reward(6000, "level"))
+    == ["8100 start garden as 1", "8100 stop 0 over 0", "6100 play level_d on 6100"]
+  expect planner.advance(9000).is_empty()
+}
+
+test "a reward just before a change of key waits for the new key, or is dropped" {
+  var planner = rewarding_planner()
+  _ = planner.set_mood(0, "tense")
+  _ = planner.advance(5100)  // The chase's lead-in begins at 5700, and its downbeat is at 6100.
+  expect planner.reward(5100, "level").is_empty()
+  expect describe(planner.reward(5100, "gem")).last() == "6100 play gem_a on 6100"
+}
+
+test "a change of mood waits for a flourish that was handed over" {
+  var planner = rewarding_planner()
+  _ = planner.reward(1000, "level")
+  expect planner.set_mood(1000, "tense").is_empty()
+  expect describe(planner.advance(8000)) == ["7850 start rise as 1", "8100 stop 0 over 500"]
+}
+
+test "a burst of one reward is spread out, and what would come too late is dropped" {
+  var planner = rewarding_planner()
+  expect describe(planner.reward(400, "gem")) == ["500 play gem_d on 600"]
+  expect describe(planner.reward(400, "gem")) == ["1500 play gem_d on 1600"]
+  expect planner.reward(400, "gem").is_empty()
+  expect describe(planner.reward(400, "level")) == ["2100 play level_d on 2100"]
+}
+
+fn Planner.combo(edit self, now: Int) -> Text {
+  :play_flourish(play) = @reward(now, "combo").last() else panic("it has a flourish")
+  play.clip
+}
+
+test "a flourish is only repeated if no other fits" {
+  var planner = rewarding_planner(), clips = List<Text>()
+  for turn in 0..6 { clips.push(planner.combo(turn * 8000)) }
+  for i in 1..clips.size { expect clips[i] != clips[i - 1] }
+
+  // The long one would run into the chase.
+  _ = planner.set_mood(48_000, "tense")
+  expect planner.combo(48_000) == "short" and planner.combo(48_000) == "short"
+}
+
+test "an unknown reward is refused" {
+  expect rewarding_planner().reward(0, "coin") fails :unknown_reward
 }

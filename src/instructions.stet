@@ -24,16 +24,27 @@ pub data StopSegment { at: Int, samples: Int, voice: Int }
 // applies to its stems in every voice, now and later. A layer is silent until it's first faded in.
 pub data FadeLayer { at: Int, samples: Int, layer: Text, is_on: Bool }
 
+// Play a clip from its first sample, once. It needs no instruction to stop.
+pub data PlayFlourish {
+  at: Int,
+  // The beat where its lead-in ends.
+  lands_at: Int,
+  samples: Int,
+  clip: Text,
+}
+
 pub type Instruction =
   | start_segment(StartSegment)
   | stop_segment(StopSegment)
   | fade_layer(FadeLayer)
+  | play_flourish(PlayFlourish)
 
 pub fn Instruction.at(self) -> Int {
   match self {
     :start_segment(start) => start.at
     :stop_segment(stop) => stop.at
     :fade_layer(fade) => fade.at
+    :play_flourish(play) => play.at
   }
 }
 

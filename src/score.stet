@@ -8,7 +8,7 @@ pub type Samples = Int where 0 <= it < 1 << 32
 
 // A number of beats from a segment's first downbeat.
 pub type Beats = Int where 1 <= it <= 1 << 24
-pub type BeatsPerBar = u8 where it >= 1
+pub type BeatCount = u8 where it >= 1
 
 // A place where a segment may give way to the segment at index `to`, whose first downbeat then
 // falls there. The old segment fades out from that point.
@@ -26,7 +26,7 @@ pub data Segment {
   // The moods that it suits. A bridge has none.
   moods: List<Text>,
   beat_length: BeatLength,
-  beats_per_bar: BeatsPerBar,
+  beats_per_bar: BeatCount,
   // How long its clips play before the first downbeat.
   lead_in: Samples,
   variations: List<Text>,
@@ -42,6 +42,20 @@ pub data Mood {
   travel_times: List<Size>,
 }
 
+pub type Grid = beat | bar
+
+// A short clip that's played over the music. Its lead-in comes before the beat that it lands on.
+pub data Flourish { clip: Text, key: Text, lead_in_samples: Samples = 0, length_samples: Samples }
+  where lead_in_samples < length_samples, "has to be longer than its lead-in"
+
+pub data Reward {
+  name: Text,
+  lands_on: Grid = :beat,
+  // How many of the coming beats are tried before the reward is dropped.
+  max_wait_beats: BeatCount = 8,
+  flourishes: List<Flourish>,
+}
+
 // Why a score was refused, in words for the composer.
 pub data BadScore { reason: Text }
 
@@ -49,6 +63,7 @@ pub type Score {
   pub readonly segments: List<Segment>,
   pub readonly moods: List<Mood>,
   pub readonly layers: List<Layer>,
+  pub readonly rewards: List<Reward>,
 }
   claim every segment in @segments { can_be_left(@segments, segment) }
   claim every mood in @moods {
@@ -68,6 +83,7 @@ pub fn Score.new(
   take segments: List<Segment>,
   mood_names: [Text],
   take layers: List<Layer>,
+  take rewards: List<Reward>,
 ) -> Score {
   for segment in segments { check_exits(segments, segment) }
 
@@ -78,7 +94,7 @@ pub fn Score.new(
     moods.push(Mood { name, opening, travel_times: routes.travel_times(segments, name) })
   }
 
-  Score { segments, moods, layers }
+  Score { segments, moods, layers, rewards }
 }
 
 fn check_exits(segments: [Segment], segment: Segment) {

@@ -1,7 +1,7 @@
 // Reads the JSON that the composer writes. README.md describes it.
 
 import json { Json }
-import ./score { BeatsPerBar, Exit, Layer, Samples, Score, Segment, Stem, refuse }
+import ./score { BeatCount, Exit, Layer, Reward, Samples, Score, Segment, Stem, refuse }
 import ./tempo { Bpm, SampleRate, beat_length }
 
 pub data ScoreFile is Json {
@@ -9,6 +9,7 @@ pub data ScoreFile is Json {
   moods: List<Text>,
   layers: List<Layer> = [],
   segments: List<SegmentEntry>,
+  rewards: List<Reward> = [],
 }
 
 pub data SegmentEntry {
@@ -16,7 +17,7 @@ pub data SegmentEntry {
   key: Text,
   moods: List<Text> = [],
   bpm: Bpm,
-  beats_per_bar: BeatsPerBar = 4,
+  beats_per_bar: BeatCount = 4,
   bars: u16,
   lead_in_samples: Samples = 0,
   variations: List<Text>,
@@ -85,7 +86,21 @@ pub fn parse(source: [u8]) -> Score {
     })
   }
 
-  Score(segments, file.moods, file.layers)
+  check_rewards(file.rewards, Set.of(segments.map(segment => segment.key)))
+  Score(segments, file.moods, file.layers, file.rewards)
+}
+
+fn check_rewards(rewards: [Reward], keys: Set<Text>) {
+  _ = Names("reward", rewards.map(reward => reward.name))
+  for reward in rewards {
+    if reward.flourishes.is_empty() { refuse("reward {reward.name} has no flourishes") }
+    _ = Names("flourish", reward.flourishes.map(flourish => flourish.clip))
+
+    // It would never be heard, and most likely its key is just spelled another way.
+    if reward.flourishes.first_where(flourish => not keys.has(flourish.key)) is some(stray) {
+      refuse("flourish {stray.clip} is in {stray.key}, and no segment is")
+    }
+  }
 }
 
 fn read_exits(entry: SegmentEntry, segment_names: Names) -> List<Exit> {

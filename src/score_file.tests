@@ -64,3 +64,19 @@ test "a layer's moods, and a stem's layer, have to be known" {
   expect refusal(`"exits"`, `"stems": {"drum": "waltz_drum"}, "exits"`)
     == "segment waltz names an unknown layer, drum"
 }
+
+fn reward_refusal(flourishes: Str) -> Text {
+  refusal(
+    `"segments"`,
+    `"rewards": [{"name": "gem", "flourishes": [` + flourishes + `]}], "segments"`,
+  )
+}
+
+test "a reward needs flourishes that could be heard" {
+  ting = `{"clip": "ting", "key": "D", "lead_in_samples": 9, "length_samples": 10}`
+  expect reward_refusal(ting) == "accepted"
+  expect reward_refusal("") == "reward gem has no flourishes"
+  expect reward_refusal("{ting}, {ting}") == "flourish ting is listed twice"
+  expect reward_refusal(ting.replace("D", "d")) == "flourish ting is in d, and no segment is"
+  expect reward_refusal(ting.replace("9", "10")).contains("has to be longer than its lead-in")
+}

@@ -3,7 +3,7 @@
 
 import random
 import ./routes
-import ./score { Exit, Mood, Score, Segment }
+import ./score { Exit, Grid, Mood, Score, Segment }
 import ./tempo { BeatLength, Ticks, sample_at, ticks_per_sample }
 
 // A position that the music can be settled up to. It leaves room to plan beyond it.
@@ -108,6 +108,7 @@ pub fn Timeline.new(take score: Score, mood: Size, start: Horizon, seed: u64) ->
   require mood < score.moods.size
   claim never panics
   claim result.settled == start, result.planned.from.starts_at == start, result.mood == mood
+  claim result.forgotten == 0, result.history.is_empty(), result.holds.is_empty()
   claim identical(result.score, score)
 
   segment = score.moods[mood].opening
@@ -202,7 +203,6 @@ fn clashes(score: Score, change: Change, hold: Hold) -> Bool {
   is_heard and score.segments[change.from.segment].key != hold.key
 }
 
-pub type Grid = beat | bar
 pub data Beat { time: Ticks, length: BeatLength, starts_bar: Bool }
 
 // Returns the first beat or bar line at or after a position. One that's before `settled` is final.

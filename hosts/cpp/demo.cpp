@@ -7,16 +7,23 @@
 
 constexpr int64_t second = 48'000, frame = second / 60;
 
+enum Kind { mood, reward };
+
 struct Report {
   int64_t at;
+  Kind kind;
   const char *name;
 };
 
 constexpr Report story[] = {
-    {3 * second, "tense"},  // The player finds the move in time, so this is never heard.
-    {4 * second, "curious"},
-    {13 * second, "tense"},
-    {27 * second, "solved"},
+    {3 * second, mood, "tense"},  // The player finds the move in time, so this is never heard.
+    {4 * second, mood, "curious"},
+    {6 * second, reward, "match"},
+    {6 * second, reward, "match"},
+    {13 * second, mood, "tense"},
+    {17 * second, reward, "match"},  // The key is about to change, so this waits.
+    {27 * second, mood, "solved"},
+    {27 * second, reward, "level"},
 };
 
 static void play(const segue::Score &score) {
@@ -27,8 +34,9 @@ static void play(const segue::Score &score) {
     planner.advance(now);
     for (const Report &report : story) {
       if (report.at != now) continue;
-      std::cout << now << ": mood " << report.name << '\n';
-      planner.set_mood(now, report.name);
+      std::cout << now << (report.kind == mood ? ": mood " : ": reward ") << report.name << '\n';
+      if (report.kind == mood) planner.set_mood(now, report.name);
+      else planner.reward(now, report.name);
     }
   }
 }

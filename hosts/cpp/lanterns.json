@@ -41,5 +41,19 @@
       "variations": ["lanterns_a", "lanterns_b"],
       "exits": [{"after_bars": [2], "to": ["lanterns", "river"], "fade_beats": 1}]
     }
+  ],
+  "rewards": [
+    {
+      "name": "match",
+      "flourishes": [
+        {"clip": "chime_d1", "key": "D", "length_samples": 30000},
+        {"clip": "chime_d2", "key": "D", "length_samples": 30000},
+        {"clip": "chime_a", "key": "A", "length_samples": 20000}
+      ]
+    },
+    {
+      "name": "level", "lands_on": "bar", "max_wait_beats": 12,
+      "flourishes": [{"clip": "gong_d", "key": "D", "lead_in_samples": 12000, "length_samples": 96000}]
+    }
   ]
 }

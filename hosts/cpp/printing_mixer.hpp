@@ -27,6 +27,10 @@ class PrintingMixer : public segue::Mixer {
                   << fade.samples << '\n';
   }
 
+  void play_flourish(const segue_PlayFlourish &play) override {
+    line(play.at) << "play " << segue::view(play.clip) << ", landing at " << play.lands_at << '\n';
+  }
+
  private:
   std::ostream &line(int64_t at) { return out_ << "  at " << at << ' '; }
 

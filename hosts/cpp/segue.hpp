@@ -58,6 +58,7 @@ struct Refused : std::runtime_error {
   static const char *message(segue_Refusal why) {
     switch (why) {
       case segue_Refusal_unknown_mood: return "the score has no such mood";
+      case segue_Refusal_unknown_reward: return "the score has no such reward";
       case segue_Refusal_position_out_of_range: return "the sample position is out of range";
       case segue_Refusal_position_went_back: return "the sample position went back";
     }
@@ -88,6 +89,7 @@ struct Mixer {
   virtual void start_segment(const segue_StartSegment &) = 0;
   virtual void stop_segment(const segue_StopSegment &) = 0;
   virtual void fade_layer(const segue_FadeLayer &) = 0;
+  virtual void play_flourish(const segue_PlayFlourish &) = 0;
 };
 
 // Use a Planner from one thread at a time. It may allocate, so that shouldn't be the audio thread.
@@ -102,6 +104,10 @@ class SEGUE_VISIBLE Planner {
 
   void set_mood(int64_t now, std::string_view mood) {
     send(accepted(segue_Planner_set_mood(planner_.get(), now, detail::bytes(mood))));
+  }
+
+  void reward(int64_t now, std::string_view name) {
+    send(accepted(segue_Planner_reward(planner_.get(), now, detail::bytes(name))));
   }
 
  private:
@@ -130,6 +136,7 @@ class SEGUE_VISIBLE Planner {
         case segue_Instruction_start_segment: mixer_.start_segment(instruction.start_segment); break;
         case segue_Instruction_stop_segment: mixer_.stop_segment(instruction.stop_segment); break;
         case segue_Instruction_fade_layer: mixer_.fade_layer(instruction.fade_layer); break;
+        case segue_Instruction_play_flourish: mixer_.play_flourish(instruction.play_flourish); break;
       }
     }
   }

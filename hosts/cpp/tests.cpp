@@ -31,6 +31,7 @@ struct DownbeatMixer : segue::Mixer {
   void start_segment(const segue_StartSegment &start) override { downbeats.push_back(start.downbeat); }
   void stop_segment(const segue_StopSegment &) override {}
   void fade_layer(const segue_FadeLayer &) override {}
+  void play_flourish(const segue_PlayFlourish &) override {}
   std::vector<int64_t> downbeats;
 };
 
@@ -91,6 +92,7 @@ static void a_bad_report_is_thrown_and_the_music_goes_on() {
 
   segue::Planner planner(score, mixer, settings, 50, "êm đềm");
   EXPECT(refusal([&] { planner.set_mood(60, "\xff"); }) == segue_Refusal_unknown_mood);
+  EXPECT(refusal([&] { planner.reward(60, "gem"); }) == segue_Refusal_unknown_reward);
   EXPECT(refusal([&] { planner.advance(49); }) == segue_Refusal_position_went_back);
   EXPECT(refusal([&] { planner.advance(INT64_MAX); }) == segue_Refusal_position_out_of_range);
   planner.advance(100'000);
