@@ -6,8 +6,9 @@
 // A panic would end the game, so every index and sum has to be proved.
 must only panic explicitly
 
-import ./src/flourishes { Flourishes }
-import ./src/instructions { Instruction, cue_changes, cue_start }
+import ./src/flourishes { Flourishes, is_held }
+import ./src/handover { begin_from, has_no_flourish, tell_all, tell_in_turn }
+import ./src/instructions { Instruction, cue_changes, cue_start, is_about_segment, starts }
 import ./src/layers
 import ./src/score { BadScore, Samples, Score }
 import ./src/score_file
@@ -54,6 +55,15 @@ export fn Planner.start(
   now: Int,
   mood: [u8],
 ) -> (Planner, List<Instruction>) fails Refusal {
+  claim if succeeds {
+    timeline = result.0.timeline
+    result.1.last() is some(last)
+      and starts(score, timeline.opening, last)
+      and last.at() == now + settings.lookahead
+      and timeline.history.is_empty()
+      and identical(timeline.score, score)
+  }
+
   position = Position.of(now) else fail :position_out_of_range
   lookahead = Int(settings.lookahead)
   opening_mood = find_mood(score, mood)
@@ -61,7 +71,7 @@ export fn Planner.start(
 
   var variety = Variety(settings.seed)
   var opening = layers.switch_on(score.layers, score.moods[opening_mood].name, timeline.settled)
-  opening.push(cue_start(score, timeline.planned.from, edit variety))
+  opening.push(cue_start(score, timeline.opening, edit variety))
   flourishes = Flourishes(settings.seed)
   planner = Planner {
     timeline,
@@ -84,6 +94,9 @@ export fn Planner.advance(edit self, now: Int) -> List<Instruction> fails Refusa
 
   // **What the mixer was told stands.**
   claim if succeeds { begin_from(result, old @horizon()) }
+  claim if succeeds {
+    tell_all((old self).timeline, @timeline, result) and has_no_flourish(result)
+  }
 
   position = Position.of(now) else fail :position_out_of_range
   if position < @position { fail :position_went_back }
@@ -100,6 +113,7 @@ export fn Planner.advance(edit self, now: Int) -> List<Instruction> fails Refusa
 fn Planner.fade_layers(edit self, new_horizon: Size) -> List<Instruction> {
   claim identical(self, Planner { ..old self, layered_mood: @layered_mood })
   claim begin_from(result, @horizon())
+  claim every instruction in result { instruction is :fade_layer(_) }
 
   if @layered_mood == @timeline.mood { return [] }
   bar = @timeline.next_beat(@horizon(), :bar)
@@ -117,6 +131,9 @@ export fn Planner.set_mood(edit self, now: Int, mood: [u8]) -> List<Instruction>
 
   // **What the mixer was told stands.**
   claim if succeeds { begin_from(result, old @horizon()) and @position == now }
+  claim if succeeds {
+    tell_all((old self).timeline, @timeline, result) and has_no_flourish(result)
+  }
 
   wanted = find_mood(@timeline.score, mood)
 
@@ -133,26 +150,37 @@ export fn Planner.reward(edit self, now: Int, name: [u8]) -> List<Instruction> f
 
   // **What the mixer was told stands.**
   claim if succeeds { begin_from(result, old @horizon()) and @position == now }
+  claim if succeeds { tell_all((old self).timeline, @timeline, result) }
+
+  // **Keys.** A flourish is one of this reward's, and the timeline holds its key.
+  claim if succeeds {
+    every instruction in result {
+      if instruction is :play_flourish(play) {
+        play.at >= @horizon() and any reward in @timeline.score.rewards {
+          reward.name.bytes == name and is_held(@timeline, reward.flourishes, play)
+        }
+      }
+    }
+  }
 
   score = @timeline.score
   reward = score.rewards.first_where(reward => reward.name.bytes == name) else fail :unknown_reward
 
-  var due = @advance(now)
-  horizon = @horizon()
-  if @flourishes.place(edit @timeline, reward, horizon) is some(placement) {
-    due.append(cue_changes(score, placement.changes, edit @variety))
-    due.push(:play_flourish(placement.play))
-  }
+  due = @advance(now)
+  spec advanced = @timeline
 
-  due
+  horizon = @horizon()
+  placement = @flourishes.place(edit @timeline, reward, horizon) else return due
+  var early = cue_changes(score, placement.changes, edit @variety)
+  spec cues = early
+  early.push(:play_flourish(placement.play))
+  prove early.filter(is_about_segment) == cues
+  proof tell_in_turn((old self).timeline, advanced, @timeline, due, early)
+  due + early
 }
 
 // Returns the first sample beyond the lookahead.
 fn Planner.horizon(self) -> Horizon { @position + @lookahead }
-
-spec fn begin_from(instructions: [Instruction], horizon: Int) -> Bool {
-  every instruction in instructions { instruction.at() >= horizon }
-}
 
 // A name comes in as bytes, so that one that isn't UTF-8 is refused, and doesn't end the game.
 fn find_mood(score: Score, name: [u8]) -> Size fails Refusal {

@@ -66,12 +66,23 @@ pub spec fn stops(change: Change, instruction: Instruction) -> Bool {
     and stop.at + stop.samples == change.silent_at
 }
 
-// Returns a start and then a stop for each change.
+// There's a start and then a stop for each change, and nothing else.
+pub spec fn carry_out(score: Score, changes: [Change], instructions: [Instruction]) -> Bool {
+  instructions.size == 2 * changes.size and every i, change in changes {
+    starts(score, change.to, instructions[2 * i]) and stops(change, instructions[2 * i + 1])
+  }
+}
+
+pub spec fn is_about_segment(instruction: Instruction) -> Bool {
+  instruction is :start_segment(_) | :stop_segment(_)
+}
+
 pub fn cue_changes(score: Score, changes: [Change], edit variety: Variety) -> List<Instruction> {
   proved require every change in changes { is_allowed(score, change) }
-  claim result.size == 2 * changes.size
-  claim every i, change in changes {
-    starts(score, change.to, result[2 * i]) and stops(change, result[2 * i + 1])
+  claim carry_out(score, changes, result)
+  claim every instruction in result { is_about_segment(instruction) }
+  claim every instruction in result {
+    any change in changes { instruction.at() >= change.to.starts_at }
   }
 
   var instructions = List<Instruction>()

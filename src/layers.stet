@@ -15,7 +15,9 @@ pub fn switch_on(layers: [Layer], mood: Str, at: Int) -> List<Instruction> {
 // Fades each layer that belongs to just one of the two moods, beginning on the beat.
 pub fn fade(layers: [Layer], old_mood: Str, new_mood: Str, beat: Beat) -> List<Instruction> {
   proved require beat.time < (1 << 54) * ticks_per_sample
-  claim every instruction in result { instruction.at() == beat.time / ticks_per_sample }
+  claim every instruction in result {
+    instruction is :fade_layer(fade) and fade.at == beat.time / ticks_per_sample
+  }
 
   at = sample_at(beat.time)
   var fades = List<Instruction>()

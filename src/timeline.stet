@@ -70,6 +70,7 @@ pub spec fn has_key(score: Score, pass: Pass, key: Str) -> Bool {
 pub type Timeline {
   pub readonly score: Frozen<Score>,
   seed: u64,
+  pub readonly opening: Pass,
   pub readonly mood: Size,
   pub readonly settled: Horizon,
   // It's from the latest pass that's final.
@@ -86,6 +87,9 @@ pub type Timeline {
   claim every change in @recent {
     is_allowed(@score, change) and change.to.starts_at <= @settled
   }
+  // **Exits.** From its opening on, the music has only ever moved by allowed changes.
+  claim every change in @history { is_allowed(@score, change) }
+  claim is_chain(@opening, @history, @planned.from)
   // **The music never runs out,** since there's always a change that it isn't too late for.
   claim @planned.from.starts_at <= @settled <= @planned.to.starts_at
   // **Keys.** No pass ever clashes with a hold, whichever of them was decided first.
@@ -101,13 +105,13 @@ pub type Timeline {
   claim every pub method except [hold_key] { @holds == old @holds }
   claim every pub method except [forget] { @forgotten == old @forgotten }
   claim every pub method except [head_for] { @mood == old @mood }
-  claim every pub method { identical(@score, old @score) }
+  claim every pub method { identical(@score, old @score) and @opening == old @opening }
 
 // Begins with the mood's opening segment, whose lead-in starts at `start`.
 pub fn Timeline.new(take score: Score, mood: Size, start: Horizon, seed: u64) -> Timeline {
   require mood < score.moods.size
   claim never panics
-  claim result.settled == start, result.planned.from.starts_at == start, result.mood == mood
+  claim result.settled == start, result.opening.starts_at == start, result.mood == mood
   claim result.forgotten == 0, result.history.is_empty(), result.holds.is_empty()
   claim identical(result.score, score)
 
@@ -116,7 +120,7 @@ pub fn Timeline.new(take score: Score, mood: Size, start: Horizon, seed: u64) ->
   first = Pass { number: 0, segment, starts_at: start, downbeat }
   planned =
     plan(score, first, mood, start, seed) else panic("all of a new pass's exits are to come")
-  Timeline { score: Frozen.of(score), seed, mood, settled: start, planned }
+  Timeline { score: Frozen.of(score), seed, opening: first, mood, settled: start, planned }
 }
 
 // Drops the planned change, and plans one for this mood.
@@ -125,7 +129,7 @@ pub fn Timeline.head_for(edit self, mood: Size) {
   claim never panics
 
   // **What's final stands.**
-  claim @settled == old @settled, @planned.from == old @planned.from
+  claim @settled == old @settled, @planned.from == old @planned.from, @history == old @history
   claim @mood == mood
 
   @planned =

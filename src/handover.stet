@@ -1,0 +1,58 @@
+// The terms that the exports' claims use for a list of instructions. Nothing here is run.
+
+import ./instructions { Instruction, carry_out, is_about_segment }
+import ./score { Score }
+import ./timeline { Change, Timeline }
+
+pub spec fn begin_from(instructions: [Instruction], horizon: Int) -> Bool {
+  every instruction in instructions { instruction.at() >= horizon }
+}
+
+// The timeline only grew, and the mixer is told of each new change exactly once, and of no other.
+// So what's claimed of a Timeline's history is true of what's heard.
+pub spec fn tell_all(was: Timeline, now: Timeline, instructions: [Instruction]) -> Bool {
+  identical(now.score, was.score)
+    and (every hold in was.holds { now.holds.has(hold) })
+    and now.history.size >= was.history.size
+    and now.history[..was.history.size] == was.history
+    and carry_out(now.score, now.history[was.history.size..], instructions.filter(is_about_segment))
+}
+
+pub proof fn tell_in_turn(
+  a: Timeline,
+  b: Timeline,
+  c: Timeline,
+  first: [Instruction],
+  second: [Instruction],
+) {
+  require tell_all(a, b, first), tell_all(b, c, second)
+  claim tell_all(a, c, first + second)
+
+  spec earlier = b.history[a.history.size..]
+  spec later = c.history[b.history.size..]
+  prove c.history[a.history.size..] == earlier + later
+  prove (first + second).filter(is_about_segment)
+    == first.filter(is_about_segment) + second.filter(is_about_segment)
+  carry_out_both(
+    c.score,
+    earlier,
+    later,
+    first.filter(is_about_segment),
+    second.filter(is_about_segment),
+  )
+}
+
+proof fn carry_out_both(
+  score: Score,
+  earlier: [Change],
+  later: [Change],
+  first: [Instruction],
+  second: [Instruction],
+) {
+  require carry_out(score, earlier, first), carry_out(score, later, second)
+  claim carry_out(score, earlier + later, first + second)
+}
+
+pub spec fn has_no_flourish(instructions: [Instruction]) -> Bool {
+  every instruction in instructions { instruction is not :play_flourish(_) }
+}
