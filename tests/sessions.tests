@@ -1,0 +1,151 @@
+// Makes up scores, and games that are played to them.
+
+import json
+import random { Rng }
+import /segue { Planner, Settings, load_score }
+import /src/instructions { Instruction }
+import /src/score { Flourish, Grid, Layer, Reward }
+import /src/score_file { ExitEntry, ScoreFile, SegmentEntry }
+import /src/tempo { Bpm }
+
+pub const moods: List<Text> = ["calm", "tense", "won"]
+const keys: List<Text> = ["D", "A"]
+const tempos: List<Bpm> = [90, 110, 120, 132.5]
+
+fn any_of<T: Copy>(edit rng: Rng, items: [T]) -> T { items[rng.below(items.size)] }
+
+fn some_moods(edit rng: Rng) -> List<Text> { moods.filter(_ => rng.below(4) == 0) }
+
+// Each segment can lead to the next, and the first three have a mood each, so the score is valid.
+pub fn make_score(seed: u64) -> ScoreFile {
+  var rng = random.new(seed)
+  count = rng.between(3, 8)
+  segments = List.filled_by(count, index => make_segment(edit rng, index, count))
+  layers = List.filled_by(2, i => {
+    Layer { name: "layer {i}", moods: some_moods(edit rng), fade_beats: u8(rng.below(6)) }
+  })
+
+  rewards = List.filled_by(2, i => make_reward(edit rng, "reward {i}"))
+  ScoreFile { sample_rate: 1000, moods, layers, segments, rewards }
+}
+
+fn make_segment(edit rng: Rng, index: Int, count: Int) -> SegmentEntry {
+  bars = u16(rng.between(1, 3))
+  beats_per_bar = u8(rng.between(2, 5))
+
+  var exits = List<ExitEntry>()
+  for to in 0..count {
+    beats = List.filled_by(Int(bars) * beats_per_bar - 1, i => i + 1).filter(_ => rng.below(8) == 0)
+    reaches_end = to == (index + 1) % count or rng.below(3) == 0
+    if beats.is_empty() and not reaches_end { continue }
+    exits.push(ExitEntry {
+      after_bars: if reaches_end { [bars] } else { [] },
+      after_beats: beats.map(beat => u16(beat)),
+      to: ["segment {to}"],
+      fade_beats: any_of(edit rng, [u8(0), 0, 1, 9]),
+    })
+  }
+
+  SegmentEntry {
+    name: "segment {index}",
+    key: if index < 2 { keys[index] } else { any_of(edit rng, keys) },
+    moods: if index < 3 { [moods[index]] } else { some_moods(edit rng) },
+    bpm: any_of(edit rng, tempos),
+    beats_per_bar,
+    bars,
+    // The shortest beat is 452 samples and a bit.
+    lead_in_samples: any_of(edit rng, [0, 1, 200, 452]),
+    variations: List.filled_by(rng.between(1, 3), i => "clip {index}.{i}"),
+    exits,
+  }
+}
+
+fn make_reward(edit rng: Rng, name: Str) -> Reward {
+  flourishes = List.filled_by(rng.between(1, 4), i => {
+    lead_in_samples = any_of(edit rng, [0, 100, 700])
+    length_samples = lead_in_samples + any_of(edit rng, [1, 500, 2500])
+    Flourish { clip: "{name}.{i}", key: any_of(edit rng, keys), lead_in_samples, length_samples }
+  })
+
+  lands_on = any_of(edit rng, Grid.all)
+  Reward { name, lands_on, max_wait_beats: u8(rng.between(1, 10)), flourishes }
+}
+
+pub type Report = position | mood(Text) | reward(Text)
+pub data Call { now: Int, report: Report }
+
+// The first call starts the music. The last leaves time for any route to be played.
+pub fn make_calls(seed: u64) -> List<Call> {
+  var rng = random.stream(seed, 1)
+  var now = any_of(edit rng, [0, 12_345, 1 << 40])
+  var calls: List<Call> = [Call { now, report: :mood(any_of(edit rng, moods)) }]
+  for _ in 0..rng.below(60) {
+    now += any_of(edit rng, [0, 1, 16, 250, 500, 1000, 2000, 15_000])
+    report: Report = match rng.below(4) {
+      0 => :position
+      1 => :mood(any_of(edit rng, moods))
+      else => :reward("reward {rng.below(2)}")
+    }
+
+    calls.push(Call { now, report })
+  }
+
+  calls + [Call { now: now + 120_000, report: :position }]
+}
+
+// A call, the first sample beyond its lookahead, and what it returned.
+pub data Answer { report: Report, horizon: Int, instructions: List<Instruction> }
+
+pub fn play(file: ScoreFile, calls: [Call], seed: u64) -> List<Answer> {
+  settings = Settings { lookahead: [u32(0), 100, 5000][Int(seed % 3)], seed }
+  :mood(mood) = calls[0].report else panic("the first call has a mood")
+  started = Planner.start(load_score(json.encode(file)), settings, calls[0].now, mood)
+
+  var planner = started.0, answers = List<Answer>()
+  for i, call in calls {
+    instructions = match call.report {
+      :mood(_) if i == 0 => started.1
+      :mood(name) => planner.set_mood(call.now, name)
+      :reward(name) => planner.reward(call.now, name)
+      :position => planner.advance(call.now)
+    }
+
+    answers.push(Answer {
+      report: call.report,
+      horizon: call.now + settings.lookahead,
+      instructions,
+    })
+  }
+
+  answers
+}
+
+fn all_heard(answers: [Answer]) -> List<Instruction> {
+  answers.flat_map(answer => answer.instructions).sorted_by(instruction => instruction.at())
+}
+
+test "no instruction lands inside a lookahead that was already reported" (seed: u64) {
+  answers = play(make_score(seed), make_calls(seed), seed)
+  for i in 1..answers.size {
+    expect answers[i].instructions.all(instruction => instruction.at() >= answers[i - 1].horizon)
+  }
+}
+
+test "extra calls, and moods that are taken back at once, change nothing" (seed: u64) {
+  calls = make_calls(seed)
+  var rng = random.stream(seed, 2), busy = List<Call>(), mood = calls[0].report
+  for i, call in calls[..calls.size - 1] {
+    busy.push(call)
+    if call.report is :mood(_) { mood = call.report }
+
+    now = rng.between(call.now, calls[i + 1].now)
+    busy.push(Call { now, report: :position })
+    busy.push(Call { now, report: :mood(any_of(edit rng, moods)) })
+    busy.push(Call { now, report: mood })
+  }
+
+  busy.push(calls[calls.size - 1])
+  quiet = all_heard(play(make_score(seed), calls, seed))
+  noisy = all_heard(play(make_score(seed), busy, seed))
+  expect quiet.size == noisy.size and quiet.all(instruction => noisy.has(instruction))
+}
