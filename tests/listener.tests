@@ -1,0 +1,227 @@
+// Listens to what a mixer would play, and holds it against the composer's file. It works from the
+// rules in README.md, with exact fractions, and shares no logic with the planner.
+
+import ./sessions { Answer, make_calls, make_score, play }
+import /src/instructions { FadeLayer, PlayFlourish, StartSegment, StopSegment }
+import /src/score_file { ScoreFile, SegmentEntry }
+
+// With this many parts in a sample, a beat at each of the made-up tempos is a whole number of them.
+const parts = 3 * 11 * 53
+
+fn beat_parts(segment: SegmentEntry) -> Int {
+  expect 60_000_000 * parts % segment.bpm.units == 0
+  60_000_000 * parts / segment.bpm.units
+}
+
+data Way { beats: Int, to: SegmentEntry, fade_beats: Int }
+
+fn ways_out(file: ScoreFile, segment: SegmentEntry) -> List<Way> {
+  var ways = List<Way>()
+  for exit in segment.exits {
+    places = exit.after_bars.map(bars => Int(bars) * segment.beats_per_bar)
+      + exit.after_beats.map(beats => Int(beats))
+    for to in file.segments.filter(other => exit.to.has(other.name)) {
+      for beats in places { ways.push(Way { beats, to, fade_beats: exit.fade_beats }) }
+    }
+  }
+
+  ways
+}
+
+// `downbeat` is in parts. The last voice hasn't been stopped, so its length is the whole segment's.
+data Voice { segment: SegmentEntry, start: StartSegment, downbeat: Int, beats: Int, silent_at: Int }
+
+// A beat's time is in parts, and so is its length.
+data Line { time: Int, length: Int, is_bar: Bool }
+
+data Recording { file: ScoreFile, answers: List<Answer>, voices: List<Voice> }
+
+// Plays a made-up game, and expects each change of segment to be exactly on an allowed exit.
+fn record(seed: u64) -> Recording {
+  file = make_score(seed)
+  answers = play(file, make_calls(seed), seed)
+
+  var starts = List<StartSegment>(), stops = List<StopSegment>()
+  for instruction in answers.flat_map(answer => answer.instructions) {
+    if instruction is :start_segment(start) { starts.push(start) }
+    if instruction is :stop_segment(stop) { stops.push(stop) }
+  }
+
+  expect starts[0].at == answers[0].horizon and stops.size == starts.size - 1
+  var voices = List<Voice>(), downbeat = starts[0].downbeat * parts
+  for i, start in starts {
+    segment = file.segments.first_where(entry => entry.name == start.segment) else panic("unknown")
+    expect start.voice == i and start.at == start.downbeat - segment.lead_in_samples
+    ways = ways_out(file, segment)
+
+    next = starts.get(i + 1) else {
+      // The music hasn't run out.
+      expect ways.any(way => {
+        (downbeat + way.beats * beat_parts(segment)) / parts - way.to.lead_in_samples
+          >= answers[answers.size - 1].horizon
+      })
+
+      beats = Int(segment.bars) * segment.beats_per_bar
+      voices.push(Voice { segment, start, downbeat, beats, silent_at: Int.max_value() })
+      break
+    }
+
+    way = ways.first_where(each => {
+      each.to.name == next.segment
+        and (downbeat + each.beats * beat_parts(segment)) / parts == next.downbeat
+    }) else panic("voice {i} isn't left by an exit")
+
+    silent_at = (downbeat + (way.beats + way.fade_beats) * beat_parts(segment)) / parts
+    expect stops[i]
+      == StopSegment { at: next.downbeat, samples: silent_at - next.downbeat, voice: i }
+    voices.push(Voice { segment, start, downbeat, beats: way.beats, silent_at })
+    downbeat += way.beats * beat_parts(segment)
+  }
+
+  Recording { file, answers, voices }
+}
+
+fn Recording.lines(self) -> List<Line> {
+  @voices.flat_map(voice => {
+    length = beat_parts(voice.segment)
+    List.filled_by(voice.beats, beat => Line {
+      time: voice.downbeat + beat * length,
+      length,
+      is_bar: beat % voice.segment.beats_per_bar == 0,
+    })
+  })
+}
+
+// Returns the last mood that was reported in time for this sample.
+fn Recording.mood_at(self, sample: Int) -> Text {
+  answer = @answers.last_where(each => each.report is :mood(_) and each.horizon <= sample)
+  :mood(mood) = answer?.report else panic("the music starts in a mood")
+  mood
+}
+
+fn flourish_of(answer: Answer) -> PlayFlourish? {
+  :play_flourish(played) = answer.instructions.last() else return none
+  played
+}
+
+test "no segment has the same variation twice running, unless it has only one" (seed: u64) {
+  var latest = Map<Text, Text>()
+  for voice in record(seed).voices {
+    expect voice.segment.variations.has(voice.start.clip)
+    if latest.get(voice.segment.name) == voice.start.clip {
+      expect voice.segment.variations.size == 1
+    }
+
+    latest[voice.segment.name] = voice.start.clip
+  }
+}
+
+test "on each bar line, the layers follow the last mood that came in time" (seed: u64) {
+  recording = record(seed)
+  start = recording.answers[0].horizon
+  for layer in recording.file.layers {
+    var is_on = recording.answers[0].report is :mood(mood) and layer.moods.has(mood)
+    var expected = List<FadeLayer>()
+    if is_on {
+      expected.push(FadeLayer { at: start, samples: 0, layer: layer.name, is_on })
+    }
+
+    for bar in recording.lines().filter(line => line.is_bar) {
+      at = bar.time / parts
+      if layer.moods.has(recording.mood_at(at)) == is_on { continue }
+      is_on = not is_on
+      samples = (bar.time + layer.fade_beats * bar.length) / parts - at
+      expected.push(FadeLayer { at, samples, layer: layer.name, is_on })
+    }
+
+    fades = recording.answers.flat_map(answer => answer.instructions).filter_map(instruction => {
+      if instruction is :fade_layer(fade) and fade.layer == layer.name { fade } else { none }
+    })
+
+    expect fades == expected
+  }
+}
+
+// Returns how many flourishes it heard.
+fn check_flourishes(recording: Recording) -> Int {
+  lines = recording.lines()
+  var count = 0, free_at = Map<Text, Int>()
+  for answer in recording.answers {
+    played = flourish_of(answer) else continue
+    reward = recording.file.rewards.first_where(each => answer.report == :reward(each.name))
+      else panic("a flourish answers a reward")
+    flourish = reward.flourishes.first_where(each => each.clip == played.clip) else panic("unknown")
+    end = played.at + flourish.length_samples
+
+    expect played.at >= answer.horizon and played.at >= (free_at.get(reward.name) else 0)
+    expect played.lands_at == played.at + flourish.lead_in_samples
+    expect lines
+      .filter(line => line.time / parts >= answer.horizon)
+      .first_items(reward.max_wait_beats)
+      .any(
+        line => line.time / parts == played.lands_at and (line.is_bar or reward.lands_on is :beat)
+      )
+
+    under = recording.voices.filter(voice => voice.start.at < end and played.at < voice.silent_at)
+    expect not under.is_empty() and under.all(voice => voice.segment.key == flourish.key)
+    free_at[reward.name] = end
+    count += 1
+  }
+
+  count
+}
+
+test "a flourish lands soon, on its grid, and only over music in its key" (seed: u64) {
+  _ = check_flourishes(record(seed))
+}
+
+test "the made-up games do have flourishes to check" {
+  expect List.filled_by(20, seed => check_flourishes(record(u64(seed)))).sum() >= 100
+}
+
+// Returns the fewest parts from the segment's downbeat to one in the mood.
+fn soonest(file: ScoreFile, segment: SegmentEntry, mood: Str) -> Int {
+  var best = Map.of_pairs([(segment.name, 0)])
+  for _ in file.segments {
+    for from in file.segments {
+      time = best.get(from.name) else continue
+      for way in ways_out(file, from) {
+        arrival = time + way.beats * beat_parts(from)
+        best[way.to.name] = min(arrival, best.get(way.to.name) else arrival)
+      }
+    }
+  }
+
+  file.segments.filter(to => to.moods.has(mood)).filter_map(to => best.get(to.name)).min()
+    else panic("every mood can be reached")
+}
+
+test "the last mood is reached by the quickest route that it wasn't too late for" (seed: u64) {
+  recording = record(seed)
+  last = recording.answers.find_last_where(answer => answer.report is :mood(_)) else panic("none")
+  mood = recording.mood_at(Int.max_value())
+
+  // It's too late for the lookahead, and for as long as a flourish has been promised.
+  var free_from = recording.answers[last].horizon
+  for played in recording.answers[..last].filter_map(flourish_of) {
+    free_from = max(free_from, played.at + played.samples)
+  }
+
+  current = recording.voices.find_last_where(voice => voice.start.at < free_from) else 0
+  from = recording.voices[current]
+  if from.segment.moods.has(mood) { return }
+
+  best = ways_out(recording.file, from.segment)
+      .filter_map(way => {
+        exit = from.downbeat + way.beats * beat_parts(from.segment)
+        if exit / parts - way.to.lead_in_samples < free_from { return none }
+        exit + soonest(recording.file, way.to, mood)
+      })
+      .min()
+    else panic("there's always an exit left")
+
+  // Routes are compared in whole samples, which can lose a part of one for each segment.
+  hops = recording.voices[current..].find_where(voice => voice.segment.moods.has(mood))
+    else panic("the mood is never reached")
+  expect best <= recording.voices[current + hops].downbeat < best + hops * parts
+}
