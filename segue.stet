@@ -19,6 +19,10 @@ import ./src/variety { Variety }
 // That's over 700 years at 48 kHz.
 export const max_position = 1 << 50
 
+// How far the position may move in one call, which is about a day at 48 kHz. Every loop in between
+// is returned, so a wild position would otherwise use up the game's memory.
+export const max_step = 1 << 32
+
 type Position = Int where 0 <= it <= max_position
 
 pub data Settings {
@@ -30,7 +34,12 @@ pub data Settings {
 }
 
 // Why a call was refused. A refused call changes nothing.
-pub type Refusal = unknown_mood | unknown_reward | position_out_of_range | position_went_back
+pub type Refusal =
+  | unknown_mood
+  | unknown_reward
+  | position_out_of_range
+  | position_went_back
+  | position_jumped
 
 pub type Planner {
   timeline: Timeline,
@@ -87,7 +96,7 @@ export fn Planner.start(
 
 // Reports the position. Call it every frame.
 export fn Planner.advance(edit self, now: Int) -> List<Instruction> fails Refusal {
-  claim fails == not (old @position <= now <= max_position)
+  claim fails == not (old @position <= now <= min(old @position + max_step, max_position))
   claim if fails { identical(self, old self) }
   claim if succeeds { @position == now and @lookahead == old @lookahead }
   claim @timeline.mood == old @timeline.mood, identical(@timeline.score, old @timeline.score)
@@ -100,6 +109,7 @@ export fn Planner.advance(edit self, now: Int) -> List<Instruction> fails Refusa
 
   position = Position.of(now) else fail :position_out_of_range
   if position < @position { fail :position_went_back }
+  if position - @position > max_step { fail :position_jumped }
 
   changes = @timeline.settle(position + @lookahead)
   var due = cue_changes(@timeline.score, changes, edit @variety)

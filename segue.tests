@@ -55,6 +55,7 @@ test "a bad report is refused, and loses nothing" {
   _ = planner.advance(50)
   expect planner.advance(49) fails :position_went_back
   expect planner.advance(each(-1, max_position + 1)) fails :position_out_of_range
+  expect planner.advance(each(51 + max_step, max_position)) fails :position_jumped
   expect planner.set_mood(9000, "sad") fails :unknown_mood
   expect planner.set_mood(49, "tense") fails :position_went_back
   expect describe(planner.advance(8001)) == ["8100 start garden as 1", "8100 stop 0 over 0"]
@@ -166,4 +167,15 @@ test "a flourish is only repeated if no other fits" {
 
 test "an unknown reward is refused" {
   expect rewarding_planner().reward(0, "coin") fails :unknown_reward
+}
+
+test "the largest position and lookahead leave room for a flourish" {
+  rewards = `"rewards": [{"name": "gem", "max_wait_beats": 255, "flourishes": [`
+    + `{"clip": "gem", "key": "D", "length_samples": 1000}]}], "segments"`
+  score = load_score(garden_json.replace(`"segments"`, rewards))
+  widest = Settings { lookahead: u32.max_value(), seed: u64.max_value() }
+  var planner = Planner.start(score, widest, max_position, "calm").0
+
+  horizon = max_position + Int(widest.lookahead)
+  expect describe(planner.reward(max_position, "gem")) == ["{horizon} play gem on {horizon}"]
 }

@@ -1,5 +1,5 @@
 #!/bin/sh
-# Builds the library, and runs the C++ tests and the demo. It runs in the package's folder.
+# Builds the library, and runs the C++ programs. It runs in the package's folder.
 set -eu
 
 stet build --lib c segue.stet -o dist/c
@@ -19,3 +19,6 @@ dist/tests
 compile demo
 dist/demo hosts/cpp/lanterns.json > dist/demo.txt
 diff hosts/cpp/demo.txt dist/demo.txt
+
+compile scale
+dist/scale

@@ -61,6 +61,7 @@ struct Refused : std::runtime_error {
       case segue_Refusal_unknown_reward: return "the score has no such reward";
       case segue_Refusal_position_out_of_range: return "the sample position is out of range";
       case segue_Refusal_position_went_back: return "the sample position went back";
+      case segue_Refusal_position_jumped: return "the sample position moved by over segue_max_step";
     }
     return "the call was refused";
   }

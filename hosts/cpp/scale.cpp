@@ -1,0 +1,69 @@
+// Runs a score far larger than a game's, and a stall far longer than a game's, and prints the times.
+#include <chrono>
+#include <cstdlib>
+#include <iostream>
+#include <sstream>
+
+#include "segue.hpp"
+
+constexpr int segments = 10'000, moods = 100;
+constexpr int64_t second = 48'000, frame = second / 60, day = 24 * 3600 * second;
+
+// Each segment lasts 8 seconds. It can loop, or go to three others at any bar.
+static std::string large_score() {
+  std::ostringstream json;
+  json << R"({"sample_rate": 48000, "moods": [)";
+  for (int i = 0; i < moods; i++) json << (i ? "," : "") << "\"m" << i << '"';
+  json << R"(], "layers": [{"name": "drum", "moods": ["m1", "m2"]}], "rewards": [{"name": "gem",
+    "flourishes": [{"clip": "ting", "key": "D", "length_samples": 30000}]}], "segments": [)";
+
+  for (int i = 0; i < segments; i++) {
+    json << (i ? "," : "") << R"({"name": "s)" << i << R"(", "key": ")" << (i % 3 ? 'D' : 'A')
+         << R"(", "moods": ["m)" << i % moods << R"("], "bpm": 120, "bars": 4,
+            "variations": ["a", "b"], "stems": {"drum": "c"},
+            "exits": [{"after_bars": [4], "to": ["s)" << i << R"("]},
+                      {"after_bars": [1, 2, 3, 4], "to": ["s)" << (i + 1) % segments << R"(", "s)"
+         << (i + 37) % segments << R"(", "s)" << (i + 1009) % segments << R"("]}]})";
+  }
+  json << "]}";
+  return json.str();
+}
+
+struct CountingMixer : segue::Mixer {
+  void start_segment(const segue_StartSegment &) override { starts++; }
+  void stop_segment(const segue_StopSegment &) override { stops++; }
+  void fade_layer(const segue_FadeLayer &) override { fades++; }
+  void play_flourish(const segue_PlayFlourish &) override { flourishes++; }
+  int64_t starts = 0, stops = 0, fades = 0, flourishes = 0;
+};
+
+static void finish(const char *job, bool is_right) {
+  using Clock = std::chrono::steady_clock;
+  static Clock::time_point last = Clock::now();
+  Clock::time_point now = Clock::now();
+  std::cout << job << ": " << std::chrono::duration<double>(now - last).count() << " s"
+            << (is_right ? "\n" : ", FAILED\n");
+  last = now;
+  if (!is_right) std::exit(1);
+}
+
+int main() {
+  std::string json = large_score();
+  finish("begin", true);
+
+  CountingMixer mixer;
+  segue::Planner planner(segue::Score(json), mixer, {second / 10, 1}, 0, "m0");
+  finish("load 10,000 segments", mixer.starts == 1);
+
+  for (int64_t now = 0; now < 365 * day; now += segue_max_step) planner.advance(now);
+  planner.advance(365 * day);
+  finish("skip a year in the largest steps", mixer.starts == 365 * day / (8 * second));
+
+  for (int64_t now = 365 * day; now < 366 * day; now += frame) {
+    planner.advance(now);
+    if (now % (20 * second) == 0) planner.set_mood(now, "m" + std::to_string(now / second % 97));
+    if (now % second == 0) planner.reward(now, "gem");
+  }
+  finish("play a day at 60 frames a second",
+         mixer.stops == mixer.starts - 1 && mixer.fades > 0 && mixer.flourishes > 10'000);
+}
