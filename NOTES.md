@@ -20,4 +20,23 @@ SPEC.md is a short brief, so these were decided here. The owner may want them ot
 4. A flourish is never heard over music in another key, be it a lead-in or a fading tail.
 5. The music heads for the mood that the game reported last, by the quickest route. A change that
    was overtaken in time is never heard.
-6. I don't hear the same variation twice running, where the composer wrote another.
+6. I don't hear the same variation twice running, where the composer wrote another that fits.
+
+## Other rules
+- The position starts anywhere from 0 to 2^50, never goes back, and moves by at most 2^32 samples in
+  a call. To seek, or after the mixer's counter is reset, start a new planner.
+- There's no call to stop. The game fades its mixer, or the composer writes a silent segment.
+- A position is the sample that the exact moment falls in, so it's rounded down.
+- Routes are timed in whole samples, so one may lose to another by under a sample for each segment.
+  Of equally quick routes, the one that leaves first is taken.
+- Between equally good exits, another segment is preferred to a repeat, and then the seed decides.
+- A segment that suits the mood, but has no exit left that stays in it, plays to its last exit. The
+  music then comes back by the quickest route.
+- An exit in the middle of a bar begins a new bar.
+- Layers follow the reported mood at once, without waiting for the music to get there.
+- One reward's flourishes never overlap each other, but those of different rewards may.
+- A reward's last flourish is repeated only if it's the reward's only one in that key, or if no other
+  fits within the wait.
+- Names are compared byte for byte, so the game and the score have to encode accents the same way.
+- A score is also refused for a name that's unknown or listed twice, a repeated exit, an exit 2^32
+  samples or more into its segment, or a flourish in a key that no segment has.
