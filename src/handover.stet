@@ -27,30 +27,6 @@ pub proof fn tell_in_turn(
 ) {
   require tell_all(a, b, first), tell_all(b, c, second)
   claim tell_all(a, c, first + second)
-
-  spec earlier = b.history[a.history.size..]
-  spec later = c.history[b.history.size..]
-  prove c.history[a.history.size..] == earlier + later
-  prove (first + second).filter(is_about_segment)
-    == first.filter(is_about_segment) + second.filter(is_about_segment)
-  carry_out_both(
-    c.score,
-    earlier,
-    later,
-    first.filter(is_about_segment),
-    second.filter(is_about_segment),
-  )
-}
-
-proof fn carry_out_both(
-  score: Score,
-  earlier: [Change],
-  later: [Change],
-  first: [Instruction],
-  second: [Instruction],
-) {
-  require carry_out(score, earlier, first), carry_out(score, later, second)
-  claim carry_out(score, earlier + later, first + second)
 }
 
 pub spec fn has_no_flourish(instructions: [Instruction]) -> Bool {

@@ -44,10 +44,10 @@ pub proof fn beats_never_drift(rate: SampleRate, bpm: Bpm, start: Size, beats: S
   spec exact = beats * 60_000 * rate
   spec sample = exact / bpm.units
 
-  // The excess of all the beats together is too small to reach the next sample.
+  // Each beat's rounding adds a little excess.
   spec excess = beat_length(rate, bpm) * bpm.units - 60_000 * rate * ticks_per_sample
-  prove time * bpm.units == exact * ticks_per_sample + beats * excess
+
+  // The excess of all the beats together is too small to reach the next sample.
   prove 0 <= beats * excess < ticks_per_sample
-  prove sample * bpm.units <= exact < (sample + 1) * bpm.units
   prove sample * ticks_per_sample <= time < (sample + 1) * ticks_per_sample
 }
