@@ -78,12 +78,14 @@ These are proved, for every loaded score and every series of calls:
   mixer gets one start and one stop for each such change, with the lead-in and the fade in their
   places. There is always an exit left to take.
 - **No drift.** Each downbeat is a whole number of beats after the last, and a beat's length is
-  right to 2^-64 of a sample. At one tempo, that gives the exact sample for a trillion beats.
+  right to 2^-64 of a sample. If the tempo never changes, that gives the exact sample for a trillion
+  beats. Music that changes tempo is tested to be exact for a month.
 - **The lookahead.** No call returns an instruction that falls inside an earlier call's lookahead,
   or undoes a change of segment. Every segment that starts inside the lookahead has been handed over.
 - **Keys.** For all of a flourish's length, every segment that can be heard is in its key. That
   includes lead-ins, fading tails, and changes that are planned later.
-- A refused call changes nothing, and no index or sum can overflow.
+- A running planner refuses only an unknown name or a bad position, and then changes nothing. No
+  index or sum in Segue's own code can overflow.
 
 These are only tested, mostly on made-up scores and games that are checked with exact fractions:
 - The route is the quickest, and an overtaken change leaves no trace.

@@ -12,7 +12,7 @@ import ./src/instructions { Instruction, cue_changes, cue_start, is_about_segmen
 import ./src/layers
 import ./src/score { BadScore, Samples, Score }
 import ./src/score_file
-import ./src/tempo { sample_at }
+import ./src/tempo { sample_at, ticks_per_sample }
 import ./src/timeline { Horizon, Timeline }
 import ./src/variety { Variety }
 
@@ -53,6 +53,7 @@ pub type Planner {
   claim @layered_mood < @timeline.score.moods.size, @timeline.forgotten <= @position + @lookahead
   // **Nothing that's inside the lookahead is still undecided.**
   claim @timeline.settled >= @position + @lookahead
+  claim every method { @lookahead == old @lookahead and @position >= old @position }
 
 // Reads and checks a composer's score, which is JSON in UTF-8.
 export fn load_score(source: [u8]) -> Score fails BadScore { score_file.parse(source) }
@@ -69,6 +70,10 @@ export fn Planner.start(
     result.1.last() is some(last)
       and starts(score, timeline.opening, last)
       and last.at() == now + settings.lookahead
+      and timeline.opening.downbeat % ticks_per_sample == 0
+      and result.1[..result.1.size - 1].all(instruction => instruction is :fade_layer(_))
+      and result.0.position == now
+      and result.0.lookahead == settings.lookahead
       and timeline.history.is_empty()
       and identical(timeline.score, score)
   }
@@ -96,9 +101,9 @@ export fn Planner.start(
 
 // Reports the position. Call it every frame.
 export fn Planner.advance(edit self, now: Int) -> List<Instruction> fails Refusal {
-  claim fails == not (old @position <= now <= min(old @position + max_step, max_position))
+  claim succeeds == may_follow(old @position, now)
   claim if fails { identical(self, old self) }
-  claim if succeeds { @position == now and @lookahead == old @lookahead }
+  claim if succeeds { @position == now }
   claim @timeline.mood == old @timeline.mood, identical(@timeline.score, old @timeline.score)
 
   // **What the mixer was told stands.**
@@ -136,6 +141,9 @@ fn Planner.fade_layers(edit self, new_horizon: Size) -> List<Instruction> {
 
 // Reports a mood, which takes the place of any that the music was still heading for.
 export fn Planner.set_mood(edit self, now: Int, mood: [u8]) -> List<Instruction> fails Refusal {
+  claim succeeds
+    == (may_follow(old @position, now)
+      and @timeline.score.moods.any(each => each.name.bytes == mood))
   claim if fails { identical(self, old self) }
   claim if succeeds { @timeline.score.moods[@timeline.mood].name.bytes == mood }
 
@@ -155,6 +163,9 @@ export fn Planner.set_mood(edit self, now: Int, mood: [u8]) -> List<Instruction>
 
 // Reports a reward. The result ends with its flourish, unless none fits soon enough.
 export fn Planner.reward(edit self, now: Int, name: [u8]) -> List<Instruction> fails Refusal {
+  claim succeeds
+    == (may_follow(old @position, now)
+      and @timeline.score.rewards.any(each => each.name.bytes == name))
   claim if fails { identical(self, old self) }
   claim @timeline.mood == old @timeline.mood
 
@@ -191,6 +202,10 @@ export fn Planner.reward(edit self, now: Int, name: [u8]) -> List<Instruction> f
 
 // Returns the first sample beyond the lookahead.
 fn Planner.horizon(self) -> Horizon { @position + @lookahead }
+
+spec fn may_follow(position: Int, now: Int) -> Bool {
+  position <= now <= min(position + max_step, max_position)
+}
 
 // A name comes in as bytes, so that one that isn't UTF-8 is refused, and doesn't end the game.
 fn find_mood(score: Score, name: [u8]) -> Size fails Refusal {
