@@ -84,7 +84,8 @@ class SEGUE_VISIBLE Score {
 };
 
 // What the game's mixer implements. It queues each instruction, and carries it out at its `at`.
-// It has to copy any text that it keeps, and mustn't call the planner.
+// It has to copy any text that it keeps. It mustn't call the planner, or throw, which would lose
+// the rest of that call's instructions.
 struct Mixer {
   virtual ~Mixer() = default;
   virtual void start_segment(const segue_StartSegment &) = 0;
