@@ -165,6 +165,37 @@ test "a flourish is only repeated if no other fits" {
   expect planner.combo(48_000) == "short" and planner.combo(48_000) == "short"
 }
 
+test "a reward's only flourish in a key is repeated at once, though another key is coming" {
+  var planner = rewarding_planner()
+  _ = planner.set_mood(0, "tense")
+  expect describe(planner.reward(400, "gem")) == ["500 play gem_d on 600"]
+
+  // The other one would fit on 6100, which is within the wait.
+  expect describe(planner.reward(4400, "gem")).last() == "4500 play gem_d on 4600"
+}
+
+test "a flourish waits for as many beats as its reward allows, and no more" {
+  wait = each(1, 8, 9, 255)
+  is_too_long = each(false, true)
+
+  // This lead-in just fits before the last beat of the wait.
+  lead_in = (wait - 1) * 500 + if is_too_long { 1 } else { 0 }
+  rewards = `"rewards": [{"name": "gem", "max_wait_beats": WAIT, "flourishes": [`
+    + `{"clip": "gem", "key": "D", "lead_in_samples": LEAD, "length_samples": 200000}]}], "segments"`
+  source = garden_json
+    .replace(`"segments"`, rewards)
+    .replace("WAIT", "{wait}")
+    .replace("LEAD", "{lead_in}")
+
+  var planner = Planner.start(load_score(source), settings, 0, "calm").0
+  answer = describe(planner.reward(0, "gem"))
+  if is_too_long {
+    expect answer.is_empty()
+  } else {
+    expect answer.last() == "100 play gem on {100 + lead_in}"
+  }
+}
+
 test "an unknown reward is refused" {
   expect rewarding_planner().reward(0, "coin") fails :unknown_reward
 }

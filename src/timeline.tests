@@ -46,6 +46,37 @@ test "a route may cross another mood" {
   expect timeline.play(8000) == ["rise 3750 4000", "chase 5600 6000", "fanfare 7600 7600"]
 }
 
+test "of equally quick routes, the one that leaves first is taken" (seed: u64) {
+  // Either bridge gets to the chase after five bars.
+  tied = garden_json
+    .replace(`["garden", "slow_rise"]`, `["garden", "rise"]`)
+    .replace(`[2, 4], "to": ["rise"]`, `[2], "to": ["slow_rise"]`)
+  var timeline = Timeline(score_file.parse(tied), calm, 0, seed)
+  timeline.head_for(tense)
+  expect timeline.play(10_000) == ["slow_rise 4000 4000", "chase 9600 10000"]
+}
+
+test "music that has to leave its mood plays to the last exit, and hurries back" (seed: u64) {
+  no_loop = garden_json.replace(`{"after_bars": [2], "to": ["chase"]},`, "")
+  var timeline = Timeline(score_file.parse(no_loop), tense, 0, seed)
+  expect timeline.play(9600) == ["garden 3600 3600", "rise 7350 7600", "chase 9200 9600"]
+}
+
+test "the seed decides between exits that are equally good" {
+  tied = garden_json
+    .replace(`"bars": 3`, `"bars": 1`)
+    .replace(`[3], "to": ["chase"]`, `[1], "to": ["chase"]`)
+    .replace(`[2, 4], "to": ["rise"]`, `[4], "to": ["rise"]`)
+  var bridges = Set<Text>()
+  for seed in 0..20 {
+    var timeline = Timeline(score_file.parse(tied), calm, 0, u64(seed))
+    timeline.head_for(tense)
+    bridges.extend(timeline.play(8001))
+  }
+
+  expect bridges.keys().sorted() == ["rise 7750 8000", "slow_rise 8000 8000"]
+}
+
 test "a change that's overtaken in time is dropped" {
   var timeline = Timeline(garden(), calm, 0, 1)
   timeline.head_for(tense)
