@@ -5,12 +5,17 @@ import ./sessions { Answer, make_calls, make_score, play }
 import /src/instructions { FadeLayer, PlayFlourish, StartSegment, StopSegment }
 import /src/score_file { ScoreFile, SegmentEntry }
 
-// With this many parts in a sample, a beat at each of the made-up tempos is a whole number of them.
-const parts = 3 * 11 * 53
+// With this many parts in a sample, a beat at each of the score's tempos is a whole number of them.
+fn parts_per_sample(file: ScoreFile) -> i128 {
+  var parts = 1
+  for segment in file.segments { parts *= segment.bpm.units / parts.gcd(segment.bpm.units) }
+  parts
+}
 
-fn beat_parts(segment: SegmentEntry) -> Int {
-  expect 60_000_000 * parts % segment.bpm.units == 0
-  60_000_000 * parts / segment.bpm.units
+fn beat_parts(file: ScoreFile, segment: SegmentEntry) -> i128 {
+  minute = parts_per_sample(file) * 60_000 * file.sample_rate
+  expect minute % segment.bpm.units == 0
+  minute / segment.bpm.units
 }
 
 data Way { beats: Int, to: SegmentEntry, fade_beats: Int }
@@ -29,10 +34,16 @@ fn ways_out(file: ScoreFile, segment: SegmentEntry) -> List<Way> {
 }
 
 // `downbeat` is in parts. The last voice hasn't been stopped, so its length is the whole segment's.
-data Voice { segment: SegmentEntry, start: StartSegment, downbeat: Int, beats: Int, silent_at: Int }
+data Voice {
+  segment: SegmentEntry,
+  start: StartSegment,
+  downbeat: i128,
+  beats: Int,
+  silent_at: Int,
+}
 
 // A beat's time is in parts, and so is its length.
-data Line { time: Int, length: Int, is_bar: Bool }
+data Line { time: i128, length: i128, is_bar: Bool }
 
 data Recording { file: ScoreFile, answers: List<Answer>, voices: List<Voice> }
 
@@ -40,6 +51,7 @@ data Recording { file: ScoreFile, answers: List<Answer>, voices: List<Voice> }
 fn record(seed: u64) -> Recording {
   file = make_score(seed)
   answers = play(file, make_calls(seed), seed)
+  parts = parts_per_sample(file)
 
   var starts = List<StartSegment>(), stops = List<StopSegment>()
   for instruction in answers.flat_map(answer => answer.instructions) {
@@ -52,12 +64,15 @@ fn record(seed: u64) -> Recording {
   for i, start in starts {
     segment = file.segments.first_where(entry => entry.name == start.segment) else panic("unknown")
     expect start.voice == i and start.at == start.downbeat - segment.lead_in_samples
+    expect start.stems.map(stem => (stem.layer, stem.clip))
+      == segment.stems.map((layer, clip) => (copy layer, copy clip))
     ways = ways_out(file, segment)
+    beat = beat_parts(file, segment)
 
     next = starts.get(i + 1) else {
       // The music hasn't run out.
       expect ways.any(way => {
-        (downbeat + way.beats * beat_parts(segment)) / parts - way.to.lead_in_samples
+        (downbeat + way.beats * beat) / parts - way.to.lead_in_samples
           >= answers[answers.size - 1].horizon
       })
 
@@ -67,15 +82,14 @@ fn record(seed: u64) -> Recording {
     }
 
     way = ways.first_where(each => {
-      each.to.name == next.segment
-        and (downbeat + each.beats * beat_parts(segment)) / parts == next.downbeat
+      each.to.name == next.segment and (downbeat + each.beats * beat) / parts == next.downbeat
     }) else panic("voice {i} isn't left by an exit")
 
-    silent_at = (downbeat + (way.beats + way.fade_beats) * beat_parts(segment)) / parts
+    silent_at = Int((downbeat + (way.beats + way.fade_beats) * beat) / parts)
     expect stops[i]
       == StopSegment { at: next.downbeat, samples: silent_at - next.downbeat, voice: i }
     voices.push(Voice { segment, start, downbeat, beats: way.beats, silent_at })
-    downbeat += way.beats * beat_parts(segment)
+    downbeat += way.beats * beat
   }
 
   Recording { file, answers, voices }
@@ -83,7 +97,7 @@ fn record(seed: u64) -> Recording {
 
 fn Recording.lines(self) -> List<Line> {
   @voices.flat_map(voice => {
-    length = beat_parts(voice.segment)
+    length = beat_parts(@file, voice.segment)
     List.filled_by(voice.beats, beat => Line {
       time: voice.downbeat + beat * length,
       length,
@@ -104,6 +118,13 @@ fn flourish_of(answer: Answer) -> PlayFlourish? {
   played
 }
 
+test "the music opens with the first segment that suits the first mood" (seed: u64) {
+  recording = record(seed)
+  :mood(mood) = recording.answers[0].report else panic("the music starts in a mood")
+  expect recording.file.segments.first_where(segment => segment.moods.has(mood))?.name
+    == recording.voices[0].segment.name
+}
+
 test "no segment has the same variation twice running, unless it has only one" (seed: u64) {
   var latest = Map<Text, Text>()
   for voice in record(seed).voices {
@@ -118,6 +139,7 @@ test "no segment has the same variation twice running, unless it has only one" (
 
 test "on each bar line, the layers follow the last mood that came in time" (seed: u64) {
   recording = record(seed)
+  parts = parts_per_sample(recording.file)
   start = recording.answers[0].horizon
   for layer in recording.file.layers {
     var is_on = recording.answers[0].report is :mood(mood) and layer.moods.has(mood)
@@ -127,10 +149,10 @@ test "on each bar line, the layers follow the last mood that came in time" (seed
     }
 
     for bar in recording.lines().filter(line => line.is_bar) {
-      at = bar.time / parts
+      at = Int(bar.time / parts)
       if layer.moods.has(recording.mood_at(at)) == is_on { continue }
       is_on = not is_on
-      samples = (bar.time + layer.fade_beats * bar.length) / parts - at
+      samples = Int((bar.time + layer.fade_beats * bar.length) / parts) - at
       expected.push(FadeLayer { at, samples, layer: layer.name, is_on })
     }
 
@@ -144,6 +166,7 @@ test "on each bar line, the layers follow the last mood that came in time" (seed
 
 // Returns how many flourishes it heard.
 fn check_flourishes(recording: Recording) -> Int {
+  parts = parts_per_sample(recording.file)
   lines = recording.lines()
   var count = 0, free_at = Map<Text, Int>()
   for answer in recording.answers {
@@ -180,13 +203,13 @@ test "the made-up games do have flourishes to check" {
 }
 
 // Returns the fewest parts from the segment's downbeat to one in the mood.
-fn soonest(file: ScoreFile, segment: SegmentEntry, mood: Str) -> Int {
-  var best = Map.of_pairs([(segment.name, 0)])
+fn soonest(file: ScoreFile, segment: SegmentEntry, mood: Str) -> i128 {
+  var best = Map.of_pairs([(segment.name, i128(0))])
   for _ in file.segments {
     for from in file.segments {
       time = best.get(from.name) else continue
       for way in ways_out(file, from) {
-        arrival = time + way.beats * beat_parts(from)
+        arrival = time + way.beats * beat_parts(file, from)
         best[way.to.name] = min(arrival, best.get(way.to.name) else arrival)
       }
     }
@@ -198,6 +221,7 @@ fn soonest(file: ScoreFile, segment: SegmentEntry, mood: Str) -> Int {
 
 test "the last mood is reached by the quickest route that it wasn't too late for" (seed: u64) {
   recording = record(seed)
+  parts = parts_per_sample(recording.file)
   last = recording.answers.find_last_where(answer => answer.report is :mood(_)) else panic("none")
   mood = recording.mood_at(Int.max_value())
 
@@ -213,7 +237,7 @@ test "the last mood is reached by the quickest route that it wasn't too late for
 
   best = ways_out(recording.file, from.segment)
       .filter_map(way => {
-        exit = from.downbeat + way.beats * beat_parts(from.segment)
+        exit = from.downbeat + way.beats * beat_parts(recording.file, from.segment)
         if exit / parts - way.to.lead_in_samples < free_from { return none }
         exit + soonest(recording.file, way.to, mood)
       })

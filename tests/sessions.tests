@@ -6,30 +6,53 @@ import /segue { Planner, Settings, load_score }
 import /src/instructions { Instruction }
 import /src/score { Flourish, Grid, Layer, Reward }
 import /src/score_file { ExitEntry, ScoreFile, SegmentEntry }
-import /src/tempo { Bpm }
+import /src/tempo { Bpm, SampleRate, Thousandths }
 
 pub const moods: List<Text> = ["calm", "tense", "won"]
 const keys: List<Text> = ["D", "A"]
-const tempos: List<Bpm> = [90, 110, 120, 132.5]
+
+// Beats at these often fall exactly on a sample, and routes between them often tie.
+const round_tempos: List<Bpm> = [90, 110, 120, 132.5]
 
 fn any_of<T: Copy>(edit rng: Rng, items: [T]) -> T { items[rng.below(items.size)] }
 
 fn some_moods(edit rng: Rng) -> List<Text> { moods.filter(_ => rng.below(4) == 0) }
 
+fn make_sample_rate(seed: u64) -> SampleRate {
+  var rng = random.stream(seed, 3)
+  odd_rate = rng.between(1000, 1_000_000)
+  any_of(edit rng, [1000, 1000, 1000, 44_100, 48_000, 1_000_000, odd_rate])
+}
+
+fn samples(rate: SampleRate, milliseconds: Int) -> Int { milliseconds * rate / 1000 }
+
 // Each segment can lead to the next, and the first three have a mood each, so the score is valid.
 pub fn make_score(seed: u64) -> ScoreFile {
   var rng = random.new(seed)
+  sample_rate = make_sample_rate(seed)
+  odd_tempos = List.filled_by(3, _ => Bpm(Thousandths.units(rng.between(50_000, 240_000))))
+  tempos = any_of(edit rng, [round_tempos, odd_tempos])
+
   count = rng.between(3, 8)
-  segments = List.filled_by(count, index => make_segment(edit rng, index, count))
+  var segments =
+    List.filled_by(count, index => make_segment(edit rng, index, count, sample_rate, tempos))
+  rng.shuffle(edit segments)
+
   layers = List.filled_by(2, i => {
     Layer { name: "layer {i}", moods: some_moods(edit rng), fade_beats: u8(rng.below(6)) }
   })
 
-  rewards = List.filled_by(2, i => make_reward(edit rng, "reward {i}"))
-  ScoreFile { sample_rate: 1000, moods, layers, segments, rewards }
+  rewards = List.filled_by(2, i => make_reward(edit rng, "reward {i}", sample_rate))
+  ScoreFile { sample_rate, moods, layers, segments, rewards }
 }
 
-fn make_segment(edit rng: Rng, index: Int, count: Int) -> SegmentEntry {
+fn make_segment(
+  edit rng: Rng,
+  index: Int,
+  count: Int,
+  rate: SampleRate,
+  tempos: [Bpm],
+) -> SegmentEntry {
   bars = u16(rng.between(1, 3))
   beats_per_bar = u8(rng.between(2, 5))
 
@@ -46,6 +69,10 @@ fn make_segment(edit rng: Rng, index: Int, count: Int) -> SegmentEntry {
     })
   }
 
+  // No lead-in is longer than this, so each one fits before any exit.
+  shortest_beat = tempos.map(bpm => 60_000 * rate / bpm.units).min() else panic("it has tempos")
+  stems = [0, 1].filter(_ => rng.below(2) == 0)
+
   SegmentEntry {
     name: "segment {index}",
     key: if index < 2 { keys[index] } else { any_of(edit rng, keys) },
@@ -53,22 +80,24 @@ fn make_segment(edit rng: Rng, index: Int, count: Int) -> SegmentEntry {
     bpm: any_of(edit rng, tempos),
     beats_per_bar,
     bars,
-    // The shortest beat is 452 samples and a bit.
-    lead_in_samples: any_of(edit rng, [0, 1, 200, 452]),
+    lead_in_samples: any_of(edit rng, [0, 1, samples(rate, 200), shortest_beat]),
     variations: List.filled_by(rng.between(1, 3), i => "clip {index}.{i}"),
+    stems: Map.of(stems, i => ("layer {i}", "stem {index}.{i}")),
     exits,
   }
 }
 
-fn make_reward(edit rng: Rng, name: Str) -> Reward {
+fn make_reward(edit rng: Rng, name: Str, rate: SampleRate) -> Reward {
   flourishes = List.filled_by(rng.between(1, 4), i => {
-    lead_in_samples = any_of(edit rng, [0, 100, 700])
-    length_samples = lead_in_samples + any_of(edit rng, [1, 500, 2500])
+    lead_in_samples = samples(rate, any_of(edit rng, [0, 100, 700]))
+    length_samples =
+      lead_in_samples + any_of(edit rng, [1, samples(rate, 500), samples(rate, 2500)])
     Flourish { clip: "{name}.{i}", key: any_of(edit rng, keys), lead_in_samples, length_samples }
   })
 
   lands_on = any_of(edit rng, Grid.all)
-  Reward { name, lands_on, max_wait_beats: u8(rng.between(1, 10)), flourishes }
+  longest_wait = any_of(edit rng, [10, 10, 40])
+  Reward { name, lands_on, max_wait_beats: u8(rng.between(1, longest_wait)), flourishes }
 }
 
 pub type Report = position | mood(Text) | reward(Text)
@@ -77,10 +106,13 @@ pub data Call { now: Int, report: Report }
 // The first call starts the music. The last leaves time for any route to be played.
 pub fn make_calls(seed: u64) -> List<Call> {
   var rng = random.stream(seed, 1)
+  rate = make_sample_rate(seed)
+  steps = [16, 250, 500, 1000, 2000, 15_000].map(ms => samples(rate, ms)) + [0, 1]
+
   var now = any_of(edit rng, [0, 12_345, 1 << 40])
   var calls: List<Call> = [Call { now, report: :mood(any_of(edit rng, moods)) }]
   for _ in 0..rng.below(60) {
-    now += any_of(edit rng, [0, 1, 16, 250, 500, 1000, 2000, 15_000])
+    now += any_of(edit rng, steps)
     report: Report = match rng.below(4) {
       0 => :position
       1 => :mood(any_of(edit rng, moods))
@@ -90,14 +122,15 @@ pub fn make_calls(seed: u64) -> List<Call> {
     calls.push(Call { now, report })
   }
 
-  calls + [Call { now: now + 120_000, report: :position }]
+  calls + [Call { now: now + samples(rate, 240_000), report: :position }]
 }
 
 // A call, the first sample beyond its lookahead, and what it returned.
 pub data Answer { report: Report, horizon: Int, instructions: List<Instruction> }
 
 pub fn play(file: ScoreFile, calls: [Call], seed: u64) -> List<Answer> {
-  settings = Settings { lookahead: [u32(0), 100, 5000][Int(seed % 3)], seed }
+  lookahead = samples(file.sample_rate, [0, 100, 5000][Int(seed % 3)])
+  settings = Settings { lookahead: u32(lookahead), seed }
   :mood(mood) = calls[0].report else panic("the first call has a mood")
   started = Planner.start(load_score(json.encode(file)), settings, calls[0].now, mood)
 
