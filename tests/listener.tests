@@ -249,3 +249,76 @@ test "the last mood is reached by the quickest route that it wasn't too late for
     else panic("the mood is never reached")
   expect best <= recording.voices[current + hops].downbeat < best + hops * parts
 }
+
+// A mood, and the first sample where it could change the music.
+data Wish { mood: Text, free_from: Int }
+
+fn Recording.wishes(self) -> List<Wish> {
+  var wishes = List<Wish>(), promised_until = 0
+  for answer in @answers {
+    if flourish_of(answer) is some(played) {
+      promised_until = max(promised_until, played.at + played.samples)
+    }
+
+    if answer.report is :mood(mood) {
+      wishes.push(Wish { mood, free_from: max(answer.horizon, promised_until) })
+    }
+  }
+
+  wishes
+}
+
+fn whole_samples(file: ScoreFile, segment: SegmentEntry, way: Way) -> Int {
+  way.beats * 60_000 * file.sample_rate / segment.bpm.units
+}
+
+// Returns the fewest whole samples from each segment's downbeat to one in the mood.
+fn times_to(file: ScoreFile, mood: Str) -> Map<Text, Int> {
+  var times = Map.of(file.segments.filter(to => to.moods.has(mood)), to => (to.name, 0))
+  for _ in file.segments {
+    for from in file.segments {
+      for way in ways_out(file, from) {
+        time = whole_samples(file, from, way) + (times.get(way.to.name) else continue)
+        times[from.name] = min(time, times.get(from.name) else time)
+      }
+    }
+  }
+
+  times
+}
+
+fn keep_least(edit ways: List<Way>, measure: fn(Way) -> Int) {
+  least = ways.map(way => measure(way)).min()
+  ways.retain(way => measure(way) == least)
+}
+
+test "every change of segment is a best one for the last mood that came in time" (seed: u64) {
+  recording = record(seed)
+  file = recording.file
+  parts = parts_per_sample(file)
+  wishes = recording.wishes()
+  times = Map.of(file.moods, mood => (copy mood, times_to(file, mood)))
+
+  for i, next in recording.voices[1..] {
+    from = recording.voices[i]
+    wish = wishes.last_where(each => each.free_from <= next.start.at) else panic("none")
+    time_left = times[wish.mood]
+
+    var ways = ways_out(file, from.segment).filter(way => {
+      exit = from.downbeat + way.beats * beat_parts(file, from.segment)
+      exit / parts - way.to.lead_in_samples >= wish.free_from
+    })
+
+    if from.segment.moods.has(wish.mood) {
+      keep_least(edit ways, way => if way.to.moods.has(wish.mood) { 0 } else { 1 })
+      keep_least(edit ways, way => -way.beats)
+      keep_least(edit ways, way => time_left[way.to.name])
+    } else {
+      keep_least(edit ways, way => whole_samples(file, from.segment, way) + time_left[way.to.name])
+      keep_least(edit ways, way => way.beats)
+    }
+
+    keep_least(edit ways, way => if way.to.name == from.segment.name { 1 } else { 0 })
+    expect ways.any(way => way.beats == from.beats and way.to.name == next.segment.name)
+  }
+}
