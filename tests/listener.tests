@@ -1,8 +1,9 @@
 // Listens to what a mixer would play, and holds it against the composer's file. It works from the
 // rules in README.md, with exact fractions, and shares no logic with the planner.
 
-import ./sessions { Answer, make_calls, make_score, play }
+import ./sessions { Answer, Call, make_calls, make_score, play, samples }
 import /src/instructions { FadeLayer, PlayFlourish, StartSegment, StopSegment }
+import /src/score { Flourish, Reward }
 import /src/score_file { ScoreFile, SegmentEntry }
 
 // With this many parts in a sample, a beat at each of the score's tempos is a whole number of them.
@@ -47,10 +48,11 @@ data Line { time: i128, length: i128, is_bar: Bool }
 
 data Recording { file: ScoreFile, answers: List<Answer>, voices: List<Voice> }
 
-// Plays a made-up game, and expects each change of segment to be exactly on an allowed exit.
-fn record(seed: u64) -> Recording {
-  file = make_score(seed)
-  answers = play(file, make_calls(seed), seed)
+fn record(seed: u64) -> Recording { record_calls(make_score(seed), make_calls(seed), seed) }
+
+// Plays a game, and expects each change of segment to be exactly on an allowed exit.
+fn record_calls(file: ScoreFile, calls: [Call], seed: u64) -> Recording {
+  answers = play(file, calls, seed)
   parts = parts_per_sample(file)
 
   var starts = List<StartSegment>(), stops = List<StopSegment>()
@@ -200,6 +202,74 @@ test "a flourish lands soon, on its grid, and only over music in its key" (seed:
 
 test "the made-up games do have flourishes to check" {
   expect List.filled_by(20, seed => check_flourishes(record(u64(seed)))).sum() >= 100
+}
+
+// Returns each way to play one of the flourishes on the first beat where any of them fits.
+fn Recording.earliest_fits(
+  self,
+  flourishes: [Flourish],
+  beats: [Int],
+  free_at: Int,
+) -> List<PlayFlourish> {
+  for lands_at in beats {
+    fits = flourishes.filter_map(flourish => {
+      at = lands_at - flourish.lead_in_samples
+      end = at + flourish.length_samples
+      under = @voices.filter(voice => voice.start.at < end and at < voice.silent_at)
+      if at < free_at or under.any(voice => voice.segment.key != flourish.key) { return none }
+      PlayFlourish { at, lands_at, samples: flourish.length_samples, clip: flourish.clip }
+    })
+
+    if not fits.is_empty() { return fits }
+  }
+
+  []
+}
+
+// Returns the flourishes that would be right for a reward, over this music.
+fn Recording.right_answers(
+  self,
+  reward: Reward,
+  horizon: Int,
+  latest: PlayFlourish?,
+) -> List<PlayFlourish> {
+  parts = parts_per_sample(@file)
+  beats = @lines()
+    .filter(line => line.time / parts >= horizon)
+    .first_items(reward.max_wait_beats)
+    .filter(line => line.is_bar or reward.lands_on is :beat)
+    .map(line => Int(line.time / parts))
+  free_at = max(horizon, latest.map(played => played.at + played.samples) else 0)
+
+  welcome = reward.flourishes.filter(flourish => {
+    flourish.clip != latest?.clip
+      or reward.flourishes.all(other => other == flourish or other.key != flourish.key)
+  })
+
+  fits = @earliest_fits(welcome, beats, free_at)
+  if fits.is_empty() { @earliest_fits(reward.flourishes, beats, free_at) } else { fits }
+}
+
+test "a reward gets the earliest flourish that fits, and is only dropped if none does" (seed: u64) {
+  file = make_score(seed)
+  calls = make_calls(seed)
+  var latest = Map<Text, PlayFlourish>()
+  for i, answer in play(file, calls, seed) {
+    reward = file.rewards.first_where(each => answer.report == :reward(each.name)) else continue
+
+    // A later mood may have changed what was heard, so this plays the music that was planned at the
+    // time, for longer than any wait and flourish.
+    later = Call { now: calls[i].now + samples(file.sample_rate, 60_000), report: :position }
+    planned = record_calls(file, calls[..i] + [later], seed)
+    right = planned.right_answers(reward, answer.horizon, latest.get(reward.name))
+
+    if flourish_of(answer) is some(played) {
+      expect right.has(played)
+      latest[reward.name] = played
+    } else {
+      expect right.is_empty()
+    }
+  }
 }
 
 // Returns the fewest parts from the segment's downbeat to one in the mood.

@@ -24,7 +24,7 @@ fn make_sample_rate(seed: u64) -> SampleRate {
   any_of(edit rng, [1000, 1000, 1000, 44_100, 48_000, 1_000_000, odd_rate])
 }
 
-fn samples(rate: SampleRate, milliseconds: Int) -> Int { milliseconds * rate / 1000 }
+pub fn samples(rate: SampleRate, milliseconds: Int) -> Int { milliseconds * rate / 1000 }
 
 // Each segment can lead to the next, and the first three have a mood each, so the score is valid.
 pub fn make_score(seed: u64) -> ScoreFile {
