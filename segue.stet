@@ -50,10 +50,11 @@ pub type Planner {
   // The mood that the layers were last set for. It catches up with the timeline's on a bar line.
   layered_mood: Size,
 }
-  claim @layered_mood < @timeline.score.moods.size, @timeline.forgotten <= @position + @lookahead
+  claim @layered_mood < @timeline.score.moods.size
   // **Nothing that's inside the lookahead is still undecided.**
   claim @timeline.settled >= @position + @lookahead
-  claim every method { @lookahead == old @lookahead and @position >= old @position }
+  // What a timeline has forgotten only grows, so no method can pull the lookahead's end back.
+  claim @timeline.forgotten == @position + @lookahead
 
 // Reads and checks a composer's score, which is JSON in UTF-8.
 export fn load_score(source: [u8]) -> Score fails BadScore { score_file.parse(source) }
@@ -65,6 +66,7 @@ export fn Planner.start(
   now: Int,
   mood: [u8],
 ) -> (Planner, List<Instruction>) fails Refusal {
+  claim succeeds == (0 <= now <= max_position and score.moods.any(each => each.name.bytes == mood))
   claim if succeeds {
     timeline = result.0.timeline
     result.1.last() is some(last)
@@ -107,6 +109,7 @@ export fn Planner.advance(edit self, now: Int) -> List<Instruction> fails Refusa
   claim @timeline.mood == old @timeline.mood, identical(@timeline.score, old @timeline.score)
 
   // **What the mixer was told stands.**
+  claim @lookahead == old @lookahead, @position >= old @position
   claim if succeeds { begin_from(result, old @horizon()) }
   claim if succeeds {
     tell_all((old self).timeline, @timeline, result) and has_no_flourish(result)
@@ -120,7 +123,7 @@ export fn Planner.advance(edit self, now: Int) -> List<Instruction> fails Refusa
   var due = cue_changes(@timeline.score, changes, edit @variety)
   due.append(@fade_layers(position + @lookahead))
   @position = position
-  @timeline.forget(@horizon())
+  @timeline.forget(position + @lookahead)
   due
 }
 
@@ -148,6 +151,7 @@ export fn Planner.set_mood(edit self, now: Int, mood: [u8]) -> List<Instruction>
   claim if succeeds { @timeline.score.moods[@timeline.mood].name.bytes == mood }
 
   // **What the mixer was told stands.**
+  claim @lookahead == old @lookahead, @position >= old @position
   claim if succeeds { begin_from(result, old @horizon()) and @position == now }
   claim if succeeds {
     tell_all((old self).timeline, @timeline, result) and has_no_flourish(result)
@@ -170,6 +174,7 @@ export fn Planner.reward(edit self, now: Int, name: [u8]) -> List<Instruction> f
   claim @timeline.mood == old @timeline.mood
 
   // **What the mixer was told stands.**
+  claim @lookahead == old @lookahead, @position >= old @position
   claim if succeeds { begin_from(result, old @horizon()) and @position == now }
   claim if succeeds { tell_all((old self).timeline, @timeline, result) }
 
@@ -201,7 +206,12 @@ export fn Planner.reward(edit self, now: Int, name: [u8]) -> List<Instruction> f
 }
 
 // Returns the first sample beyond the lookahead.
-fn Planner.horizon(self) -> Horizon { @position + @lookahead }
+fn Planner.horizon(self) -> Horizon {
+  // The exports' claims call this too, so they wouldn't notice a slip here.
+  claim result == @position + @lookahead
+
+  @position + @lookahead
+}
 
 spec fn may_follow(position: Int, now: Int) -> Bool {
   position <= now <= min(position + max_step, max_position)

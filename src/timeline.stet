@@ -77,7 +77,7 @@ pub type Timeline {
   pub readonly planned: Change,
   // The final changes, in order, apart from those that have been forgotten.
   recent: List<Change> = [],
-  pub readonly forgotten: Horizon = 0,
+  pub readonly forgotten: Horizon,
   // Every change that was ever made final, and every hold that was ever granted.
   pub readonly history: ProofOnly<List<Change>> = proof_only([]),
   pub readonly holds: ProofOnly<List<Hold>> = proof_only([]),
@@ -112,7 +112,7 @@ pub fn Timeline.new(take score: Score, mood: Size, start: Horizon, seed: u64) ->
   require mood < score.moods.size
   claim never panics
   claim result.settled == start, result.opening.starts_at == start, result.mood == mood
-  claim result.forgotten == 0, result.history.is_empty(), result.holds.is_empty()
+  claim result.forgotten == start, result.history.is_empty(), result.holds.is_empty()
   claim identical(result.score, score)
 
   segment = score.moods[mood].opening
@@ -120,7 +120,15 @@ pub fn Timeline.new(take score: Score, mood: Size, start: Horizon, seed: u64) ->
   first = Pass { number: 0, segment, starts_at: start, downbeat }
   planned =
     plan(score, first, mood, start, seed) else panic("all of a new pass's exits are to come")
-  Timeline { score: Frozen.of(score), seed, opening: first, mood, settled: start, planned }
+  Timeline {
+    score: Frozen.of(score),
+    seed,
+    opening: first,
+    mood,
+    settled: start,
+    planned,
+    forgotten: start,
+  }
 }
 
 // Drops the planned change, and plans one for this mood.
