@@ -6,12 +6,14 @@
 // A panic would end the game, so every index and sum has to be proved.
 must only panic explicitly
 
+import json
+import ./src/as_written { is_as_written }
 import ./src/flourishes { Flourishes, is_held }
 import ./src/handover { begin_from, has_no_flourish, tell_all, tell_in_turn }
 import ./src/instructions { Instruction, cue_changes, cue_start, is_about_segment, starts }
 import ./src/layers
 import ./src/score { BadScore, Samples, Score }
-import ./src/score_file
+import ./src/score_file { ScoreFile }
 import ./src/tempo { sample_at, ticks_per_sample }
 import ./src/timeline { Horizon, Timeline }
 import ./src/variety { Variety }
@@ -57,7 +59,13 @@ pub type Planner {
   claim @timeline.forgotten == @position + @lookahead
 
 // Reads and checks a composer's score, which is JSON in UTF-8.
-export fn load_score(source: [u8]) -> Score fails BadScore { score_file.parse(source) }
+export fn load_score(source: [u8]) -> Score fails BadScore {
+  claim if succeeds {
+    json.decode_strict<ScoreFile>(source) returns file and is_as_written(file, result)
+  }
+
+  score_file.parse(source)
+}
 
 // Starts the music in a mood, at the end of the lookahead. The planner keeps a copy of the score.
 export fn Planner.start(

@@ -85,6 +85,13 @@ pub fn Score.new(
   take layers: List<Layer>,
   take rewards: List<Reward>,
 ) -> Score {
+  claim if succeeds {
+    result.segments == segments
+      and result.moods.map(mood => mood.name) == mood_names
+      and result.layers == layers
+      and result.rewards == rewards
+  }
+
   for segment in segments { check_exits(segments, segment) }
 
   var moods = List<Mood>()

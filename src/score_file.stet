@@ -1,6 +1,7 @@
 // Reads the JSON that the composer writes. README.md describes it.
 
 import json { Json }
+import ./as_written { allows, are_distinct, has_details, has_exits, is_as_written }
 import ./score { BeatCount, Exit, Layer, Reward, Samples, Score, Segment, Stem, refuse }
 import ./tempo { Bpm, SampleRate, beat_length }
 
@@ -35,16 +36,20 @@ pub data ExitEntry {
 }
 
 // The positions of the things of one kind, by their names.
-type Names { kind: Text, positions: Map<Text, Size> }
+type Names { kind: Text, positions: Map<Text, Size>, names: ProofOnly<List<Text>> }
+  claim every position, name in @names { @positions.get(name) == position }
+  claim every name, position in @positions { @names.get(position) == name }
 
 fn Names.new(kind: Str, names: [Text]) -> Names {
+  claim if succeeds { result.names == names and are_distinct(names) }
+
   var positions = Map<Text, Size>()
   for position, name in names {
     if positions.has(name) { refuse("{kind} {name} is listed twice") }
     positions[name] = position
   }
 
-  Names { kind, positions }
+  Names { kind, positions, names: proof_only(names) }
 }
 
 fn Names.find(self, name: Str, user: Str) -> Size {
@@ -56,8 +61,18 @@ fn Names.check(self, names: [Text], user: Str) {
 }
 
 pub fn parse(source: [u8]) -> Score {
+  claim if succeeds {
+    json.decode_strict<ScoreFile>(source) returns file and is_as_written(file, result)
+  }
+
   // Strictly, since a misspelled field would otherwise take its default without a word.
   file = json.decode_strict<ScoreFile>(source) catch e { refuse("{e}") }
+  resolve(file)
+}
+
+fn resolve(file: ScoreFile) -> Score {
+  claim if succeeds { is_as_written(file, result) }
+
   if file.moods.is_empty() { refuse("the score has no moods") }
 
   moods = Names("mood", file.moods)
@@ -65,8 +80,14 @@ pub fn parse(source: [u8]) -> Score {
   layer_names = Names("layer", file.layers.map(layer => layer.name))
   for layer in file.layers { moods.check(layer.moods, "layer {layer.name}") }
 
+  spec names = file.segments.map(entry => entry.name)
   var segments = List<Segment>()
-  for entry in file.segments {
+  for done, entry in file.segments {
+    invariant segments.size == done and every i in 0..done {
+      has_details(file, file.segments[i], segments[i])
+        and has_exits(names, file.segments[i], segments[i].exits)
+    }
+
     user = "segment {entry.name}"
     moods.check(entry.moods, user)
     layer_names.check(entry.stems.keys(), user)
@@ -104,20 +125,47 @@ fn check_rewards(rewards: [Reward], keys: Set<Text>) {
 }
 
 fn read_exits(entry: SegmentEntry, segment_names: Names) -> List<Exit> {
+  claim if succeeds { has_exits(segment_names.names, entry, result) }
+
+  spec names = segment_names.names
   user = "segment {entry.name}"
   length = Int(entry.bars) * entry.beats_per_bar
 
   var exits = List<Exit>(), seen = Set<(Int, Size)>()
-  for group in entry.exits {
+  for groups_done, group in entry.exits {
+    invariant every exit: Exit {
+      exits.has(exit)
+        == any earlier in entry.exits[..groups_done] { allows(names, entry, earlier, exit) }
+    }
+
     beats = group.after_bars.map(bars => Int(bars) * entry.beats_per_bar)
       + group.after_beats.map(count => Int(count))
     if beats.is_empty() or group.to.is_empty() {
       refuse("{user} has an exit that doesn't say when or where")
     }
 
-    for name in group.to {
+    spec before_group = exits
+    for names_done, name in group.to {
+      invariant every exit: Exit {
+        exits.has(exit)
+          == (before_group.has(exit)
+            or (exit.to < names.size
+              and group.to[..names_done].has(names[exit.to])
+              and exit.fade_beats == group.fade_beats
+              and beats.has(exit.beat)))
+      }
+
       to = segment_names.find(name, user)
-      for beat in beats {
+      spec before_name = exits
+      for beats_done, beat in beats {
+        invariant every exit: Exit {
+          exits.has(exit)
+            == (before_name.has(exit)
+              or (exit.to == to
+                and exit.fade_beats == group.fade_beats
+                and beats[..beats_done].has(exit.beat)))
+        }
+
         if not 1 <= beat <= length {
           refuse("{user} is {length} beats long, so it can't have an exit after {beat}")
         }

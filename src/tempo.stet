@@ -16,11 +16,15 @@ pub type Ticks = i128 where 0 <= it <= 1 << 120
 // From 60 samples, at the lowest rate and the highest tempo, to 60 million.
 pub type BeatLength = i128 where 60 << 64 <= it <= 60_000_000 << 64
 
+// It's less than a tick longer than the true length, 60 * rate / bpm samples.
+pub spec fn is_beat_length(length: BeatLength, rate: SampleRate, bpm: Bpm) -> Bool {
+  0 <= length * bpm.units - 60_000 * rate * ticks_per_sample < bpm.units
+}
+
 // Rounding up matters. If this were a little short, a beat that falls exactly on a sample would be
 // put on the one before.
 pub fn beat_length(rate: SampleRate, bpm: Bpm) -> BeatLength {
-  // It's less than a tick longer than the true length, 60 * rate / bpm samples.
-  claim 0 <= result * bpm.units - 60_000 * rate * ticks_per_sample < bpm.units
+  claim is_beat_length(result, rate, bpm)
 
   (60_000 * i128(rate) * ticks_per_sample + bpm.units - 1) / bpm.units
 }

@@ -1,0 +1,57 @@
+// What it means for a loaded score to be the one in the composer's file. Nothing here is run.
+
+import ./score { Exit, Score, Segment }
+import ./score_file { ExitEntry, ScoreFile, SegmentEntry }
+import ./tempo { is_beat_length }
+
+pub spec fn is_as_written(file: ScoreFile, score: Score) -> Bool {
+  names = file.segments.map(entry => entry.name)
+  are_distinct(names)
+    and score.segments.size == file.segments.size
+    and (every i, entry in file.segments {
+      has_details(file, entry, score.segments[i])
+        and has_exits(names, entry, score.segments[i].exits)
+    })
+    and score.moods.map(mood => mood.name) == file.moods
+    and score.layers == file.layers
+    and score.rewards == file.rewards
+}
+
+pub spec fn are_distinct(names: [Text]) -> Bool {
+  every j in 0..names.size {
+    every i in 0..j { names[i] != names[j] }
+  }
+}
+
+pub spec fn has_details(file: ScoreFile, entry: SegmentEntry, segment: Segment) -> Bool {
+  segment.name == entry.name
+    and segment.key == entry.key
+    and segment.moods == entry.moods
+    and is_beat_length(segment.beat_length, file.sample_rate, entry.bpm)
+    and segment.beats_per_bar == entry.beats_per_bar
+    and segment.lead_in == entry.lead_in_samples
+    and segment.variations == entry.variations
+    and segment.stems.size == entry.stems.size
+    and every i, stem in entry.stems.entry_list() {
+      segment.stems[i].layer == stem.key and segment.stems[i].clip == stem.value
+    }
+}
+
+// **Exits.** None was made up, and none was lost. `names` has the name of each segment.
+pub spec fn has_exits(names: [Text], entry: SegmentEntry, exits: [Exit]) -> Bool {
+  every exit: Exit {
+    exits.has(exit) == any group in entry.exits { allows(names, entry, group, exit) }
+  }
+}
+
+pub spec fn allows(names: [Text], entry: SegmentEntry, group: ExitEntry, exit: Exit) -> Bool {
+  exit.to < names.size
+    and group.to.has(names[exit.to])
+    and exit.fade_beats == group.fade_beats
+    and has_place(entry, group, exit.beat)
+}
+
+pub spec fn has_place(entry: SegmentEntry, group: ExitEntry, beat: Int) -> Bool {
+  (any bars in group.after_bars { bars * entry.beats_per_bar == beat })
+    or (any beats in group.after_beats { beats == beat })
+}
