@@ -82,13 +82,15 @@ pub type Timeline {
   pub readonly history: ProofOnly<List<Change>> = proof_only([]),
   pub readonly holds: ProofOnly<List<Hold>> = proof_only([]),
 }
-  claim @mood < @score.moods.size
+  claim @mood < @score.moods.size, @opening.downbeat % ticks_per_sample == 0
   claim is_allowed(@score, @planned)
   claim every change in @recent {
     is_allowed(@score, change) and change.to.starts_at <= @settled
   }
   // **Exits.** From its opening on, the music has only ever moved by allowed changes.
-  claim every change in @history { is_allowed(@score, change) }
+  claim every change in @history {
+    is_allowed(@score, change) and change.to.starts_at <= @settled
+  }
   claim is_chain(@opening, @history, @planned.from)
   // **The music never runs out,** since there's always a change that it isn't too late for.
   claim @planned.from.starts_at <= @settled <= @planned.to.starts_at

@@ -1,0 +1,78 @@
+// Laws about a whole piece of music, which follow from the claims about each call. Nothing here is
+// run.
+
+part proofs/drift
+
+import ./src/as_written { is_as_written }
+import ./src/score { Score }
+import ./src/score_file { ScoreFile }
+import ./src/tempo { Bpm, beat_length, beats_never_drift, is_beat_length, ticks_per_sample }
+import ./src/timeline { Change, Pass, Timeline, is_allowed, is_chain }
+
+// **No drift.** While the tempo doesn't change, each downbeat is on the very sample that exact
+// fractions give, for a trillion beats.
+pub proof fn one_tempo_is_exact(file: ScoreFile, timeline: Timeline, count: Size, bpm: Bpm) {
+  require is_as_written(file, timeline.score), 1 <= count <= timeline.history.size
+
+  spec changes = timeline.history[..count]
+
+  require every change in changes { file.segments[change.from.segment].bpm == bpm }
+  require beats_in(changes) <= 1 << 40
+
+  claim changes[count - 1].to.downbeat / ticks_per_sample
+    == timeline.opening.downbeat / ticks_per_sample
+      + beats_in(changes) * 60_000 * file.sample_rate / bpm.units
+
+  spec length = beat_length(file.sample_rate, bpm)
+  prove every change in changes {
+    timeline.score.segments[change.from.segment].beat_length == length
+  }
+
+  beats_add_up(timeline.score, timeline.opening, changes, changes[count - 1].to, length)
+  beats_never_drift(
+    file.sample_rate,
+    bpm,
+    timeline.opening.downbeat / ticks_per_sample,
+    beats_in(changes),
+  )
+}
+
+// **No drift.** Through any changes of tempo, and however long the music plays, a downbeat is never
+// before its exact moment, or as much as a 100,000th of a sample after it.
+pub proof fn mixed_tempos_stay_close(file: ScoreFile, timeline: Timeline, count: Size) {
+  require is_as_written(file, timeline.score), 1 <= count <= timeline.history.size
+
+  spec changes = timeline.history[..count]
+  spec exact = exact_samples(file, changes)
+  spec ticks = changes[count - 1].to.downbeat - timeline.opening.downbeat
+
+  claim 0
+    <= (ticks * exact.bottom - exact.top * ticks_per_sample) * 100_000
+    < ticks_per_sample * exact.bottom
+
+  each_beat_adds_under_a_tick(
+    file,
+    timeline.score,
+    timeline.opening,
+    changes,
+    changes[count - 1].to,
+  )
+  prove beats_in(changes) * 100_000 < ticks_per_sample
+}
+
+pub spec fn beats_in(changes: [Change]) -> Int { changes.sum(change => change.exit.beat) }
+
+pub spec data Fraction { top: Int, bottom: Int }
+
+// Returns the true length of the passes that these changes end, from the file alone.
+pub spec fn exact_samples(file: ScoreFile, changes: [Change]) -> Fraction {
+  claim result.bottom >= 1
+
+  last = changes.last() else return Fraction { top: 0, bottom: 1 }
+  before = exact_samples(file, changes[..changes.size - 1])
+  entry = file.segments.get(last.from.segment) else return before
+  Fraction {
+    top: before.top * entry.bpm.units + last.exit.beat * 60_000 * file.sample_rate * before.bottom,
+    bottom: before.bottom * entry.bpm.units,
+  }
+}
