@@ -67,7 +67,8 @@ pub type Score {
 }
   claim every segment in @segments { can_be_left(@segments, segment) }
   claim every mood in @moods {
-    mood.opening < @segments.size and mood.travel_times.size == @segments.size
+    mood.opening == @segments.find_where(segment => segment.moods.has(mood.name))
+      and routes.are_travel_times(@segments, mood.name, mood.travel_times)
   }
 
 // No lead-in begins before the downbeat of the segment that it follows. So when a segment is
