@@ -9,7 +9,8 @@ must only panic explicitly
 import json
 import ./src/as_written { is_as_written }
 import ./src/flourishes { Flourishes, is_held }
-import ./src/handover { begin_from, has_no_flourish, tell_all, tell_in_turn }
+import ./src/handover { begin_from, has_no_flourish, settles_no_more, tell_all, tell_in_turn }
+import ./src/heading { Wish }
 import ./src/instructions { Instruction, cue_changes, cue_start, is_about_segment, starts }
 import ./src/layers
 import ./src/score { BadScore, Samples, Score }
@@ -88,6 +89,15 @@ export fn Planner.start(
       and identical(timeline.score, score)
   }
 
+  // **Routes.** It opens with this mood's segment, and heads for no other.
+  claim if succeeds {
+    timeline = result.0.timeline
+    score.moods[timeline.mood].name.bytes == mood
+      and timeline.opening.segment == score.moods[timeline.mood].opening
+      and timeline.settled == now + settings.lookahead
+      and timeline.wishes == [Wish { mood: timeline.mood, since: timeline.settled }]
+  }
+
   position = Position.of(now) else fail :position_out_of_range
   lookahead = Int(settings.lookahead)
   opening_mood = find_mood(score, mood)
@@ -121,6 +131,12 @@ export fn Planner.advance(edit self, now: Int) -> List<Instruction> fails Refusa
   claim if succeeds { begin_from(result, old @horizon()) }
   claim if succeeds {
     tell_all((old self).timeline, @timeline, result) and has_no_flourish(result)
+  }
+
+  // **Routes.** It goes on heading for the same mood.
+  claim @timeline.wishes == old @timeline.wishes
+  claim if succeeds {
+    settles_no_more((old self).timeline, @timeline, @horizon(), result)
   }
 
   position = Position.of(now) else fail :position_out_of_range
@@ -165,6 +181,13 @@ export fn Planner.set_mood(edit self, now: Int, mood: [u8]) -> List<Instruction>
     tell_all((old self).timeline, @timeline, result) and has_no_flourish(result)
   }
 
+  // **Routes.** This mood decides all that isn't final yet.
+  claim if succeeds {
+    @timeline.wishes
+        == old @timeline.wishes + [Wish { mood: @timeline.mood, since: @timeline.settled }]
+      and settles_no_more((old self).timeline, @timeline, @horizon(), result)
+  }
+
   wanted = find_mood(@timeline.score, mood)
 
   // What's inside the lookahead by now is settled first, for the old mood.
@@ -185,6 +208,12 @@ export fn Planner.reward(edit self, now: Int, name: [u8]) -> List<Instruction> f
   claim @lookahead == old @lookahead, @position >= old @position
   claim if succeeds { begin_from(result, old @horizon()) and @position == now }
   claim if succeeds { tell_all((old self).timeline, @timeline, result) }
+
+  // **Routes.** It goes on heading for the same mood.
+  claim @timeline.wishes == old @timeline.wishes
+  claim if succeeds {
+    settles_no_more((old self).timeline, @timeline, @horizon(), result)
+  }
 
   // **Keys.** A flourish is one of this reward's, and the timeline holds its key.
   claim if succeeds {

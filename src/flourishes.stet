@@ -115,8 +115,9 @@ pub spec fn is_placed(
     })
     and identical(now.score, was.score)
     and now.mood == was.mood
+    and now.wishes == was.wishes
     and now.forgotten == was.forgotten
-    and now.settled >= was.settled
+    and now.settled == max(was.settled, play.at + play.samples)
 }
 
 fn near_horizon(position: Int) -> Horizon {

@@ -32,3 +32,19 @@ pub proof fn tell_in_turn(
 pub spec fn has_no_flourish(instructions: [Instruction]) -> Bool {
   every instruction in instructions { instruction is not :play_flourish(_) }
 }
+
+// Only the lookahead and a flourish make music final, so nothing else can keep a mood waiting.
+pub spec fn settles_no_more(
+  was: Timeline,
+  now: Timeline,
+  horizon: Int,
+  instructions: [Instruction],
+) -> Bool {
+  flourish_end = if instructions.last() is :play_flourish(play) {
+    play.at + play.samples
+  } else {
+    0
+  }
+
+  now.settled == max(was.settled, max(horizon, flourish_end))
+}

@@ -2,6 +2,7 @@
 // One more change is always planned, and that one is replaced whenever the mood changes.
 
 import random
+import ./heading { Wish, follows, is_as_good, is_best, is_open }
 import ./routes
 import ./score { Exit, Grid, Mood, Score, Segment }
 import ./tempo { BeatLength, Ticks, sample_at, ticks_per_sample }
@@ -81,6 +82,8 @@ pub type Timeline {
   // Every change that was ever made final, and every hold that was ever granted.
   pub readonly history: ProofOnly<List<Change>> = proof_only([]),
   pub readonly holds: ProofOnly<List<Hold>> = proof_only([]),
+  // Every mood that it was ever told to head for.
+  pub readonly wishes: ProofOnly<List<Wish>>,
 }
   claim @mood < @score.moods.size, @opening.downbeat % ticks_per_sample == 0
   claim is_allowed(@score, @planned)
@@ -89,11 +92,17 @@ pub type Timeline {
   }
   // **Exits.** From its opening on, the music has only ever moved by allowed changes.
   claim every change in @history {
-    is_allowed(@score, change) and change.to.starts_at <= @settled
+    is_allowed(@score, change) and change.to.starts_at < @settled
   }
   claim is_chain(@opening, @history, @planned.from)
   // **The music never runs out,** since there's always a change that it isn't too late for.
   claim @planned.from.starts_at <= @settled <= @planned.to.starts_at
+  // **Routes.** Each change was a best one for its mood, and so is the one that's planned.
+  claim every change in @history { follows(@score, @wishes, change) }
+  claim @wishes.last() is some(wish)
+    and wish.mood == @mood
+    and wish.since <= @settled
+    and is_best(@score, @planned, @mood, wish.since)
   // **Keys.** No pass ever clashes with a hold, whichever of them was decided first.
   claim every hold in @holds {
     hold.until <= @settled
@@ -106,7 +115,7 @@ pub type Timeline {
   claim every change in @history { @recent.has(change) or change.silent_at <= @forgotten }
   claim every pub method except [hold_key] { @holds == old @holds }
   claim every pub method except [forget] { @forgotten == old @forgotten }
-  claim every pub method except [head_for] { @mood == old @mood }
+  claim every pub method except [head_for] { @mood == old @mood and @wishes == old @wishes }
   claim every pub method { identical(@score, old @score) and @opening == old @opening }
 
 // Begins with the mood's opening segment, whose lead-in starts at `start`.
@@ -115,7 +124,8 @@ pub fn Timeline.new(take score: Score, mood: Size, start: Horizon, seed: u64) ->
   claim never panics
   claim result.settled == start, result.opening.starts_at == start, result.mood == mood
   claim result.forgotten == start, result.history.is_empty(), result.holds.is_empty()
-  claim identical(result.score, score)
+  claim identical(result.score, score), result.opening.segment == score.moods[mood].opening
+  claim result.wishes == [Wish { mood, since: start }]
 
   segment = score.moods[mood].opening
   downbeat = (i128(start) + score.segments[segment].lead_in) * ticks_per_sample
@@ -130,6 +140,7 @@ pub fn Timeline.new(take score: Score, mood: Size, start: Horizon, seed: u64) ->
     settled: start,
     planned,
     forgotten: start,
+    wishes: proof_only([Wish { mood, since: start }]),
   }
 }
 
@@ -140,11 +151,12 @@ pub fn Timeline.head_for(edit self, mood: Size) {
 
   // **What's final stands.**
   claim @settled == old @settled, @planned.from == old @planned.from, @history == old @history
-  claim @mood == mood
+  claim @mood == mood, @wishes == old @wishes + [Wish { mood, since: @settled }]
 
   @planned =
     plan(@score, @planned.from, mood, @settled, @seed) else panic("the old plan is still possible")
   @mood = mood
+  @wishes = proof_only(@wishes + [Wish { mood, since: @settled }])
 }
 
 // Makes final the changes that start before `until`, and returns those that weren't already.
@@ -158,9 +170,17 @@ pub fn Timeline.settle(edit self, until: Horizon) -> List<Change> {
   claim @settled == max(old @settled, until)
   claim @history == old @history + result
 
+  spec since = @wishes[@wishes.size - 1].since
   var changes = List<Change>(), next = @planned
   while next.to.starts_at < until {
+    invariant is_best(@score, next, @mood, since)
+    invariant every change in changes { is_best(@score, change, @mood, since) }
+
     changes.push(next)
+
+    // A lead-in always fits, so it's never too late for an exit of a pass that's just starting.
+    prove is_open(@score, next.to, @score.segments[next.to.segment].exits[0], next.to.starts_at)
+
     next = plan(@score, next.to, @mood, next.to.starts_at, @seed)
       else panic("all of a new pass's exits are to come")
   }
@@ -261,8 +281,9 @@ fn plan(score: Score, from: Pass, mood: Size, not_before: Size, seed: u64) -> Ch
     is_allowed(score, change) and change.from == from and change.to.starts_at >= not_before
   }
 
+  claim if result is some(change) { is_best(score, change, mood, not_before) }
   claim (result is none) == every exit in score.segments[from.segment].exits {
-    leave_by(score, from, exit).to.starts_at < not_before
+    not is_open(score, from, exit, not_before)
   }
 
   // Each exit gets the same lot whenever this pass is planned, so a mood that's reported and then
@@ -270,7 +291,18 @@ fn plan(score: Score, from: Pass, mood: Size, not_before: Size, seed: u64) -> Ch
   var lots = random.stream(seed, from.number)
   var best: (Rank, Change)? = none
   segment = score.segments[from.segment]
-  for exit in segment.exits {
+  for done, exit in segment.exits {
+    invariant if best is some((best_rank, chosen)) {
+      best_rank.0 == preference(from.segment, segment, chosen.exit, score.moods[mood])
+    }
+
+    invariant every other in segment.exits[..done] {
+      if is_open(score, from, other, not_before) {
+        best is some((_, chosen))
+          and is_as_good(score, score.moods[mood], from.segment, chosen.exit, other)
+      }
+    }
+
     rank = (preference(from.segment, segment, exit, score.moods[mood]), lots.next())
     change = leave_by(score, from, exit)
     if change.to.starts_at < not_before { continue }
