@@ -1,10 +1,12 @@
 // Laws about a whole piece of music, which follow from the claims about each call. Nothing here is
 // run.
 
-part proofs/drift
+part proofs/drift, proofs/quickest
 
 import ./src/as_written { is_as_written }
-import ./src/score { Score }
+import ./src/heading { Wish, is_best, is_open, suits }
+import ./src/routes { samples_to }
+import ./src/score { Exit, Mood, Score }
 import ./src/score_file { ScoreFile }
 import ./src/tempo { Bpm, beat_length, beats_never_drift, is_beat_length, ticks_per_sample }
 import ./src/timeline { Change, Pass, Timeline, is_allowed, is_chain }
@@ -75,4 +77,53 @@ pub spec fn exact_samples(file: ScoreFile, changes: [Change]) -> Fraction {
     top: before.top * entry.bpm.units + last.exit.beat * 60_000 * file.sample_rate * before.bottom,
     bottom: before.bottom * entry.bpm.units,
   }
+}
+
+// **Routes.** Take any run of changes that one report was the last in time for, all of them out of
+// segments that don't suit its mood. They take no longer than any route to the mood that it wasn't
+// too late for. So the music does get there, and no other way is quicker.
+pub proof fn no_route_is_quicker(
+  timeline: Timeline,
+  wish: Wish,
+  start: Size,
+  end: Size,
+  route: [Exit],
+) {
+  require start < end <= timeline.history.size, wish.mood < timeline.score.moods.size
+
+  spec score = timeline.score
+  spec mood = score.moods[wish.mood]
+  spec changes = timeline.history[start..end]
+
+  require every change in changes {
+    timeline.wishes.last_where(each => each.since <= change.to.starts_at) == wish
+      and not suits(score, change.from.segment, mood)
+  }
+
+  spec first = changes[0].from
+
+  require route.first() is some(exit) and is_open(score, first, exit, wish.since)
+
+  claim if route_samples(score, first.segment, route, mood) is some(other) {
+    whole_samples(score, changes) <= other
+  }
+
+  prove every change in changes { is_best(score, change, wish.mood, wish.since) }
+  best_changes_lose_no_time(score, wish, first, changes, changes[changes.size - 1].to)
+  travel_time_is_least(score, route[0].to, route[1..], wish.mood)
+}
+
+// Returns how long these exits take from the segment at `from`, if they're a route to the mood.
+pub spec fn route_samples(score: Score, from: Int, route: [Exit], mood: Mood) -> Int? {
+  exit = route.first() else return if suits(score, from, mood) { 0 } else { none }
+  segment = try score.segments.get(from)
+  if not segment.exits.has(exit) { return none }
+  samples_to(segment, exit) + (try route_samples(score, exit.to, route[1..], mood))
+}
+
+// Returns the length of the passes that these changes end, with each one rounded down.
+pub spec fn whole_samples(score: Score, changes: [Change]) -> Int {
+  changes.sum(change => {
+    score.segments.get(change.from.segment).map(segment => samples_to(segment, change.exit)) else 0
+  })
 }
