@@ -11,13 +11,15 @@ import ./src/as_written { is_as_written }
 import ./src/flourishes { Flourishes, is_held }
 import ./src/handover { begin_from, has_no_flourish, settles_no_more, tell_all, tell_in_turn }
 import ./src/heading { Wish }
-import ./src/instructions { Instruction, cue_changes, cue_start, is_about_segment, starts }
+import ./src/instructions {
+  Instruction, cue_changes, cue_start, is_about_segment, picks_in, starts,
+}
 import ./src/layers
 import ./src/score { BadScore, Samples, Score }
 import ./src/score_file { ScoreFile }
 import ./src/tempo { sample_at, ticks_per_sample }
 import ./src/timeline { Horizon, Timeline }
-import ./src/variety { Variety }
+import ./src/variety { Variety, are_varied }
 
 // That's over 700 years at 48 kHz.
 export const max_position = 1 << 50
@@ -58,6 +60,8 @@ pub type Planner {
   claim @timeline.settled >= @position + @lookahead
   // What a timeline has forgotten only grows, so no method can pull the lookahead's end back.
   claim @timeline.forgotten == @position + @lookahead
+  // **No repeats.** Each export claims that the picks are just what it hands over.
+  claim are_varied(@timeline.score.segments, @variety.picks)
 
 // Reads and checks a composer's score, which is JSON in UTF-8.
 export fn load_score(source: [u8]) -> Score fails BadScore {
@@ -87,6 +91,7 @@ export fn Planner.start(
       and result.0.lookahead == settings.lookahead
       and timeline.history.is_empty()
       and identical(timeline.score, score)
+      and result.0.variety.picks == picks_in(result.1)
   }
 
   // **Routes.** It opens with this mood's segment, and heads for no other.
@@ -123,6 +128,7 @@ export fn Planner.start(
 export fn Planner.advance(edit self, now: Int) -> List<Instruction> fails Refusal {
   claim succeeds == may_follow(old @position, now)
   claim if fails { identical(self, old self) }
+  claim if succeeds { @variety.picks == old @variety.picks + picks_in(result) }
   claim if succeeds { @position == now }
   claim @timeline.mood == old @timeline.mood, identical(@timeline.score, old @timeline.score)
 
@@ -172,6 +178,7 @@ export fn Planner.set_mood(edit self, now: Int, mood: [u8]) -> List<Instruction>
     == (may_follow(old @position, now)
       and @timeline.score.moods.any(each => each.name.bytes == mood))
   claim if fails { identical(self, old self) }
+  claim if succeeds { @variety.picks == old @variety.picks + picks_in(result) }
   claim if succeeds { @timeline.score.moods[@timeline.mood].name.bytes == mood }
 
   // **What the mixer was told stands.**
@@ -202,6 +209,7 @@ export fn Planner.reward(edit self, now: Int, name: [u8]) -> List<Instruction> f
     == (may_follow(old @position, now)
       and @timeline.score.rewards.any(each => each.name.bytes == name))
   claim if fails { identical(self, old self) }
+  claim if succeeds { @variety.picks == old @variety.picks + picks_in(result) }
   claim @timeline.mood == old @timeline.mood
 
   // **What the mixer was told stands.**

@@ -3,7 +3,7 @@
 import ./score { Score, Stem }
 import ./tempo { sample_at, ticks_per_sample }
 import ./timeline { Change, Pass, is_allowed, is_in_time }
-import ./variety { Variety }
+import ./variety { Pick, Variety, are_varied }
 
 // Play a clip from its first sample, until a StopSegment names its voice.
 pub data StartSegment {
@@ -77,9 +77,23 @@ pub spec fn is_about_segment(instruction: Instruction) -> Bool {
   instruction is :start_segment(_) | :stop_segment(_)
 }
 
+// Returns the segments that the instructions start, and their clips.
+pub spec fn picks_in(instructions: [Instruction]) -> [Pick] {
+  instructions.flat_map(instruction => {
+    if instruction is :start_segment(start) {
+      [Pick { segment: start.segment, clip: start.clip }]
+    } else {
+      []
+    }
+  })
+}
+
 pub fn cue_changes(score: Score, changes: [Change], edit variety: Variety) -> List<Instruction> {
   proved require every change in changes { is_allowed(score, change) }
+  proved require are_varied(score.segments, variety.picks)
   claim carry_out(score, changes, result)
+  claim are_varied(score.segments, variety.picks),
+    variety.picks == old variety.picks + picks_in(result)
   claim every instruction in result { is_about_segment(instruction) }
   claim every instruction in result {
     any change in changes { instruction.at() >= change.to.starts_at }
@@ -97,8 +111,10 @@ pub fn cue_changes(score: Score, changes: [Change], edit variety: Variety) -> Li
 }
 
 pub fn cue_start(score: Score, pass: Pass, edit variety: Variety) -> Instruction {
-  proved require is_in_time(score, pass)
+  proved require is_in_time(score, pass), are_varied(score.segments, variety.picks)
   claim starts(score, pass, result)
+  claim are_varied(score.segments, variety.picks),
+    variety.picks == old variety.picks + picks_in([result])
 
   segment = score.segments[pass.segment]
   :start_segment(StartSegment {
@@ -106,7 +122,7 @@ pub fn cue_start(score: Score, pass: Pass, edit variety: Variety) -> Instruction
     downbeat: sample_at(pass.downbeat),
     voice: pass.number,
     segment: segment.name,
-    clip: variety.pick(pass.segment, segment.variations),
+    clip: variety.pick(segment.name, segment.variations),
     stems: segment.stems,
   })
 }

@@ -2,8 +2,8 @@ test "every variation gets its turn, and none twice running" (seed: u64) {
   clips: List<Text> = ["a", "b", "c"]
   var variety = Variety(seed), played = List<Text>()
   for _ in 0..100 {
-    played.push(variety.pick(0, clips))
-    _ = variety.pick(1, clips)  // Another segment in between doesn't count.
+    played.push(variety.pick("garden", clips))
+    _ = variety.pick("chase", clips)  // Another segment in between doesn't count.
   }
 
   expect Set.of(played).size == 3
@@ -12,5 +12,5 @@ test "every variation gets its turn, and none twice running" (seed: u64) {
 
 test "a segment's only variation is repeated" {
   var variety = Variety(1)
-  expect variety.pick(0, ["a"]) == "a" and variety.pick(0, ["a"]) == "a"
+  expect variety.pick("garden", ["a"]) == "a" and variety.pick("garden", ["a"]) == "a"
 }
