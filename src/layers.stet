@@ -7,6 +7,10 @@ import ./timeline { Beat }
 
 // Turns on the layers of the mood that the music starts in, with no fade.
 pub fn switch_on(layers: [Layer], mood: Str, at: Int) -> List<Instruction> {
+  spec wanted = layers.filter(layer => layer.moods.has(mood))
+  claim result.size == wanted.size
+    and every i, layer in wanted { is_fade(result[i], layer, mood, at, at) }
+
   layers
     .filter(layer => layer.moods.has(mood))
     .map(layer => :fade_layer(FadeLayer { at, samples: 0, layer: layer.name, is_on: true }))
@@ -19,6 +23,12 @@ pub fn fade(layers: [Layer], old_mood: Str, new_mood: Str, beat: Beat) -> List<I
     instruction is :fade_layer(fade) and fade.at == beat.time / ticks_per_sample
   }
 
+  spec changed = layers.filter(layer => layer.moods.has(old_mood) != layer.moods.has(new_mood))
+  claim result.size == changed.size and every i, layer in changed {
+    end = beat.time + layer.fade_beats * beat.length
+    is_fade(result[i], layer, new_mood, beat.time / ticks_per_sample, end / ticks_per_sample)
+  }
+
   at = sample_at(beat.time)
   var fades = List<Instruction>()
   for layer in layers {
@@ -29,4 +39,19 @@ pub fn fade(layers: [Layer], old_mood: Str, new_mood: Str, beat: Beat) -> List<I
   }
 
   fades
+}
+
+// The instruction takes the layer to where the mood wants it, between these two samples.
+pub spec fn is_fade(
+  instruction: Instruction,
+  layer: Layer,
+  mood: Str,
+  from: Int,
+  until: Int,
+) -> Bool {
+  instruction is :fade_layer(fade)
+    and fade.layer == layer.name
+    and fade.is_on == layer.moods.has(mood)
+    and fade.at == from
+    and fade.at + fade.samples == until
 }
