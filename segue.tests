@@ -196,6 +196,46 @@ test "a flourish waits for as many beats as its reward allows, and no more" {
   }
 }
 
+// The garden may go on to either of two calm bridges, and a gem has three flourishes.
+fn choices(seed: u64) -> List<Instruction> {
+  rewards = `
+    "rewards": [{"name": "gem", "flourishes": [
+      {"clip": "x", "key": "D", "length_samples": 1},
+      {"clip": "y", "key": "D", "length_samples": 1},
+      {"clip": "z", "key": "D", "length_samples": 1}]}], "segments"
+    `
+  source = garden_json
+    .replace(`"segments"`, rewards)
+    .replace(`rise", "key": "D",`, `rise", "key": "D", "moods": ["calm"],`)
+    .replace(`[3], "to": ["chase"]`, `[3], "to": ["garden"]`)
+    .replace(`"garden_b"`, `"garden_b", "garden_c"`)
+
+  var planner = Planner.start(load_score(source), Settings { ..settings, seed }, 0, "calm").0
+  var heard = List<Instruction>()
+  for turn in 0..100 { heard.append(planner.reward(turn * 8000, "gem")) }
+  heard
+}
+
+type Choice = exit | variation | flourish
+
+// Returns the first 40 choices of one kind.
+fn chosen(kind: Choice, seed: u64) -> List<Text> {
+  all = choices(seed).filter_map(instruction => match instruction {
+    :start_segment(start) if kind is :exit and start.segment != "garden" => copy start.segment
+    :start_segment(start) if kind is :variation and start.segment == "garden" => copy start.clip
+    :play_flourish(play) if kind is :flourish => copy play.clip
+    else => none
+  })
+
+  copy all[..40]
+}
+
+test "each choice gets its turn, in an order that the seed decides" {
+  kind = each(Choice.all)
+  expect Set.of(chosen(kind, 1)).size == if kind is :exit { 2 } else { 3 }
+  expect chosen(kind, 1) == chosen(kind, 1) and chosen(kind, 1) != chosen(kind, 2)
+}
+
 test "an unknown reward is refused" {
   expect rewarding_planner().reward(0, "coin") fails :unknown_reward
 }
