@@ -64,6 +64,15 @@ test "a bad report is refused, and loses nothing" {
   expect Planner.start(garden(), settings, -1, "calm") fails :position_out_of_range
 }
 
+test "the position may start at up to 2^50, and move by up to 2^32" {
+  var planner =
+    Planner.start(garden(), Settings { lookahead: 0, seed: 1 }, (1 << 50) - (1 << 32) - 1, "calm").0
+  expect planner.advance(1 << 50) fails :position_jumped
+  expect planner.advance((1 << 50) - 1).size == 2 * ((1 << 32) / 8000)
+  expect planner.advance(1 << 50).is_empty()
+  expect planner.advance((1 << 50) + 1) fails :position_out_of_range
+}
+
 fn layered_garden() -> Score {
   layer_list = `
     "layers": [{"name": "zither", "moods": ["curious", "tense"], "fade_beats": 2},
@@ -194,6 +203,15 @@ test "a flourish waits for as many beats as its reward allows, and no more" {
   } else {
     expect answer.last() == "100 play gem on {100 + lead_in}"
   }
+}
+
+test "no beat is skipped, even at the fastest tempo and the lowest rate" {
+  // A beat is 60 samples, and the lead-in just fits before the second.
+  rewards = `"rewards": [{"name": "gem", "flourishes": [`
+    + `{"clip": "gem", "key": "D", "lead_in_samples": 60, "length_samples": 61}]}], "segments"`
+  fast = garden_json.replace(`"segments"`, rewards).replace(`120, "bars": 4`, `1000, "bars": 4`)
+  var planner = Planner.start(load_score(fast), settings, 0, "calm").0
+  expect describe(planner.reward(0, "gem")) == ["100 play gem on 160"]
 }
 
 // The garden may go on to either of two calm bridges, and a gem has three flourishes.

@@ -39,6 +39,13 @@ test "names have to be known, and unique" {
     == "segment waltz names an unknown mood, clam"
   expect refusal(`["calm"], "seg`, `["calm", "calm"], "seg`) == "mood calm is listed twice"
   expect refusal(`"two"`, `"one"`) == "variation one is listed twice"
+
+  drum = `{"name": "drum", "moods": []}`
+  expect refusal(`"segments"`, `"layers": [` + "{drum}, {drum}" + `], "segments"`)
+    == "layer drum is listed twice"
+  gem = `{"name": "gem", "flourishes": [{"clip": "ting", "key": "D", "length_samples": 1}]}`
+  expect refusal(`"segments"`, `"rewards": [` + "{gem}, {gem}" + `], "segments"`)
+    == "reward gem is listed twice"
 }
 
 test "a score that would leave nothing to play is refused" {
@@ -52,6 +59,10 @@ test "an exit that could never be taken is refused" {
   expect refusal("[4]", "[5]")
     == "segment waltz is 12 beats long, so it can't have an exit after 15"
   expect refusal("[2]", "[0]") == "segment waltz is 12 beats long, so it can't have an exit after 0"
+  expect refusal("[2]", "[13]")
+    == "segment waltz is 12 beats long, so it can't have an exit after 13"
+  expect refusal(`"after_bars": [4], "after_beats": [2], `, "")
+    == "segment waltz has an exit that doesn't say when or where"
   expect refusal("[2]", "[12]") == "segment waltz has two exits to waltz after 12 beats"
   expect refusal(`["waltz"]`, "[]") == "segment waltz has an exit that doesn't say when or where"
   expect refusal(`samples": 1000`, `samples": 1001`)
@@ -79,4 +90,15 @@ test "a reward needs flourishes that could be heard" {
   expect reward_refusal("{ting}, {ting}") == "flourish ting is listed twice"
   expect reward_refusal(ting.replace("D", "d")) == "flourish ting is in d, and no segment is"
   expect reward_refusal(ting.replace("9", "10")).contains("has to be longer than its lead-in")
+}
+
+test "a reward lands on any of the next eight beats, unless it says otherwise" {
+  gem = `{"name": "gem", "flourishes": [{"clip": "ting", "key": "D", "length_samples": 1}]}`
+  reward = parse(waltz.replace(`"segments"`, `"rewards": [` + gem + `], "segments"`)).rewards[0]
+  expect reward.lands_on is :beat and reward.max_wait_beats == 8
+}
+
+test "a sample rate or a tempo just outside its range is refused" {
+  expect refusal(`rate": 1000`, each(`rate": 999`, `rate": 1000001`)).contains("sample_rate")
+  expect refusal("120", each("0.999", "1000.001")).contains("segments[0].bpm")
 }
