@@ -197,6 +197,9 @@ pub fn Timeline.forget(edit self, before: Horizon) {
   claim @settled == old @settled, @planned == old @planned, @history == old @history
   claim @forgotten == max(old @forgotten, before)
 
+  // Otherwise a long game would go on growing, and slowing down.
+  claim every change in @recent { change.silent_at > before }
+
   @recent.retain(change => change.silent_at > before)
   @forgotten = max(@forgotten, before)
 }
