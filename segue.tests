@@ -64,11 +64,12 @@ test "a bad report is refused, and loses nothing" {
   expect Planner.start(garden(), settings, -1, "calm") fails :position_out_of_range
 }
 
-test "the position may start at up to 2^50, and move by up to 2^32" {
-  var planner =
-    Planner.start(garden(), Settings { lookahead: 0, seed: 1 }, (1 << 50) - (1 << 32) - 1, "calm").0
+test "the position may be up to 2^50, and move by up to 2^32" {
+  // A loop is 960,000 samples, so the longest step doesn't return too many.
+  slow = load_score(garden_json.replace(`120, "bars": 4`, `1, "bars": 4`))
+  var planner = Planner.start(slow, settings, (1 << 50) - (1 << 32) - 1, "calm").0
   expect planner.advance(1 << 50) fails :position_jumped
-  expect planner.advance((1 << 50) - 1).size == 2 * ((1 << 32) / 8000)
+  expect planner.advance((1 << 50) - 1).size == 2 * ((1 << 32) / 960_000)
   expect planner.advance(1 << 50).is_empty()
   expect planner.advance((1 << 50) + 1) fails :position_out_of_range
 }
@@ -214,38 +215,41 @@ test "no beat is skipped, even at the fastest tempo and the lowest rate" {
   expect describe(planner.reward(0, "gem")) == ["100 play gem on 160"]
 }
 
-// The garden may go on to either of two calm bridges, and a gem has three flourishes.
-fn choices(seed: u64) -> List<Instruction> {
+type Choice = exit | variation | flourish
+
+// Returns the first 40 choices of one kind, in a score where no other kind can affect them.
+fn chosen(kind: Choice, seed: u64) -> List<Text> {
   rewards = `
     "rewards": [{"name": "gem", "flourishes": [
       {"clip": "x", "key": "D", "length_samples": 1},
       {"clip": "y", "key": "D", "length_samples": 1},
       {"clip": "z", "key": "D", "length_samples": 1}]}], "segments"
     `
-  source = garden_json
-    .replace(`"segments"`, rewards)
-    .replace(`rise", "key": "D",`, `rise", "key": "D", "moods": ["calm"],`)
-    .replace(`[3], "to": ["chase"]`, `[3], "to": ["garden"]`)
-    .replace(`"garden_b"`, `"garden_b", "garden_c"`)
+  var source = garden_json.replace(`"segments"`, rewards)
+  if kind is :variation {
+    source = source.replace(`"garden_b"`, `"garden_b", "garden_c"`)
+  }
+
+  if kind is :exit {
+    source = source
+      .replace(`rise", "key": "D",`, `rise", "key": "D", "moods": ["calm"],`)
+      .replace(`[3], "to": ["chase"]`, `[3], "to": ["garden"]`)
+  }
 
   var planner = Planner.start(load_score(source), Settings { ..settings, seed }, 0, "calm").0
-  var heard = List<Instruction>()
-  for turn in 0..100 { heard.append(planner.reward(turn * 8000, "gem")) }
-  heard
-}
+  var choices = List<Text>()
+  for turn in 0..100 {
+    for instruction in planner.reward(turn * 8000, "gem") {
+      match (kind, instruction) {
+        (:exit, :start_segment(start)) if start.segment != "garden" => choices.push(start.segment)
+        (:variation, :start_segment(start)) => choices.push(start.clip)
+        (:flourish, :play_flourish(play)) => choices.push(play.clip)
+        else => {}
+      }
+    }
+  }
 
-type Choice = exit | variation | flourish
-
-// Returns the first 40 choices of one kind.
-fn chosen(kind: Choice, seed: u64) -> List<Text> {
-  all = choices(seed).filter_map(instruction => match instruction {
-    :start_segment(start) if kind is :exit and start.segment != "garden" => copy start.segment
-    :start_segment(start) if kind is :variation and start.segment == "garden" => copy start.clip
-    :play_flourish(play) if kind is :flourish => copy play.clip
-    else => none
-  })
-
-  copy all[..40]
+  copy choices[..40]
 }
 
 test "each choice gets its turn, in an order that the seed decides" {
