@@ -114,6 +114,7 @@ pub spec fn is_placed(
       is_allowed(now.score, change) and change.to.starts_at >= was.settled
     })
     and identical(now.score, was.score)
+    and now.opening == was.opening
     and now.mood == was.mood
     and now.wishes == was.wishes
     and now.forgotten == was.forgotten

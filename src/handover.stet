@@ -12,6 +12,7 @@ pub spec fn begin_from(instructions: [Instruction], horizon: Int) -> Bool {
 // So what's claimed of a Timeline's history is true of what's heard.
 pub spec fn tell_all(was: Timeline, now: Timeline, instructions: [Instruction]) -> Bool {
   identical(now.score, was.score)
+    and now.opening == was.opening
     and (every hold in was.holds { now.holds.has(hold) })
     and now.history.size >= was.history.size
     and now.history[..was.history.size] == was.history
