@@ -11,6 +11,11 @@ SPEC.md is a short brief, so these were decided here. The owner may want them ot
   was handed over plays to its end, so it can hold up a change for its wait and its length.
 - **May a score be one-way, with a mood that can't be reached again?** No. It's refused when it's
   loaded, so that the composer finds out, and not a player. An ending needs an exit too.
+- **Is rule 2 kept if a beat that's a hair short of a sample is put on that sample?** With one tempo
+  it never happens. With several, a beat whose exact moment is under a 100,000th of a sample before
+  a sample may be rounded up to it, and not down. That doesn't add up over loops, and it took a score
+  built for the purpose to show it (in src/timeline.tests). It was left, since ruling it out takes
+  fractions that grow with each tempo in the score.
 
 ## Rules that must always hold
 1. The music only leaves a segment at an exit that I, the composer, allowed, for a segment that I
@@ -26,7 +31,8 @@ SPEC.md is a short brief, so these were decided here. The owner may want them ot
 - The position starts anywhere from 0 to 2^50, never goes back, and moves by at most 2^32 samples in
   a call. To seek, or after the mixer's counter is reset, start a new planner.
 - There's no call to stop. The game fades its mixer, or the composer writes a silent segment.
-- A position is the sample that the exact moment falls in, so it's rounded down.
+- A position is the sample that the exact moment falls in, so it's rounded down, apart from the
+  case in the last open question.
 - Routes are timed in whole samples, so one may lose to another by under a sample for each segment.
   Of equally quick routes, the one that leaves first is taken.
 - Between equally good exits, another segment is preferred to a repeat, and then the seed decides.

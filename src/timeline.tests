@@ -109,6 +109,27 @@ test "ten thousand loops of an awkward length don't drift" {
   for i, change in changes { expect change.to.starts_at == (i + 1) * 96_000 / 11 }
 }
 
+// This is the open question about rule 2 in NOTES.md.
+test "a downbeat that's a hair short of a sample is put on that sample, and doesn't drift" {
+  // These four add up to 8 * 10^-20 of a sample less than 104,945,797 samples.
+  parts = [("60.013", 44_724), ("60.017", 29_061), ("60.029", 14_584), ("60.037", 16_612)]
+  segments = List.filled_by(4, i => {
+    `{"name": "NAME", "key": "D", "moods": ["calm"], "bpm": BPM, "bars": 20000, "variations": ["a"],`
+        .replace("NAME", "{i}")
+        .replace("BPM", parts[i].0)
+      + ` "exits": [{"after_beats": [BEATS], "to": ["NEXT"]}]}`
+        .replace("BEATS", "{parts[i].1}")
+        .replace("NEXT", "{(i + 1) % 4}")
+  })
+
+  source = `{"sample_rate": 1000, "moods": ["calm"], "segments": [` + segments.join(",") + "]}"
+  var timeline = Timeline(score_file.parse(source), calm, 0, 1)
+  changes = timeline.settle(1000 * 104_945_797 + 1)
+  for loops in 1..=1000 {
+    expect changes[4 * loops - 1].to.starts_at == loops * 104_945_797
+  }
+}
+
 // The rise is entered at 4000 and the chase at 6000, where a beat becomes 400 samples.
 fn next_line(from: Horizon, grid: Grid) -> Int {
   var timeline = Timeline(garden(), calm, 0, 1)
