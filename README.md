@@ -74,27 +74,49 @@ suits the mood, it plays on to its last exit that stays in the mood.
 
 ## What's proved, and what's tested
 These are proved, for every loaded score and every series of calls:
+- **The score.** A loaded score has the segments, tempos, keys, lead-ins, clips, moods, layers and
+  rewards that were decoded from the composer's file. It has each exit that's written there, and no
+  other. Decoding the JSON, with its defaults, and which files are refused, are only tested.
 - **Exits.** A segment is only left at one of its exits, for the segment that the exit names. The
   mixer gets one start and one stop for each such change, with the lead-in and the fade in their
   places. There is always an exit left to take.
-- **No drift.** Each downbeat is a whole number of beats after the last, and a beat's length is
-  right to 2^-64 of a sample. If the tempo never changes, that gives the exact sample for a trillion
-  beats. Music that changes tempo is tested to be exact for a month.
-- **The lookahead.** No call returns an instruction that falls inside an earlier call's lookahead,
-  or undoes a change of segment. Every segment that starts inside the lookahead has been handed over.
+- **No drift.** Until the tempo changes, each segment's first downbeat is on the very sample that the
+  composer's tempo gives, for a trillion beats. Through any changes of tempo, and for any length of
+  time, it's timed to within a 100,000th of a sample, and never early. So it's on the exact sample
+  unless it falls that close before the next one, and then it may be on that one.
+- **The lookahead.** It keeps its length, and the position never goes back. No call returns an
+  instruction that falls inside an earlier call's lookahead, or undoes a change of segment. Every
+  segment that starts inside the lookahead has been handed over.
+- **Routes.** The music opens with the first segment that suits its mood. Each change of segment is a
+  best one, by the rules above and in NOTES.md, for the last mood that was reported in time for it.
+  Only the lookahead, or a flourish that was handed over, makes a report too late. While that mood
+  stands the music gets there, and no route that was still open is quicker, counting each segment in
+  whole samples.
 - **Keys.** For all of a flourish's length, every segment that can be heard is in its key. That
   includes lead-ins, fading tails, and changes that are planned later.
-- A running planner refuses only an unknown name or a bad position, and then changes nothing. No
-  index or sum in Segue's own code can overflow.
+- **Variations.** A segment never starts with the clip that it had last time, unless it has no other.
+- A planner refuses only an unknown name or a bad position, and then changes nothing. No index or sum
+  in Segue's own code can overflow.
 
-These are only tested, mostly on made-up scores and games that are checked with exact fractions:
-- The route is the quickest, and an overtaken change leaves no trace.
-- Layers and flourishes land on the right beats and bars, and a flourish that fits does get played.
-- Variations aren't repeated. The function that picks one for a segment is proved, but its use isn't.
-- The JSON is read as it's described above, and the C++ wrapper passes everything on.
+The claims are on the exports in [segue.stet](segue.stet) and on the types that they use.
+[proved.stet](proved.stet) has the laws about drift and whole routes. The proofs rely on those of
+Stet's own libraries, for JSON, shortest paths and random numbers. A release's `segue.h` lists the
+exports' claims as proved. The header from a plain `stet build` doesn't, since that proves nothing.
 
-A few internal assumptions about routes and ranges are checked at run time. If one failed, or memory
-ran out, the process would end. Nothing checks that the clips are as long as the score says.
+These are only tested, mostly on made-up scores and games that are checked with exact fractions. The
+scores have sample rates from the whole range, tempos with three decimal places, and stems.
+- A reward gets the earliest beat or bar where one of its flourishes fits, and is only dropped if none
+  does. Its flourishes don't overlap, and one is only repeated as NOTES.md allows.
+- Layers follow the last mood on the next bar line. Which layers fade between two moods, which way
+  and for how long is proved, but finding the bar line and the two moods isn't.
+- A mood that's taken back in time, or an extra call, changes nothing that's heard, down to the
+  choices made by chance.
+- The seed decides those choices, and each exit, variation or flourish in a tie gets its turn.
+- The C++ wrapper passes everything on.
+
+Three internal assumptions are checked at run time: that the graph of routes can be built, that a
+route's time fits its type, and that a flourish's position does. If one failed, or memory ran out,
+the process would end. Nothing checks that the clips are as long as the score says.
 
 In one run of [scale.cpp](hosts/cpp/scale.cpp), a score of 10,000 segments loaded in 0.3 s, and a
 day's play at 60 frames a second took 0.3 s.
