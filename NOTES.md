@@ -13,9 +13,9 @@ SPEC.md is a short brief, so these were decided here. The owner may want them ot
   loaded, so that the composer finds out, and not a player. An ending needs an exit too.
 - **Is rule 2 kept if a beat that's a hair short of a sample is put on that sample?** With one tempo
   it never happens. With several, a beat whose exact moment is under a 100,000th of a sample before
-  a sample may be rounded up to it, and not down. That doesn't add up over loops, and it took a score
-  built for the purpose to show it (in src/timeline.tests). It was left, since ruling it out takes
-  fractions that grow with each tempo in the score.
+  a sample may be rounded up to it, and not down. That doesn't add up over loops, and it took a
+  score built for the purpose to show it (in src/timeline.tests). It was left, since ruling it out
+  takes fractions that grow with each tempo in the score.
 
 ## Rules that must always hold
 1. The music only leaves a segment at an exit that I, the composer, allowed, for a segment that I

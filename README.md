@@ -80,23 +80,24 @@ These are proved, for every loaded score and every series of calls:
 - **Exits.** A segment is only left at one of its exits, for the segment that the exit names. The
   mixer gets one start and one stop for each such change, with the lead-in and the fade in their
   places. There is always an exit left to take.
-- **No drift.** Until the tempo changes, each segment's first downbeat is on the very sample that the
-  composer's tempo gives, for a trillion beats. Through any changes of tempo, and for any length of
-  time, it's timed to within a 100,000th of a sample, and never early. So it's on the exact sample
-  unless it falls that close before the next one, and then it may be on that one.
+- **No drift.** Until the tempo changes, each segment's first downbeat is on the very sample that
+  the composer's tempo gives, for a trillion beats. Through any changes of tempo, and for any length
+  of time, it's timed to within a 100,000th of a sample, and never early. So it's on the exact
+  sample unless it falls that close before the next one, and then it may be on that one.
 - **The lookahead.** It keeps its length, and the position never goes back. No call returns an
   instruction that falls inside an earlier call's lookahead, or undoes a change of segment. Every
   segment that starts inside the lookahead has been handed over.
-- **Routes.** The music opens with the first segment that suits its mood. Each change of segment is a
-  best one, by the rules above and in NOTES.md, for the last mood that was reported in time for it.
-  Only the lookahead, or a flourish that was handed over, makes a report too late. While that mood
-  stands the music gets there, and no route that was still open is quicker, counting each segment in
-  whole samples.
+- **Routes.** The music opens with the first segment that suits its mood. Each change of segment is
+  a best one, by the rules above and in NOTES.md, for the last mood that was reported in time for
+  it. Only the lookahead, or a flourish that was handed over, makes a report too late. While that
+  mood stands the music gets there, and no route that was still open is quicker, counting each
+  segment in whole samples.
 - **Keys.** For all of a flourish's length, every segment that can be heard is in its key. That
   includes lead-ins, fading tails, and changes that are planned later.
-- **Variations.** A segment never starts with the clip that it had last time, unless it has no other.
-- A planner refuses only an unknown name or a bad position, and then changes nothing. No index or sum
-  in Segue's own code can overflow.
+- **Variations.** A segment never starts with the clip that it had last time, unless it has no
+  other.
+- A planner refuses only an unknown name or a bad position, and then changes nothing. No index or
+  sum in Segue's own code can overflow.
 
 The claims are on the exports in [segue.stet](segue.stet) and on the types that they use.
 [proved.stet](proved.stet) has the laws about drift and whole routes. The proofs rely on those of
@@ -105,11 +106,11 @@ exports' claims as proved. The header from a plain `stet build` doesn't, since t
 
 These are only tested, mostly on made-up scores and games that are checked with exact fractions. The
 scores have sample rates from the whole range, tempos with three decimal places, and stems.
-- A reward gets the earliest beat or bar where one of its flourishes fits, and is only dropped if none
-  does. Its flourishes don't overlap, and one is only repeated as NOTES.md allows.
+- A reward gets the earliest beat or bar where one of its flourishes fits, and is only dropped if
+  none does. Its flourishes don't overlap, and one is only repeated as NOTES.md allows.
 - Layers follow the last mood on the next bar line. Which layers fade between two moods, which way
   and for how long is proved, but finding the bar line and the two moods isn't.
-- A mood that's taken back in time, or an extra call, changes nothing that's heard, down to the
+- A mood that's taken back at once, or an extra call, changes nothing that's heard, down to the
   choices made by chance.
 - The seed decides those choices, and each exit, variation or flourish in a tie gets its turn.
 - The C++ wrapper passes everything on.
