@@ -89,9 +89,9 @@ These are proved, for every loaded score and every series of calls:
   segment that starts inside the lookahead has been handed over.
 - **Routes.** The music opens with the first segment that suits its mood. Each change of segment is
   a best one, by the rules above and in NOTES.md, for the last mood that was reported in time for
-  it. Only the lookahead, or a flourish that was handed over, makes a report too late. While that
-  mood stands the music gets there, and no route that was still open is quicker, counting each
-  segment in whole samples.
+  it. Only the lookahead, or a flourish that was handed over, makes a report too late. Unless another
+  report comes first, the music gets there, and no route that was still open is quicker, counting
+  each segment in whole samples.
 - **Keys.** For all of a flourish's length, every segment that can be heard is in its key. That
   includes lead-ins, fading tails, and changes that are planned later.
 - **Variations.** A segment never starts with the clip that it had last time, unless it has no
