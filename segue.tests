@@ -160,10 +160,12 @@ test "a burst of one reward is spread out, and what would come too late is dropp
   expect describe(planner.reward(400, "level")) == ["2100 play level_d on 2100"]
 }
 
-fn Planner.combo(edit self, now: Int) -> Text {
-  :play_flourish(play) = @reward(now, "combo").last() else panic("it has a flourish")
+fn Planner.flourish_for(edit self, now: Int, reward: Str) -> Text {
+  :play_flourish(play) = @reward(now, reward).last() else panic("it has a flourish")
   play.clip
 }
+
+fn Planner.combo(edit self, now: Int) -> Text { @flourish_for(now, "combo") }
 
 test "a flourish is only repeated if no other fits" {
   var planner = rewarding_planner(), clips = List<Text>()
@@ -256,6 +258,39 @@ test "each choice gets its turn, in an order that the seed decides" {
   kind = each(Choice.all)
   expect Set.of(chosen(kind, 1)).size == if kind is :exit { 2 } else { 3 }
   expect chosen(kind, 1) == chosen(kind, 1) and chosen(kind, 1) != chosen(kind, 2)
+}
+
+test "a clip that two segments share isn't played twice running" {
+  source = `
+    {"sample_rate": 1000, "moods": ["calm"], "segments": [
+      {"name": "dawn", "key": "D", "moods": ["calm"], "bpm": 120, "bars": 1,
+       "variations": ["theme", "birds"], "exits": [{"after_bars": [1], "to": ["dusk"]}]},
+      {"name": "dusk", "key": "D", "moods": ["calm"], "bpm": 120, "bars": 1,
+       "variations": ["theme", "crickets"], "exits": [{"after_bars": [1], "to": ["dawn"]}]}]}
+    `
+  var planner = Planner.start(load_score(source), settings, 0, "calm").0
+  clips = planner.advance(20_001).filter_map(instruction => {
+    if instruction is :start_segment(start) { start.clip } else { none }
+  })
+
+  expect clips.size == 10
+  for i in 1..clips.size { expect clips[i] != clips[i - 1] }
+}
+
+test "a flourish that two rewards share isn't played twice running" {
+  chimes = `[{"clip": "ting", "key": "D", "length_samples": 100},`
+    + ` {"clip": "tong", "key": "D", "length_samples": 100}]`
+  rewards = `
+    "rewards": [{"name": "gem", "flourishes": CHIMES},
+                {"name": "coin", "flourishes": CHIMES}], "segments"
+    `
+  source = garden_json.replace(`"segments"`, rewards).replace("CHIMES", chimes)
+  var planner = Planner.start(load_score(source), settings, 0, "calm").0, clips = List<Text>()
+  for turn in 0..10 {
+    clips.push(planner.flourish_for(turn * 1000, if turn % 2 == 0 { "gem" } else { "coin" }))
+  }
+
+  for i in 1..clips.size { expect clips[i] != clips[i - 1] }
 }
 
 test "an unknown reward is refused" {
