@@ -18,8 +18,23 @@ pub spec fn last_clip(picks: [Pick], segment: Text) -> Text? {
   picks.last_where(pick => pick.segment == segment)?.clip
 }
 
-// **No repeats.** A segment only gets the clip that it had last time if it has no other.
 pub spec fn are_varied(segments: [Segment], picks: [Pick]) -> Bool {
+  are_never_doubled(segments, picks) and take_turns(segments, picks)
+}
+
+// **No repeats.** No clip is heard twice running, unless the segment has no other.
+pub spec fn are_never_doubled(segments: [Segment], picks: [Pick]) -> Bool {
+  every i, pick in picks {
+    if picks[..i].last()?.clip == pick.clip {
+      any segment in segments {
+        segment.name == pick.segment and segment.variations.all(clip => clip == pick.clip)
+      }
+    }
+  }
+}
+
+// A segment only gets the clip that it had last time if it has no other.
+pub spec fn take_turns(segments: [Segment], picks: [Pick]) -> Bool {
   every i, pick in picks {
     if last_clip(picks[..i], pick.segment) == pick.clip {
       any segment in segments {

@@ -127,6 +127,13 @@ test "the music opens with the first segment that suits the first mood" (seed: u
     == recording.voices[0].segment.name
 }
 
+test "no clip is heard twice running, unless the segment has no other" (seed: u64) {
+  voices = record(seed).voices
+  for i, voice in voices[1..] {
+    if voice.start.clip == voices[i].start.clip { expect voice.segment.variations.size == 1 }
+  }
+}
+
 test "no segment has the same variation twice running, unless it has only one" (seed: u64) {
   var latest = Map<Text, Text>()
   for voice in record(seed).voices {
@@ -226,12 +233,14 @@ fn Recording.earliest_fits(
   []
 }
 
-// Returns the flourishes that would be right for a reward, over this music.
+// Returns the flourishes that would be right for a reward, over this music. `latest` is this
+// reward's last flourish, and `previous` is the last one of any reward.
 fn Recording.right_answers(
   self,
   reward: Reward,
   horizon: Int,
   latest: PlayFlourish?,
+  previous: PlayFlourish?,
 ) -> List<PlayFlourish> {
   parts = parts_per_sample(@file)
   beats = @lines()
@@ -241,19 +250,24 @@ fn Recording.right_answers(
     .map(line => Int(line.time / parts))
   free_at = max(horizon, latest.map(played => played.at + played.samples) else 0)
 
-  welcome = reward.flourishes.filter(flourish => {
-    flourish.clip != latest?.clip
-      or reward.flourishes.all(other => other == flourish or other.key != flourish.key)
-  })
+  for unwelcome in [[latest?.clip, previous?.clip], [none, previous?.clip]] {
+    welcome = reward.flourishes.filter(flourish => {
+      unwelcome.all(clip => clip != flourish.clip)
+        or reward.flourishes.all(other => other == flourish or other.key != flourish.key)
+    })
 
-  fits = @earliest_fits(welcome, beats, free_at)
-  if fits.is_empty() { @earliest_fits(reward.flourishes, beats, free_at) } else { fits }
+    fits = @earliest_fits(welcome, beats, free_at)
+    if not fits.is_empty() { return fits }
+  }
+
+  @earliest_fits(reward.flourishes, beats, free_at)
 }
 
 test "a reward gets the earliest flourish that fits, and is only dropped if none does" (seed: u64) {
   file = make_score(seed)
   calls = make_calls(seed)
   var latest = Map<Text, PlayFlourish>()
+  var previous: PlayFlourish? = none
   for i, answer in play(file, calls, seed) {
     reward = file.rewards.first_where(each => answer.report == :reward(each.name)) else continue
 
@@ -261,11 +275,12 @@ test "a reward gets the earliest flourish that fits, and is only dropped if none
     // time, for longer than any wait and flourish.
     later = Call { now: calls[i].now + samples(file.sample_rate, 60_000), report: :position }
     planned = record_calls(file, calls[..i] + [later], seed)
-    right = planned.right_answers(reward, answer.horizon, latest.get(reward.name))
+    right = planned.right_answers(reward, answer.horizon, latest.get(reward.name), previous)
 
     if flourish_of(answer) is some(played) {
       expect right.has(played)
       latest[reward.name] = played
+      previous = played
     } else {
       expect right.is_empty()
     }

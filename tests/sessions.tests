@@ -42,7 +42,9 @@ pub fn make_score(seed: u64) -> ScoreFile {
     Layer { name: "layer {i}", moods: some_moods(edit rng), fade_beats: u8(rng.below(6)) }
   })
 
-  rewards = List.filled_by(2, i => make_reward(edit rng, "reward {i}", sample_rate))
+  var rewards = List.filled_by(2, i => make_reward(edit rng, "reward {i}", sample_rate))
+  shared_flourishes = rewards[0].flourishes.filter(_ => rng.below(2) == 0)
+  rewards[1].flourishes.append(shared_flourishes)
   ScoreFile { sample_rate, moods, layers, segments, rewards }
 }
 
@@ -72,6 +74,9 @@ fn make_segment(
   // No lead-in is longer than this, so each one fits before any exit.
   shortest_beat = tempos.map(bpm => 60_000 * rate / bpm.units).min() else panic("it has tempos")
   stems = [0, 1].filter(_ => rng.below(2) == 0)
+  variations = List.filled_by(rng.between(1, 3), i => {
+    if rng.below(2) == 0 { "shared clip {i}" } else { "clip {index}.{i}" }
+  })
 
   SegmentEntry {
     name: "segment {index}",
@@ -81,7 +86,7 @@ fn make_segment(
     beats_per_bar,
     bars,
     lead_in_samples: any_of(edit rng, [0, 1, samples(rate, 200), shortest_beat]),
-    variations: List.filled_by(rng.between(1, 3), i => "clip {index}.{i}"),
+    variations,
     stems: Map.of(stems, i => ("layer {i}", "stem {index}.{i}")),
     exits,
   }
