@@ -41,8 +41,9 @@ SPEC.md is a short brief, so these were decided here. The owner may want them ot
 - An exit in the middle of a bar begins a new bar.
 - Layers follow the reported mood at once, without waiting for the music to get there.
 - One reward's flourishes never overlap each other, but those of different rewards may.
-- A reward's last flourish is repeated only if it's the reward's only one in that key, or if no other
-  fits within the wait.
+- A reward avoids the last flourish that was handed over, for any reward, and then its own last one.
+  It repeats one only if that's the reward's only one in that key, or if no other fits within the
+  wait.
 - Names are compared byte for byte, so the game and the score have to encode accents the same way.
 - A score is also refused for a name that's unknown or listed twice, a repeated exit, an exit 2^32
   samples or more into its segment, or a flourish in a key that no segment has.

@@ -45,7 +45,8 @@ mixer should join those partway through, which keeps the music in time.
 
 ## Write a score
 A score is JSON. [lanterns.json](hosts/cpp/lanterns.json) uses nearly all of it. Fields with a
-default can be left out, and an unknown field is an error.
+default can be left out, and an unknown field is an error. A clip's name stands for the same
+recording wherever it appears.
 
 | Object | Field | Meaning |
 |-|-|-|
@@ -56,7 +57,7 @@ default can be left out, and an unknown field is an error.
 | | `moods` = [] | The moods that it suits. A bridge has none. The first segment that suits a mood opens it. |
 | | `bpm`, `beats_per_bar` = 4, `bars` | The tempo is from 1 to 1,000, with up to three decimal places. |
 | | `lead_in_samples` = 0 | How long its clips and stems play before the first downbeat. |
-| | `variations` | Clips to choose from, at random, but never the one that it played last time. |
+| | `variations` | Clips to choose from, at random. It avoids the clip that was just heard, and then the one that it played last time. |
 | | `stems` = {} | A clip for each layer that has a part here, by the layer's name. |
 | | `exits` | At least one. To loop, a segment needs an exit to itself. |
 | Exit | `after_bars` = [], `after_beats` = [] | Places to leave, counted from the first downbeat. The next segment's first downbeat falls there. |
@@ -94,8 +95,9 @@ These are proved, for every loaded score and every series of calls:
   each segment in whole samples.
 - **Keys.** For all of a flourish's length, every segment that can be heard is in its key. That
   includes lead-ins, fading tails, and changes that are planned later.
-- **Variations.** A segment never starts with the clip that it had last time, unless it has no
-  other.
+- **Variations.** A segment never starts with the clip that was just heard, in it or in another
+  segment, unless it has no other. It only gets the clip that it had last time if it has no other,
+  or only the one that was just heard.
 - A planner refuses only an unknown name or a bad position, and then changes nothing. No index or
   sum in Segue's own code can overflow.
 

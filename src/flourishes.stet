@@ -22,8 +22,13 @@ pub spec fn is_held(timeline: Timeline, flourishes: [Flourish], play: PlayFlouri
 
 data Played { clip: Text, ends_at: Horizon }
 
-// What was last played for each reward, by its name.
-pub type Flourishes { rng: random.Rng, latest: Map<Text, Played> = Map() }
+pub type Flourishes {
+  rng: random.Rng,
+  // What was last played for each reward, by its name.
+  latest: Map<Text, Played> = Map(),
+  // The last clip of all. Rewards may share one.
+  just_played: Text? = none,
+}
 
 pub fn Flourishes.new(seed: u64) -> Flourishes { Flourishes { rng: random.stream(seed, -1) } }
 
@@ -41,15 +46,20 @@ pub fn Flourishes.place(
   latest = @latest.get(reward.name)
   earliest = max(horizon, latest?.ends_at else 0)
 
-  var fresh = reward.flourishes.filter(flourish => not is_repeat(reward, flourish, latest?.clip))
-  repeats = reward.flourishes.filter(flourish => is_repeat(reward, flourish, latest?.clip))
+  // The reward's own last flourish is a second choice, and the one that was just played is a third.
+  others = reward.flourishes.filter(flourish => not is_repeat(reward, flourish, @just_played))
+  var fresh = others.filter(flourish => not is_repeat(reward, flourish, latest?.clip))
+  stale = others.filter(flourish => is_repeat(reward, flourish, latest?.clip))
+  repeats = reward.flourishes.filter(flourish => is_repeat(reward, flourish, @just_played))
   @rng.shuffle(edit fresh)
 
   beats = landing_beats(timeline, reward, horizon)
   placement = try (place_first(edit timeline, fresh, beats, earliest)
+    else place_first(edit timeline, stale, beats, earliest)
     else place_first(edit timeline, repeats, beats, earliest))
   play = placement.play
   @latest[reward.name] = Played { clip: play.clip, ends_at: play.at + play.samples }
+  @just_played = play.clip
   placement
 }
 

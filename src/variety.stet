@@ -8,11 +8,14 @@ pub data Pick { segment: Text, clip: Text }
 
 pub type Variety {
   rng: random.Rng,
-  pub readonly last_played: Map<Text, Text> = Map(),
+  // Each segment's last clip, and the last one of all. Segments may share a clip.
+  last_played: Map<Text, Text> = Map(),
+  just_played: Text? = none,
   // Every pick that it ever made.
   pub readonly picks: ProofOnly<List<Pick>> = proof_only([]),
 }
   claim every segment: Text { @last_played.get(segment) == last_clip(@picks, segment) }
+  claim @just_played == @picks.last()?.clip
 
 pub spec fn last_clip(picks: [Pick], segment: Text) -> Text? {
   picks.last_where(pick => pick.segment == segment)?.clip
@@ -33,12 +36,13 @@ pub spec fn are_never_doubled(segments: [Segment], picks: [Pick]) -> Bool {
   }
 }
 
-// A segment only gets the clip that it had last time if it has no other.
+// A segment only gets the clip that it had last time if any other was just heard.
 pub spec fn take_turns(segments: [Segment], picks: [Pick]) -> Bool {
   every i, pick in picks {
     if last_clip(picks[..i], pick.segment) == pick.clip {
       any segment in segments {
-        segment.name == pick.segment and segment.variations.all(clip => clip == pick.clip)
+        segment.name == pick.segment
+          and segment.variations.all(clip => clip == pick.clip or picks[..i].last()?.clip == clip)
       }
     }
   }
@@ -52,15 +56,22 @@ pub fn Variety.pick(edit self, segment: Str, clips: [Text]) -> Text {
   claim clips.has(result), @picks == old @picks + [Pick { segment, clip: result }]
 
   // **No repeats,** unless there's nothing else.
-  claim if (old @last_played).get(segment) == result { clips.all(clip => clip == result) }
-  claim @last_played.get(segment) == result
-  claim every other: Text {
-    other == segment or @last_played.get(other) == (old @last_played).get(other)
+  spec previous = (old @picks).last()?.clip
+  claim if previous == result { clips.all(clip => clip == result) }
+  claim if last_clip(old @picks, segment) == result {
+    clips.all(clip => clip == result or previous == clip)
   }
 
-  fresh = clips.filter(clip => @last_played.get(segment) != clip)
-  chosen = if fresh.is_empty() { clips[0] } else { fresh[@rng.below(fresh.size)] }
+  others = clips.filter(clip => @just_played != clip)
+  fresh = others.filter(clip => @last_played.get(segment) != clip)
+  chosen = if fresh.is_empty() {
+    others.first() else clips[0]
+  } else {
+    fresh[@rng.below(fresh.size)]
+  }
+
   @last_played[segment] = chosen
+  @just_played = chosen
   @picks = proof_only(@picks + [Pick { segment, clip: chosen }])
   chosen
 }

@@ -134,12 +134,14 @@ test "no clip is heard twice running, unless the segment has no other" (seed: u6
   }
 }
 
-test "no segment has the same variation twice running, unless it has only one" (seed: u64) {
+test "a segment only gets its last variation again if any other was just heard" (seed: u64) {
+  voices = record(seed).voices
   var latest = Map<Text, Text>()
-  for voice in record(seed).voices {
+  for i, voice in voices {
     expect voice.segment.variations.has(voice.start.clip)
     if latest.get(voice.segment.name) == voice.start.clip {
-      expect voice.segment.variations.size == 1
+      just_heard = voices[i - 1].start.clip
+      expect voice.segment.variations.all(clip => clip == voice.start.clip or clip == just_heard)
     }
 
     latest[voice.segment.name] = voice.start.clip
