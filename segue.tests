@@ -109,6 +109,15 @@ test "a layer's fade that's overtaken before its bar line is dropped" {
   expect planner.advance(8000).is_empty()
 }
 
+test "a mood that's reported as the music starts leaves the opening's layers until the next bar" {
+  (started, opening) = Planner.start(layered_garden(), settings, 0, "calm")
+  expect describe(opening) == ["100 flute in over 0", "100 start garden as 0"]
+
+  var planner = started
+  expect planner.set_mood(0, "curious").is_empty() and planner.advance(2000).is_empty()
+  expect describe(planner.advance(2001)) == ["2100 zither in over 1000", "2100 flute out over 0"]
+}
+
 fn rewarding_planner() -> Planner {
   rewards = `
     "rewards": [
