@@ -9,7 +9,9 @@ must only panic explicitly
 import json
 import ./src/as_written { is_as_written }
 import ./src/flourishes { Flourishes, is_held }
-import ./src/handover { begin_from, has_no_flourish, settles_no_more, tell_all, tell_in_turn }
+import ./src/handover {
+  begin_from, set_layers_in_turn, has_no_flourish, settles_no_more, tell_all, tell_in_turn,
+}
 import ./src/heading { Wish }
 import ./src/instructions {
   Instruction, cue_changes, cue_start, is_about_segment, picks_in, starts,
@@ -84,7 +86,7 @@ export fn Planner.start(
     timeline = result.0.timeline
     result.1.last() is some(last)
       and starts(score, timeline.opening, last)
-      and last.at() == now + settings.lookahead
+      and result.1.all(instruction => instruction.at() == now + settings.lookahead)
       and timeline.opening.downbeat % ticks_per_sample == 0
       and result.1[..result.1.size - 1].all(instruction => instruction is :fade_layer(_))
       and result.0.position == now
@@ -136,6 +138,10 @@ export fn Planner.advance(edit self, now: Int) -> List<Instruction> fails Refusa
   claim @lookahead == old @lookahead, @position >= old @position
   claim if succeeds { begin_from(result, old @horizon()) }
   claim if succeeds {
+    set_layers_in_turn(result, @timeline.opening, old @horizon(), @horizon())
+  }
+
+  claim if succeeds {
     tell_all((old self).timeline, @timeline, result) and has_no_flourish(result)
   }
 
@@ -160,7 +166,7 @@ export fn Planner.advance(edit self, now: Int) -> List<Instruction> fails Refusa
 // Brings the layers into the mood, if a bar line comes between the old horizon and the new one.
 fn Planner.fade_layers(edit self, new_horizon: Size) -> List<Instruction> {
   claim identical(self, Planner { ..old self, layered_mood: @layered_mood })
-  claim begin_from(result, @horizon())
+  claim set_layers_in_turn(result, @timeline.opening, @horizon(), new_horizon)
   claim every instruction in result { instruction is :fade_layer(_) }
 
   if @layered_mood == @timeline.mood { return [] }
@@ -184,6 +190,10 @@ export fn Planner.set_mood(edit self, now: Int, mood: [u8]) -> List<Instruction>
   // **What the mixer was told stands.**
   claim @lookahead == old @lookahead, @position >= old @position
   claim if succeeds { begin_from(result, old @horizon()) and @position == now }
+  claim if succeeds {
+    set_layers_in_turn(result, @timeline.opening, old @horizon(), @horizon())
+  }
+
   claim if succeeds {
     tell_all((old self).timeline, @timeline, result) and has_no_flourish(result)
   }
@@ -215,6 +225,10 @@ export fn Planner.reward(edit self, now: Int, name: [u8]) -> List<Instruction> f
   // **What the mixer was told stands.**
   claim @lookahead == old @lookahead, @position >= old @position
   claim if succeeds { begin_from(result, old @horizon()) and @position == now }
+  claim if succeeds {
+    set_layers_in_turn(result, @timeline.opening, old @horizon(), @horizon())
+  }
+
   claim if succeeds { tell_all((old self).timeline, @timeline, result) }
 
   // **Routes.** It goes on heading for the same mood.

@@ -2,10 +2,25 @@
 
 import ./instructions { Instruction, carry_out, is_about_segment }
 import ./score { Score }
-import ./timeline { Change, Timeline }
+import ./timeline { Change, Pass, Timeline }
 
 pub spec fn begin_from(instructions: [Instruction], horizon: Int) -> Bool {
   every instruction in instructions { instruction.at() >= horizon }
+}
+
+// Each call has a stretch of samples to itself for setting layers, and the opening has the first
+// sample. So a mixer never has to ask which of two calls' fades came last.
+pub spec fn set_layers_in_turn(
+  instructions: [Instruction],
+  opening: Pass,
+  old_horizon: Int,
+  horizon: Int,
+) -> Bool {
+  every instruction in instructions {
+    if instruction is :fade_layer(fade) {
+      opening.starts_at < fade.at and old_horizon <= fade.at < horizon
+    }
+  }
 }
 
 // The timeline only grew, and the mixer is told of each new change exactly once, and of no other.

@@ -169,6 +169,17 @@ test "no instruction lands inside a lookahead that was already reported" (seed: 
   }
 }
 
+test "a mixer needs only the samples to put each layer's fades in order" (seed: u64) {
+  var set_at = Map<Text, Int>()
+  for answer in play(make_score(seed), make_calls(seed), seed) {
+    for instruction in answer.instructions {
+      :fade_layer(fade) = instruction else continue
+      if set_at.get(fade.layer) is some(earlier) { expect earlier < fade.at }
+      set_at[fade.layer] = fade.at
+    }
+  }
+}
+
 test "extra calls, and moods that are taken back at once, change nothing" (seed: u64) {
   calls = make_calls(seed)
   var rng = random.stream(seed, 2), busy = List<Call>(), mood = calls[0].report
