@@ -39,7 +39,8 @@ SPEC.md is a short brief, so these were decided here. The owner may want them ot
 - A segment that suits the mood, but has no exit left that stays in it, plays to its last exit. The
   music then comes back by the quickest route.
 - An exit in the middle of a bar begins a new bar.
-- Layers follow the reported mood at once, without waiting for the music to get there.
+- Layers follow the reported mood at once, without waiting for the music to get there. The opening's
+  first sample always has the opening mood's layers, even if another mood is reported straight away.
 - One reward's flourishes never overlap each other, but those of different rewards may.
 - A reward avoids the last flourish that was handed over, for any reward, and then its own last one.
   It repeats one only if that's the reward's only one in that key, or if no other fits within the

@@ -31,7 +31,8 @@ position throws `segue::Refused`, and changes nothing. Use a planner from one th
 not the audio thread, since it allocates.
 
 The mixer is only given instructions that are final, so none is ever taken back. They don't come in
-order of time, so it has to queue each one for its sample, `at`.
+order of time, so it has to queue each one for its sample, `at`. Those with the same sample can be
+carried out in any order.
 
 | Instruction | What the mixer does |
 |-|-|
@@ -87,7 +88,8 @@ These are proved, for every loaded score and every series of calls:
   sample unless it falls that close before the next one, and then it may be on that one.
 - **The lookahead.** It keeps its length, and the position never goes back. No call returns an
   instruction that falls inside an earlier call's lookahead, or undoes a change of segment. Every
-  segment that starts inside the lookahead has been handed over.
+  segment that starts inside the lookahead has been handed over. No two calls set layers on the same
+  sample.
 - **Routes.** The music opens with the first segment that suits its mood. Each change of segment is
   a best one, by the rules above and in NOTES.md, for the last mood that was reported in time for
   it. Only the lookahead, or a flourish that was handed over, makes a report too late. Unless another

@@ -10,7 +10,7 @@ import json
 import ./src/as_written { is_as_written }
 import ./src/flourishes { Flourishes, is_held }
 import ./src/handover {
-  begin_from, set_layers_in_turn, has_no_flourish, settles_no_more, tell_all, tell_in_turn,
+  begin_from, has_no_flourish, set_layers_in_turn, settles_no_more, tell_all, tell_in_turn,
 }
 import ./src/heading { Wish }
 import ./src/instructions {
@@ -165,12 +165,15 @@ export fn Planner.advance(edit self, now: Int) -> List<Instruction> fails Refusa
 
 // Brings the layers into the mood, if a bar line comes between the old horizon and the new one.
 fn Planner.fade_layers(edit self, new_horizon: Size) -> List<Instruction> {
+  proved require new_horizon <= @timeline.settled
   claim identical(self, Planner { ..old self, layered_mood: @layered_mood })
   claim set_layers_in_turn(result, @timeline.opening, @horizon(), new_horizon)
   claim every instruction in result { instruction is :fade_layer(_) }
 
-  if @layered_mood == @timeline.mood { return [] }
-  bar = @timeline.next_beat(@horizon(), :bar)
+  // The layers have already been set for the opening's first sample, which may be a bar line.
+  from = max(@horizon(), @timeline.opening.starts_at + 1)
+  if @layered_mood == @timeline.mood or from >= new_horizon { return [] }
+  bar = @timeline.next_beat(from, :bar)
   if sample_at(bar.time) >= new_horizon { return [] }
 
   old_mood = replace(edit @layered_mood, @timeline.mood)

@@ -159,7 +159,7 @@ test "on each bar line, the layers follow the last mood that came in time" (seed
       expected.push(FadeLayer { at: start, samples: 0, layer: layer.name, is_on })
     }
 
-    for bar in recording.lines().filter(line => line.is_bar) {
+    for bar in recording.lines().filter(line => line.is_bar and line.time / parts > start) {
       at = Int(bar.time / parts)
       if layer.moods.has(recording.mood_at(at)) == is_on { continue }
       is_on = not is_on
