@@ -100,8 +100,8 @@ These are proved, for every loaded score and every series of calls:
 - **Variations.** A segment never starts with the clip that was just heard, in it or in another
   segment, unless it has no other. It only gets the clip that it had last time if it has no other,
   or only the one that was just heard.
-- A planner refuses only an unknown name or a bad position, and then changes nothing. No index or
-  sum in Segue's own code can overflow.
+- A planner refuses only an unknown name or a bad position, and then changes nothing. Every call
+  to one comes to an end. No index or sum in Segue's own code can overflow.
 
 The claims are on the exports in [segue.stet](segue.stet) and on the types that they use.
 [proved.stet](proved.stet) has the laws about drift and whole routes. The proofs rely on those of

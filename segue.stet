@@ -81,6 +81,7 @@ export fn Planner.start(
   now: Int,
   mood: [u8],
 ) -> (Planner, List<Instruction>) fails Refusal {
+  claim terminates
   claim succeeds == (0 <= now <= max_position and score.moods.any(each => each.name.bytes == mood))
   claim if succeeds {
     timeline = result.0.timeline
@@ -128,6 +129,7 @@ export fn Planner.start(
 
 // Reports the position. Call it every frame.
 export fn Planner.advance(edit self, now: Int) -> List<Instruction> fails Refusal {
+  claim terminates
   claim succeeds == may_follow(old @position, now)
   claim if fails { identical(self, old self) }
   claim if succeeds { @variety.picks == old @variety.picks + picks_in(result) }
@@ -183,6 +185,7 @@ fn Planner.fade_layers(edit self, new_horizon: Size) -> List<Instruction> {
 
 // Reports a mood, which takes the place of any that the music was still heading for.
 export fn Planner.set_mood(edit self, now: Int, mood: [u8]) -> List<Instruction> fails Refusal {
+  claim terminates
   claim succeeds
     == (may_follow(old @position, now)
       and @timeline.score.moods.any(each => each.name.bytes == mood))
@@ -218,6 +221,7 @@ export fn Planner.set_mood(edit self, now: Int, mood: [u8]) -> List<Instruction>
 
 // Reports a reward. The result ends with its flourish, unless none fits soon enough.
 export fn Planner.reward(edit self, now: Int, name: [u8]) -> List<Instruction> fails Refusal {
+  claim terminates
   claim succeeds
     == (may_follow(old @position, now)
       and @timeline.score.rewards.any(each => each.name.bytes == name))

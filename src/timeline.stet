@@ -162,6 +162,7 @@ pub fn Timeline.head_for(edit self, mood: Size) {
 // Makes final the changes that start before `until`, and returns those that weren't already.
 pub fn Timeline.settle(edit self, until: Horizon) -> List<Change> {
   claim never panics
+  claim terminates
   claim every change in result { is_allowed(@score, change) }
   claim is_chain(old @planned.from, result, @planned.from)
 
@@ -173,6 +174,8 @@ pub fn Timeline.settle(edit self, until: Horizon) -> List<Change> {
   spec since = @wishes[@wishes.size - 1].since
   var changes = List<Change>(), next = @planned
   while next.to.starts_at < until {
+    // Each pass is at least a sample long, so their numbers can't outrun the position.
+    decreases (1 << 56) - next.to.number
     invariant is_best(@score, next, @mood, since)
     invariant every change in changes { is_best(@score, change, @mood, since) }
 
