@@ -150,6 +150,14 @@ test next_line {
   9201, :bar  => 10_800
 }
 
+test "a beat has the length of the segment that it begins, even if that's only planned" {
+  var timeline = Timeline(garden(), calm, 0, 1)
+  timeline.head_for(tense)
+  _ = timeline.settle(each(5501, 9500))
+  expect sample_at(timeline.next_beat(5500, :beat).length) == 500
+  expect sample_at(timeline.next_beat(5501, :beat).length) == 400
+}
+
 test "an exit in the middle of a bar begins a new bar" {
   early_exit = garden_json.replace(`"after_bars": [2, 4]`, `"after_beats": [3]`)
   var timeline = Timeline(score_file.parse(early_exit), calm, 0, 1)
