@@ -6,9 +6,19 @@ SPEC.md is a short brief, so these were decided here. The owner may want them ot
   over only once it's final, so there is no way to withdraw one, and an overtaken change is never
   seen. The price is that the game can't preload a clip much earlier than the lookahead.
 - **What is a matching key?** The same name, letter for letter. Relative keys don't match, and
-  there is no flourish that suits every key.
+  there is no flourish that suits every key. A reward can't list one clip under two keys either.
 - **Which waits, a flourish or a change of mood?** Whichever was reported second. A flourish that
-  was handed over plays to its end, so it can hold up a change for its wait and its length.
+  was handed over plays to its end, so it can hold up a change for its wait and its length. That's
+  so even if the change would stay in its key. In lanterns.json, a chime just before "tense" can put
+  the bridge off by 5 s. The alternative is to let changes within the key go ahead.
+- **May a flourish make a change final before the lookahead does?** It does, for each change that
+  starts before the flourish ends, so rule 5 can't drop it any more. In lanterns.json, "solved",
+  "level" and then "calm", 2.5 s before the exit, still play all of the segment for "solved". The
+  alternative is to keep a flourish back until it's inside the lookahead, and place it again if the
+  mood changes. The game would then learn its beat later.
+- **What if a mood is taken back too late for the loop's lead-in?** The music has to leave, though
+  the exit itself is still beyond the lookahead. In lanterns.json, one frame of "solved" at that
+  moment takes it out of "tense" for 9 s. The alternative is to loop with the lead-in cut short.
 - **May a score be one-way, with a mood that can't be reached again?** No. It's refused when it's
   loaded, so that the composer finds out, and not a player. An ending needs an exit too.
 - **Is rule 2 kept if a beat that's a hair short of a sample is put on that sample?** With one tempo
@@ -46,5 +56,6 @@ SPEC.md is a short brief, so these were decided here. The owner may want them ot
   It repeats one only if that's the reward's only one in that key, or if no other fits within the
   wait.
 - Names are compared byte for byte, so the game and the score have to encode accents the same way.
-- A score is also refused for a name that's unknown or listed twice, a repeated exit, an exit 2^32
-  samples or more into its segment, or a flourish in a key that no segment has.
+- A score is also refused for a name that's unknown or defined twice, a clip that one segment or
+  reward lists twice, a repeated exit, an exit 2^32 samples or more into its segment, or a flourish
+  in a key that no segment has.

@@ -92,7 +92,8 @@ These are proved, for every loaded score and every series of calls:
   sample.
 - **Routes.** The music opens with the first segment that suits its mood. Each change of segment is
   a best one, by the rules above and in NOTES.md, for the last mood that was reported in time for
-  it. Only the lookahead, or a flourish that was handed over, makes a report too late. Unless another
+  it. Only the lookahead, or a flourish that was handed over, makes a report too late. An exit is
+  missed once the next segment's lead-in should have begun, even if it's a loop's. Unless another
   report comes first, the music gets there, and no route that was still open is quicker, counting
   each segment in whole samples.
 - **Keys.** For all of a flourish's length, every segment that can be heard is in its key. That
@@ -121,7 +122,9 @@ scores have sample rates from the whole range, tempos with three decimal places,
 
 Three internal assumptions are checked at run time: that the graph of routes can be built, that a
 route's time fits its type, and that a flourish's position does. If one failed, or memory ran out,
-the process would end. Nothing checks that the clips are as long as the score says.
+the process would end. A call takes about 500 bytes for each loop that it catches up on, so the
+longest step needs 90 MB if the loops last half a second. Nothing checks that the clips are as long
+as the score says.
 
 In one run of [scale.cpp](hosts/cpp/scale.cpp), a score of 10,000 segments loaded in 0.3 s, and a
 day's play at 60 frames a second took 0.3 s.

@@ -44,6 +44,22 @@ test "a change that's inside the lookahead isn't dropped, even if no call had ha
   expect describe(planner.advance(6001)) == ["6100 start garden as 2", "6100 stop 1 over 0"]
 }
 
+// This is the open question about a loop's lead-in in NOTES.md.
+test "a mood that's taken back too late for the loop's lead-in is heard, and the music returns" {
+  // The chase's exit is at 3700, and its lead-in for another loop would begin at 3300.
+  var planner = Planner.start(garden(), settings, 0, "tense").0
+  expect planner.set_mood(3190, "calm").is_empty()
+
+  is_late = each(false, true)
+  expect planner.set_mood(if is_late { 3201 } else { 3200 }, "tense").is_empty()
+  starts = describe(planner.advance(9500).filter(instruction => instruction is :start_segment(_)))
+  if is_late {
+    expect starts == ["3700 start garden as 1", "7450 start rise as 2", "9300 start chase as 3"]
+  } else {
+    expect starts == ["3300 start chase as 1", "6500 start chase as 2"]
+  }
+}
+
 test "after a stall, what was missed is handed over at its true position" {
   var planner = calm_planner()
   expect planner.advance(20_000).map(instruction => instruction.at())
@@ -159,6 +175,16 @@ test "a change of mood waits for a flourish that was handed over" {
   _ = planner.reward(1000, "level")
   expect planner.set_mood(1000, "tense").is_empty()
   expect describe(planner.advance(8000)) == ["7850 start rise as 1", "8100 stop 0 over 500"]
+}
+
+// This is the open question about a flourish that makes a change final in NOTES.md.
+test "a change that a flourish crosses is heard, even if it's overtaken long before" {
+  var planner = rewarding_planner()
+  _ = planner.set_mood(1000, "tense")
+  expect describe(planner.reward(1000, "level"))
+    == ["3850 start rise as 1", "4100 stop 0 over 500", "2100 play level_d on 2100"]
+  expect planner.set_mood(1000, "calm").is_empty()
+  expect describe(planner.advance(6001)) == ["6100 start garden as 2", "6100 stop 1 over 0"]
 }
 
 test "a burst of one reward is spread out, and what would come too late is dropped" {
