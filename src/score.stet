@@ -70,6 +70,16 @@ pub type Score {
     mood.opening == @segments.find_where(segment => segment.moods.has(mood.name))
       and routes.are_travel_times(@segments, mood.name, mood.travel_times)
   }
+  claim have_one_key_each(@rewards.flat_map(reward => reward.flourishes))
+
+// **Keys.** A clip is one recording, so its key is the same whichever reward plays it.
+pub spec fn have_one_key_each(flourishes: [Flourish]) -> Bool {
+  every flourish in flourishes {
+    every other in flourishes {
+      if flourish.clip == other.clip { flourish.key == other.key }
+    }
+  }
+}
 
 // No lead-in begins before the downbeat of the segment that it follows. So when a segment is
 // chosen, all of its exits are still to come.
