@@ -6,7 +6,10 @@ SPEC.md is a short brief, so these were decided here. The owner may want them ot
   over only once it's final, so there is no way to withdraw one, and an overtaken change is never
   seen. The price is that the game can't preload a clip much earlier than the lookahead.
 - **What is a matching key?** The same name, letter for letter. Relative keys don't match, and
-  there is no flourish that suits every key. A reward can't list one clip under two keys either.
+  there is no flourish that suits every key.
+- **May segments in different keys share a clip?** They may, as a variation or a stem, and a
+  flourish's clip may be one of those too. A drum part has no key, and refusing it would stop scores
+  that load today. So a pitched clip that's shared like that by mistake isn't caught.
 - **Which waits, a flourish or a change of mood?** Whichever was reported second. A flourish that
   was handed over plays to its end, so it can hold up a change for its wait and its length. That's
   so even if the change would stay in its key. In lanterns.json, a chime just before "tense" can put
@@ -57,5 +60,5 @@ SPEC.md is a short brief, so these were decided here. The owner may want them ot
   wait.
 - Names are compared byte for byte, so the game and the score have to encode accents the same way.
 - A score is also refused for a name that's unknown or defined twice, a clip that one segment or
-  reward lists twice, a repeated exit, an exit 2^32 samples or more into its segment, or a flourish
-  in a key that no segment has.
+  reward lists twice, a repeated exit, an exit 2^32 samples or more into its segment, a flourish
+  in a key that no segment has, or a clip that two rewards list in different keys.

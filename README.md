@@ -68,7 +68,7 @@ recording wherever it appears.
 | Reward | `name`, `flourishes` | |
 | | `lands_on` = "beat" | Or "bar". |
 | | `max_wait_beats` = 8 | If no flourish fits on this many beats after the lookahead, the reward is dropped. |
-| Flourish | `clip`, `key` | It's only played where every segment that can be heard has that key. |
+| Flourish | `clip`, `key` | It's only played where every segment that can be heard has that key. Rewards may share a clip, in one key. |
 | | `lead_in_samples` = 0, `length_samples` | The length includes the lead-in. |
 
 When the mood changes, the music takes the exits and bridges that get to it soonest. While a segment
@@ -78,7 +78,8 @@ suits the mood, it plays on to its last exit that stays in the mood.
 These are proved, for every loaded score and every series of calls:
 - **The score.** A loaded score has the segments, tempos, keys, lead-ins, clips, moods, layers and
   rewards that were decoded from the composer's file. It has each exit that's written there, and no
-  other. Decoding the JSON, with its defaults, and which files are refused, are only tested.
+  other. No two of its flourishes have the same clip in different keys. Decoding the JSON, with its
+  defaults, and which files are refused, are only tested.
 - **Exits.** A segment is only left at one of its exits, for the segment that the exit names. The
   mixer gets one start and one stop for each such change, with the lead-in and the fade in their
   places. There is always an exit left to take.

@@ -104,6 +104,7 @@ pub fn Score.new(
   }
 
   for segment in segments { check_exits(segments, segment) }
+  check_keys(rewards.flat_map(reward => reward.flourishes))
 
   var moods = List<Mood>()
   for name in mood_names {
@@ -124,6 +125,24 @@ fn check_exits(segments: [Segment], segment: Segment) {
     if next.lead_in * ticks_per_sample > exit.beat * segment.beat_length {
       refuse("the lead-in of {next.name} doesn't fit in {exit.beat} beats of {segment.name}")
     }
+  }
+}
+
+fn check_keys(flourishes: [Flourish]) {
+  claim succeeds == have_one_key_each(flourishes)
+
+  var keys = Map<Text, Text>()
+  for done, flourish in flourishes {
+    invariant every earlier in flourishes[..done] { keys.get(earlier.clip) == earlier.key }
+    invariant every clip, key in keys {
+      any earlier in flourishes[..done] { earlier.clip == clip and earlier.key == key }
+    }
+
+    if keys.get(flourish.clip) is some(key) and key != flourish.key {
+      refuse("flourish {flourish.clip} is listed in both {key} and {flourish.key}")
+    }
+
+    keys[flourish.clip] = flourish.key
   }
 }
 
