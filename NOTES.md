@@ -2,11 +2,6 @@
 
 ## Open questions
 SPEC.md is a short brief, so these were decided here. The owner may want them otherwise.
-- **Should the mixer be told of plans that may still change?** It isn't. An instruction is handed
-  over only once it's final, so there is no way to withdraw one, and an overtaken change is never
-  seen. The price is that the game can't preload a clip much earlier than the lookahead.
-- **What is a matching key?** The same name, letter for letter. Relative keys don't match, and
-  there is no flourish that suits every key.
 - **May segments in different keys share a clip?** They may, as a variation or a stem, and a
   flourish's clip may be one of those too. A drum part has no key, and refusing it would stop scores
   that load today. So a pitched clip that's shared like that by mistake isn't caught.
@@ -19,16 +14,6 @@ SPEC.md is a short brief, so these were decided here. The owner may want them ot
   "level" and then "calm", 2.5 s before the exit, still play all of the segment for "solved". The
   alternative is to keep a flourish back until it's inside the lookahead, and place it again if the
   mood changes. The game would then learn its beat later.
-- **What if a mood is taken back too late for the loop's lead-in?** The music has to leave, though
-  the exit itself is still beyond the lookahead. In lanterns.json, one frame of "solved" at that
-  moment takes it out of "tense" for 9 s. The alternative is to loop with the lead-in cut short.
-- **May a score be one-way, with a mood that can't be reached again?** No. It's refused when it's
-  loaded, so that the composer finds out, and not a player. An ending needs an exit too.
-- **Is rule 2 kept if a beat that's a hair short of a sample is put on that sample?** With one tempo
-  it never happens. With several, a beat whose exact moment is under a 100,000th of a sample before
-  a sample may be rounded up to it, and not down. That doesn't add up over loops, and it took a
-  score built for the purpose to show it (in src/timeline.tests). It was left, since ruling it out
-  takes fractions that grow with each tempo in the score.
 
 ## Rules that must always hold
 1. The music only leaves a segment at an exit that I, the composer, allowed, for a segment that I
@@ -41,11 +26,18 @@ SPEC.md is a short brief, so these were decided here. The owner may want them ot
 6. I don't hear the same variation twice running, where the composer wrote another that fits.
 
 ## Other rules
+- An instruction is handed over only once it's final, so none is withdrawn, and the game never sees
+  an overtaken change.
+- A loop's lead-in is never cut short. If a mood is taken back too late for it, the music leaves,
+  and that mood is heard.
+- Keys match by name, letter for letter. Relative keys don't, and no flourish suits every key.
+- A one-way score, with a mood that can't be reached again, is refused. An ending needs an exit too.
 - The position starts anywhere from 0 to 2^50, never goes back, and moves by at most 2^32 samples in
   a call. To seek, or after the mixer's counter is reset, start a new planner.
 - There's no call to stop. The game fades its mixer, or the composer writes a silent segment.
-- A position is the sample that the exact moment falls in, so it's rounded down, apart from the
-  case in the last open question.
+- A position is the sample that the exact moment falls in, so it's rounded down. With several
+  tempos, a beat that's under a 100,000th of a sample before a sample may be put on it. That doesn't
+  add up over loops, and it counts as keeping rule 2.
 - Routes are timed in whole samples, so one may lose to another by under a sample for each segment.
   Of equally quick routes, the one that leaves first is taken.
 - Between equally good exits, another segment is preferred to a repeat, and then the seed decides.

@@ -44,7 +44,6 @@ test "a change that's inside the lookahead isn't dropped, even if no call had ha
   expect describe(planner.advance(6001)) == ["6100 start garden as 2", "6100 stop 1 over 0"]
 }
 
-// This is the open question about a loop's lead-in in NOTES.md.
 test "a mood that's taken back too late for the loop's lead-in is heard, and the music returns" {
   // The chase's exit is at 3700, and its lead-in for another loop would begin at 3300.
   var planner = Planner.start(garden(), settings, 0, "tense").0

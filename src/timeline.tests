@@ -109,7 +109,6 @@ test "ten thousand loops of an awkward length don't drift" {
   for i, change in changes { expect change.to.starts_at == (i + 1) * 96_000 / 11 }
 }
 
-// This is the open question about rule 2 in NOTES.md.
 test "a downbeat that's a hair short of a sample is put on that sample, and doesn't drift" {
   // These four add up to 8 * 10^-20 of a sample less than 104,945,797 samples.
   parts = [("60.013", 44_724), ("60.017", 29_061), ("60.029", 14_584), ("60.037", 16_612)]
