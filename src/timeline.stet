@@ -17,6 +17,8 @@ pub data Pass {
   // The sample where its lead-in begins.
   starts_at: Size,
   downbeat: Ticks,
+  // How many beats the music has played before that downbeat.
+  beats_before: Size,
 }
 
 pub data Change {
@@ -31,6 +33,7 @@ pub spec fn is_in_time(score: Score, pass: Pass) -> Bool {
   pass.segment < score.segments.size
     and pass.starts_at + score.segments[pass.segment].lead_in == pass.downbeat / ticks_per_sample
     and pass.number * ticks_per_sample <= pass.downbeat
+    and pass.beats_before * ticks_per_sample <= pass.downbeat
 }
 
 // **Exits.** The composer allowed this change, and the new downbeat is exactly on the exit.
@@ -41,6 +44,7 @@ pub spec fn is_allowed(score: Score, change: Change) -> Bool {
   segment.exits.has(change.exit)
     and change.to.segment == change.exit.to
     and change.to.number == change.from.number + 1
+    and change.to.beats_before == change.from.beats_before + change.exit.beat
     and change.to.downbeat == change.from.downbeat + change.exit.beat * segment.beat_length
     and change.silent_at
       == (change.to.downbeat + change.exit.fade_beats * segment.beat_length) / ticks_per_sample
@@ -129,7 +133,7 @@ pub fn Timeline.new(take score: Score, mood: Size, start: Horizon, seed: u64) ->
 
   segment = score.moods[mood].opening
   downbeat = (i128(start) + score.segments[segment].lead_in) * ticks_per_sample
-  first = Pass { number: 0, segment, starts_at: start, downbeat }
+  first = Pass { number: 0, segment, starts_at: start, downbeat, beats_before: 0 }
   planned =
     plan(score, first, mood, start, seed) else panic("all of a new pass's exits are to come")
   Timeline {
@@ -243,7 +247,8 @@ fn clashes(score: Score, change: Change, hold: Hold) -> Bool {
   is_heard and score.segments[change.from.segment].key != hold.key
 }
 
-pub data Beat { time: Ticks, length: BeatLength, starts_bar: Bool }
+// Beats are numbered from 0, through all the passes that are played.
+pub data Beat { number: Size, time: Ticks, length: BeatLength, starts_bar: Bool }
 
 // Returns the first beat or bar line at or after a position. One that's before `settled` is final.
 pub fn Timeline.next_beat(self, from: Horizon, grid: Grid) -> Beat {
@@ -256,7 +261,12 @@ pub fn Timeline.next_beat(self, from: Horizon, grid: Grid) -> Beat {
 
   if beat_before_exit(@score, @planned, from, grid) is some(beat) { return beat }
   next = @planned.to
-  Beat { time: next.downbeat, length: @score.segments[next.segment].beat_length, starts_bar: true }
+  Beat {
+    number: next.beats_before,
+    time: next.downbeat,
+    length: @score.segments[next.segment].beat_length,
+    starts_bar: true,
+  }
 }
 
 // Looks only in the pass that the change leaves. The beat at the exit belongs to the next one.
@@ -274,6 +284,7 @@ fn beat_before_exit(score: Score, change: Change, from: Horizon, grid: Grid) -> 
 
   if count >= change.exit.beat { return none }
   Beat {
+    number: change.from.beats_before + count,
     time: change.from.downbeat + count * segment.beat_length,
     length: segment.beat_length,
     starts_bar: count % segment.beats_per_bar == 0,
@@ -346,6 +357,7 @@ fn leave_by(score: Score, from: Pass, exit: Exit) -> Change {
   beat_length = score.segments[from.segment].beat_length
   downbeat = from.downbeat + exit.beat * beat_length
   starts_at = sample_at(downbeat) - score.segments[exit.to].lead_in
-  to = Pass { number: from.number + 1, segment: exit.to, starts_at, downbeat }
+  beats_before = from.beats_before + exit.beat
+  to = Pass { number: from.number + 1, segment: exit.to, starts_at, downbeat, beats_before }
   Change { from, exit, to, silent_at: sample_at(downbeat + exit.fade_beats * beat_length) }
 }

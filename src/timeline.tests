@@ -157,6 +157,18 @@ test "a beat has the length of the segment that it begins, even if that's only p
   expect sample_at(timeline.next_beat(5501, :beat).length) == 400
 }
 
+test "beats are numbered as they're played, through an early exit and a change of tempo" {
+  var timeline = Timeline(garden(), calm, 0, 1), from: Horizon = 0
+  timeline.head_for(tense)
+  for number in 0..30 {
+    _ = timeline.settle(from)
+    timeline.forget(from)
+    beat = timeline.next_beat(from, :beat)
+    expect beat.number == number
+    from = sample_at(beat.time) + 1
+  }
+}
+
 test "an exit in the middle of a bar begins a new bar" {
   early_exit = garden_json.replace(`"after_bars": [2, 4]`, `"after_beats": [3]`)
   var timeline = Timeline(score_file.parse(early_exit), calm, 0, 1)
