@@ -1,6 +1,7 @@
 // Cases that the studio reported with the demo's score.
 
-import /segue { load_score }
+import /segue { Planner, Settings, load_score }
+import /src/instructions { Instruction, PlayFlourish }
 import /src/score { BadScore }
 
 const lanterns_json: Str = embed "../hosts/cpp/lanterns.json"
@@ -17,4 +18,104 @@ fn refusal_of_shared_chime(key: Str) -> Text {
 test "two rewards may share a clip in one key, but not in two" {
   expect refusal_of_shared_chime("A") == "accepted"
   expect refusal_of_shared_chime("D") == "flourish chime_a is listed in both A and D"
+}
+
+fn planner_in(mood: Str, seed: u64) -> Planner {
+  Planner.start(load_score(lanterns_json), Settings { lookahead: 4800, seed }, 0, mood).0
+}
+
+fn starts_in(instructions: [Instruction]) -> List<Text> {
+  instructions.filter_map(instruction => {
+    if instruction is :start_segment(start) { "{start.segment} {start.at}" } else { none }
+  })
+}
+
+fn flourishes_in(instructions: [Instruction]) -> List<PlayFlourish> {
+  instructions.filter_map(instruction => {
+    if instruction is :play_flourish(play) { play } else { none }
+  })
+}
+
+// Leaves out which of the two chimes in D was picked.
+fn landings_in(instructions: [Instruction]) -> List<Text> {
+  flourishes_in(instructions).map(play => {
+    "{play.clip.trim_suffix("1").trim_suffix("2")} from {play.at} on {play.lands_at}"
+  })
+}
+
+test "a reward just before a mood doesn't hold up its music" (seed: u64) {
+  var planner = planner_in("calm", seed)
+  expect planner.reward(200_000, "level").is_empty()
+  expect planner.set_mood(200_000, "solved").is_empty()
+
+  heard = planner.advance(600_000)
+  expect starts_in(heard)[0] == "lanterns 255234"
+  expect landings_in(heard) == ["gong_d from 243234 on 255234"]
+}
+
+test "a flourish is handed over when its first sample enters the lookahead" (seed: u64) {
+  var planner = planner_in("calm", seed)
+  expect planner.reward(10_000, "match").is_empty() and planner.advance(31_304).is_empty()
+  expect landings_in(planner.advance(31_305)) == ["chime_d from 36104 on 36104"]
+}
+
+test "waiting rewards don't keep an overtaken mood from being dropped" (seed: u64) {
+  var planner = planner_in("calm", seed), heard = planner.set_mood(230_000, "tense")
+  for _ in 0..3 { heard += planner.reward(230_000, "match") }
+  heard += planner.set_mood(235_000, "calm")
+  heard += planner.advance(600_000)
+
+  expect starts_in(heard) == ["river 505669"]
+  expect landings_in(heard) == [255_234, 286_539, 317_843].map(at => "chime_d from {at} on {at}")
+  chimes = flourishes_in(heard)
+  expect chimes[0].clip != chimes[1].clip and chimes[1].clip != chimes[2].clip
+}
+
+test "waiting rewards move to the new mood's beats and keys" (seed: u64) {
+  var planner = planner_in("calm", seed), heard = List<Instruction>()
+  for _ in 0..3 { heard += planner.reward(230_000, "match") }
+  heard += planner.set_mood(230_000, "tense")
+  heard += planner.advance(600_000)
+
+  expect starts_in(heard) == ["rising 242234", "lion_dance 338226"]
+  expect landings_in(heard) == [
+    "chime_d from 255234 on 255234",
+    "chime_d from 307598 on 307598",
+    "chime_a from 403433 on 403433",
+  ]
+}
+
+test "a reward outlives the mood that it was placed for" (seed: u64) {
+  var planner = planner_in("calm", seed), heard = planner.set_mood(130_000, "solved")
+  heard += planner.reward(130_000, "level")
+  heard += planner.set_mood(135_000, "calm")
+  heard += planner.advance(600_000)
+
+  expect starts_in(heard) == ["river 505669"]
+  expect landings_in(heard) == ["gong_d from 243234 on 255234"]
+}
+
+test "a reward that fits nowhere plays if a new mood makes room within its wait" (seed: u64) {
+  var planner = planner_in("tense", seed), heard = planner.reward(50_000, "level")
+  heard += planner.set_mood(60_000, "calm")
+  heard += planner.advance(600_000)
+
+  expect starts_in(heard) == ["settling 113479", "river 192024"]
+  expect landings_in(heard) == ["gong_d from 180024 on 192024"]
+}
+
+test "a new mood doesn't renew a reward's wait" (seed: u64) {
+  var planner = planner_in("tense", seed), heard = planner.reward(50_000, "level")
+  heard += planner.set_mood(300_000, "calm")
+  heard += planner.advance(600_000)
+  expect landings_in(heard).is_empty()
+}
+
+test "a flourish that's inside the lookahead goes out before the new mood" (seed: u64) {
+  var planner = planner_in("calm", seed)
+  expect planner.reward(200_000, "level").is_empty()
+  expect landings_in(planner.set_mood(240_000, "solved")) == ["gong_d from 243234 on 255234"]
+
+  heard = planner.advance(600_000)
+  expect starts_in(heard) == ["lanterns 505669"] and landings_in(heard).is_empty()
 }
