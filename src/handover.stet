@@ -49,18 +49,19 @@ pub spec fn has_no_flourish(instructions: [Instruction]) -> Bool {
   every instruction in instructions { instruction is not :play_flourish(_) }
 }
 
-// Only the lookahead and a flourish make music final, so nothing else can keep a mood waiting.
+// Only the lookahead, and a flourish that starts inside it, make music final. So nothing else can
+// keep a mood waiting, or keep one that's overtaken from being dropped.
 pub spec fn settles_no_more(
   was: Timeline,
   now: Timeline,
   horizon: Int,
   instructions: [Instruction],
 ) -> Bool {
-  flourish_end = if instructions.last() is :play_flourish(play) {
-    play.at + play.samples
-  } else {
-    0
+  least = max(was.settled, horizon)
+  now.settled == least or any instruction in instructions {
+    instruction is :play_flourish(play)
+      and play.at < horizon
+      and least < now.settled
+      and now.settled == play.at + play.samples
   }
-
-  now.settled == max(was.settled, max(horizon, flourish_end))
 }

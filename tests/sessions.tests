@@ -198,3 +198,40 @@ test "extra calls, and moods that are taken back at once, change nothing" (seed:
   noisy = all_heard(play(make_score(seed), busy, seed))
   expect quiet.size == noisy.size and quiet.all(instruction => noisy.has(instruction))
 }
+
+// Returns all that's heard but the flourishes.
+fn music_heard(answers: [Answer]) -> List<Instruction> {
+  all_heard(answers).filter(instruction => instruction is not :play_flourish(_))
+}
+
+test "rewards that haven't begun have no say in where the music goes" (seed: u64) {
+  calls = make_calls(seed)
+  end = calls[calls.size - 1]
+  var rng = random.stream(seed, 4), plain = copy calls[..calls.size - 1], rewarded = copy plain
+
+  // The position stands still, so none of these rewards can begin before the last mood comes.
+  now = plain[plain.size - 1].now
+  for _ in 0..3 {
+    for _ in 0..rng.below(4) {
+      rewarded.push(Call { now, report: :reward("reward {rng.below(2)}") })
+    }
+
+    mood = Call { now, report: :mood(any_of(edit rng, moods)) }
+    plain.push(mood)
+    rewarded.push(mood)
+  }
+
+  expected = music_heard(play(make_score(seed), plain + [end], seed))
+  heard = music_heard(play(make_score(seed), rewarded + [end], seed))
+  expect heard.size == expected.size and expected.all(instruction => heard.has(instruction))
+}
+
+test "a flourish is handed over by the first call whose lookahead takes it in" (seed: u64) {
+  answers = play(make_score(seed), make_calls(seed), seed)
+  for i in 1..answers.size {
+    for instruction in answers[i].instructions {
+      :play_flourish(played) = instruction else continue
+      expect answers[i - 1].horizon <= played.at < answers[i].horizon
+    }
+  }
+}
