@@ -115,9 +115,10 @@ fn Recording.mood_at(self, sample: Int) -> Text {
   mood
 }
 
-fn flourish_of(answer: Answer) -> PlayFlourish? {
-  :play_flourish(played) = answer.instructions.last() else return none
-  played
+fn flourishes_in(answer: Answer) -> List<PlayFlourish> {
+  answer.instructions.filter_map(instruction => {
+    if instruction is :play_flourish(played) { played } else { none }
+  })
 }
 
 test "the music opens with the first segment that suits the first mood" (seed: u64) {
@@ -175,37 +176,63 @@ test "on each bar line, the layers follow the last mood that came in time" (seed
   }
 }
 
+// A reward that was reported, the end of the lookahead at the time, and the flourish that it gets.
+data Turn { reward: Reward, horizon: Int, played: PlayFlourish? = none }
+
+fn turn_for(file: ScoreFile, answer: Answer) -> Turn? {
+  reward = try file.rewards.first_where(each => answer.report == :reward(each.name))
+  Turn { reward, horizon: answer.horizon }
+}
+
+// Returns the beats or bar lines that are within the reward's wait.
+fn Recording.landings(self, turn: Turn) -> List<Int> {
+  parts = parts_per_sample(@file)
+  @lines()
+    .filter(line => line.time / parts >= turn.horizon)
+    .first_items(turn.reward.max_wait_beats)
+    .filter(line => line.is_bar or turn.reward.lands_on is :beat)
+    .map(line => Int(line.time / parts))
+}
+
+fn flourish_behind(reward: Reward, played: PlayFlourish) -> Flourish? {
+  reward.flourishes.first_where(
+    each => each.clip == played.clip and each.length_samples == played.samples
+  )
+}
+
 // Returns how many flourishes it heard.
 fn check_flourishes(recording: Recording) -> Int {
-  parts = parts_per_sample(recording.file)
-  lines = recording.lines()
-  var count = 0, free_at = Map<Text, Int>()
+  var count = 0, free_at = Map<Text, Int>(), unplayed = List<Turn>()
   for answer in recording.answers {
-    played = flourish_of(answer) else continue
-    reward = recording.file.rewards.first_where(each => answer.report == :reward(each.name))
-      else panic("a flourish answers a reward")
-    flourish = reward.flourishes.first_where(each => each.clip == played.clip) else panic("unknown")
-    end = played.at + flourish.length_samples
+    for played in flourishes_in(answer) {
+      // The oldest report that could explain it is used up, since its wait is the first to run out.
+      index = unplayed.find_where(turn => {
+        flourish_behind(turn.reward, played) is not none
+          and played.at >= turn.horizon
+          and recording.landings(turn).has(played.lands_at)
+      }) else panic("no reward is waiting for {played.clip} on {played.lands_at}")
 
-    expect played.at >= answer.horizon and played.at >= (free_at.get(reward.name) else 0)
-    expect played.lands_at == played.at + flourish.lead_in_samples
-    expect lines
-      .filter(line => line.time / parts >= answer.horizon)
-      .first_items(reward.max_wait_beats)
-      .any(
-        line => line.time / parts == played.lands_at and (line.is_bar or reward.lands_on is :beat)
-      )
+      reward = unplayed.remove(index).reward
+      flourish = flourish_behind(reward, played) else panic("it was just found")
+      end = played.at + flourish.length_samples
+      expect played.at >= (free_at.get(reward.name) else 0)
+      expect played.lands_at == played.at + flourish.lead_in_samples
 
-    under = recording.voices.filter(voice => voice.start.at < end and played.at < voice.silent_at)
-    expect not under.is_empty() and under.all(voice => voice.segment.key == flourish.key)
-    free_at[reward.name] = end
-    count += 1
+      under = recording.voices.filter(voice => voice.start.at < end and played.at < voice.silent_at)
+      expect not under.is_empty() and under.all(voice => voice.segment.key == flourish.key)
+      free_at[reward.name] = end
+      count += 1
+    }
+
+    if turn_for(recording.file, answer) is some(turn) { unplayed.push(turn) }
   }
 
   count
 }
 
-test "a flourish lands soon, on its grid, and only over music in its key" (seed: u64) {
+test "a reward plays at most once, on its grid, within its wait, and in the music's key" (
+  seed: u64,
+) {
   _ = check_flourishes(record(seed))
 }
 
@@ -235,21 +262,12 @@ fn Recording.earliest_fits(
   []
 }
 
-// Returns the flourishes that would be right for a reward, over this music. `latest` is this
-// reward's last flourish, and `previous` is the last one of any reward.
-fn Recording.right_answers(
-  self,
-  reward: Reward,
-  horizon: Int,
-  latest: PlayFlourish?,
-  previous: PlayFlourish?,
-) -> List<PlayFlourish> {
-  parts = parts_per_sample(@file)
-  beats = @lines()
-    .filter(line => line.time / parts >= horizon)
-    .first_items(reward.max_wait_beats)
-    .filter(line => line.is_bar or reward.lands_on is :beat)
-    .map(line => Int(line.time / parts))
+// Returns the flourishes that would be right for a reward, over this music, after some others.
+fn Recording.right_answers(self, turn: Turn, horizon: Int, earlier: [Turn]) -> List<PlayFlourish> {
+  reward = turn.reward
+  beats = @landings(turn)
+  previous = earlier.filter_map(each => each.played).last()
+  latest = earlier.filter(each => each.reward == reward).filter_map(each => each.played).last()
   free_at = max(horizon, latest.map(played => played.at + played.samples) else 0)
 
   for unwelcome in [[latest?.clip, previous?.clip], [none, previous?.clip]] {
@@ -265,26 +283,46 @@ fn Recording.right_answers(
   @earliest_fits(reward.flourishes, beats, free_at)
 }
 
+fn Turn.is_due(self, horizon: Int) -> Bool { @played is some(played) and played.at < horizon }
+
 test "a reward gets the earliest flourish that fits, and is only dropped if none does" (seed: u64) {
   file = make_score(seed)
   calls = make_calls(seed)
-  var latest = Map<Text, PlayFlourish>()
-  var previous: PlayFlourish? = none
-  for i, answer in play(file, calls, seed) {
-    reward = file.rewards.first_where(each => answer.report == :reward(each.name)) else continue
+  answers = play(file, calls, seed)
+  var waiting = List<Turn>(), handed_over = List<Turn>(), placed = List<Turn>()
+  var reported = List<Turn>(), mood = calls[0].report, placed_for = mood
+  for i, answer in answers {
+    due = waiting
+      .filter(turn => turn.is_due(answer.horizon))
+      .sorted_by(turn => turn.played?.at else 0)
+    expect flourishes_in(answer) == due.filter_map(turn => turn.played)
+    waiting.retain(turn => not turn.is_due(answer.horizon))
+    handed_over += due
+
+    if turn_for(file, answer) is some(turn) { reported.push(turn) }
+    if answer.report is :mood(_) { mood = answer.report }
+
+    // Of the moods that are reported at one position, only the last counts.
+    if calls.get(i + 1)?.now == calls[i].now { continue }
+    if mood != placed_for {
+      reported = replace(edit waiting, []) + reported
+      placed = copy handed_over
+      placed_for = mood
+    }
+
+    if reported.is_empty() { continue }
 
     // A later mood may have changed what was heard, so this plays the music that was planned at the
-    // time, for longer than any wait and flourish.
+    // time, for longer than any wait and flourish. That also shows what chance had chosen.
     later = Call { now: calls[i].now + samples(file.sample_rate, 60_000), report: :position }
-    planned = record_calls(file, calls[..i] + [later], seed)
-    right = planned.right_answers(reward, answer.horizon, latest.get(reward.name), previous)
-
-    if flourish_of(answer) is some(played) {
-      expect right.has(played)
-      latest[reward.name] = played
-      previous = played
-    } else {
-      expect right.is_empty()
+    planned = record_calls(file, calls[..i + 1] + [later], seed)
+    chosen = flourishes_in(planned.answers[i + 1])
+    for turn in replace(edit reported, []) {
+      right = planned.right_answers(turn, answer.horizon, placed)
+      played = right.first_where(each => chosen.has(each))
+      expect (played is none) == right.is_empty()
+      waiting.push(Turn { ..turn, played })
+      placed.push(Turn { ..turn, played })
     }
   }
 }
@@ -314,7 +352,7 @@ test "the last mood is reached by the quickest route that it wasn't too late for
 
   // It's too late for the lookahead, and for as long as a flourish has been promised.
   var free_from = recording.answers[last].horizon
-  for played in recording.answers[..last].filter_map(flourish_of) {
+  for played in recording.answers[..last + 1].flat_map(flourishes_in) {
     free_from = max(free_from, played.at + played.samples)
   }
 
@@ -343,7 +381,7 @@ data Wish { mood: Text, free_from: Int }
 fn Recording.wishes(self) -> List<Wish> {
   var wishes = List<Wish>(), promised_until = 0
   for answer in @answers {
-    if flourish_of(answer) is some(played) {
+    for played in flourishes_in(answer) {
       promised_until = max(promised_until, played.at + played.samples)
     }
 

@@ -43,8 +43,12 @@ pub fn make_score(seed: u64) -> ScoreFile {
   })
 
   var rewards = List.filled_by(2, i => make_reward(edit rng, "reward {i}", sample_rate))
-  shared_flourishes = rewards[0].flourishes.filter(_ => rng.below(2) == 0)
-  rewards[1].flourishes.append(shared_flourishes)
+
+  // A shared clip is a sample longer in the second reward, so a listener can tell whose it is.
+  for flourish in rewards[0].flourishes.filter(_ => rng.below(2) == 0) {
+    rewards[1].flourishes.push(Flourish { ..flourish, length_samples: flourish.length_samples + 1 })
+  }
+
   ScoreFile { sample_rate, moods, layers, segments, rewards }
 }
 
