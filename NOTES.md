@@ -5,15 +5,10 @@ SPEC.md is a short brief, so these were decided here. The owner may want them ot
 - **May segments in different keys share a clip?** They may, as a variation or a stem, and a
   flourish's clip may be one of those too. A drum part has no key, and refusing it would stop scores
   that load today. So a pitched clip that's shared like that by mistake isn't caught.
-- **Which waits, a flourish or a change of mood?** Whichever was reported second. A flourish that
-  was handed over plays to its end, so it can hold up a change for its wait and its length. That's
-  so even if the change would stay in its key. In lanterns.json, a chime just before "tense" can put
-  the bridge off by 5 s. The alternative is to let changes within the key go ahead.
-- **May a flourish make a change final before the lookahead does?** It does, for each change that
-  starts before the flourish ends, so rule 5 can't drop it any more. In lanterns.json, "solved",
-  "level" and then "calm", 2.5 s before the exit, still play all of the segment for "solved". The
-  alternative is to keep a flourish back until it's inside the lookahead, and place it again if the
-  mood changes. The game would then learn its beat later.
+- **Should repeats go by the order that flourishes are heard?** While the mood stays, they go by the
+  order of the reports, so that flourishes land where they always have. If two rewards share clips,
+  and the later one overtakes the earlier, a clip can then be heard twice running.
+  Going by what's heard would move some flourishes.
 
 ## Rules that must always hold
 1. The music only leaves a segment at an exit that I, the composer, allowed, for a segment that I
@@ -24,6 +19,9 @@ SPEC.md is a short brief, so these were decided here. The owner may want them ot
 5. The music heads for the mood that the game reported last, by the quickest route. A change that
    was overtaken in time is never heard.
 6. I don't hear the same variation twice running, where the composer wrote another that fits.
+7. Until its flourish starts inside the lookahead, a reward never delays a change of mood, or keeps
+   an overtaken one from being dropped.
+8. A reward plays at most once, on a real beat or bar line within its wait.
 
 ## Other rules
 - An instruction is handed over only once it's final, so none is withdrawn, and the game never sees
@@ -47,9 +45,12 @@ SPEC.md is a short brief, so these were decided here. The owner may want them ot
 - Layers follow the reported mood at once, without waiting for the music to get there. The opening's
   first sample always has the opening mood's layers, even if another mood is reported straight away.
 - One reward's flourishes never overlap each other, but those of different rewards may.
-- A reward avoids the last flourish that was handed over, for any reward, and then its own last one.
-  It repeats one only if that's the reward's only one in that key, or if no other fits within the
-  wait.
+- A reward avoids the flourish that was placed just before it, for any reward, and then its own last
+  one. When the mood changes, it starts again from the last ones that were handed over. It repeats
+  one only if that's the reward's only one in that key, or if no other fits within the wait.
+- Of the moods that are reported at one position, only the last counts for the waiting rewards. If
+  that's the mood they were placed for, they stay as they are.
+- Any number of rewards may be waiting.
 - Names are compared byte for byte, so the game and the score have to encode accents the same way.
 - A score is also refused for a name that's unknown or defined twice, a clip that one segment or
   reward lists twice, a repeated exit, an exit 2^32 samples or more into its segment, a flourish

@@ -44,6 +44,12 @@ carried out in any order.
 If the game stalls for longer than the lookahead, it gets instructions whose `at` has passed. The
 mixer should join those partway through, which keeps the music in time.
 
+A reward waits. Its flourish comes from the first call, of any kind, whose lookahead takes in its
+first sample, so one call may bring several. Until then it has no effect on the music. When the mood
+changes, the waiting rewards are placed again on the new plan, in the order they were reported and
+beyond the lookahead. Once a flourish is handed over, the music is final to its end, even for a
+change within its key.
+
 ## Write a score
 A score is JSON. [lanterns.json](hosts/cpp/lanterns.json) uses nearly all of it. Fields with a
 default can be left out, and an unknown field is an error. A clip's name stands for the same
@@ -67,7 +73,7 @@ recording wherever it appears.
 | Layer | `name`, `moods`, `fade_beats` = 0 | It fades in on the next bar line when one of its moods is reported, and out when another is. |
 | Reward | `name`, `flourishes` | |
 | | `lands_on` = "beat" | Or "bar". |
-| | `max_wait_beats` = 8 | If no flourish fits on this many beats after the lookahead, the reward is dropped. |
+| | `max_wait_beats` = 8 | How many beats it may land on, counted as they're played from the end of the lookahead when it's reported. If no flourish fits, it's kept in case a new mood makes room, and dropped after the last. |
 | Flourish | `clip`, `key` | It's only played where every segment that can be heard has that key. Rewards may share a clip, in one key. |
 | | `lead_in_samples` = 0, `length_samples` | The length includes the lead-in. |
 
@@ -93,12 +99,16 @@ These are proved, for every loaded score and every series of calls:
   sample.
 - **Routes.** The music opens with the first segment that suits its mood. Each change of segment is
   a best one, by the rules above and in NOTES.md, for the last mood that was reported in time for
-  it. Only the lookahead, or a flourish that was handed over, makes a report too late. An exit is
+  it. Only the lookahead, or a flourish that starts inside it, makes a report too late. An exit is
   missed once the next segment's lead-in should have begun, even if it's a loop's. Unless another
   report comes first, the music gets there, and no route that was still open is quicker, counting
   each segment in whole samples.
+- **Rewards.** A flourish is only returned by the call whose lookahead first takes in its start. It
+  belongs to a reward that was reported, and there are never more flourishes than reports. Which
+  report it answers, and that it's played at all, are only tested.
 - **Keys.** For all of a flourish's length, every segment that can be heard is in its key. That
-  includes lead-ins, fading tails, and changes that are planned later.
+  includes lead-ins, fading tails, and changes that are planned later. The key is checked on every
+  call that hands one over. That a waiting flourish always passes that check is only tested.
 - **Variations.** A segment never starts with the clip that was just heard, in it or in another
   segment, unless it has no other. It only gets the clip that it had last time if it has no other,
   or only the one that was just heard.
@@ -112,8 +122,9 @@ exports' claims as proved. The header from a plain `stet build` doesn't, since t
 
 These are only tested, mostly on made-up scores and games that are checked with exact fractions. The
 scores have sample rates from the whole range, tempos with three decimal places, and stems.
-- A reward gets the earliest beat or bar where one of its flourishes fits, and is only dropped if
-  none does. Its flourishes don't overlap, and one is only repeated as NOTES.md allows.
+- A reward plays at most once. It gets the earliest beat or bar in its wait where one of its
+  flourishes fits, again after each change of mood, and is only dropped if none does. Its flourishes
+  don't overlap, and one is only repeated as NOTES.md allows.
 - Layers follow the last mood on the next bar line. Which layers fade between two moods, which way
   and for how long is proved, but finding the bar line and the two moods isn't.
 - A mood that's taken back at once, or an extra call, changes nothing that's heard, down to the
@@ -121,11 +132,12 @@ scores have sample rates from the whole range, tempos with three decimal places,
 - The seed decides those choices, and each exit, variation or flourish in a tie gets its turn.
 - The C++ wrapper passes everything on.
 
-Three internal assumptions are checked at run time: that the graph of routes can be built, that a
-route's time fits its type, and that a flourish's position does. If one failed, or memory ran out,
-the process would end. A call takes about 500 bytes for each loop that it catches up on, so the
-longest step needs 90 MB if the loops last half a second. Nothing checks that the clips are as long
-as the score says.
+Four internal assumptions are checked at run time: that the graph of routes can be built, that a
+route's time fits its type, that a flourish's position does, and that its key still fits when it's
+handed over. If one failed, or memory ran out, the process would end. A call takes about 500 bytes
+for each loop that it catches up on, so the longest step needs 90 MB if the loops last half a
+second. A waiting reward takes about 250 bytes. Nothing checks that the clips are as long as the
+score says.
 
 In one run of [scale.cpp](hosts/cpp/scale.cpp), a score of 10,000 segments loaded in 0.3 s, and a
 day's play at 60 frames a second took 0.3 s.

@@ -8,15 +8,17 @@ must only panic explicitly
 
 import json
 import ./src/as_written { is_as_written }
-import ./src/flourishes { Flourishes, is_held }
+import ./src/flourishes { Placement, hold_for }
 import ./src/handover {
-  begin_from, has_no_flourish, set_layers_in_turn, settles_no_more, tell_all, tell_in_turn,
+  begin_from, flourish_count, play_as_placed, tell_in_turn, use_up, play_in_key, set_layers_in_turn,
+  settles_no_more, tell_all,
 }
 import ./src/heading { Wish }
 import ./src/instructions {
-  Instruction, cue_changes, cue_start, is_about_segment, picks_in, starts,
+  Instruction, cue_changes, cue_flourish, cue_start, is_about_segment, picks_in, starts,
 }
 import ./src/layers
+import ./src/rewards { Rewards }
 import ./src/score { BadScore, Samples, Score }
 import ./src/score_file { ScoreFile }
 import ./src/tempo { sample_at, ticks_per_sample }
@@ -51,7 +53,7 @@ pub type Refusal =
 pub type Planner {
   timeline: Timeline,
   variety: Variety,
-  flourishes: Flourishes,
+  rewards: Rewards,
   lookahead: Samples,
   position: Position,
   // The mood that the layers were last set for. It catches up with the timeline's on a bar line.
@@ -60,6 +62,7 @@ pub type Planner {
   claim @layered_mood < @timeline.score.moods.size
   // **Nothing that's inside the lookahead is still undecided.**
   claim @timeline.settled >= @position + @lookahead
+  claim @rewards.are_waiting(@timeline.score, @position + @lookahead)
   // What a timeline has forgotten only grows, so no method can pull the lookahead's end back.
   claim @timeline.forgotten == @position + @lookahead
   // **No repeats.** Each export claims that the picks are just what it hands over.
@@ -93,6 +96,7 @@ export fn Planner.start(
       and result.0.position == now
       and result.0.lookahead == settings.lookahead
       and timeline.history.is_empty()
+      and result.0.rewards.waiting().is_empty()
       and identical(timeline.score, score)
       and result.0.variety.picks == picks_in(result.1)
   }
@@ -114,11 +118,10 @@ export fn Planner.start(
   var variety = Variety(settings.seed)
   var opening = layers.switch_on(score.layers, score.moods[opening_mood].name, timeline.settled)
   opening.push(cue_start(score, timeline.opening, edit variety))
-  flourishes = Flourishes(settings.seed)
   planner = Planner {
     timeline,
     variety,
-    flourishes,
+    rewards: Rewards(settings.seed, opening_mood),
     lookahead,
     position,
     layered_mood: opening_mood,
@@ -143,9 +146,14 @@ export fn Planner.advance(edit self, now: Int) -> List<Instruction> fails Refusa
     set_layers_in_turn(result, @timeline.opening, old @horizon(), @horizon())
   }
 
+  claim if succeeds { tell_all((old self).timeline, @timeline, result) }
+
+  // **Rewards.**
   claim if succeeds {
-    tell_all((old self).timeline, @timeline, result) and has_no_flourish(result)
+    play_in_key((old @rewards).waiting(), @timeline, @horizon(), result)
   }
+
+  claim if succeeds { use_up((old @rewards).waiting(), @rewards.waiting(), result) }
 
   // **Routes.** It goes on heading for the same mood.
   claim @timeline.wishes == old @timeline.wishes
@@ -157,11 +165,55 @@ export fn Planner.advance(edit self, now: Int) -> List<Instruction> fails Refusa
   if position < @position { fail :position_went_back }
   if position - @position > max_step { fail :position_jumped }
 
-  changes = @timeline.settle(position + @lookahead)
+  horizon = position + @lookahead
+  placements = @rewards.take_due(@timeline, horizon)
+  changes = @timeline.settle(horizon)
   var due = cue_changes(@timeline.score, changes, edit @variety)
-  due.append(@fade_layers(position + @lookahead))
+  due.append(@fade_layers(horizon))
+  spec settled = @timeline
+
+  plays = @play_flourishes(placements)
+  proof tell_in_turn((old self).timeline, settled, @timeline, due, plays)
+  due.append(plays)
   @position = position
-  @timeline.forget(position + @lookahead)
+  @timeline.forget(horizon)
+  due
+}
+
+// Hands over each flourish, with the changes of segment that start before it ends.
+fn Planner.play_flourishes(edit self, placements: [Placement]) -> List<Instruction> {
+  proved require every placement in placements { placement.at >= @horizon() }
+  claim terminates
+  claim identical(self, Planner { ..old self, timeline: @timeline, variety: @variety })
+  claim @timeline.mood == old @timeline.mood, @timeline.wishes == old @timeline.wishes
+  claim @variety.picks == old @variety.picks + picks_in(result)
+  claim begin_from(result, @horizon()), tell_all((old self).timeline, @timeline, result)
+  claim every instruction in result { instruction is not :fade_layer(_) }
+  claim flourish_count(result) <= placements.size, play_as_placed(placements, @timeline, result)
+  claim @timeline.settled >= old @timeline.settled
+  claim @timeline.settled == old @timeline.settled or any instruction in result {
+    instruction is :play_flourish(play) and @timeline.settled == play.at + play.samples
+  }
+
+  var due = List<Instruction>()
+  for done, placement in placements {
+    invariant @variety.picks == old @variety.picks + picks_in(due)
+    invariant tell_all((old self).timeline, @timeline, due)
+    invariant flourish_count(due) <= done and play_as_placed(placements, @timeline, due)
+
+    flourish = placement.flourish else continue
+    spec before = @timeline
+    changes = @timeline.hold_key(hold_for(flourish, placement.at))
+    var next = cue_changes(@timeline.score, changes, edit @variety)
+    spec cues = next
+    prove flourish_count(cues) == 0
+    next.push(cue_flourish(flourish, placement.at))
+    prove next.filter(is_about_segment) == cues
+    prove flourish_count(next) == 1
+    proof tell_in_turn((old self).timeline, before, @timeline, due, next)
+    due.append(next)
+  }
+
   due
 }
 
@@ -200,9 +252,14 @@ export fn Planner.set_mood(edit self, now: Int, mood: [u8]) -> List<Instruction>
     set_layers_in_turn(result, @timeline.opening, old @horizon(), @horizon())
   }
 
+  claim if succeeds { tell_all((old self).timeline, @timeline, result) }
+
+  // **Rewards.**
   claim if succeeds {
-    tell_all((old self).timeline, @timeline, result) and has_no_flourish(result)
+    play_in_key((old @rewards).waiting(), @timeline, @horizon(), result)
   }
+
+  claim if succeeds { use_up((old @rewards).waiting(), @rewards.waiting(), result) }
 
   // **Routes.** This mood decides all that isn't final yet.
   claim if succeeds {
@@ -219,7 +276,8 @@ export fn Planner.set_mood(edit self, now: Int, mood: [u8]) -> List<Instruction>
   due
 }
 
-// Reports a reward. The result ends with its flourish, unless none fits soon enough.
+// Reports a reward. If a flourish fits soon enough, a later call returns it, once the lookahead has
+// taken in its first sample.
 export fn Planner.reward(edit self, now: Int, name: [u8]) -> List<Instruction> fails Refusal {
   claim terminates
   claim succeeds
@@ -238,37 +296,30 @@ export fn Planner.reward(edit self, now: Int, name: [u8]) -> List<Instruction> f
 
   claim if succeeds { tell_all((old self).timeline, @timeline, result) }
 
+  // **Rewards.** This one joins those that are still waiting.
+  claim if succeeds {
+    play_in_key((old @rewards).waiting(), @timeline, @horizon(), result)
+  }
+
+  claim if succeeds {
+    waiting = @rewards.waiting()
+    waiting.last() is some(request)
+      and @timeline.score.rewards[request.reward].name.bytes == name
+      and use_up((old @rewards).waiting(), waiting[..waiting.size - 1], result)
+  }
+
   // **Routes.** It goes on heading for the same mood.
   claim @timeline.wishes == old @timeline.wishes
   claim if succeeds {
     settles_no_more((old self).timeline, @timeline, @horizon(), result)
   }
 
-  // **Keys.** A flourish is one of this reward's, and the timeline holds its key.
-  claim if succeeds {
-    every instruction in result {
-      if instruction is :play_flourish(play) {
-        play.at >= @horizon() and any reward in @timeline.score.rewards {
-          reward.name.bytes == name and is_held(@timeline, reward.flourishes, play)
-        }
-      }
-    }
-  }
-
-  score = @timeline.score
-  reward = score.rewards.first_where(reward => reward.name.bytes == name) else fail :unknown_reward
+  reward = @timeline.score.rewards.find_where(reward => reward.name.bytes == name)
+    else fail :unknown_reward
 
   due = @advance(now)
-  spec advanced = @timeline
-
-  horizon = @horizon()
-  placement = @flourishes.place(edit @timeline, reward, horizon) else return due
-  var early = cue_changes(score, placement.changes, edit @variety)
-  spec cues = early
-  early.push(:play_flourish(placement.play))
-  prove early.filter(is_about_segment) == cues
-  proof tell_in_turn((old self).timeline, advanced, @timeline, due, early)
-  due + early
+  @rewards.add(@timeline, reward)
+  due
 }
 
 // Returns the first sample beyond the lookahead.

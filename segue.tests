@@ -133,7 +133,7 @@ test "a mood that's reported as the music starts leaves the opening's layers unt
   expect describe(planner.advance(2001)) == ["2100 zither in over 1000", "2100 flute out over 0"]
 }
 
-fn rewarding_planner() -> Planner {
+fn rewarding_planner(seed: u64 = 1) -> Planner {
   rewards = `
     "rewards": [
       {"name": "gem", "max_wait_beats": 4, "flourishes": [
@@ -145,18 +145,35 @@ fn rewarding_planner() -> Planner {
         {"clip": "short", "key": "D", "length_samples": 100},
         {"clip": "long", "key": "D", "length_samples": 6000}]}], "segments"
     `
-  Planner.start(load_score(garden_json.replace(`"segments"`, rewards)), settings, 0, "calm").0
+  score = load_score(garden_json.replace(`"segments"`, rewards))
+  Planner.start(score, Settings { ..settings, seed }, 0, "calm").0
+}
+
+fn is_flourish(instruction: Instruction) -> Bool { instruction is :play_flourish(_) }
+
+// Returns the flourishes that would be played if the game reported nothing more.
+fn Planner.flourishes_to_come(self) -> List<Instruction> {
+  var ahead = copy self
+  ahead.advance(@position + 200_000).filter(is_flourish)
+}
+
+// Reports a reward, and returns what that adds to the flourishes to come.
+fn Planner.added_by(edit self, now: Int, reward: Str) -> List<Instruction> {
+  before = @flourishes_to_come()
+  _ = @reward(now, reward)
+  @flourishes_to_come().filter(instruction => not before.has(instruction))
 }
 
 test "a flourish lands on the first beat or bar that leaves room for its lead-in" {
-  expect describe(rewarding_planner().reward(400, "gem")) == ["500 play gem_d on 600"]
-  expect describe(rewarding_planner().reward(401, "gem")) == ["1000 play gem_d on 1100"]
-  expect describe(rewarding_planner().reward(401, "level")) == ["2100 play level_d on 2100"]
+  expect describe(rewarding_planner().added_by(400, "gem")) == ["500 play gem_d on 600"]
+  expect describe(rewarding_planner().added_by(401, "gem")) == ["1000 play gem_d on 1100"]
+  expect describe(rewarding_planner().added_by(401, "level")) == ["2100 play level_d on 2100"]
 }
 
 test "a flourish may cross a loop's end, which becomes final early" {
   var planner = rewarding_planner()
-  expect describe(planner.reward(6000, "level"))
+  expect planner.reward(6000, "level").is_empty()
+  expect describe(planner.advance(6001))
     == ["8100 start garden as 1", "8100 stop 0 over 0", "6100 play level_d on 6100"]
   expect planner.advance(9000).is_empty()
 }
@@ -165,37 +182,52 @@ test "a reward just before a change of key waits for the new key, or is dropped"
   var planner = rewarding_planner()
   _ = planner.set_mood(0, "tense")
   _ = planner.advance(5100)  // The chase's lead-in begins at 5700, and its downbeat is at 6100.
-  expect planner.reward(5100, "level").is_empty()
-  expect describe(planner.reward(5100, "gem")).last() == "6100 play gem_a on 6100"
+  expect planner.added_by(5100, "level").is_empty()
+  expect describe(planner.added_by(5100, "gem")) == ["6100 play gem_a on 6100"]
 }
 
 test "a change of mood waits for a flourish that was handed over" {
   var planner = rewarding_planner()
   _ = planner.reward(1000, "level")
-  expect planner.set_mood(1000, "tense").is_empty()
+  expect describe(planner.set_mood(2001, "tense")) == ["2100 play level_d on 2100"]
   expect describe(planner.advance(8000)) == ["7850 start rise as 1", "8100 stop 0 over 500"]
 }
 
-// This is the open question about a flourish that makes a change final in NOTES.md.
-test "a change that a flourish crosses is heard, even if it's overtaken long before" {
+test "a change that a flourish crosses can be overtaken until the flourish is handed over" {
   var planner = rewarding_planner()
   _ = planner.set_mood(1000, "tense")
-  expect describe(planner.reward(1000, "level"))
-    == ["3850 start rise as 1", "4100 stop 0 over 500", "2100 play level_d on 2100"]
-  expect planner.set_mood(1000, "calm").is_empty()
-  expect describe(planner.advance(6001)) == ["6100 start garden as 2", "6100 stop 1 over 0"]
+  expect planner.reward(1000, "level").is_empty()
+
+  if each(false, true) {
+    expect planner.set_mood(2000, "calm").is_empty()
+    expect describe(planner.advance(6001)) == ["2100 play level_d on 2100"]
+  } else {
+    expect describe(planner.set_mood(2001, "calm"))
+      == ["3850 start rise as 1", "4100 stop 0 over 500", "2100 play level_d on 2100"]
+    expect describe(planner.advance(6001)) == ["6100 start garden as 2", "6100 stop 1 over 0"]
+  }
 }
 
 test "a burst of one reward is spread out, and what would come too late is dropped" {
   var planner = rewarding_planner()
-  expect describe(planner.reward(400, "gem")) == ["500 play gem_d on 600"]
-  expect describe(planner.reward(400, "gem")) == ["1500 play gem_d on 1600"]
-  expect planner.reward(400, "gem").is_empty()
-  expect describe(planner.reward(400, "level")) == ["2100 play level_d on 2100"]
+  expect describe(planner.added_by(400, "gem")) == ["500 play gem_d on 600"]
+  expect describe(planner.added_by(400, "gem")) == ["1500 play gem_d on 1600"]
+  expect planner.added_by(400, "gem").is_empty()
+  expect describe(planner.added_by(400, "level")) == ["2100 play level_d on 2100"]
+}
+
+test "a reward that fits nowhere is kept to the last beat of its wait, and then forgotten" {
+  // It has two beats of the rise, and then six of the chase, from 6100 to 8100.
+  var planner = rewarding_planner()
+  _ = planner.set_mood(0, "tense")
+  _ = planner.reward(4600, "level")
+  expect planner.advance(8000).filter(is_flourish).is_empty()
+  expect planner.rewards.placed.size == 1
+  expect planner.advance(8001).is_empty() and planner.rewards.placed.is_empty()
 }
 
 fn Planner.flourish_for(edit self, now: Int, reward: Str) -> Text {
-  :play_flourish(play) = @reward(now, reward).last() else panic("it has a flourish")
+  [:play_flourish(play)] = @added_by(now, reward) else panic("it has a flourish")
   play.clip
 }
 
@@ -214,10 +246,10 @@ test "a flourish is only repeated if no other fits" {
 test "a reward's only flourish in a key is repeated at once, though another key is coming" {
   var planner = rewarding_planner()
   _ = planner.set_mood(0, "tense")
-  expect describe(planner.reward(400, "gem")) == ["500 play gem_d on 600"]
+  expect describe(planner.added_by(400, "gem")) == ["500 play gem_d on 600"]
 
   // The other one would fit on 6100, which is within the wait.
-  expect describe(planner.reward(4400, "gem")).last() == "4500 play gem_d on 4600"
+  expect describe(planner.added_by(4400, "gem")) == ["4500 play gem_d on 4600"]
 }
 
 test "a flourish waits for as many beats as its reward allows, and no more" {
@@ -234,7 +266,7 @@ test "a flourish waits for as many beats as its reward allows, and no more" {
     .replace("LEAD", "{lead_in}")
 
   var planner = Planner.start(load_score(source), settings, 0, "calm").0
-  answer = describe(planner.reward(0, "gem"))
+  answer = describe(planner.added_by(0, "gem"))
   if is_too_long {
     expect answer.is_empty()
   } else {
@@ -248,7 +280,7 @@ test "no beat is skipped, even at the fastest tempo and the lowest rate" {
     + `{"clip": "gem", "key": "D", "lead_in_samples": 60, "length_samples": 61}]}], "segments"`
   fast = garden_json.replace(`"segments"`, rewards).replace(`120, "bars": 4`, `1000, "bars": 4`)
   var planner = Planner.start(load_score(fast), settings, 0, "calm").0
-  expect describe(planner.reward(0, "gem")) == ["100 play gem on 160"]
+  expect describe(planner.added_by(0, "gem")) == ["100 play gem on 160"]
 }
 
 type Choice = exit | variation | flourish
@@ -327,6 +359,44 @@ test "a flourish that two rewards share isn't played twice running" {
   for i in 1..clips.size { expect clips[i] != clips[i - 1] }
 }
 
+// "level" waits for the bar at 2100. Two later gems, which share its clips, come before it.
+fn overtaken_level(seed: u64) -> Planner {
+  chimes = `[{"clip": "ting", "key": "D", "length_samples": 100},`
+    + ` {"clip": "tong", "key": "D", "length_samples": 100}]`
+  rewards = `
+    "rewards": [{"name": "level", "lands_on": "bar", "flourishes": CHIMES},
+                {"name": "gem", "flourishes": CHIMES}], "segments"
+    `
+  score = load_score(garden_json.replace(`"segments"`, rewards).replace("CHIMES", chimes))
+  var planner = Planner.start(score, Settings { ..settings, seed }, 0, "calm").0
+  for reward in ["level", "gem", "gem"] { _ = planner.reward(1, reward) }
+  planner
+}
+
+test "a reward that's placed again avoids the last flourish that was handed over" (seed: u64) {
+  var planner = overtaken_level(seed)
+  [_, :play_flourish(gem)] = planner.set_mood(1500, "tense") else panic("both gems are due")
+  [:play_flourish(level)] = planner.flourishes_to_come() else panic("the level is still waiting")
+  expect level.at == 2100 and level.clip != gem.clip
+}
+
+test "a mood that's repeated, or taken back at once, doesn't place a reward again" (seed: u64) {
+  var planner = overtaken_level(seed)
+  _ = planner.advance(1500)
+  before = planner.flourishes_to_come()
+  for mood in [each("calm", "tense"), "calm"] { _ = planner.set_mood(1500, mood) }
+  expect planner.flourishes_to_come() == before
+}
+
+test "a mood that's dropped in time leaves a burst's choices as they were" (seed: u64) {
+  var planner = rewarding_planner(seed)
+  for _ in 0..3 { _ = planner.reward(1, "combo") }
+  before = planner.flourishes_to_come()
+  _ = planner.set_mood(1, "tense")
+  _ = planner.set_mood(100, "calm")
+  expect planner.flourishes_to_come() == before
+}
+
 test "an unknown reward is refused" {
   expect rewarding_planner().reward(0, "coin") fails :unknown_reward
 }
@@ -336,8 +406,9 @@ test "the largest position and lookahead leave room for a flourish" {
     + `{"clip": "gem", "key": "D", "length_samples": 1000}]}], "segments"`
   score = load_score(garden_json.replace(`"segments"`, rewards))
   widest = Settings { lookahead: u32.max_value(), seed: u64.max_value() }
-  var planner = Planner.start(score, widest, max_position, "calm").0
+  var planner = Planner.start(score, widest, max_position - 1, "calm").0
+  expect planner.reward(max_position - 1, "gem").is_empty()
 
-  horizon = max_position + Int(widest.lookahead)
-  expect describe(planner.reward(max_position, "gem")) == ["{horizon} play gem on {horizon}"]
+  last = max_position + Int(widest.lookahead) - 1
+  expect describe(planner.reward(max_position, "gem")) == ["{last} play gem on {last}"]
 }

@@ -1,7 +1,8 @@
 // The terms that the exports' claims use for a list of instructions. Nothing here is run.
 
-import ./instructions { Instruction, carry_out, is_about_segment }
-import ./score { Score }
+import ./flourishes { Placement, Request }
+import ./instructions { Instruction, PlayFlourish, carry_out, is_about_segment }
+import ./score { Flourish, Score }
 import ./timeline { Change, Pass, Timeline }
 
 pub spec fn begin_from(instructions: [Instruction], horizon: Int) -> Bool {
@@ -45,8 +46,55 @@ pub proof fn tell_in_turn(
   claim tell_all(a, c, first + second)
 }
 
-pub spec fn has_no_flourish(instructions: [Instruction]) -> Bool {
-  every instruction in instructions { instruction is not :play_flourish(_) }
+// Each flourish uses up a reward that was waiting, and none begins to wait by itself.
+pub spec fn use_up(was: [Request], now: [Request], instructions: [Instruction]) -> Bool {
+  flourish_count(instructions) + now.size <= was.size and every request in now { was.has(request) }
+}
+
+pub spec fn flourish_count(instructions: [Instruction]) -> Int {
+  instructions.count(instruction => instruction is :play_flourish(_))
+}
+
+// **Keys.** Each flourish starts inside the lookahead, and is that of a reward that was waiting.
+pub spec fn play_in_key(
+  waiting: [Request],
+  now: Timeline,
+  horizon: Int,
+  instructions: [Instruction],
+) -> Bool {
+  every instruction in instructions {
+    if instruction is :play_flourish(play) {
+      play.at < horizon and any request in waiting {
+        now.score.rewards.get(request.reward) is some(reward)
+          and any flourish in reward.flourishes { is_held(now, flourish, play) }
+      }
+    }
+  }
+}
+
+pub spec fn play_as_placed(
+  placements: [Placement],
+  now: Timeline,
+  instructions: [Instruction],
+) -> Bool {
+  every instruction in instructions {
+    if instruction is :play_flourish(play) {
+      any placement in placements {
+        placement.at == play.at
+          and placement.flourish is some(flourish)
+          and is_held(now, flourish, play)
+      }
+    }
+  }
+}
+
+// This plays the flourish, whose key is held for as long as it lasts.
+pub spec fn is_held(timeline: Timeline, flourish: Flourish, play: PlayFlourish) -> Bool {
+  play.clip == flourish.clip
+    and play.samples == flourish.length_samples
+    and any hold in timeline.holds {
+      hold.key == flourish.key and hold.from == play.at and hold.until == play.at + play.samples
+    }
 }
 
 // Only the lookahead, and a flourish that starts inside it, make music final. So nothing else can

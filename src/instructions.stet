@@ -1,6 +1,6 @@
 // What the mixer is told. Each `at` is a sample position, and each `samples` is a length.
 
-import ./score { Score, Stem }
+import ./score { Flourish, Score, Stem }
 import ./tempo { sample_at, ticks_per_sample }
 import ./timeline { Change, Pass, is_allowed, is_in_time }
 import ./variety { Pick, Variety, are_varied }
@@ -124,5 +124,14 @@ pub fn cue_start(score: Score, pass: Pass, edit variety: Variety) -> Instruction
     segment: segment.name,
     clip: variety.pick(segment.name, segment.variations),
     stems: segment.stems,
+  })
+}
+
+pub fn cue_flourish(flourish: Flourish, at: Size) -> Instruction {
+  :play_flourish(PlayFlourish {
+    at,
+    lands_at: at + flourish.lead_in_samples,
+    samples: flourish.length_samples,
+    clip: flourish.clip,
   })
 }

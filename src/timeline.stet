@@ -211,27 +211,32 @@ pub fn Timeline.forget(edit self, before: Horizon) {
   @forgotten = max(@forgotten, before)
 }
 
-// If the music that's planned stays in the key throughout the hold, this settles it to the hold's
-// end, so that no later mood can bring in another key. It returns the changes that became final.
-pub fn Timeline.hold_key(edit self, hold: Hold) -> List<Change>? {
+// Says whether the music that's planned stays in the key throughout the hold.
+pub fn Timeline.can_hold(self, hold: Hold) -> Bool {
   require @forgotten <= hold.from < hold.until <= 1 << 52
-  claim if result is none { identical(self, old self) }
-  claim if result is some(changes) {
-    @holds == old @holds + [hold]
-      and @history == old @history + changes
-      and @settled == max(old @settled, hold.until)
-      and is_chain(old @planned.from, changes, @planned.from)
-      and every change in changes {
-        is_allowed(@score, change) and old @settled <= change.to.starts_at
-      }
-  }
 
   var draft = copy self
-  changes = draft.settle(hold.until)
-  if not draft.stays_in_key(hold) { return none }
+  _ = draft.settle(hold.until)
+  draft.stays_in_key(hold)
+}
 
-  draft.holds = proof_only(draft.holds + [hold])
-  self = draft
+// Settles the music to the end of a hold that `can_hold` has allowed, so that no later mood can
+// bring in another key. It returns the changes that became final.
+pub fn Timeline.hold_key(edit self, hold: Hold) -> List<Change> {
+  require @forgotten <= hold.from < hold.until <= 1 << 52
+  claim @holds == old @holds + [hold], @history == old @history + result
+  claim @settled == max(old @settled, hold.until)
+  claim is_chain(old @planned.from, result, @planned.from)
+  claim every change in result {
+    is_allowed(@score, change) and old @settled <= change.to.starts_at
+  }
+
+  changes = @settle(hold.until)
+  if not @stays_in_key(hold) {
+    panic("the music goes as it was planned until the mood changes")
+  }
+
+  @holds = proof_only(@holds + [hold])
   changes
 }
 

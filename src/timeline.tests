@@ -181,7 +181,7 @@ test "an exit in the middle of a bar begins a new bar" {
 fn can_hold(key: Str, from: Size, until: Horizon) -> Bool {
   var timeline = Timeline(garden(), calm, 0, 1)
   timeline.head_for(tense)
-  timeline.hold_key(Hold { key, from, until }) is not none
+  timeline.can_hold(Hold { key, from, until })
 }
 
 test can_hold {
@@ -197,8 +197,8 @@ test "a key can't be held while a segment in another is fading out" {
   timeline.head_for(calm)
   expect timeline.play(2799) == ["garden 2000 2000"]
   timeline.forget(2799)
-  expect timeline.hold_key(Hold { key: "D", from: 2799, until: 3000 }) is none
-  expect timeline.hold_key(Hold { key: "D", from: 2800, until: 3000 }) is not none
+  expect not timeline.can_hold(Hold { key: "D", from: 2799, until: 3000 })
+  expect timeline.can_hold(Hold { key: "D", from: 2800, until: 3000 })
 }
 
 test "a later mood waits for the first exit after a hold" {

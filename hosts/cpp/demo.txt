@@ -3,9 +3,9 @@
 192000: mood curious
   at 255234 fade đàn tranh in over 125218
 288000: reward match
-  at 317843 play chime_d1, landing at 317843
 288000: reward match
-  at 349147 play chime_d2, landing at 349147
+  at 317843 play chime_d2, landing at 317843
+  at 349147 play chime_d1, landing at 349147
   at 505669 start river_a as voice 1, downbeat at 505669, with river_tranh and river_trong
   at 505669 stop voice 0 over 0
 624000: mood tense
@@ -22,10 +22,10 @@
 1296000: reward level
   at 1382491 start settling as voice 5, downbeat at 1382491
   at 1382491 stop voice 4 over 43472
+  at 1382491 fade đàn tranh out over 104728
+  at 1382491 fade trống out over 26182
   at 1461037 start lanterns_a as voice 6, downbeat at 1461037
   at 1461037 stop voice 5 over 52364
   at 1449037 play gong_d, landing at 1461037
-  at 1382491 fade đàn tranh out over 104728
-  at 1382491 fade trống out over 26182
   at 1711472 start lanterns_b as voice 7, downbeat at 1711472
   at 1711472 stop voice 6 over 31304

@@ -1,0 +1,113 @@
+// Keeps each reward waiting until the lookahead takes in its flourish, or its wait runs out.
+
+import random
+import ./flourishes { Placement, Request, Turns, place }
+import ./score { Score }
+import ./timeline { Horizon, Timeline }
+
+pub type Rewards {
+  rng: random.Rng,
+  // The waiting rewards, in the order they were reported. The newest may not have been placed yet.
+  pub readonly placed: List<Placement> = [],
+  pub readonly unplaced: List<Request> = [],
+  // The mood whose music they were placed on.
+  mood: Size,
+  // This saves most calls from looking at every reward.
+  first_due: Int = Int.max_value(),
+  // The flourishes that were handed over, and those together with the ones that are placed.
+  played: Turns = Turns {},
+  planned: Turns = Turns {},
+}
+  claim every placement in @placed { @first_due <= placement.at }
+
+pub spec fn Rewards.waiting(self) -> [Request] {
+  @placed.map(placement => placement.request) + @unplaced
+}
+
+// Each waiting reward is one of the score's, and none has been kept back past the horizon.
+pub spec fn Rewards.are_waiting(self, score: Score, horizon: Int) -> Bool {
+  (every request in @unplaced { request.reward < score.rewards.size })
+    and every placement in @placed { is_own(score, placement) and placement.at >= horizon }
+}
+
+pub spec fn is_own(score: Score, placement: Placement) -> Bool {
+  score.rewards.get(placement.request.reward) is some(reward)
+    and if placement.flourish is some(flourish) { reward.flourishes.has(flourish) }
+}
+
+pub fn Rewards.new(seed: u64, mood: Size) -> Rewards {
+  Rewards { rng: random.stream(seed, -1), mood }
+}
+
+// The wait begins at the end of the lookahead.
+pub fn Rewards.add(edit self, timeline: Timeline, reward: Size) {
+  proved require reward < timeline.score.rewards.size, timeline.forgotten <= timeline.settled
+  claim @placed == old @placed
+  claim @unplaced.last() is some(request)
+    and request.reward == reward
+    and @unplaced == old @unplaced + [request]
+
+  first_beat = timeline.next_beat(timeline.forgotten, :beat)
+  wait_ends = first_beat.number + timeline.score.rewards[reward].max_wait_beats
+  @unplaced.push(Request { reward, wait_ends, lot: @rng.next() })
+}
+
+// Removes the rewards whose moment comes before the new horizon, and returns them in order of time.
+pub fn Rewards.take_due(edit self, timeline: Timeline, horizon: Horizon) -> List<Placement> {
+  proved require @are_waiting(timeline.score, timeline.forgotten), timeline.forgotten <= horizon
+  claim terminates
+  claim @are_waiting(timeline.score, horizon)
+  claim result.size + @waiting().size == (old self).waiting().size
+  claim every request in @waiting() { (old self).waiting().has(request) }
+  claim every placement in result {
+    timeline.forgotten <= placement.at < horizon
+      and is_own(timeline.score, placement)
+      and (old self).waiting().has(placement.request)
+  }
+
+  // Nothing is placed until the lookahead moves, so a mood that's taken back at once leaves no
+  // trace.
+  if horizon == timeline.forgotten { return [] }
+  if @mood != timeline.mood { @start_over(timeline.mood) }
+  if not @unplaced.is_empty() { @place_all(timeline) }
+  if horizon <= @first_due { return [] }
+  @remove_before(horizon)
+}
+
+// Takes back every placement, since the music that they were made for won't be played.
+fn Rewards.start_over(edit self, mood: Size) {
+  @unplaced = @placed.map(placement => placement.request) + @unplaced
+  @placed.clear()
+  @planned = @played
+  @mood = mood
+}
+
+fn Rewards.place_all(edit self, timeline: Timeline) {
+  proved require @are_waiting(timeline.score, timeline.forgotten)
+  claim @are_waiting(timeline.score, timeline.forgotten), @unplaced.is_empty()
+  claim @waiting() == (old self).waiting()
+
+  for done, request in @unplaced {
+    invariant @placed.map(placement => placement.request)
+      == (old @placed).map(placement => placement.request) + @unplaced[..done]
+
+    placement = place(timeline, request, @planned)
+    @planned.add(placement)
+    @first_due = min(@first_due, placement.at)
+    @placed.push(placement)
+  }
+
+  @unplaced.clear()
+}
+
+fn Rewards.remove_before(edit self, horizon: Horizon) -> List<Placement> {
+  claim @unplaced == old @unplaced, result.size + @placed.size == old @placed.size
+  claim every placement in result { (old @placed).has(placement) and placement.at < horizon }
+  claim every placement in @placed { (old @placed).has(placement) and placement.at >= horizon }
+
+  due = @placed.filter(placement => placement.at < horizon).sorted_by(placement => placement.at)
+  for placement in due { @played.add(placement) }
+  @placed.retain(placement => placement.at >= horizon)
+  @first_due = @placed.map(placement => placement.at).min() else Int.max_value()
+  due
+}
