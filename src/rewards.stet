@@ -87,11 +87,21 @@ fn Rewards.place_all(edit self, timeline: Timeline) {
   claim @are_waiting(timeline.score, timeline.forgotten), @unplaced.is_empty()
   claim @waiting() == (old self).waiting()
 
+  // Once one report of a burst fits nowhere, nor do the rest. Searching for each would make a
+  // change of mood slow.
+  var misses = Map<(Size, Int), Horizon>()
   for done, request in @unplaced {
+    invariant every _, at in misses { at >= timeline.forgotten }
     invariant @placed.map(placement => placement.request)
       == (old @placed).map(placement => placement.request) + @unplaced[..done]
 
-    placement = place(timeline, request, @planned)
+    burst = (request.reward, request.wait_ends)
+    placement = match misses.get(burst) {
+      some(at) => Placement { request, flourish: none, at }
+      none => place(timeline, request, @planned)
+    }
+
+    if placement.flourish is none { misses[burst] = placement.at }
     @planned.add(placement)
     @first_due = min(@first_due, placement.at)
     @placed.push(placement)

@@ -66,4 +66,12 @@ int main() {
   }
   finish("play a day at 60 frames a second",
          mixer.stops == mixer.starts - 1 && mixer.fades > 0 && mixer.flourishes > 10'000);
+
+  // They all come within half a second, so only a few can play.
+  int64_t now = 366 * day, before = mixer.flourishes;
+  for (int i = 0; i < 200'000; i++) planner.reward(now + i / 10, "gem");
+  for (int i = 0; i < moods; i++) planner.set_mood(now + 20'000 + i, "m" + std::to_string(i));
+  planner.advance(now + day);
+  finish("change the mood 100 times with 200,000 rewards waiting",
+         before < mixer.flourishes && mixer.flourishes < before + 10);
 }
