@@ -226,6 +226,13 @@ test "a reward that fits nowhere is kept to the last beat of its wait, and then 
   expect planner.advance(8001).is_empty() and planner.rewards.placed.is_empty()
 }
 
+test "a reward that fits nowhere doesn't keep out another kind with the same wait" {
+  var planner = rewarding_planner()
+  _ = planner.set_mood(0, "tense")
+  expect planner.added_by(4600, "level").is_empty()
+  expect describe(planner.added_by(4600, "combo")) == ["5100 play short on 5100"]
+}
+
 fn Planner.flourish_for(edit self, now: Int, reward: Str) -> Text {
   [:play_flourish(play)] = @added_by(now, reward) else panic("it has a flourish")
   play.clip
