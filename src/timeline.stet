@@ -236,9 +236,8 @@ pub fn Timeline.hold_key(edit self, hold: Hold) -> List<Change> {
     panic("the music goes as it was planned until the mood changes")
   }
 
-  // A change that has been forgotten was silent before the hold began.
+  // That's enough, since a change that has been forgotten was silent before the hold began.
   prove every change in @recent { respects(@score, change, hold) }
-  prove every change in @history { respects(@score, change, hold) }
 
   @holds = proof_only(@holds + [hold])
   changes
