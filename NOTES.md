@@ -7,8 +7,8 @@ SPEC.md is a short brief, so these were decided here. The owner may want them ot
   that load today. So a pitched clip that's shared like that by mistake isn't caught.
 - **Should repeats go by the order that flourishes are heard?** While the mood stays, they go by the
   order of the reports, so that flourishes land where they always have. If two rewards share clips,
-  and the later one overtakes the earlier, a clip can then be heard twice running.
-  Going by what's heard would move some flourishes.
+  and the later one overtakes the earlier, a clip can then be heard twice running. Going by what's
+  heard would move some flourishes.
 
 ## Rules that must always hold
 1. The music only leaves a segment at an exit that I, the composer, allowed, for a segment that I

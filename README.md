@@ -140,4 +140,5 @@ second. A waiting reward takes about 250 bytes. Nothing checks that the clips ar
 score says.
 
 In one run of [scale.cpp](hosts/cpp/scale.cpp), a score of 10,000 segments loaded in 0.3 s, and a
-day's play at 60 frames a second took 0.3 s.
+day's play at 60 frames a second took 0.3 s. With 200,000 rewards waiting, a change of mood took
+4 ms.
