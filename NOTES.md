@@ -2,26 +2,27 @@
 
 ## Open questions
 SPEC.md is a short brief, so these were decided here. The owner may want them otherwise.
-- **May segments in different keys share a clip?** They may, as a variation or a stem, and a
-  flourish's clip may be one of those too. A drum part has no key, and refusing it would stop scores
-  that load today. So a pitched clip that's shared like that by mistake isn't caught.
-- **Should repeats go by the order that flourishes are heard?** While the mood stays, they go by the
-  order of the reports, so that flourishes land where they always have. If two rewards share clips,
-  and the later one overtakes the earlier, a clip can then be heard twice running. Going by what's
-  heard would move some flourishes.
+- **Does a loop end a stay, if it's played for an urgent mood?** The stay is over "where the music
+  changes segment for it". A segment that loops hasn't changed, so here the stay goes on if the
+  urgent mood is then overtaken. That mostly matters where one segment suits both moods.
 
 ## Rules that must always hold
 1. The music only leaves a segment at an exit that I, the composer, allowed, for a segment that I
    allowed there. It never runs out.
 2. Every beat is on its exact sample, however long the music has been looping.
-3. What my mixer has been told stands. Nothing that the game reports later touches the lookahead.
+3. What my mixer has been told stands. Nothing that the game reports later touches the lookahead,
+   and neither an extra call nor a stall changes the plan.
 4. A flourish is never heard over music in another key, be it a lead-in or a fading tail.
-5. The music heads for the mood that the game reported last, by the quickest route. A change that
-   was overtaken in time is never heard.
+5. The music heads for the mood that counts, by the quickest route that a stay leaves open. A change
+   that was overtaken in time is never heard.
 6. I don't hear the same variation twice running, where the composer wrote another that fits.
 7. Until its flourish starts inside the lookahead, a reward never delays a change of mood, or keeps
    an overtaken one from being dropped.
 8. A reward plays at most once, on a real beat or bar line within its wait.
+9. The music never leaves a mood before its stay is over, unless an urgent mood counts or the
+   segment has no exit left that stays in it.
+10. A mood that's overtaken before it counts has no effect, and one that's left standing is always
+    reached.
 
 ## Other rules
 - An instruction is handed over only once it's final, so none is withdrawn, and the game never sees
@@ -42,16 +43,27 @@ SPEC.md is a short brief, so these were decided here. The owner may want them ot
 - A segment that suits the mood, but has no exit left that stays in it, plays to its last exit. The
   music then comes back by the quickest route.
 - An exit in the middle of a bar begins a new bar.
-- Layers follow the reported mood at once, without waiting for the music to get there. The opening's
-  first sample always has the opening mood's layers, even if another mood is reported straight away.
+- Outside a stay and its bridges, layers follow the mood that counts at once, without waiting for
+  the music to get there. That includes the bar lines before the first downbeat of a bridge or a
+  stay that has been handed over. The opening's first sample always has the opening mood's layers,
+  even if another mood is reported straight away.
+- The exit that a staying mood would take is its best of those that were still open when the latest
+  mood came to count.
+- If the music has to leave the mood that counts, any stay ends there. The way back is like any
+  other, so its bridges hold, and a new stay begins.
+- Segments in different keys may share a clip, as a variation or a stem, and a flourish's clip may
+  be one of those too.
 - One reward's flourishes never overlap each other, but those of different rewards may.
 - A reward avoids the flourish that was placed just before it, for any reward, and then its own last
   one. When the mood changes, it starts again from the last ones that were handed over. It repeats
   one only if that's the reward's only one in that key, or if no other fits within the wait.
-- Of the moods that are reported at one position, only the last counts for the waiting rewards. If
-  that's the mood they were placed for, they stay as they are.
+- Repeats go by the order of the reports, and not by what's heard. If two rewards share clips, and
+  the later one overtakes the earlier, a clip can be heard twice running.
+- Of the moods that are reported at one position, only the last has any effect. Waiting rewards are
+  only placed again when another mood comes to count.
 - Any number of rewards may be waiting.
 - Names are compared byte for byte, so the game and the score have to encode accents the same way.
 - A score is also refused for a name that's unknown or defined twice, a clip that one segment or
   reward lists twice, a repeated exit, an exit 2^32 samples or more into its segment, a flourish
-  in a key that no segment has, or a clip that two rewards list in different keys.
+  in a key that no segment has, a clip that two rewards list in different keys, or a mood that's
+  paced twice.
