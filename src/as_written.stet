@@ -1,6 +1,6 @@
 // What it means for a loaded score to be the one in the composer's file. Nothing here is run.
 
-import ./score { Exit, Score, Segment }
+import ./score { Exit, Mood, Pacing, Score, Segment }
 import ./score_file { ExitEntry, ScoreFile, SegmentEntry }
 import ./tempo { is_beat_length }
 
@@ -13,6 +13,7 @@ pub spec fn is_as_written(file: ScoreFile, score: Score) -> Bool {
         and has_exits(names, entry, score.segments[i].exits)
     })
     and score.moods.map(mood => mood.name) == file.moods
+    and are_paced(score.moods, file.pacing)
     and score.layers == file.layers
     and score.rewards == file.rewards
 }
@@ -20,6 +21,19 @@ pub spec fn is_as_written(file: ScoreFile, score: Score) -> Bool {
 pub spec fn are_distinct(names: [Text]) -> Bool {
   every j in 0..names.size {
     every i in 0..j { names[i] != names[j] }
+  }
+}
+
+// Each mood has its entry, or else is followed at once and has no stay.
+pub spec fn are_paced(moods: [Mood], entries: [Pacing]) -> Bool {
+  every mood in moods {
+    pacing = mood.pacing
+    pacing.mood == mood.name
+      and if entries.any(entry => entry.mood == mood.name) {
+        entries.has(pacing)
+      } else {
+        pacing.confirm_beats == 0 and pacing.stay_beats == 0 and not pacing.urgent
+      }
   }
 }
 

@@ -1,5 +1,6 @@
 // The composer's map, with its names resolved, and checked so that the music can always go on.
 
+import ./as_written { are_paced }
 import ./routes
 import ./tempo { BeatLength, ticks_per_sample }
 
@@ -34,8 +35,12 @@ pub data Segment {
   exits: List<Exit>,
 } where not variations.is_empty()
 
+// How readily the music follows a mood, and how long it then keeps to it.
+pub data Pacing { mood: Text, confirm_beats: u8 = 0, stay_beats: u8 = 0, urgent: Bool = false }
+
 pub data Mood {
   name: Text,
+  pacing: Pacing,
   // The segment that's played if the music starts in this mood.
   opening: Size,
   // For each segment, how many samples it takes to get to this mood. That's 0 if it suits it.
@@ -93,12 +98,14 @@ pub spec fn can_be_left(segments: [Segment], segment: Segment) -> Bool {
 pub fn Score.new(
   take segments: List<Segment>,
   mood_names: [Text],
+  paced: [Pacing],
   take layers: List<Layer>,
   take rewards: List<Reward>,
 ) -> Score {
   claim if succeeds {
     result.segments == segments
       and result.moods.map(mood => mood.name) == mood_names
+      and are_paced(result.moods, paced)
       and result.layers == layers
       and result.rewards == rewards
   }
@@ -110,7 +117,8 @@ pub fn Score.new(
   for name in mood_names {
     opening = segments.find_where(segment => segment.moods.has(name))
       else refuse("no segment suits the mood {name}")
-    moods.push(Mood { name, opening, travel_times: routes.travel_times(segments, name) })
+    pacing = paced.first_where(entry => entry.mood == name) else Pacing { mood: name }
+    moods.push(Mood { name, pacing, opening, travel_times: routes.travel_times(segments, name) })
   }
 
   Score { segments, moods, layers, rewards }

@@ -2,12 +2,13 @@
 
 import json { Json }
 import ./as_written { allows, are_distinct, has_details, has_exits, is_as_written }
-import ./score { BeatCount, Exit, Layer, Reward, Samples, Score, Segment, Stem, refuse }
+import ./score { BeatCount, Exit, Layer, Pacing, Reward, Samples, Score, Segment, Stem, refuse }
 import ./tempo { Bpm, SampleRate, beat_length }
 
 pub data ScoreFile is Json {
   sample_rate: SampleRate,
   moods: List<Text>,
+  pacing: List<Pacing> = [],
   layers: List<Layer> = [],
   segments: List<SegmentEntry>,
   rewards: List<Reward> = [],
@@ -80,6 +81,10 @@ fn resolve(file: ScoreFile) -> Score {
   layer_names = Names("layer", file.layers.map(layer => layer.name))
   for layer in file.layers { moods.check(layer.moods, "layer {layer.name}") }
 
+  paced_moods = file.pacing.map(entry => entry.mood)
+  moods.check(paced_moods, "pacing")
+  _ = Names("pacing for", paced_moods)
+
   spec names = file.segments.map(entry => entry.name)
   var segments = List<Segment>()
   for done, entry in file.segments {
@@ -108,7 +113,7 @@ fn resolve(file: ScoreFile) -> Score {
   }
 
   check_rewards(file.rewards, Set.of(segments.map(segment => segment.key)))
-  Score(segments, file.moods, file.layers, file.rewards)
+  Score(segments, file.moods, file.pacing, file.layers, file.rewards)
 }
 
 fn check_rewards(rewards: [Reward], keys: Set<Text>) {

@@ -102,3 +102,15 @@ test "a sample rate or a tempo just outside its range is refused" {
   expect refusal(`rate": 1000`, each(`rate": 999`, `rate": 1000001`)).contains("sample_rate")
   expect refusal("120", each("0.999", "1000.001")).contains("segments[0].bpm")
 }
+
+fn with_pacing(entries: Str) -> Text { `"pacing": [` + entries + `], "segments"` }
+
+test "a mood has the pacing that's listed for it, or else none" {
+  listed = `{"mood": "calm", "confirm_beats": 255, "stay_beats": 254, "urgent": true}`
+  expect parse(waltz.replace(`"segments"`, with_pacing(listed))).moods[0].pacing
+    == Pacing { mood: "calm", confirm_beats: 255, stay_beats: 254, urgent: true }
+
+  plain = each(`"segments"`, with_pacing(""), with_pacing(`{"mood": "calm"}`))
+  expect parse(waltz.replace(`"segments"`, plain)).moods[0].pacing
+    == Pacing { mood: "calm", confirm_beats: 0, stay_beats: 0, urgent: false }
+}

@@ -119,3 +119,27 @@ test "a flourish that's inside the lookahead goes out before the new mood" (seed
   heard = planner.advance(600_000)
   expect starts_in(heard) == ["lanterns 505669"] and landings_in(heard).is_empty()
 }
+
+const pacing = `
+  {"mood": "calm", "confirm_beats": 4, "stay_beats": 16},
+  {"mood": "tense", "confirm_beats": 4, "stay_beats": 24},
+  {"mood": "solved", "urgent": true}
+  `
+
+fn paced_json(entries: Str = pacing) -> Text {
+  lanterns_json.replace(`"segments"`, `"pacing": [` + entries + `], "segments"`)
+}
+
+fn pacing_refusal(entries: Str) -> Text {
+  _ = load_score(paced_json(entries)) catch BadScore(bad) { return bad.reason }
+  "accepted"
+}
+
+test "pacing is refused for an unknown or repeated mood, a bad number or an unknown field" {
+  expect pacing_refusal(pacing) == "accepted"
+  expect pacing_refusal(pacing + `, {"mood": "angry"}`) == "pacing names an unknown mood, angry"
+  expect pacing_refusal(pacing + `, {"mood": "tense"}`) == "pacing for tense is listed twice"
+  expect pacing_refusal(pacing.replace("24", "256")).contains("pacing[1].stay_beats")
+  expect pacing_refusal(pacing.replace(": 4", ": -1")).contains("pacing[0].confirm_beats")
+  expect pacing_refusal(pacing.replace("stay_beats", "stay_bars")).contains("stay_bars")
+}
