@@ -8,6 +8,7 @@ must only panic explicitly
 
 import json
 import ./src/as_written { is_as_written }
+import ./src/confirming { Standing, begins_to_stand, stand }
 import ./src/flourishes { Placement, hold_for }
 import ./src/handover {
   begin_from, flourish_count, play_as_placed, tell_in_turn, use_up, play_in_key, set_layers_in_turn,
@@ -56,10 +57,17 @@ pub type Planner {
   rewards: Rewards,
   lookahead: Samples,
   position: Position,
+  // The last mood that was reported. It only begins to stand once the position moves, since another
+  // may yet take its place.
+  reported: Size,
+  standing: Standing,
   // The mood that the layers were last set for. It catches up with the timeline's on a bar line.
   layered_mood: Size,
 }
   claim @layered_mood < @timeline.score.moods.size
+  claim @reported < @timeline.score.moods.size, @standing.mood < @timeline.score.moods.size
+  // **Confirming.** A mood that's left standing is never kept waiting past its moment.
+  claim @standing.mood == @timeline.mood or @standing.counts_at >= @position + @lookahead
   // **Nothing that's inside the lookahead is still undecided.**
   claim @timeline.settled >= @position + @lookahead
   claim @rewards.are_waiting(@timeline.score, @position + @lookahead)
@@ -108,6 +116,8 @@ export fn Planner.start(
       and timeline.opening.segment == score.moods[timeline.mood].opening
       and timeline.settled == now + settings.lookahead
       and timeline.wishes == [Wish { mood: timeline.mood, since: timeline.settled }]
+      and result.0.reported == timeline.mood
+      and result.0.standing.mood == timeline.mood
   }
 
   position = Position.of(now) else fail :position_out_of_range
@@ -124,6 +134,8 @@ export fn Planner.start(
     rewards: Rewards(settings.seed, opening_mood),
     lookahead,
     position,
+    reported: opening_mood,
+    standing: Standing { mood: opening_mood, counts_at: timeline.settled },
     layered_mood: opening_mood,
   }
 
@@ -137,7 +149,7 @@ export fn Planner.advance(edit self, now: Int) -> List<Instruction> fails Refusa
   claim if fails { identical(self, old self) }
   claim if succeeds { @variety.picks == old @variety.picks + picks_in(result) }
   claim if succeeds { @position == now }
-  claim @timeline.mood == old @timeline.mood, identical(@timeline.score, old @timeline.score)
+  claim @reported == old @reported, identical(@timeline.score, old @timeline.score)
 
   // **What the mixer was told stands.**
   claim @lookahead == old @lookahead, @position >= old @position
@@ -155,15 +167,71 @@ export fn Planner.advance(edit self, now: Int) -> List<Instruction> fails Refusa
 
   claim if succeeds { use_up((old @rewards).waiting(), @rewards.waiting(), result) }
 
-  // **Routes.** It goes on heading for the same mood.
-  claim @timeline.wishes == old @timeline.wishes
+  // **Routes.**
+  claim if succeeds { follows_report(old self, self, result) }
   claim if succeeds {
-    settles_no_more((old self).timeline, @timeline, @horizon(), result)
+    settles_no_more((old self).timeline, @timeline.settled, @horizon(), result)
   }
 
   position = Position.of(now) else fail :position_out_of_range
   if position < @position { fail :position_went_back }
   if position - @position > max_step { fail :position_jumped }
+  if position == @position { return [] }
+
+  if @reported != @standing.mood { @standing = stand(@timeline, @reported) }
+  if @standing.mood == @timeline.mood or @standing.counts_at >= position + @lookahead {
+    return @move_to(position)
+  }
+
+  // Up to the moment when the new mood counts, everything is settled for the old one.
+  var due = @move_to(@standing.counts_at - @lookahead)
+  @timeline.head_for(@standing.mood)
+  due.append(@move_to(position))
+  due
+}
+
+// **Confirming.** The music only takes up the mood that was last reported at an earlier position.
+// It does that once the lookahead has passed the moment when that mood counts, and as of that
+// moment.
+spec fn follows_report(was: Planner, now: Planner, instructions: [Instruction]) -> Bool {
+  standing = now.standing
+  wishes = now.timeline.wishes
+  if now.position == was.position {
+    return standing == was.standing and wishes == was.timeline.wishes
+  }
+
+  if standing.mood != was.reported { return false }
+  is_timed = if standing.mood == was.standing.mood {
+    standing == was.standing
+  } else {
+    begins_to_stand(standing, was.timeline)
+  }
+
+  is_timed
+    and if standing.mood != was.timeline.mood and standing.counts_at < now.horizon() {
+      wishes.last() is some(wish)
+        and wishes == was.timeline.wishes + [wish]
+        and wish.mood == standing.mood
+        and settles_no_more(was.timeline, wish.since, standing.counts_at, instructions)
+    } else {
+      wishes == was.timeline.wishes
+    }
+}
+
+// Hands over all that the lookahead takes in by this position, while one mood counts.
+fn Planner.move_to(edit self, position: Position) -> List<Instruction> {
+  proved require @position <= position
+  proved require @standing.mood == @timeline.mood or position + @lookahead <= @standing.counts_at
+  claim terminates
+  claim @position == position, @lookahead == old @lookahead
+  claim @reported == old @reported, @standing == old @standing
+  claim @timeline.mood == old @timeline.mood, @timeline.wishes == old @timeline.wishes
+  claim @variety.picks == old @variety.picks + picks_in(result)
+  claim begin_from(result, old @horizon()), tell_all((old self).timeline, @timeline, result)
+  claim set_layers_in_turn(result, @timeline.opening, old @horizon(), @horizon())
+  claim play_in_key((old @rewards).waiting(), @timeline, @horizon(), result)
+  claim use_up((old @rewards).waiting(), @rewards.waiting(), result)
+  claim settles_no_more((old self).timeline, @timeline.settled, @horizon(), result)
 
   horizon = position + @lookahead
   placements = @rewards.take_due(@timeline, horizon)
@@ -235,7 +303,8 @@ fn Planner.fade_layers(edit self, new_horizon: Size) -> List<Instruction> {
   layers.fade(score.layers, score.moods[old_mood].name, score.moods[@layered_mood].name, bar)
 }
 
-// Reports a mood, which takes the place of any that the music was still heading for.
+// Reports a mood. Once it counts, which is at once unless the score has it confirmed, it takes the
+// place of any that the music was still heading for.
 export fn Planner.set_mood(edit self, now: Int, mood: [u8]) -> List<Instruction> fails Refusal {
   claim terminates
   claim succeeds
@@ -243,7 +312,7 @@ export fn Planner.set_mood(edit self, now: Int, mood: [u8]) -> List<Instruction>
       and @timeline.score.moods.any(each => each.name.bytes == mood))
   claim if fails { identical(self, old self) }
   claim if succeeds { @variety.picks == old @variety.picks + picks_in(result) }
-  claim if succeeds { @timeline.score.moods[@timeline.mood].name.bytes == mood }
+  claim if succeeds { @timeline.score.moods[@reported].name.bytes == mood }
 
   // **What the mixer was told stands.**
   claim @lookahead == old @lookahead, @position >= old @position
@@ -261,18 +330,17 @@ export fn Planner.set_mood(edit self, now: Int, mood: [u8]) -> List<Instruction>
 
   claim if succeeds { use_up((old @rewards).waiting(), @rewards.waiting(), result) }
 
-  // **Routes.** This mood decides all that isn't final yet.
+  // **Routes.** This mood has no say in what the call returns.
+  claim if succeeds { follows_report(old self, self, result) }
   claim if succeeds {
-    @timeline.wishes
-        == old @timeline.wishes + [Wish { mood: @timeline.mood, since: @timeline.settled }]
-      and settles_no_more((old self).timeline, @timeline, @horizon(), result)
+    settles_no_more((old self).timeline, @timeline.settled, @horizon(), result)
   }
 
   wanted = find_mood(@timeline.score, mood)
 
   // What's inside the lookahead by now is settled first, for the old mood.
   due = @advance(now)
-  @timeline.head_for(wanted)
+  @reported = wanted
   due
 }
 
@@ -285,7 +353,7 @@ export fn Planner.reward(edit self, now: Int, name: [u8]) -> List<Instruction> f
       and @timeline.score.rewards.any(each => each.name.bytes == name))
   claim if fails { identical(self, old self) }
   claim if succeeds { @variety.picks == old @variety.picks + picks_in(result) }
-  claim @timeline.mood == old @timeline.mood
+  claim @reported == old @reported
 
   // **What the mixer was told stands.**
   claim @lookahead == old @lookahead, @position >= old @position
@@ -308,10 +376,10 @@ export fn Planner.reward(edit self, now: Int, name: [u8]) -> List<Instruction> f
       and use_up((old @rewards).waiting(), waiting[..waiting.size - 1], result)
   }
 
-  // **Routes.** It goes on heading for the same mood.
-  claim @timeline.wishes == old @timeline.wishes
+  // **Routes.**
+  claim if succeeds { follows_report(old self, self, result) }
   claim if succeeds {
-    settles_no_more((old self).timeline, @timeline, @horizon(), result)
+    settles_no_more((old self).timeline, @timeline.settled, @horizon(), result)
   }
 
   reward = @timeline.score.rewards.find_where(reward => reward.name.bytes == name)

@@ -4,7 +4,7 @@
 import random
 import ./score { Flourish, Reward }
 import ./tempo { sample_at }
-import ./timeline { Beat, Hold, Horizon, Timeline }
+import ./timeline { Beat, Hold, Horizon, Timeline, near_horizon }
 
 // One report of a reward. It stays the same, however often the reward is placed.
 pub data Request {
@@ -110,10 +110,4 @@ fn first_fit(
 
 pub fn hold_for(flourish: Flourish, at: Horizon) -> Hold {
   Hold { key: flourish.key, from: at, until: near_horizon(at + flourish.length_samples) }
-}
-
-fn near_horizon(position: Int) -> Horizon {
-  claim result == position
-
-  Horizon.of(position) else panic("a Horizon has room for 255 beats and a clip after any position")
 }

@@ -101,15 +101,15 @@ pub spec fn is_held(timeline: Timeline, flourish: Flourish, play: PlayFlourish) 
 // keep a mood waiting, or keep one that's overtaken from being dropped.
 pub spec fn settles_no_more(
   was: Timeline,
-  now: Timeline,
+  settled: Int,
   horizon: Int,
   instructions: [Instruction],
 ) -> Bool {
   least = max(was.settled, horizon)
-  now.settled == least or any instruction in instructions {
+  settled == least or any instruction in instructions {
     instruction is :play_flourish(play)
       and play.at < horizon
-      and least < now.settled
-      and now.settled == play.at + play.samples
+      and least < settled
+      and settled == play.at + play.samples
   }
 }

@@ -5,7 +5,7 @@ import ./score { Exit, Mood, Score }
 import ./tempo { ticks_per_sample }
 import ./timeline { Change, Pass, is_in_time }
 
-// A reported mood, and the first sample that wasn't yet final when it came.
+// A mood that came to count, and the first sample that wasn't yet final by then.
 pub data Wish { mood: Size, since: Size }
 
 // **Routes.** The change is a best one for the last mood that came in time for it. So a mood that

@@ -10,6 +10,12 @@ import ./tempo { BeatLength, Ticks, sample_at, ticks_per_sample }
 // A position that the music can be settled up to. It leaves room to plan beyond it.
 pub type Horizon = Int where 0 <= it <= 1 << 52
 
+pub fn near_horizon(position: Int) -> Horizon {
+  claim result == position
+
+  Horizon.of(position) else panic("a Horizon has room for 255 beats and a clip after any position")
+}
+
 // One playing of a segment. They're numbered from 0.
 pub data Pass {
   number: Size,

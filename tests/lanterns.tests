@@ -143,3 +143,72 @@ test "pacing is refused for an unknown or repeated mood, a bad number or an unkn
   expect pacing_refusal(pacing.replace(": 4", ": -1")).contains("pacing[0].confirm_beats")
   expect pacing_refusal(pacing.replace("stay_beats", "stay_bars")).contains("stay_bars")
 }
+
+// Makes each report, of a mood or a reward, and then advances to 1,000,000.
+fn game(
+  reports: [(Int, Str)],
+  source: Str = paced_json(),
+  mood: Str = "calm",
+) -> List<Instruction> {
+  settings = Settings { lookahead: 4800, seed: 1 }
+  var planner = Planner.start(load_score(source), settings, 0, mood).0, heard = List<Instruction>()
+  for (now, name) in reports {
+    is_reward = name is "match" | "level"
+    heard += if is_reward { planner.reward(now, name) } else { planner.set_mood(now, name) }
+  }
+
+  heard + planner.advance(1_000_000)
+}
+
+fn fades_in(instructions: [Instruction]) -> List<Text> {
+  instructions.filter_map(instruction => {
+    :fade_layer(fade) = instruction else return none
+    "{fade.layer} {if fade.is_on { "in" } else { "out" }} {fade.at}"
+  })
+}
+
+fn both(fade: Str) -> List<Text> { ["đàn tranh {fade}", "trống {fade}"] }
+
+test "a mood counts once it has stood for its beats" {
+  heard = game([(100_000, "tense")])
+  expect starts_in(heard) == ["rising 242234", "lion_dance 338226", "lion_dance 685999"]
+  expect fades_in(heard) == both("in 255234")
+
+  later = game([(130_000, "tense")])
+  expect starts_in(later)[0] == "rising 492669" and fades_in(later) == both("in 255234")
+}
+
+test "a repeat doesn't restart the count, and nor does a mood that's taken back at once" {
+  reports = each(List.filled_by(1000, i => (100_000 + 800 * i, "tense")), [
+    (100_000, "tense"),
+    (150_000, "curious"),
+    (150_000, "tense"),
+  ])
+
+  heard = game(reports)
+  expect starts_in(heard) == ["rising 242234", "lion_dance 338226", "lion_dance 685999"]
+  expect fades_in(heard) == both("in 255234")
+}
+
+test "a mood that's overtaken on the last beat of its count is never heard" {
+  reports: List<(Int, Str)> = [(100_000, "tense"), (219_130, "calm")]
+  heard = game(reports)
+  expect starts_in(heard) == ["river 505669"] and fades_in(heard).is_empty()
+  expect fades_in(game(reports, lanterns_json)) == both("in 130017") + both("out 255234")
+}
+
+test "the mood that counts needs no confirming, and a cancelled one begins its count again" {
+  heard = game([(100_000, "tense"), (110_000, "calm"), (130_000, "tense")])
+  expect heard == game([(130_000, "tense")])
+}
+
+test "pacing that's empty, or only names moods, changes nothing" {
+  reports: List<(Int, Str)> = [
+    (100_000, "tense"),
+    (240_000, "calm"),
+    (250_000, "level"),
+    (400_000, "solved"),
+  ]
+  entries = each("", `{"mood": "calm"}, {"mood": "tense"}, {"mood": "solved"}`)
+  expect game(reports, paced_json(entries)) == game(reports, lanterns_json)
+}

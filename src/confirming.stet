@@ -1,0 +1,39 @@
+// Works out when a reported mood comes to count. It only reads the timeline, so a mood that's
+// overtaken before then has no effect.
+
+import ./tempo { sample_at }
+import ./timeline { Horizon, Timeline, near_horizon }
+
+// A mood that the game has stood by. Unless it's overtaken, it counts as if it were reported with
+// the lookahead ending at `counts_at`.
+pub data Standing { mood: Size, counts_at: Horizon }
+
+// The mood begins to stand at the end of the timeline's lookahead.
+pub spec fn begins_to_stand(standing: Standing, timeline: Timeline) -> Bool {
+  timeline.score.moods.get(standing.mood) is some(mood)
+    and if standing.mood == timeline.mood or mood.pacing.confirm_beats == 0 {
+      standing.counts_at == timeline.forgotten
+    } else {
+      standing.counts_at >= timeline.forgotten
+    }
+}
+
+// The beats can be counted ahead of time, since only another mood could change the plan, and that
+// would cancel this one.
+pub fn stand(timeline: Timeline, mood: Size) -> Standing {
+  proved require mood < timeline.score.moods.size
+  claim result.mood == mood, begins_to_stand(result, timeline)
+
+  beats = timeline.score.moods[mood].pacing.confirm_beats
+  if mood == timeline.mood or beats == 0 { return Standing { mood, counts_at: timeline.forgotten } }
+
+  var ahead = copy timeline, from = timeline.forgotten, counts_at = from
+  for _ in 0..beats {
+    _ = ahead.settle(from)
+    ahead.forget(from)
+    counts_at = near_horizon(sample_at(ahead.next_beat(from, :beat).time))
+    from = near_horizon(counts_at + 1)
+  }
+
+  Standing { mood, counts_at }
+}
