@@ -3,7 +3,7 @@
 
 import ./sessions { Answer, Call, make_calls, make_score, play, samples }
 import /src/instructions { FadeLayer, PlayFlourish, StartSegment, StopSegment }
-import /src/score { Flourish, Reward }
+import /src/score { Flourish, Pacing, Reward }
 import /src/score_file { ScoreFile, SegmentEntry }
 
 // With this many parts in a sample, a beat at each of the score's tempos is a whole number of them.
@@ -108,11 +108,41 @@ fn Recording.lines(self) -> List<Line> {
   })
 }
 
-// Returns the last mood that was reported in time for this sample.
-fn Recording.mood_at(self, sample: Int) -> Text {
-  answer = @answers.last_where(each => each.report is :mood(_) and each.horizon <= sample)
-  :mood(mood) = answer?.report else panic("the music starts in a mood")
-  mood
+fn pacing_of(file: ScoreFile, mood: Str) -> Pacing {
+  file.pacing.first_where(entry => entry.mood == mood) else Pacing { mood }
+}
+
+// A mood that came to count, and where the lookahead ended at that moment.
+data Count { mood: Text, horizon: Int }
+
+fn Recording.counts(self) -> List<Count> {
+  parts = parts_per_sample(@file)
+  beats = @lines().map(line => Int(line.time / parts))
+  :mood(opening) = @answers[0].report else panic("the music starts in a mood")
+  var counts: List<Count> = [Count { mood: opening, horizon: @answers[0].horizon }]
+  for i, answer in @answers {
+    :mood(mood) = answer.report else continue
+    horizon = answer.horizon
+    if @answers[i + 1..].any(later => later.horizon == horizon and later.report is :mood(_)) {
+      continue
+    }
+
+    // The last one is written down ahead of time, and struck out if it's cancelled.
+    latest = counts[counts.size - 1]
+    if latest.mood == mood { continue }
+    if counts.size > 1 and horizon <= latest.horizon { _ = counts.pop() }
+    if counts.last()?.mood == mood { continue }
+
+    wait = beats.filter(beat => beat >= horizon).first_items(pacing_of(@file, mood).confirm_beats)
+    counts.push(Count { mood, horizon: wait.last() else horizon })
+  }
+
+  counts
+}
+
+// Returns the last mood that counted in time for this sample.
+fn mood_at(counts: [Count], sample: Int) -> Text {
+  counts.last_where(count => count.horizon <= sample)?.mood else panic("the music has begun")
 }
 
 fn flourishes_in(answer: Answer) -> List<PlayFlourish> {
@@ -149,10 +179,11 @@ test "a segment only gets its last variation again if any other was just heard" 
   }
 }
 
-test "on each bar line, the layers follow the last mood that came in time" (seed: u64) {
+test "on each bar line, the layers follow the last mood that counted in time" (seed: u64) {
   recording = record(seed)
   parts = parts_per_sample(recording.file)
   start = recording.answers[0].horizon
+  counts = recording.counts()
   for layer in recording.file.layers {
     var is_on = recording.answers[0].report is :mood(mood) and layer.moods.has(mood)
     var expected = List<FadeLayer>()
@@ -162,7 +193,7 @@ test "on each bar line, the layers follow the last mood that came in time" (seed
 
     for bar in recording.lines().filter(line => line.is_bar and line.time / parts > start) {
       at = Int(bar.time / parts)
-      if layer.moods.has(recording.mood_at(at)) == is_on { continue }
+      if layer.moods.has(mood_at(counts, at)) == is_on { continue }
       is_on = not is_on
       samples = Int((bar.time + layer.fade_beats * bar.length) / parts) - at
       expected.push(FadeLayer { at, samples, layer: layer.name, is_on })
@@ -285,12 +316,20 @@ fn Recording.right_answers(self, turn: Turn, horizon: Int, earlier: [Turn]) -> L
 
 fn Turn.is_due(self, horizon: Int) -> Bool { @played is some(played) and played.at < horizon }
 
+// Adds a call at each moment when a mood comes to count. Another test shows that it's not needed.
+fn with_calls_at(counts: [Count], calls: [Call]) -> List<Call> {
+  lookahead = counts[0].horizon - calls[0].now
+  extra = counts.map(count => Call { now: count.horizon - lookahead, report: :position })
+  (calls + extra).sorted_by(call => call.now)
+}
+
 test "a reward gets the earliest flourish that fits, and is only dropped if none does" (seed: u64) {
   file = make_score(seed)
-  calls = make_calls(seed)
+  counts = record(seed).counts()
+  calls = with_calls_at(counts, make_calls(seed))
   answers = play(file, calls, seed)
   var waiting = List<Turn>(), handed_over = List<Turn>(), placed = List<Turn>()
-  var reported = List<Turn>(), mood = calls[0].report, placed_for = mood
+  var reported = List<Turn>(), placed_for = counts[0].mood
   for i, answer in answers {
     due = waiting
       .filter(turn => turn.is_due(answer.horizon))
@@ -300,10 +339,10 @@ test "a reward gets the earliest flourish that fits, and is only dropped if none
     handed_over += due
 
     if turn_for(file, answer) is some(turn) { reported.push(turn) }
-    if answer.report is :mood(_) { mood = answer.report }
 
     // Of the moods that are reported at one position, only the last counts.
     if calls.get(i + 1)?.now == calls[i].now { continue }
+    mood = mood_at(counts, answer.horizon)
     if mood != placed_for {
       reported = replace(edit waiting, []) + reported
       placed = copy handed_over
@@ -314,9 +353,11 @@ test "a reward gets the earliest flourish that fits, and is only dropped if none
 
     // A later mood may have changed what was heard, so this plays the music that was planned at the
     // time, for longer than any wait and flourish. That also shows what chance had chosen.
+    // Reporting the mood that counts cancels any that doesn't yet.
+    cancel = Call { now: calls[i].now, report: :mood(mood) }
     later = Call { now: calls[i].now + samples(file.sample_rate, 60_000), report: :position }
-    planned = record_calls(file, calls[..i + 1] + [later], seed)
-    chosen = flourishes_in(planned.answers[i + 1])
+    planned = record_calls(file, calls[..i + 1] + [cancel, later], seed)
+    chosen = flourishes_in(planned.answers[i + 2])
     for turn in replace(edit reported, []) {
       right = planned.right_answers(turn, answer.horizon, placed)
       played = right.first_where(each => chosen.has(each))
@@ -347,14 +388,8 @@ fn soonest(file: ScoreFile, segment: SegmentEntry, mood: Str) -> i128 {
 test "the last mood is reached by the quickest route that it wasn't too late for" (seed: u64) {
   recording = record(seed)
   parts = parts_per_sample(recording.file)
-  last = recording.answers.find_last_where(answer => answer.report is :mood(_)) else panic("none")
-  mood = recording.mood_at(Int.max_value())
-
-  // It's too late for the lookahead, and for as long as a flourish has been promised.
-  var free_from = recording.answers[last].horizon
-  for played in recording.answers[..last + 1].flat_map(flourishes_in) {
-    free_from = max(free_from, played.at + played.samples)
-  }
+  Wish { mood, free_from } = recording.wishes().last() else panic("the music starts in a mood")
+  expect recording.answers.last_where(answer => answer.report is :mood(_))?.report == :mood(mood)
 
   current = recording.voices.find_last_where(voice => voice.start.at < free_from) else 0
   from = recording.voices[current]
@@ -379,18 +414,13 @@ test "the last mood is reached by the quickest route that it wasn't too late for
 data Wish { mood: Text, free_from: Int }
 
 fn Recording.wishes(self) -> List<Wish> {
-  var wishes = List<Wish>(), promised_until = 0
-  for answer in @answers {
-    for played in flourishes_in(answer) {
-      promised_until = max(promised_until, played.at + played.samples)
-    }
-
-    if answer.report is :mood(mood) {
-      wishes.push(Wish { mood, free_from: max(answer.horizon, promised_until) })
-    }
-  }
-
-  wishes
+  // It's too late for the lookahead, and for as long as a flourish has been promised.
+  flourishes = @answers.flat_map(flourishes_in)
+  @counts().map(count => {
+    promised = flourishes.filter(played => played.at < count.horizon)
+    promised_until = promised.map(played => played.at + played.samples).max() else 0
+    Wish { mood: count.mood, free_from: max(count.horizon, promised_until) }
+  })
 }
 
 fn whole_samples(file: ScoreFile, segment: SegmentEntry, way: Way) -> Int {
@@ -417,7 +447,7 @@ fn keep_least(edit ways: List<Way>, measure: fn(Way) -> Int) {
   ways.retain(way => measure(way) == least)
 }
 
-test "every change of segment is a best one for the last mood that came in time" (seed: u64) {
+test "every change of segment is a best one for the last mood that counted in time" (seed: u64) {
   recording = record(seed)
   file = recording.file
   parts = parts_per_sample(file)

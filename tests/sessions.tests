@@ -4,7 +4,7 @@ import json
 import random { Rng }
 import /segue { Planner, Settings, load_score }
 import /src/instructions { Instruction }
-import /src/score { Flourish, Grid, Layer, Reward }
+import /src/score { Flourish, Grid, Layer, Pacing, Reward }
 import /src/score_file { ExitEntry, ScoreFile, SegmentEntry }
 import /src/tempo { Bpm, SampleRate, Thousandths }
 
@@ -49,7 +49,16 @@ pub fn make_score(seed: u64) -> ScoreFile {
     rewards[1].flourishes.push(Flourish { ..flourish, length_samples: flourish.length_samples + 1 })
   }
 
-  ScoreFile { sample_rate, moods, layers, segments, rewards }
+  ScoreFile { sample_rate, moods, pacing: make_pacing(seed), layers, segments, rewards }
+}
+
+// A quarter of the scores have none.
+fn make_pacing(seed: u64) -> List<Pacing> {
+  var rng = random.stream(seed, 5)
+  if rng.below(4) == 0 { return [] }
+  moods
+    .filter(_ => rng.below(6) > 0)
+    .map(mood => Pacing { mood, confirm_beats: any_of(edit rng, [u8(0), 0, 1, 2, 4, 12]) })
 }
 
 fn make_segment(
@@ -213,7 +222,10 @@ test "rewards that haven't begun have no say in where the music goes" (seed: u64
   end = calls[calls.size - 1]
   var rng = random.stream(seed, 4), plain = copy calls[..calls.size - 1], rewarded = copy plain
 
-  // The position stands still, so none of these rewards can begin before the last mood comes.
+  // The position stands still, and the last mood counts at once, so none of these rewards can begin
+  // before it does.
+  var file = make_score(seed)
+  for edit entry in file.pacing { entry.confirm_beats = 0 }
   now = plain[plain.size - 1].now
   for _ in 0..3 {
     for _ in 0..rng.below(4) {
@@ -225,8 +237,8 @@ test "rewards that haven't begun have no say in where the music goes" (seed: u64
     rewarded.push(mood)
   }
 
-  expected = music_heard(play(make_score(seed), plain + [end], seed))
-  heard = music_heard(play(make_score(seed), rewarded + [end], seed))
+  expected = music_heard(play(file, plain + [end], seed))
+  heard = music_heard(play(file, rewarded + [end], seed))
   expect heard.size == expected.size and expected.all(instruction => heard.has(instruction))
 }
 
