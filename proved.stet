@@ -4,7 +4,7 @@
 part proofs/drift, proofs/quickest
 
 import ./src/as_written { is_as_written }
-import ./src/heading { Wish, is_best, is_open, suits }
+import ./src/heading { Wish, is_best, is_bound, is_open, is_right, suits }
 import ./src/routes { samples_to }
 import ./src/score { Exit, Mood, Score }
 import ./src/score_file { ScoreFile }
@@ -80,8 +80,9 @@ pub spec fn exact_samples(file: ScoreFile, changes: [Change]) -> Fraction {
 }
 
 // **Routes.** Take any run of changes that one report was the last in time for, all of them out of
-// segments that don't suit its mood. They take no longer than any route to the mood that it wasn't
-// too late for. So the music does get there, and no other way is quicker.
+// segments that don't suit its mood, from the first that a stay leaves to that mood. They take no
+// longer than any route to the mood that it wasn't too late for, and that the stay leaves open. So
+// the music does get there, and no other way is quicker.
 pub proof fn no_route_is_quicker(
   timeline: Timeline,
   wish: Wish,
@@ -102,13 +103,16 @@ pub proof fn no_route_is_quicker(
 
   spec first = changes[0].from
 
-  require route.first() is some(exit) and is_open(score, first, exit, wish.since)
+  require changes[0].aim.mood == wish.mood
+  require route.first() is some(exit)
+    and is_open(score, first, exit, wish.since)
+    and exit.beat >= changes[0].aim.first_beat
 
   claim if route_samples(score, first.segment, route, mood) is some(other) {
     whole_samples(score, changes) <= other
   }
 
-  prove every change in changes { is_best(score, change, wish.mood, wish.since) }
+  prove every change in changes { is_right(score, change, wish.mood, wish.since) }
   best_changes_lose_no_time(score, wish, first, changes, changes[changes.size - 1].to)
   travel_time_is_least(score, route[0].to, route[1..], wish.mood)
 }

@@ -27,11 +27,14 @@ proof fn best_changes_lose_no_time(
 
   require every change in changes {
     is_allowed(score, change)
-      and is_best(score, change, wish.mood, wish.since)
+      and is_right(score, change, wish.mood, wish.since)
       and wish.since <= change.to.starts_at
       and not suits(score, change.from.segment, mood)
   }
 
+  require changes[0].aim.mood == wish.mood
+
+  claim not is_bound(score, last.stay, wish.mood)
   claim whole_samples(score, changes) + mood.travel_times[last.segment]
     == samples_to(score.segments[first.segment], changes[0].exit)
       + mood.travel_times[changes[0].exit.to]

@@ -2,9 +2,12 @@
 // One more change is always planned, and that one is replaced whenever the mood changes.
 
 import random
-import ./heading { Wish, follows, is_as_good, is_best, is_open }
+import ./heading {
+  Wish, follows, is_as_good, is_best, is_next_stay, is_open, is_right, is_right_aim, may_stay,
+}
 import ./routes
 import ./score { Exit, Grid, Mood, Score, Segment }
+import ./stays { Stay, binding, next_stay }
 import ./tempo { BeatLength, Ticks, sample_at, ticks_per_sample }
 
 // A position that the music can be settled up to. It leaves room to plan beyond it.
@@ -25,10 +28,15 @@ pub data Pass {
   downbeat: Ticks,
   // How many beats the music has played before that downbeat.
   beats_before: Size,
+  stay: Stay?,
 }
+
+// The mood that chooses a pass's exit, and the first of its beats that a stay leaves open.
+pub data Aim { mood: Size, first_beat: Size = 0 }
 
 pub data Change {
   from: Pass,
+  aim: Aim,
   exit: Exit,
   to: Pass,
   // The sample where the old pass has faded out.
@@ -40,6 +48,7 @@ pub spec fn is_in_time(score: Score, pass: Pass) -> Bool {
     and pass.starts_at + score.segments[pass.segment].lead_in == pass.downbeat / ticks_per_sample
     and pass.number * ticks_per_sample <= pass.downbeat
     and pass.beats_before * ticks_per_sample <= pass.downbeat
+    and may_stay(score, pass)
 }
 
 // **Exits.** The composer allowed this change, and the new downbeat is exactly on the exit.
@@ -54,6 +63,9 @@ pub spec fn is_allowed(score: Score, change: Change) -> Bool {
     and change.to.downbeat == change.from.downbeat + change.exit.beat * segment.beat_length
     and change.silent_at
       == (change.to.downbeat + change.exit.fade_beats * segment.beat_length) / ticks_per_sample
+    and is_next_stay(
+      score, change.from.segment, change.from.stay, change.exit, change.aim.mood, change.to.stay,
+    )
 }
 
 // The changes lead from the first pass to the last, with no gap.
@@ -95,7 +107,7 @@ pub type Timeline {
   // Every mood that it was ever told to head for.
   pub readonly wishes: ProofOnly<List<Wish>>,
 }
-  claim @mood < @score.moods.size, @opening.downbeat % ticks_per_sample == 0
+  claim @mood < @score.moods.size, @opening.downbeat % ticks_per_sample == 0, @opening.stay is none
   claim is_allowed(@score, @planned)
   claim every change in @recent {
     is_allowed(@score, change) and change.to.starts_at <= @settled
@@ -107,12 +119,12 @@ pub type Timeline {
   claim is_chain(@opening, @history, @planned.from)
   // **The music never runs out,** since there's always a change that it isn't too late for.
   claim @planned.from.starts_at <= @settled <= @planned.to.starts_at
-  // **Routes.** Each change was a best one for its mood, and so is the one that's planned.
+  // **Routes.** Each change was right for its mood, and so is the one that's planned.
   claim every change in @history { follows(@score, @wishes, change) }
   claim @wishes.last() is some(wish)
     and wish.mood == @mood
     and wish.since <= @settled
-    and is_best(@score, @planned, @mood, wish.since)
+    and is_right(@score, @planned, @mood, wish.since)
   // **Keys.** No pass ever clashes with a hold, whichever of them was decided first.
   claim every hold in @holds {
     hold.until <= @settled
@@ -139,7 +151,7 @@ pub fn Timeline.new(take score: Score, mood: Size, start: Horizon, seed: u64) ->
 
   segment = score.moods[mood].opening
   downbeat = (i128(start) + score.segments[segment].lead_in) * ticks_per_sample
-  first = Pass { number: 0, segment, starts_at: start, downbeat, beats_before: 0 }
+  first = Pass { number: 0, segment, starts_at: start, downbeat, beats_before: 0, stay: none }
   planned =
     plan(score, first, mood, start, seed) else panic("all of a new pass's exits are to come")
   Timeline {
@@ -186,8 +198,8 @@ pub fn Timeline.settle(edit self, until: Horizon) -> List<Change> {
   while next.to.starts_at < until {
     // Each pass is at least a sample long, so their numbers can't outrun the position.
     decreases (1 << 56) - next.to.number
-    invariant is_best(@score, next, @mood, since)
-    invariant every change in changes { is_best(@score, change, @mood, since) }
+    invariant is_right(@score, next, @mood, since)
+    invariant every change in changes { is_right(@score, change, @mood, since) }
 
     changes.push(next)
 
@@ -305,43 +317,71 @@ fn beat_before_exit(score: Score, change: Change, from: Horizon, grid: Grid) -> 
   }
 }
 
-// Returns the best way out of a pass that starts nothing before `not_before`, if there is one.
+// Returns the way out of a pass while this mood counts, if any starts nothing before `not_before`.
 fn plan(score: Score, from: Pass, mood: Size, not_before: Size, seed: u64) -> Change? {
   proved require is_in_time(score, from), from.starts_at <= 1 << 52, mood < score.moods.size
   claim if result is some(change) {
     is_allowed(score, change) and change.from == from and change.to.starts_at >= not_before
   }
 
-  claim if result is some(change) { is_best(score, change, mood, not_before) }
+  claim if result is some(change) { is_right(score, change, mood, not_before) }
   claim (result is none) == every exit in score.segments[from.segment].exits {
     not is_open(score, from, exit, not_before)
+  }
+
+  aim = try aim_for(score, from, mood, not_before, seed)
+  leave_by(score, from, aim, try best_exit(score, from, aim, not_before, seed))
+}
+
+fn aim_for(score: Score, from: Pass, mood: Size, not_before: Size, seed: u64) -> Aim? {
+  stay = binding(score, from.stay, mood) else return Aim { mood }
+  staying = Aim { mood: stay.mood }
+  end = stay.beats else return staying
+
+  usual = try best_exit(score, from, staying, not_before, seed)
+  if usual.beat >= end { return Aim { mood, first_beat: end } }
+  if score.moods[stay.mood].travel_times[usual.to] == 0 { return staying }
+
+  // The music has to leave the staying mood, which puts that off to its last exit. So the only
+  // exits from this beat on are those on it.
+  Aim { mood, first_beat: usual.beat }
+}
+
+fn best_exit(score: Score, from: Pass, aim: Aim, not_before: Size, seed: u64) -> Exit? {
+  proved require is_in_time(score, from), from.starts_at <= 1 << 52, aim.mood < score.moods.size
+  claim if result is some(exit) {
+    score.segments[from.segment].exits.has(exit)
+      and is_best(score, from, exit, aim.mood, aim.first_beat, not_before)
+  }
+
+  claim (result is none) == every exit in score.segments[from.segment].exits {
+    exit.beat < aim.first_beat or not is_open(score, from, exit, not_before)
   }
 
   // Each exit gets the same lot whenever this pass is planned, so a mood that's reported and then
   // taken back leaves no trace.
   var lots = random.stream(seed, from.number)
-  var best: (Rank, Change)? = none
+  var best: (Rank, Exit)? = none
   segment = score.segments[from.segment]
+  mood = score.moods[aim.mood]
   for done, exit in segment.exits {
     invariant if best is some((best_rank, chosen)) {
-      best_rank.0 == preference(from.segment, segment, chosen.exit, score.moods[mood])
+      best_rank.0 == preference(from.segment, segment, chosen, mood)
     }
 
     invariant every other in segment.exits[..done] {
-      if is_open(score, from, other, not_before) {
-        best is some((_, chosen))
-          and is_as_good(score, score.moods[mood], from.segment, chosen.exit, other)
+      if other.beat >= aim.first_beat and is_open(score, from, other, not_before) {
+        best is some((_, chosen)) and is_as_good(score, mood, from.segment, chosen, other)
       }
     }
 
-    rank = (preference(from.segment, segment, exit, score.moods[mood]), lots.next())
-    change = leave_by(score, from, exit)
-    if change.to.starts_at < not_before { continue }
+    rank = (preference(from.segment, segment, exit, mood), lots.next())
+    if exit.beat < aim.first_beat or start_after(score, from, exit) < not_before { continue }
     if best is some((best_rank, _)) and best_rank <= rank { continue }
-    best = (rank, change)
+    best = (rank, exit)
   }
 
-  best.map(((_, change)) => change)
+  best.map(((_, exit)) => exit)
 }
 
 // The lowest is best.
@@ -362,16 +402,31 @@ fn preference(index: Size, segment: Segment, exit: Exit, mood: Mood) -> Preferen
   }
 }
 
-fn leave_by(score: Score, from: Pass, exit: Exit) -> Change {
+// Returns the sample where the next segment's lead-in would begin.
+fn start_after(score: Score, from: Pass, exit: Exit) -> Size {
   proved require is_in_time(score, from), from.starts_at <= 1 << 52
   proved require score.segments[from.segment].exits.has(exit)
-  claim is_allowed(score, result), result.from == from, result.exit == exit
+
+  downbeat = from.downbeat + exit.beat * score.segments[from.segment].beat_length
+  sample_at(downbeat) - score.segments[exit.to].lead_in
+}
+
+fn leave_by(score: Score, from: Pass, aim: Aim, exit: Exit) -> Change {
+  proved require is_in_time(score, from), from.starts_at <= 1 << 52
+  proved require score.segments[from.segment].exits.has(exit), aim.mood < score.moods.size
+  claim is_allowed(score, result), result.from == from, result.aim == aim, result.exit == exit
   claim from.starts_at <= result.to.starts_at <= result.silent_at
 
   beat_length = score.segments[from.segment].beat_length
   downbeat = from.downbeat + exit.beat * beat_length
-  starts_at = sample_at(downbeat) - score.segments[exit.to].lead_in
-  beats_before = from.beats_before + exit.beat
-  to = Pass { number: from.number + 1, segment: exit.to, starts_at, downbeat, beats_before }
-  Change { from, exit, to, silent_at: sample_at(downbeat + exit.fade_beats * beat_length) }
+  to = Pass {
+    number: from.number + 1,
+    segment: exit.to,
+    starts_at: start_after(score, from, exit),
+    downbeat,
+    beats_before: from.beats_before + exit.beat,
+    stay: next_stay(score, from.segment, from.stay, exit, aim.mood),
+  }
+
+  Change { from, aim, exit, to, silent_at: sample_at(downbeat + exit.fade_beats * beat_length) }
 }

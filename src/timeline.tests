@@ -2,6 +2,7 @@ import ./samples { garden, garden_json }
 import ./score_file
 
 const calm = 0
+const curious = 1
 const tense = 2
 const won = 3
 
@@ -206,4 +207,72 @@ test "a later mood waits for the first exit after a hold" {
   _ = timeline.hold_key(Hold { key: "A", from: 1000, until: 2001 })
   timeline.head_for(won)
   expect timeline.play(4000) == ["fanfare 3600 3600"]
+}
+
+fn paced(entries: Str, source: Str = garden_json) -> Score {
+  score_file.parse(source.replace(`"segments"`, `"pacing": [` + entries + `], "segments"`))
+}
+
+test "a bridge only holds once it's final, and only as far as the next segment that isn't one" {
+  is_final = each(false, true)
+  var timeline = Timeline(paced(`{"mood": "won", "stay_beats": 4}`), calm, 0, 1)
+  timeline.head_for(won)
+  _ = timeline.settle(if is_final { 3751 } else { 3750 })
+  timeline.head_for(calm)
+  expect timeline.play(8001)
+    == if is_final { ["chase 5600 6000", "garden 7600 7600"] } else { ["garden 8000 8000"] }
+}
+
+test "a segment that's only passed through has no stay" {
+  var timeline = Timeline(paced(`{"mood": "tense", "stay_beats": 255}`), calm, 0, 1)
+  timeline.head_for(won)
+  expect timeline.play(5601) == ["rise 3750 4000", "chase 5600 6000"]
+  timeline.head_for(tense)
+  timeline.head_for(calm)
+  expect timeline.play(8000) == ["garden 7600 7600"]
+}
+
+// Returns where the garden comes back, if "calm" counts as the chase begins. The chase has its
+// first downbeat at 6000, and an exit after every 1600 samples, which is four beats.
+fn end_of_chase(stay_beats: Int) -> Text {
+  var timeline =
+    Timeline(paced(`{"mood": "tense", "stay_beats": N}`.replace("N", "{stay_beats}")), calm, 0, 1)
+  timeline.head_for(tense)
+  _ = timeline.settle(5601)
+  timeline.head_for(calm)
+  timeline.play(200_000).first_where(pass => pass.starts_with("garden")) else "never"
+}
+
+test end_of_chase {
+  0   => "garden 7600 7600"
+  4   => "garden 7600 7600"
+  5   => "garden 9200 9200"
+  8   => "garden 9200 9200"
+  9   => "garden 10800 10800"
+  255 => "garden 108400 108400"
+}
+
+test "a stay is over once the music changes segment for an urgent mood, but not if it loops" {
+  entries = `{"mood": "calm", "stay_beats": 40}, {"mood": "curious", "urgent": true}`
+  can_loop = each(false, true)
+  source = if can_loop {
+    garden_json
+  } else {
+    // Now "curious" only suits the slow rise, which is calm too.
+    garden_json
+      .replace(`["calm", "curious"], "bpm"`, `["calm"], "bpm"`)
+      .replace(`"slow_rise", "key": "D",`, `"slow_rise", "key": "D", "moods": ["calm", "curious"],`)
+  }
+
+  var timeline = Timeline(paced(entries, source), tense, 0, 1)
+  timeline.head_for(calm)
+  expect timeline.play(2001) == ["garden 2000 2000"]
+  timeline.head_for(curious)
+  _ = timeline.settle(10_001)
+  timeline.head_for(tense)
+  if can_loop {
+    expect timeline.play(22_000) == ["garden 18000 18000", "rise 21750 22000"]
+  } else {
+    expect timeline.planned.from.stay is none and timeline.play(16_000) == ["chase 15600 16000"]
+  }
 }

@@ -202,6 +202,51 @@ test "the mood that counts needs no confirming, and a cancelled one begins its c
   expect heard == game([(130_000, "tense")])
 }
 
+// "tense" counts, and "calm" does too, but not until rising has begun.
+const wavering: List<(Int, Str)> = [(100_000, "tense"), (219_131, "calm")]
+
+const full_stay: List<Text> = [
+  "rising 242234",
+  "lion_dance 338226",
+  "lion_dance 685999",
+  "settling 881622",
+  "river 960167",
+]
+
+test "a bridge doesn't turn back, and the stay runs across a loop" {
+  heard = game(wavering)
+  expect starts_in(heard) == full_stay
+}
+
+test "an urgent mood cuts a stay short, unless it's overtaken first" {
+  heard = game(wavering + [(460_000, "solved")])
+  expect starts_in(heard) == [
+    "rising 242234", "lion_dance 338226", "settling 533848", "lanterns 612394", "lanterns 862829",
+  ]
+
+  overtaken = game(wavering + [(460_000, "solved"), (470_000, "curious")])
+  expect starts_in(overtaken) == full_stay
+}
+
+test "rewards are placed on the music as a stay has it" {
+  heard = game(wavering + [(500_000, "match"), (700_000, "level")])
+  expect starts_in(heard) == full_stay
+  expect landings_in(heard) == ["chime_a from 512112 on 512112", "gong_d from 948167 on 960167"]
+}
+
+test "the opening has no stay, and a lead-in may begin inside one" {
+  heard = game([(10_000, "calm"), (280_000, "tense")], mood: "tense")
+  expect starts_in(heard)
+    == ["settling 113479", "river 192024", "rising 679894", "lion_dance 775885"]
+}
+
+test "a stay ends early if its segment has no exit that stays in the mood" {
+  looping = `{"after_bars": [4], "to": ["lion_dance"]},`
+  heard = game(wavering, paced_json().replace(looping, ""))
+  expect starts_in(heard)
+    == ["rising 242234", "lion_dance 338226", "settling 707735", "river 786281"]
+}
+
 test "pacing that's empty, or only names moods, changes nothing" {
   reports: List<(Int, Str)> = [
     (100_000, "tense"),
