@@ -22,7 +22,7 @@ import ./src/layers
 import ./src/rewards { Rewards }
 import ./src/score { BadScore, Samples, Score }
 import ./src/score_file { ScoreFile }
-import ./src/tempo { sample_at, ticks_per_sample }
+import ./src/tempo { ticks_per_sample }
 import ./src/timeline { Horizon, Timeline }
 import ./src/variety { Variety, are_varied }
 
@@ -61,7 +61,7 @@ pub type Planner {
   // may yet take its place.
   reported: Size,
   standing: Standing,
-  // The mood that the layers were last set for. It catches up with the timeline's on a bar line.
+  // The mood that the layers were last set for. It only changes on a bar line.
   layered_mood: Size,
 }
   claim @layered_mood < @timeline.score.moods.size
@@ -285,7 +285,7 @@ fn Planner.play_flourishes(edit self, placements: [Placement]) -> List<Instructi
   due
 }
 
-// Brings the layers into the mood, if a bar line comes between the old horizon and the new one.
+// Sets the layers on the bar lines between the old horizon and the new one.
 fn Planner.fade_layers(edit self, new_horizon: Size) -> List<Instruction> {
   proved require new_horizon <= @timeline.settled
   claim identical(self, Planner { ..old self, layered_mood: @layered_mood })
@@ -294,13 +294,21 @@ fn Planner.fade_layers(edit self, new_horizon: Size) -> List<Instruction> {
 
   // The layers have already been set for the opening's first sample, which may be a bar line.
   from = max(@horizon(), @timeline.opening.starts_at + 1)
-  if @layered_mood == @timeline.mood or from >= new_horizon { return [] }
-  bar = @timeline.next_beat(from, :bar)
-  if sample_at(bar.time) >= new_horizon { return [] }
+  if @layered_mood == @timeline.mood and not @timeline.is_held_back() { return [] }
 
-  old_mood = replace(edit @layered_mood, @timeline.mood)
+  var fades = List<Instruction>()
   score = @timeline.score
-  layers.fade(score.layers, score.moods[old_mood].name, score.moods[@layered_mood].name, bar)
+  for next in @timeline.bar_moods(from, new_horizon) {
+    old_mood = replace(edit @layered_mood, next.mood)
+    fades += layers.fade(
+      score.layers,
+      score.moods[old_mood].name,
+      score.moods[next.mood].name,
+      next.bar,
+    )
+  }
+
+  fades
 }
 
 // Reports a mood. Once it counts, which is at once unless the score has it confirmed, it takes the

@@ -295,14 +295,58 @@ pub fn Timeline.next_beat(self, from: Horizon, grid: Grid) -> Beat {
   }
 }
 
-// Looks only in the pass that the change leaves. The beat at the exit belongs to the next one.
-fn beat_before_exit(score: Score, change: Change, from: Horizon, grid: Grid) -> Beat? {
+// Says whether any pass that's still heard keeps to a mood other than the one that counts.
+pub fn Timeline.is_held_back(self) -> Bool {
+  binding(@score, @planned.from.stay, @mood) is not none
+    or @recent.any(change => binding(@score, change.from.stay, @mood) is not none)
+}
+
+// A bar line, and the mood that the layers follow from there on.
+pub data BarMood { bar: Beat, mood: Size }
+
+// Returns the bar lines in this stretch where the layers may have to change, in order. Those are
+// each pass's first, and its first after a stay.
+pub fn Timeline.bar_moods(self, from: Horizon, until: Horizon) -> List<BarMood> {
+  require until <= @settled
+  claim every each in result {
+    each.mood < @score.moods.size
+      and from * ticks_per_sample <= each.bar.time < until * ticks_per_sample
+  }
+
+  var bars = List<BarMood>()
+  for change in @recent + [@planned] {
+    var free_from: u8 = 0
+    if binding(@score, change.from.stay, @mood) is some(stay) {
+      bar = beat_before_exit(@score, change, from, :bar) else continue
+      if stay.covers(bar.number - change.from.beats_before) {
+        bars.push(BarMood { bar, mood: stay.mood })
+      }
+
+      free_from = stay.beats else continue
+    }
+
+    bar = beat_before_exit(@score, change, from, :bar, free_from) else continue
+    bars.push(BarMood { bar, mood: @mood })
+  }
+
+  bars.filter(each => sample_at(each.bar.time) < until)
+}
+
+// Looks only in the pass that the change leaves, from its beat `earliest` on. The beat at the exit
+// belongs to the next one.
+fn beat_before_exit(
+  score: Score,
+  change: Change,
+  from: Horizon,
+  grid: Grid,
+  earliest: u8 = 0,
+) -> Beat? {
   proved require is_allowed(score, change)
   claim if result is some(beat) { from * ticks_per_sample <= beat.time < change.to.downbeat }
 
   segment = score.segments[change.from.segment]
   wait = max(from * ticks_per_sample - change.from.downbeat, 0)
-  first = Int((wait + segment.beat_length - 1) / segment.beat_length)
+  first = max(Int((wait + segment.beat_length - 1) / segment.beat_length), Int(earliest))
   count = match grid {
     :beat => first
     :bar => first.round_up(segment.beats_per_bar)

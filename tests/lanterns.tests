@@ -216,6 +216,7 @@ const full_stay: List<Text> = [
 test "a bridge doesn't turn back, and the stay runs across a loop" {
   heard = game(wavering)
   expect starts_in(heard) == full_stay
+  expect fades_in(heard) == both("in 255234") + both("out 881622")
 }
 
 test "an urgent mood cuts a stay short, unless it's overtaken first" {
@@ -224,8 +225,11 @@ test "an urgent mood cuts a stay short, unless it's overtaken first" {
     "rising 242234", "lion_dance 338226", "settling 533848", "lanterns 612394", "lanterns 862829",
   ]
 
+  expect fades_in(heard) == both("in 255234") + both("out 533848")
+
   overtaken = game(wavering + [(460_000, "solved"), (470_000, "curious")])
   expect starts_in(overtaken) == full_stay
+  expect fades_in(overtaken) == both("in 255234") + ["trống out 881622"]
 }
 
 test "rewards are placed on the music as a stay has it" {
@@ -238,6 +242,7 @@ test "the opening has no stay, and a lead-in may begin inside one" {
   heard = game([(10_000, "calm"), (280_000, "tense")], mood: "tense")
   expect starts_in(heard)
     == ["settling 113479", "river 192024", "rising 679894", "lion_dance 775885"]
+  expect fades_in(heard) == both("out 113479") + both("in 692894")
 }
 
 test "a stay ends early if its segment has no exit that stays in the mood" {
@@ -245,6 +250,24 @@ test "a stay ends early if its segment has no exit that stays in the mood" {
   heard = game(wavering, paced_json().replace(looping, ""))
   expect starts_in(heard)
     == ["rising 242234", "lion_dance 338226", "settling 707735", "river 786281"]
+  expect fades_in(heard) == both("in 255234") + both("out 707735")
+}
+
+test "the layers go back to a stay if an urgent mood is overtaken before the music changes" {
+  // The river's stay is from 192,024 to 692,894, and its first exit is at 442,459.
+  reports: List<(Int, Str)> = [(10_000, "calm"), (200_000, "tense"), (320_000, "curious")]
+  entries =
+    `{"mood": "calm", "confirm_beats": 4, "stay_beats": 16}, {"mood": "tense", "urgent": true}`
+  heard = game(reports, paced_json(entries), mood: "tense")
+  expect starts_in(heard) == ["settling 113479", "river 192024", "river 692894"]
+  expect fades_in(heard)
+    == both("out 113479") + both("in 317242") + both("out 442459") + ["đàn tranh in 692894"]
+}
+
+test "the layers leave a stay on the first bar line after it, even within a segment" {
+  entries = `{"mood": "calm", "confirm_beats": 4, "stay_beats": N}`.replace("N", each("5", "8"))
+  heard = game([(10_000, "calm"), (120_000, "curious")], paced_json(entries), mood: "tense")
+  expect fades_in(heard) == both("out 113479") + ["đàn tranh in 442459"]
 }
 
 test "pacing that's empty, or only names moods, changes nothing" {
