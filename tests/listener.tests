@@ -179,11 +179,32 @@ test "a segment only gets its last variation again if any other was just heard" 
   }
 }
 
-test "on each bar line, the layers follow the last mood that counted in time" (seed: u64) {
+// Returns each bar line after the music's first sample, and the mood that its layers have to
+// follow.
+fn Recording.layer_moods(self) -> List<(Line, Text)> {
+  parts = parts_per_sample(@file)
+  counts = @counts()
+  decisions = @decisions()
+  var moods = List<(Line, Text)>()
+  for number, line in @lines() {
+    if not line.is_bar or line.time / parts <= @answers[0].horizon { continue }
+    var mood = mood_at(counts, Int(line.time / parts))
+    if decisions.last_where(decision => decision.first_beat <= number)?.stay is some(stay) {
+      is_over = stay.end is some(end) and number >= end
+      if not is_over and not pacing_of(@file, mood).urgent { mood = stay.mood }
+    }
+
+    moods.push((line, mood))
+  }
+
+  moods
+}
+
+test "on each bar line, the layers follow a staying mood, or else the one that counts" (seed: u64) {
   recording = record(seed)
   parts = parts_per_sample(recording.file)
   start = recording.answers[0].horizon
-  counts = recording.counts()
+  moods = recording.layer_moods()
   for layer in recording.file.layers {
     var is_on = recording.answers[0].report is :mood(mood) and layer.moods.has(mood)
     var expected = List<FadeLayer>()
@@ -191,9 +212,9 @@ test "on each bar line, the layers follow the last mood that counted in time" (s
       expected.push(FadeLayer { at: start, samples: 0, layer: layer.name, is_on })
     }
 
-    for bar in recording.lines().filter(line => line.is_bar and line.time / parts > start) {
+    for (bar, bar_mood) in moods {
       at = Int(bar.time / parts)
-      if layer.moods.has(mood_at(counts, at)) == is_on { continue }
+      if layer.moods.has(bar_mood) == is_on { continue }
       is_on = not is_on
       samples = Int((bar.time + layer.fade_beats * bar.length) / parts) - at
       expected.push(FadeLayer { at, samples, layer: layer.name, is_on })
@@ -385,20 +406,24 @@ fn soonest(file: ScoreFile, segment: SegmentEntry, mood: Str) -> i128 {
     else panic("every mood can be reached")
 }
 
-test "the last mood is reached by the quickest route that it wasn't too late for" (seed: u64) {
+test "the last mood is reached by the quickest route that was still open" (seed: u64) {
   recording = record(seed)
   parts = parts_per_sample(recording.file)
   Wish { mood, free_from } = recording.wishes().last() else panic("the music starts in a mood")
   expect recording.answers.last_where(answer => answer.report is :mood(_))?.report == :mood(mood)
 
-  current = recording.voices.find_last_where(voice => voice.start.at < free_from) else 0
+  // The route begins where any stay lets the mood choose.
+  decisions = recording.decisions()
+  latest = recording.voices.find_last_where(voice => voice.start.at < free_from) else 0
+  current = latest
+    + (decisions[latest..].find_where(decision => decision.mood == mood)
+      else panic("a stay never ends"))
   from = recording.voices[current]
   if from.segment.moods.has(mood) { return }
 
-  best = ways_out(recording.file, from.segment)
-      .filter_map(way => {
+  best = decisions[current].ways
+      .map(way => {
         exit = from.downbeat + way.beats * beat_parts(recording.file, from.segment)
-        if exit / parts - way.to.lead_in_samples < free_from { return none }
         exit + soonest(recording.file, way.to, mood)
       })
       .min()
@@ -447,33 +472,102 @@ fn keep_least(edit ways: List<Way>, measure: fn(Way) -> Int) {
   ways.retain(way => measure(way) == least)
 }
 
-test "every change of segment is a best one for the last mood that counted in time" (seed: u64) {
-  recording = record(seed)
-  file = recording.file
-  parts = parts_per_sample(file)
-  wishes = recording.wishes()
-  times = Map.of(file.moods, mood => (copy mood, times_to(file, mood)))
+fn best_ways(from: SegmentEntry, open: [Way], mood: Str, file: ScoreFile) -> List<Way> {
+  time_left = times_to(file, mood)
+  var ways = copy open
+  if from.moods.has(mood) {
+    keep_least(edit ways, way => if way.to.moods.has(mood) { 0 } else { 1 })
+    keep_least(edit ways, way => -way.beats)
+    keep_least(edit ways, way => time_left[way.to.name])
+  } else {
+    keep_least(edit ways, way => whole_samples(file, from, way) + time_left[way.to.name])
+    keep_least(edit ways, way => way.beats)
+  }
 
-  for i, next in recording.voices[1..] {
-    from = recording.voices[i]
-    wish = wishes.last_where(each => each.free_from <= next.start.at) else panic("none")
-    time_left = times[wish.mood]
+  keep_least(edit ways, way => if way.to.name == from.name { 1 } else { 0 })
+  ways
+}
 
-    var ways = ways_out(file, from.segment).filter(way => {
-      exit = from.downbeat + way.beats * beat_parts(file, from.segment)
-      exit / parts - way.to.lead_in_samples >= wish.free_from
-    })
+// Returns the ways out of a voice that start nothing before this sample.
+fn open_ways(file: ScoreFile, voice: Voice, free_from: Int) -> List<Way> {
+  ways_out(file, voice.segment).filter(way => {
+    exit = voice.downbeat + way.beats * beat_parts(file, voice.segment)
+    exit / parts_per_sample(file) - way.to.lead_in_samples >= free_from
+  })
+}
 
-    if from.segment.moods.has(wish.mood) {
-      keep_least(edit ways, way => if way.to.moods.has(wish.mood) { 0 } else { 1 })
-      keep_least(edit ways, way => -way.beats)
-      keep_least(edit ways, way => time_left[way.to.name])
-    } else {
-      keep_least(edit ways, way => whole_samples(file, from.segment, way) + time_left[way.to.name])
-      keep_least(edit ways, way => way.beats)
+// A staying mood, and the number of the played beat where its stay ends, once that has begun.
+data Stay { mood: Text, end: Int? }
+
+type Reason = no_stay | urgent | on_bridge | within_stay | after_stay | leaves_anyway
+
+// What a voice keeps to, which mood chooses the way out of it, and among which ways.
+data Decision { stay: Stay?, first_beat: Int, reason: Reason, mood: Text, ways: List<Way> }
+
+fn decide(file: ScoreFile, voice: Voice, first_beat: Int, stay: Stay?, wish: Wish) -> Decision {
+  open = open_ways(file, voice, wish.free_from)
+  free = Decision { stay, first_beat, reason: :no_stay, mood: wish.mood, ways: open }
+  staying = stay else return free
+  if staying.mood == wish.mood { return free }
+  if pacing_of(file, wish.mood).urgent { return Decision { ..free, reason: :urgent } }
+  end = staying.end else return Decision { ..free, reason: :on_bridge, mood: staying.mood }
+
+  usual = best_ways(voice.segment, open, staying.mood, file)[0]
+  if first_beat + usual.beats >= end {
+    Decision {
+      ..free,
+      reason: :after_stay,
+      ways: open.filter(way => first_beat + way.beats >= end),
+    }
+  } else if usual.to.moods.has(staying.mood) {
+    Decision { ..free, reason: :within_stay, mood: staying.mood }
+  } else {
+    Decision { ..free, reason: :leaves_anyway, ways: open.filter(way => way.beats == usual.beats) }
+  }
+}
+
+// Returns a decision for each voice.
+fn Recording.decisions(self) -> List<Decision> {
+  wishes = @wishes()
+  var decisions = List<Decision>(), stay: Stay? = none, played = 0
+  for i, from in @voices {
+    left_at = @voices.get(i + 1)?.start.at else Int.max_value()
+    wish = wishes.last_where(each => each.free_from <= left_at) else panic("none")
+    decision = decide(@file, from, played, stay, wish)
+    decisions.push(decision)
+    to = @voices.get(i + 1)?.segment else break
+    played += from.beats
+
+    // A stay that's run out stays on the books, where it holds nothing back.
+    if stay is some(was) and to.name != from.segment.name {
+      if decision.mood != was.mood or not to.moods.has(was.mood) { stay = none }
     }
 
-    keep_least(edit ways, way => if way.to.name == from.segment.name { 1 } else { 0 })
+    mood = decision.mood
+    beats = pacing_of(@file, mood).stay_beats
+    if beats == 0 { continue }
+    if to.moods.is_empty() { stay = Stay { mood, end: none } }
+    if to.moods.has(mood) and not from.segment.moods.has(mood) {
+      stay = Stay { mood, end: played + beats }
+    }
+  }
+
+  decisions
+}
+
+test "every change of segment is a best one for the mood that counts, as far as a stay allows" (
+  seed: u64,
+) {
+  recording = record(seed)
+  decisions = recording.decisions()
+  for i, next in recording.voices[1..] {
+    from = recording.voices[i]
+    ways = best_ways(from.segment, decisions[i].ways, decisions[i].mood, recording.file)
     expect ways.any(way => way.beats == from.beats and way.to.name == next.segment.name)
   }
+}
+
+test "the made-up games do meet each rule about staying" {
+  decisions = List.filled_by(100, seed => record(u64(seed)).decisions()).flat_map(each => each)
+  for reason in Reason.all { expect decisions.count(each => each.reason == reason) >= 5 }
 }

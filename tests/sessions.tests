@@ -56,9 +56,12 @@ pub fn make_score(seed: u64) -> ScoreFile {
 fn make_pacing(seed: u64) -> List<Pacing> {
   var rng = random.stream(seed, 5)
   if rng.below(4) == 0 { return [] }
-  moods
-    .filter(_ => rng.below(6) > 0)
-    .map(mood => Pacing { mood, confirm_beats: any_of(edit rng, [u8(0), 0, 1, 2, 4, 12]) })
+  moods.filter(_ => rng.below(6) > 0).map(mood => Pacing {
+    mood,
+    confirm_beats: any_of(edit rng, [u8(0), 0, 1, 2, 4, 12]),
+    stay_beats: any_of(edit rng, [u8(0), 1, 3, 6, 12, 40]),
+    urgent: rng.below(4) == 0,
+  })
 }
 
 fn make_segment(
