@@ -294,6 +294,7 @@ fn Planner.fade_layers(edit self, new_horizon: Size) -> List<Instruction> {
 
   // The layers have already been set for the opening's first sample, which may be a bar line.
   from = max(@horizon(), @timeline.opening.starts_at + 1)
+  if from >= new_horizon { return [] }
   if @layered_mood == @timeline.mood and not @timeline.is_held_back() { return [] }
 
   var fades = List<Instruction>()

@@ -7,9 +7,6 @@ import ./score { BeatCount, Exit, Score }
 // downbeat. It's none on a bridge, where the stay is still to come.
 pub data Stay { mood: Size, beats: BeatCount? }
 
-// Beats are counted from the pass's first downbeat.
-pub fn Stay.covers(self, beat: Int) -> Bool { @beats is not some(end) or beat < end }
-
 // Returns the stay, if it comes before the mood that counts.
 pub fn binding(score: Score, stay: Stay?, mood: Size) -> Stay? {
   proved require mood < score.moods.size

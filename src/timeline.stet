@@ -314,22 +314,25 @@ pub fn Timeline.bar_moods(self, from: Horizon, until: Horizon) -> List<BarMood> 
   }
 
   var bars = List<BarMood>()
-  for change in @recent + [@planned] {
-    var free_from: u8 = 0
-    if binding(@score, change.from.stay, @mood) is some(stay) {
-      bar = beat_before_exit(@score, change, from, :bar) else continue
-      if stay.covers(bar.number - change.from.beats_before) {
-        bars.push(BarMood { bar, mood: stay.mood })
-      }
+  for change in @recent { bars += bar_moods_before_exit(@score, change, from, @mood) }
+  bars += bar_moods_before_exit(@score, @planned, from, @mood)
+  bars.filter(each => sample_at(each.bar.time) < until)
+}
 
-      free_from = stay.beats else continue
-    }
-
-    bar = beat_before_exit(@score, change, from, :bar, free_from) else continue
-    bars.push(BarMood { bar, mood: @mood })
+fn bar_moods_before_exit(score: Score, change: Change, from: Horizon, mood: Size) -> List<BarMood> {
+  proved require is_allowed(score, change), mood < score.moods.size
+  claim every each in result {
+    each.mood < score.moods.size and from * ticks_per_sample <= each.bar.time
   }
 
-  bars.filter(each => sample_at(each.bar.time) < until)
+  first = beat_before_exit(score, change, from, :bar) else return []
+  stay = binding(score, change.from.stay, mood) else return [BarMood { bar: first, mood }]
+  staying = BarMood { bar: first, mood: stay.mood }
+  end = stay.beats else return [staying]
+  if first.number >= change.from.beats_before + end { return [BarMood { bar: first, mood }] }
+
+  after = beat_before_exit(score, change, from, :bar, earliest: end) else return [staying]
+  [staying, BarMood { bar: after, mood }]
 }
 
 // Looks only in the pass that the change leaves, from its beat `earliest` on. The beat at the exit
@@ -347,6 +350,7 @@ fn beat_before_exit(
   segment = score.segments[change.from.segment]
   wait = max(from * ticks_per_sample - change.from.downbeat, 0)
   first = max(Int((wait + segment.beat_length - 1) / segment.beat_length), Int(earliest))
+  if first >= change.exit.beat { return none }
   count = match grid {
     :beat => first
     :bar => first.round_up(segment.beats_per_bar)
@@ -378,6 +382,20 @@ fn plan(score: Score, from: Pass, mood: Size, not_before: Size, seed: u64) -> Ch
 }
 
 fn aim_for(score: Score, from: Pass, mood: Size, not_before: Size, seed: u64) -> Aim? {
+  proved require is_in_time(score, from), from.starts_at <= 1 << 52, mood < score.moods.size
+  claim if result is some(aim) {
+    aim.mood < score.moods.size and is_right_aim(score, from, aim, mood, not_before)
+  }
+
+  // A stay always leaves an exit open.
+  claim every exit in score.segments[from.segment].exits {
+    if is_open(score, from, exit, not_before) {
+      result is some(aim) and any other in score.segments[from.segment].exits {
+        other.beat >= aim.first_beat and is_open(score, from, other, not_before)
+      }
+    }
+  }
+
   stay = binding(score, from.stay, mood) else return Aim { mood }
   staying = Aim { mood: stay.mood }
   end = stay.beats else return staying
