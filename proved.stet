@@ -1,15 +1,15 @@
 // Laws about a whole piece of music, which follow from the claims about each call. Nothing here is
 // run.
 
-part proofs/drift, proofs/quickest
+part proofs/drift, proofs/quickest, proofs/staying
 
 import ./src/as_written { is_as_written }
-import ./src/heading { Wish, is_best, is_bound, is_open, is_right, suits }
+import ./src/heading { Wish, follows, is_bound, is_bridge, is_open, is_right, suits }
 import ./src/routes { samples_to }
 import ./src/score { Exit, Mood, Score }
 import ./src/score_file { ScoreFile }
 import ./src/tempo { Bpm, beat_length, beats_never_drift, is_beat_length, ticks_per_sample }
-import ./src/timeline { Change, Pass, Timeline, is_allowed, is_chain }
+import ./src/timeline { Change, Pass, Timeline, is_allowed, is_chain, is_in_time }
 
 // **No drift.** While the tempo doesn't change, each downbeat is on the very sample that exact
 // fractions give, for a trillion beats.
@@ -130,4 +130,89 @@ pub spec fn whole_samples(score: Score, changes: [Change]) -> Int {
   changes.sum(change => {
     score.segments.get(change.from.segment).map(segment => samples_to(segment, change.exit)) else 0
   })
+}
+
+// **Staying.** Say the music arrives in the mood that it was heading for. Until that mood's
+// `stay_beats` have been played, every segment suits it, unless an urgent mood counts or no exit is
+// left that stays in it.
+pub proof fn no_stay_is_cut_short(timeline: Timeline, arrival: Size, end: Size) {
+  require arrival < end <= timeline.history.size
+
+  spec score = timeline.score
+  spec entry = timeline.history[arrival]
+  spec mood = score.moods[entry.aim.mood]
+  spec changes = timeline.history[arrival + 1..end]
+
+  require not suits(score, entry.from.segment, mood), suits(score, entry.to.segment, mood)
+  require beats_in(changes) < mood.pacing.stay_beats
+  require every change in changes { can_stay(timeline, change, entry.aim.mood) }
+
+  claim every change in changes { suits(score, change.to.segment, mood) }
+
+  a_stay_is_handed_on(
+    timeline,
+    entry.aim.mood,
+    mood.pacing.stay_beats,
+    entry.to,
+    changes,
+    timeline.history[end - 1].to,
+  )
+}
+
+// When this change was decided, no other mood that's urgent counted, and it wasn't too late for
+// some exit to a segment that suits the mood.
+pub spec fn can_stay(timeline: Timeline, change: Change, mood: Int) -> Bool {
+  score = timeline.score
+  timeline.wishes.last_where(each => each.since <= change.to.starts_at) is some(wish)
+    and score.moods.get(wish.mood) is some(counting)
+    and (wish.mood == mood or not counting.pacing.urgent)
+    and score.moods.get(mood) is some(staying)
+    and score.segments.get(change.from.segment) is some(segment)
+    and any exit in segment.exits {
+      is_open(score, change.from, exit, wish.since) and suits(score, exit.to, staying)
+    }
+}
+
+// **Staying.** Take any run of changes that one mood was the last to count in time for, none of
+// them chosen for it. They take no more than the quickest way to one staying mood, and then fewer
+// beats than its stay. So a mood that's left standing gets its turn, and `no_route_is_quicker`
+// takes over.
+pub proof fn every_stay_ends(timeline: Timeline, wish: Wish, start: Size, end: Size) {
+  require start < end <= timeline.history.size
+
+  spec score = timeline.score
+  spec changes = timeline.history[start..end]
+  spec staying = score.moods[changes[0].aim.mood]
+
+  require every change in changes {
+    timeline.wishes.last_where(each => each.since <= change.to.starts_at) == wish
+      and change.aim.mood != wish.mood
+  }
+
+  claim samples_on_bridges(score, changes[1..]) <= staying.travel_times[changes[0].exit.to]
+  claim beats_off_bridges(score, changes) < staying.pacing.stay_beats
+
+  prove every change in changes { is_right(score, change, wish.mood, wish.since) }
+  held_changes_use_up_the_stay(
+    score,
+    wish,
+    changes[0].aim.mood,
+    changes[0].from,
+    changes,
+    changes[changes.size - 1].to,
+  )
+}
+
+pub spec fn samples_on_bridges(score: Score, changes: [Change]) -> Int {
+  changes.sum(change => {
+    if score.segments.get(change.from.segment) is some(segment) and segment.moods.is_empty() {
+      samples_to(segment, change.exit)
+    } else {
+      0
+    }
+  })
+}
+
+pub spec fn beats_off_bridges(score: Score, changes: [Change]) -> Int {
+  changes.sum(change => if is_bridge(score, change.from.segment) { 0 } else { change.exit.beat })
 }

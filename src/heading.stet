@@ -21,6 +21,17 @@ pub spec fn is_right(score: Score, change: Change, mood: Int, since: Int) -> Boo
     and is_best(score, change.from, change.exit, change.aim.mood, change.aim.first_beat, since)
 }
 
+// Up to a pass's start, it makes no difference when its exit is chosen, since all of them are open.
+pub proof fn may_be_planned_early(score: Score, change: Change, mood: Int, since: Int) {
+  require is_right(score, change, mood, change.from.starts_at), since <= change.from.starts_at
+  claim is_right(score, change, mood, since)
+
+  spec pass = change.from
+  prove every exit in score.segments[pass.segment].exits {
+    is_open(score, pass, exit, pass.starts_at) and is_open(score, pass, exit, since)
+  }
+}
+
 // **Staying.** Which mood chooses the way out of a pass while `mood` counts, and from which beat
 // on.
 pub spec fn is_right_aim(score: Score, pass: Pass, aim: Aim, mood: Int, since: Int) -> Bool {
@@ -37,7 +48,9 @@ pub spec fn is_right_aim(score: Score, pass: Pass, aim: Aim, mood: Int, since: I
         } else if suits(score, usual.to, staying) {
           aim.mood == stay.mood and aim.first_beat == 0
         } else {
-          aim.mood == mood and aim.first_beat == usual.beat
+          aim.mood == mood and aim.first_beat == usual.beat and every later in segment.exits {
+            if later.beat > usual.beat { not is_open(score, pass, later, since) }
+          }
         }
     }
 }

@@ -3,7 +3,8 @@
 
 import random
 import ./heading {
-  Wish, follows, is_as_good, is_best, is_next_stay, is_open, is_right, is_right_aim, may_stay,
+  Wish, follows, is_as_good, is_best, is_next_stay, is_open, is_right, is_right_aim,
+  may_be_planned_early, may_stay,
 }
 import ./routes
 import ./score { Exit, Grid, Mood, Score, Segment }
@@ -208,6 +209,7 @@ pub fn Timeline.settle(edit self, until: Horizon) -> List<Change> {
 
     next = plan(@score, next.to, @mood, next.to.starts_at, @seed)
       else panic("all of a new pass's exits are to come")
+    proof may_be_planned_early(@score, next, @mood, since)
   }
 
   @recent.extend(changes)
