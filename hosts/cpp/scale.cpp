@@ -29,6 +29,17 @@ static std::string large_score() {
   return json.str();
 }
 
+// Every mood has the longest confirmation and the longest stay.
+static std::string with_pacing(std::string json) {
+  std::ostringstream pacing;
+  pacing << R"("pacing": [)";
+  for (int i = 0; i < moods; i++) {
+    pacing << (i ? "," : "") << R"({"mood": "m)" << i
+           << R"(", "confirm_beats": 255, "stay_beats": 255})";
+  }
+  return json.insert(1, pacing.str() + "],");
+}
+
 struct CountingMixer : segue::Mixer {
   void start_segment(const segue_StartSegment &) override { starts++; }
   void stop_segment(const segue_StopSegment &) override { stops++; }
@@ -74,4 +85,19 @@ int main() {
   planner.advance(now + day);
   finish("change the mood 100 times with 200,000 rewards waiting",
          before < mixer.flourishes && mixer.flourishes < before + 10);
+
+  CountingMixer paced_mixer;
+  segue::Planner paced(segue::Score(with_pacing(json)), paced_mixer, {second / 10, 1}, 0, "m0");
+  finish("load it with pacing", paced_mixer.starts == 1);
+
+  for (now = 0; now < 600 * second; now += frame) paced.set_mood(now, now / frame % 2 ? "m1" : "m3");
+  finish("waver in every frame for ten minutes", paced_mixer.fades == 0);
+
+  // Each mood counts after 128 seconds, which is before the last one's stay is over.
+  for (int turn = 0; turn < 600; turn++) {
+    paced.set_mood(now, turn % 2 ? "m3" : "m1");
+    for (int64_t end = now + 130 * second; now < end; now += frame) paced.advance(now);
+  }
+  paced.advance(now + segue_max_step / 2);
+  finish("play 600 long stays at 60 frames a second", paced_mixer.fades > 300);
 }
