@@ -254,3 +254,31 @@ test "a flourish is handed over by the first call whose lookahead takes it in" (
     }
   }
 }
+
+test "a mood that's overtaken before it counts changes nothing" (seed: u64) {
+  // The game never reports this mood, which would be heard at once if it counted.
+  var file = make_score(seed)
+  file.moods.push("fleeting")
+  file.pacing.push(Pacing { mood: "fleeting", confirm_beats: 255, stay_beats: 8, urgent: true })
+  for edit layer in file.layers { layer.moods.push("fleeting") }
+  file.segments[0].moods.push("fleeting")
+
+  // Each one stands for 20 seconds, after a lull in which the last real mood has come to count.
+  var calls = make_calls(seed), wavering = List<Call>(), mood = calls[0].report, delay = 0
+  lull = samples(file.sample_rate, 20_000)
+  last = calls.size - 1
+  for i, edit call in calls {
+    call.now += delay
+    wavering.push(call)
+    if call.report is :mood(_) { mood = call.report }
+    if i % 10 != 5 or i == last { continue }
+
+    wavering.push(Call { now: call.now + lull, report: :mood("fleeting") })
+    wavering.push(Call { now: call.now + 2 * lull, report: mood })
+    delay += 2 * lull
+  }
+
+  expected = all_heard(play(file, calls, seed))
+  heard = all_heard(play(file, wavering, seed))
+  expect heard.size == expected.size and expected.all(instruction => heard.has(instruction))
+}
