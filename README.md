@@ -45,21 +45,21 @@ If the game stalls for longer than the lookahead, it gets instructions whose `at
 mixer should join those partway through, which keeps the music in time.
 
 A reward waits. Its flourish comes from the first call, of any kind, whose lookahead takes in its
-first sample, so one call may bring several. Until then it has no effect on the music. When the mood
-changes, the waiting rewards are placed again on the new plan, in the order they were reported and
-beyond the lookahead. Once a flourish is handed over, the music is final to its end, even for a
-change within its key.
+first sample, so one call may bring several. Until then it has no effect on the music. When a new
+mood comes to count, the waiting rewards are placed again on the new plan, in the order they were
+reported and beyond the lookahead. Once a flourish is handed over, the music is final to its end,
+even for a change within its key.
 
 ## Write a score
-A score is JSON. [lanterns.json](hosts/cpp/lanterns.json) uses nearly all of it. Fields with a
-default can be left out, and an unknown field is an error. A clip's name stands for the same
+A score is JSON. [lanterns.json](hosts/cpp/lanterns.json) uses nearly all of it but pacing. Fields
+with a default can be left out, and an unknown field is an error. A clip's name stands for the same
 recording wherever it appears.
 
 | Object | Field | Meaning |
 |-|-|-|
 | Score | `sample_rate` | The mixer's, from 1,000 to 1,000,000. |
 | | `moods` | The names that the game may report. Each has to be reachable from every segment. |
-| | `segments`, `layers` = [], `rewards` = [] | Lists of the objects below. |
+| | `segments`, `layers` = [], `rewards` = [], `pacing` = [] | Lists of the objects below. |
 | Segment | `name`, `key` | Any text. |
 | | `moods` = [] | The moods that it suits. A bridge has none. The first segment that suits a mood opens it. |
 | | `bpm`, `beats_per_bar` = 4, `bars` | The tempo is from 1 to 1,000, with up to three decimal places. |
@@ -70,22 +70,69 @@ recording wherever it appears.
 | Exit | `after_bars` = [], `after_beats` = [] | Places to leave, counted from the first downbeat. The next segment's first downbeat falls there. |
 | | `to` | The segments that may follow. Their lead-ins have to fit between the first downbeat and the exit. |
 | | `fade_beats` = 0 | How long this segment fades, from the exit on. Use it for a clip's ringing tail too. |
-| Layer | `name`, `moods`, `fade_beats` = 0 | It fades in on the next bar line when one of its moods is reported, and out when another is. |
+| Layer | `name`, `moods`, `fade_beats` = 0 | It fades in on the next bar line when one of its moods counts, and out when another does, unless a stay holds it. |
 | Reward | `name`, `flourishes` | |
 | | `lands_on` = "beat" | Or "bar". |
 | | `max_wait_beats` = 8 | How many beats it may land on, counted as they're played from the end of the lookahead when it's reported. If no flourish fits, it's kept in case a new mood makes room, and dropped after the last. |
 | Flourish | `clip`, `key` | It's only played where every segment that can be heard has that key. Rewards may share a clip, in one key. |
 | | `lead_in_samples` = 0, `length_samples` | The length includes the lead-in. |
+| Pacing | `mood` | One of the score's, listed at most once. A mood that isn't listed has the defaults. |
+| | `confirm_beats` = 0 | How many beats it has to stand for before it counts, up to 255. |
+| | `stay_beats` = 0 | How many beats the music keeps to it on arriving, up to 255. |
+| | `urgent` = false | Whether it ignores other moods' stays. |
 
 When the mood changes, the music takes the exits and bridges that get to it soonest. While a segment
 suits the mood, it plays on to its last exit that stays in the mood.
 
+### Pace the moods
+If a game's tension hovers around a threshold, the music lurches to and fro. Pacing steadies it.
+```json
+"pacing": [
+  {"mood": "calm", "confirm_beats": 4, "stay_beats": 16},
+  {"mood": "tense", "confirm_beats": 4, "stay_beats": 24},
+  {"mood": "solved", "urgent": true}
+]
+```
+Add that to lanterns.json, and "tense" isn't heard at all if it's taken back by its fourth beat.
+Once it counts and `rising` has been handed over, the bridge won't turn back, and the lion dance
+plays for 24 beats, even if the game has long been "calm". But "solved" counts at once, and takes
+the dance's next exit.
+
+**Confirming.** The music follows the mood that *counts*.
+- The opening mood counts at once, as does one with no `confirm_beats`.
+- Any other has to stand for that many beats, counted as they're played from the end of the
+  lookahead when it's reported. It then counts as if it were reported with the lookahead ending on
+  the last of them, whether or not the game calls there. Until then it affects nothing.
+- Repeating the report doesn't restart the count. Reporting another mood cancels it, up to and
+  including that moment. The mood that already counts needs no confirming.
+- Of the moods that are reported at one position, only the last has any effect.
+
+**Staying.**
+- Once a bridge is handed over on the way to a mood with a stay, the music keeps heading for that
+  mood until it reaches a segment that isn't a bridge.
+- The stay begins when the music, heading for that mood, moves from a segment that doesn't suit it
+  to one that does. It lasts `stay_beats` from that first downbeat, across loops and the mood's
+  other segments. The opening has no stay, nor does a segment that's only passed through.
+- If another mood counts meanwhile, the music takes the exit that the staying mood would, if that
+  comes before the stay's end. Otherwise it takes the new mood's best exit at or after the end. A
+  lead-in may begin inside the stay.
+- If that early exit leaves the staying mood anyway, the stay ends there, and the new mood chooses
+  among the exits on that beat. So give a short segment a loop, if its stay is to last.
+- Layers keep to the staying mood on the bar lines of its bridges and its stay. They follow the mood
+  that counts from the first bar line after those, which may be the stay's very end.
+- While another mood that's urgent counts, the music and the layers ignore all this. The bridge's
+  hold or the stay is over where the music moves to another segment for it. If it's overtaken
+  sooner, they go on. An urgent mood may have its own confirmation and stay.
+
+Rewards are placed on the music as it's planned, stays included. A mood that's still being confirmed
+is no part of that plan.
+
 ## What's proved, and what's tested
 These are proved, for every loaded score and every series of calls:
-- **The score.** A loaded score has the segments, tempos, keys, lead-ins, clips, moods, layers and
-  rewards that were decoded from the composer's file. It has each exit that's written there, and no
-  other. No two of its flourishes have the same clip in different keys. Decoding the JSON, with its
-  defaults, and which files are refused, are only tested.
+- **The score.** A loaded score has the segments, tempos, keys, lead-ins, clips, moods, pacing,
+  layers and rewards that were decoded from the composer's file. It has each exit that's written
+  there, and no other. No two of its flourishes have the same clip in different keys. Decoding the
+  JSON, with its defaults, and which files are refused, are only tested.
 - **Exits.** A segment is only left at one of its exits, for the segment that the exit names. The
   mixer gets one start and one stop for each such change, with the lead-in and the fade in their
   places. There is always an exit left to take.
@@ -97,12 +144,20 @@ These are proved, for every loaded score and every series of calls:
   instruction that falls inside an earlier call's lookahead, or undoes a change of segment. Every
   segment that starts inside the lookahead has been handed over. No two calls set layers on the same
   sample.
+- **Confirming.** Only the last mood that's reported at a position can come to count. With no
+  `confirm_beats`, it counts at once. Otherwise it's given a moment, which a repeat doesn't move. It
+  has no say in the route before then, or ever if it's overtaken by then. If it's left standing, it
+  counts as of that moment, whenever the calls come. That the moment is on the right beat is only
+  tested.
 - **Routes.** The music opens with the first segment that suits its mood. Each change of segment is
-  a best one, by the rules above and in NOTES.md, for the last mood that was reported in time for
-  it. Only the lookahead, or a flourish that starts inside it, makes a report too late. An exit is
-  missed once the next segment's lead-in should have begun, even if it's a loop's. Unless another
-  report comes first, the music gets there, and no route that was still open is quicker, counting
-  each segment in whole samples.
+  one that the rules above and in NOTES.md allow, stays included, for the last mood that counted
+  in time for it. Only the lookahead, or a flourish that starts inside it, makes a mood too late. An
+  exit is missed once the next segment's lead-in should have begun, even if it's a loop's. Unless
+  another mood counts first, the music gets there. From the first exit that a stay lets the mood
+  choose, no route that was still open is quicker, counting each segment in whole samples.
+- **Stays.** The music never leaves a mood before its stay is over, unless an urgent mood counts or
+  the segment has no exit left that stays in it. A mood that counts waits for at most one other's
+  bridges and stay, beyond the music that's already final, and then chooses the next exit.
 - **Rewards.** A flourish is only returned by the call whose lookahead first takes in its start. It
   belongs to a reward that was reported, and there are never more flourishes than reports. Which
   report it answers, and that it's played at all, are only tested.
@@ -116,29 +171,31 @@ These are proved, for every loaded score and every series of calls:
   to one comes to an end. No index or sum in Segue's own code can overflow.
 
 The claims are on the exports in [segue.stet](segue.stet) and on the types that they use.
-[proved.stet](proved.stet) has the laws about drift and whole routes. The proofs rely on those of
-Stet's own libraries, for JSON, shortest paths and random numbers. A release's `segue.h` lists the
-exports' claims as proved. The header from a plain `stet build` doesn't, since that proves nothing.
+[proved.stet](proved.stet) has the laws about drift, whole routes and stays. The proofs rely on those
+of Stet's own libraries, for JSON, shortest paths and random numbers. A release's `segue.h` lists
+the exports' claims as proved. The header from a plain `stet build` doesn't, since that proves
+nothing.
 
 These are only tested, mostly on made-up scores and games that are checked with exact fractions. The
-scores have sample rates from the whole range, tempos with three decimal places, and stems.
+scores have sample rates from the whole range, tempos with three decimal places, stems and pacing.
 - A reward plays at most once. It gets the earliest beat or bar in its wait where one of its
   flourishes fits, again after each change of mood, and is only dropped if none does. Its flourishes
   don't overlap, and one is only repeated as NOTES.md allows.
-- Layers follow the last mood on the next bar line. Which layers fade between two moods, which way
-  and for how long is proved, but finding the bar line and the two moods isn't.
-- A mood that's taken back at once, or an extra call, changes nothing that's heard, down to the
-  choices made by chance.
+- On each bar line, layers follow a staying mood, or else the one that counts. Which layers fade
+  between two moods, which way and for how long is proved, but finding the bar line and the two
+  moods isn't.
+- A mood that's taken back at once or overtaken before it counts, an extra call, or a stall, changes
+  nothing that's heard, down to the choices made by chance.
 - The seed decides those choices, and each exit, variation or flourish in a tie gets its turn.
 - The C++ wrapper passes everything on.
 
 Four internal assumptions are checked at run time: that the graph of routes can be built, that a
-route's time fits its type, that a flourish's position does, and that its key still fits when it's
-handed over. If one failed, or memory ran out, the process would end. A call takes about 500 bytes
-for each loop that it catches up on, so the longest step needs 90 MB if the loops last half a
-second. A waiting reward takes about 250 bytes. Nothing checks that the clips are as long as the
-score says.
+route's time fits its type, that the position of a flourish or of a mood's moment does, and that a
+flourish's key still fits when it's handed over. If one failed, or memory ran out, the process would
+end. A call takes about 650 bytes for each loop that it catches up on, so the longest step needs
+120 MB if the loops last half a second. A waiting reward takes about 250 bytes. Nothing checks that
+the clips are as long as the score says.
 
 In one run of [scale.cpp](hosts/cpp/scale.cpp), a score of 10,000 segments loaded in 0.3 s, and a
 day's play at 60 frames a second took 0.3 s. With 200,000 rewards waiting, a change of mood took
-4 ms.
+4 ms. Reporting a mood with 255 beats to confirm took 10 µs.

@@ -79,8 +79,8 @@ pub spec fn exact_samples(file: ScoreFile, changes: [Change]) -> Fraction {
   }
 }
 
-// **Routes.** Take any run of changes that one report was the last in time for, all of them out of
-// segments that don't suit its mood, from the first that a stay leaves to that mood. They take no
+// **Routes.** Take any run of changes that one mood was the last to count in time for, all of them
+// out of segments that don't suit it, from the first that a stay lets it choose. They take no
 // longer than any route to the mood that it wasn't too late for, and that the stay leaves open. So
 // the music does get there, and no other way is quicker.
 pub proof fn no_route_is_quicker(
