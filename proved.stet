@@ -192,7 +192,6 @@ pub proof fn every_stay_ends(timeline: Timeline, wish: Wish, start: Size, end: S
   claim samples_on_bridges(score, changes[1..]) <= staying.travel_times[changes[0].exit.to]
   claim beats_off_bridges(score, changes) < staying.pacing.stay_beats
 
-  prove every change in changes { is_right(score, change, wish.mood, wish.since) }
   held_changes_use_up_the_stay(
     score,
     wish,

@@ -25,11 +25,6 @@ pub spec fn is_right(score: Score, change: Change, mood: Int, since: Int) -> Boo
 pub proof fn may_be_planned_early(score: Score, change: Change, mood: Int, since: Int) {
   require is_right(score, change, mood, change.from.starts_at), since <= change.from.starts_at
   claim is_right(score, change, mood, since)
-
-  spec pass = change.from
-  prove every exit in score.segments[pass.segment].exits {
-    is_open(score, pass, exit, pass.starts_at) and is_open(score, pass, exit, since)
-  }
 }
 
 // **Staying.** Which mood chooses the way out of a pass while `mood` counts, and from which beat

@@ -199,6 +199,8 @@ pub fn Timeline.settle(edit self, until: Horizon) -> List<Change> {
   while next.to.starts_at < until {
     // Each pass is at least a sample long, so their numbers can't outrun the position.
     decreases (1 << 56) - next.to.number
+
+    // Every change here is right for the one mood, as of when it came to count.
     invariant is_right(@score, next, @mood, since)
     invariant every change in changes { is_right(@score, change, @mood, since) }
 
