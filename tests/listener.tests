@@ -472,8 +472,13 @@ fn keep_least(edit ways: List<Way>, measure: fn(Way) -> Int) {
   ways.retain(way => measure(way) == least)
 }
 
-fn best_ways(from: SegmentEntry, open: [Way], mood: Str, file: ScoreFile) -> List<Way> {
-  time_left = times_to(file, mood)
+fn best_ways(
+  file: ScoreFile,
+  from: SegmentEntry,
+  open: [Way],
+  mood: Str,
+  time_left: Map<Text, Int>,
+) -> List<Way> {
   var ways = copy open
   if from.moods.has(mood) {
     keep_least(edit ways, way => if way.to.moods.has(mood) { 0 } else { 1 })
@@ -512,7 +517,7 @@ fn decide(file: ScoreFile, voice: Voice, first_beat: Int, stay: Stay?, wish: Wis
   if pacing_of(file, wish.mood).urgent { return Decision { ..free, reason: :urgent } }
   end = staying.end else return Decision { ..free, reason: :on_bridge, mood: staying.mood }
 
-  usual = best_ways(voice.segment, open, staying.mood, file)[0]
+  usual = best_ways(file, voice.segment, open, staying.mood, times_to(file, staying.mood))[0]
   if first_beat + usual.beats >= end {
     Decision {
       ..free,
@@ -560,9 +565,12 @@ test "every change of segment is a best one for the mood that counts, as far as 
 ) {
   recording = record(seed)
   decisions = recording.decisions()
+  file = recording.file
+  times = Map.of(file.moods, mood => (copy mood, times_to(file, mood)))
   for i, next in recording.voices[1..] {
     from = recording.voices[i]
-    ways = best_ways(from.segment, decisions[i].ways, decisions[i].mood, recording.file)
+    decision = decisions[i]
+    ways = best_ways(file, from.segment, decision.ways, decision.mood, times[decision.mood])
     expect ways.any(way => way.beats == from.beats and way.to.name == next.segment.name)
   }
 }
