@@ -2,9 +2,11 @@
 
 ## Open questions
 SPEC.md is a short brief, so these were decided here. The owner may want them otherwise.
-- **Does a loop end a stay, if it's played for an urgent mood?** The stay is over "where the music
-  changes segment for it". A segment that loops hasn't changed, so here the stay goes on if the
-  urgent mood is then overtaken. That mostly matters where one segment suits both moods.
+- **How soon may a report be heard after the lookahead shrinks?** Later reports are to be "timed from
+  its end", but rule 3 keeps them out of what the longer lookahead took in, which the mixer may have
+  rendered. So their beats are counted from the new end, and only what would be heard before the old
+  end is put off. A reward whose whole wait falls before the old end is therefore dropped. Counting
+  from the old end would play it, but later than its wait allows.
 
 ## Rules that must always hold
 1. The music only leaves a segment at an exit that I, the composer, allowed, for a segment that I
@@ -23,8 +25,15 @@ SPEC.md is a short brief, so these were decided here. The owner may want them ot
    segment has no exit left that stays in it.
 10. A mood that's overtaken before it counts has no effect, and one that's left standing is always
     reached.
+11. After each call, my mixer has every instruction that starts inside the current lookahead.
+12. If I report no mood or reward afterwards, changing the lookahead changes only when instructions
+    arrive, and never what's heard, down to the choices made by chance.
 
 ## Other rules
+- What a lookahead has once taken in stays final, even if the lookahead is then made shorter. That
+  holds for rules 3 and 7 too.
+- A call that shortens the lookahead first moves the position with the old length, so an extra
+  advance just before it changes nothing.
 - An instruction is handed over only once it's final, so none is withdrawn, and the game never sees
   an overtaken change.
 - A loop's lead-in is never cut short. If a mood is taken back too late for it, the music leaves,
@@ -49,6 +58,7 @@ SPEC.md is a short brief, so these were decided here. The owner may want them ot
   even if another mood is reported straight away.
 - The exit that a staying mood would take is its best of those that were still open when the latest
   mood came to count.
+- A loop that's played for an urgent mood doesn't end a stay.
 - If the music has to leave the mood that counts, any stay ends there. The way back is like any
   other, so its bridges hold, and a new stay begins.
 - Segments in different keys may share a clip, as a variation or a stem, and a flourish's clip may
@@ -59,8 +69,10 @@ SPEC.md is a short brief, so these were decided here. The owner may want them ot
   one only if that's the reward's only one in that key, or if no other fits within the wait.
 - Repeats go by the order of the reports, and not by what's heard. If two rewards share clips, and
   the later one overtakes the earlier, a clip can be heard twice running.
-- Of the moods that are reported at one position, only the last has any effect. Waiting rewards are
-  only placed again when another mood comes to count.
+- Of the moods that are reported at one position, only the last has any effect, unless the lookahead
+  grows between them. If it shrinks between them, the last is timed from its own first report there,
+  since a repeat doesn't restart a count.
+- Waiting rewards are only placed again when another mood comes to count.
 - Any number of rewards may be waiting.
 - Names are compared byte for byte, so the game and the score have to encode accents the same way.
 - A score is also refused for a name that's unknown or defined twice, a clip that one segment or
