@@ -37,7 +37,8 @@ type Position = Int where 0 <= it <= max_position
 
 pub data Settings {
   // How far beyond the reported position the mixer needs its instructions, in samples. It has to
-  // cover what the mixer renders ahead, plus the longest time between two calls.
+  // cover what the mixer renders ahead, plus the longest time between two calls. `set_lookahead`
+  // can change it later.
   lookahead: u32,
   // The same seed and the same reports give the same music.
   seed: u64,
@@ -57,8 +58,8 @@ pub type Planner {
   rewards: Rewards,
   lookahead: Samples,
   position: Position,
-  // The last mood that was reported. It only begins to stand once the position moves, since another
-  // may yet take its place.
+  // The last mood that was reported. It only begins to stand once the lookahead's end moves on,
+  // since another may yet take its place.
   reported: Size,
   standing: Standing,
   // The mood that the layers were last set for. It only changes on a bar line.
@@ -68,11 +69,10 @@ pub type Planner {
   claim @reported < @timeline.score.moods.size, @standing.mood < @timeline.score.moods.size
   // **Confirming.** A mood that's left standing is never kept waiting past its moment.
   claim @standing.mood == @timeline.mood or @standing.counts_at >= @position + @lookahead
-  // **Nothing that's inside the lookahead is still undecided.**
-  claim @timeline.settled >= @position + @lookahead
-  claim @rewards.are_waiting(@timeline.score, @position + @lookahead)
-  // What a timeline has forgotten only grows, so no method can pull the lookahead's end back.
-  claim @timeline.forgotten == @position + @lookahead
+  // **Nothing that has been inside the lookahead is still undecided.** What a timeline has
+  // forgotten only grows, so a shorter lookahead can't open any of it again.
+  claim @position + @lookahead <= @timeline.forgotten <= @timeline.settled
+  claim @rewards.are_waiting(@timeline.score, @timeline.forgotten)
   // **No repeats.** Each export claims that the picks are just what it hands over.
   claim are_varied(@timeline.score.segments, @variety.picks)
 
@@ -103,6 +103,7 @@ export fn Planner.start(
       and result.1[..result.1.size - 1].all(instruction => instruction is :fade_layer(_))
       and result.0.position == now
       and result.0.lookahead == settings.lookahead
+      and result.0.promised() == now + settings.lookahead
       and timeline.history.is_empty()
       and result.0.rewards.waiting().is_empty()
       and identical(timeline.score, score)
@@ -153,16 +154,17 @@ export fn Planner.advance(edit self, now: Int) -> List<Instruction> fails Refusa
 
   // **What the mixer was told stands.**
   claim @lookahead == old @lookahead, @position >= old @position
-  claim if succeeds { begin_from(result, old @horizon()) }
+  claim @promised() == max(old @promised(), @horizon())
+  claim if succeeds { begin_from(result, old @promised()) }
   claim if succeeds {
-    set_layers_in_turn(result, @timeline.opening, old @horizon(), @horizon())
+    set_layers_in_turn(result, @timeline.opening, old @promised(), @promised())
   }
 
   claim if succeeds { tell_all((old self).timeline, @timeline, result) }
 
   // **Rewards.**
   claim if succeeds {
-    play_in_key((old @rewards).waiting(), @timeline, @horizon(), result)
+    play_in_key((old @rewards).waiting(), @timeline, @promised(), result)
   }
 
   claim if succeeds { use_up((old @rewards).waiting(), @rewards.waiting(), result) }
@@ -170,33 +172,80 @@ export fn Planner.advance(edit self, now: Int) -> List<Instruction> fails Refusa
   // **Routes.**
   claim if succeeds { follows_report(old self, self, result) }
   claim if succeeds {
-    settles_no_more((old self).timeline, @timeline.settled, @horizon(), result)
+    settles_no_more((old self).timeline, @timeline.settled, @promised(), result)
+  }
+
+  @set_lookahead(now, u32(@lookahead))
+}
+
+// Reports the position, and gives the lookahead a new length. A longer one hands over all that it
+// takes in. With a shorter one, what the old one took in by this position stays final.
+export fn Planner.set_lookahead(edit self, now: Int, lookahead: u32) -> List<Instruction>
+    fails Refusal {
+  claim terminates
+  claim succeeds == may_follow(old @position, now)
+  claim if fails { identical(self, old self) }
+  claim if succeeds { @variety.picks == old @variety.picks + picks_in(result) }
+  claim if succeeds { @position == now and @lookahead == lookahead }
+  claim @reported == old @reported, identical(@timeline.score, old @timeline.score)
+
+  // **What the mixer was told stands.**
+  claim if succeeds {
+    @promised() == max(old @promised(), now + max(old @lookahead, lookahead))
+  }
+
+  claim if succeeds { begin_from(result, old @promised()) }
+  claim if succeeds {
+    set_layers_in_turn(result, @timeline.opening, old @promised(), @promised())
+  }
+
+  claim if succeeds { tell_all((old self).timeline, @timeline, result) }
+
+  // **Rewards.**
+  claim if succeeds {
+    play_in_key((old @rewards).waiting(), @timeline, @promised(), result)
+  }
+
+  claim if succeeds { use_up((old @rewards).waiting(), @rewards.waiting(), result) }
+
+  // **Routes.**
+  claim if succeeds { follows_report(old self, self, result) }
+  claim if succeeds {
+    settles_no_more((old self).timeline, @timeline.settled, @promised(), result)
   }
 
   position = Position.of(now) else fail :position_out_of_range
   if position < @position { fail :position_went_back }
   if position - @position > max_step { fail :position_jumped }
-  if position == @position { return [] }
 
-  if @reported != @standing.mood { @standing = stand(@timeline, @reported) }
-  if @standing.mood == @timeline.mood or @standing.counts_at >= position + @lookahead {
-    return @move_to(position)
+  // The old length holds up to this call, or an advance just before it would change the plan.
+  horizon = position + max(@lookahead, Int(lookahead))
+  var due = List<Instruction>()
+  if horizon > @horizon() {
+    if @reported != @standing.mood { @standing = stand(@timeline, @reported) }
+    if @standing.mood != @timeline.mood and @standing.counts_at < horizon {
+      // Up to the moment when the new mood counts, everything is settled for the old one.
+      due = @hand_over(@standing.counts_at)
+      @timeline.head_for(@standing.mood)
+      due.append(@hand_over(horizon))
+    } else {
+      due = @hand_over(horizon)
+    }
   }
 
-  // Up to the moment when the new mood counts, everything is settled for the old one.
-  var due = @move_to(@standing.counts_at - @lookahead)
-  @timeline.head_for(@standing.mood)
-  due.append(@move_to(position))
+  @position = position
+  @lookahead = Int(lookahead)
   due
 }
 
-// **Confirming.** The music only takes up the mood that was last reported at an earlier position.
-// It does that once the lookahead has passed the moment when that mood counts, and as of that
-// moment.
+// **Confirming.** The music only takes up the mood that was last reported before the lookahead's
+// end moved on. It does that once the lookahead has passed the moment when that mood counts, and as
+// of that moment.
 spec fn follows_report(was: Planner, now: Planner, instructions: [Instruction]) -> Bool {
   standing = now.standing
   wishes = now.timeline.wishes
-  if now.position == was.position {
+  horizon = now.position + max(was.lookahead, now.lookahead)
+  if horizon == was.horizon() {
     return standing == was.standing and wishes == was.timeline.wishes
   }
 
@@ -208,7 +257,7 @@ spec fn follows_report(was: Planner, now: Planner, instructions: [Instruction]) 
   }
 
   is_timed
-    and if standing.mood != was.timeline.mood and standing.counts_at < now.horizon() {
+    and if standing.mood != was.timeline.mood and standing.counts_at < horizon {
       wishes.last() is some(wish)
         and wishes == was.timeline.wishes + [wish]
         and wish.mood == standing.mood
@@ -218,22 +267,22 @@ spec fn follows_report(was: Planner, now: Planner, instructions: [Instruction]) 
     }
 }
 
-// Hands over all that the lookahead takes in by this position, while one mood counts.
-fn Planner.move_to(edit self, position: Position) -> List<Instruction> {
-  proved require @position <= position
-  proved require @standing.mood == @timeline.mood or position + @lookahead <= @standing.counts_at
+// Hands over all that starts before this sample and is still to be told, while one mood counts.
+fn Planner.hand_over(edit self, until: Horizon) -> List<Instruction> {
+  proved require @standing.mood == @timeline.mood or until <= @standing.counts_at
   claim terminates
-  claim @position == position, @lookahead == old @lookahead
+  claim @position == old @position, @lookahead == old @lookahead
+  claim @promised() == max(old @promised(), until)
   claim @reported == old @reported, @standing == old @standing
   claim @timeline.mood == old @timeline.mood, @timeline.wishes == old @timeline.wishes
   claim @variety.picks == old @variety.picks + picks_in(result)
-  claim begin_from(result, old @horizon()), tell_all((old self).timeline, @timeline, result)
-  claim set_layers_in_turn(result, @timeline.opening, old @horizon(), @horizon())
-  claim play_in_key((old @rewards).waiting(), @timeline, @horizon(), result)
+  claim begin_from(result, old @promised()), tell_all((old self).timeline, @timeline, result)
+  claim set_layers_in_turn(result, @timeline.opening, old @promised(), @promised())
+  claim play_in_key((old @rewards).waiting(), @timeline, @promised(), result)
   claim use_up((old @rewards).waiting(), @rewards.waiting(), result)
-  claim settles_no_more((old self).timeline, @timeline.settled, @horizon(), result)
+  claim settles_no_more((old self).timeline, @timeline.settled, @promised(), result)
 
-  horizon = position + @lookahead
+  horizon = max(@promised(), until)
   placements = @rewards.take_due(@timeline, horizon)
   changes = @timeline.settle(horizon)
   var due = cue_changes(@timeline.score, changes, edit @variety)
@@ -243,19 +292,18 @@ fn Planner.move_to(edit self, position: Position) -> List<Instruction> {
   plays = @play_flourishes(placements)
   proof tell_in_turn((old self).timeline, settled, @timeline, due, plays)
   due.append(plays)
-  @position = position
   @timeline.forget(horizon)
   due
 }
 
 // Hands over each flourish, with the changes of segment that start before it ends.
 fn Planner.play_flourishes(edit self, placements: [Placement]) -> List<Instruction> {
-  proved require every placement in placements { placement.at >= @horizon() }
+  proved require every placement in placements { placement.at >= @promised() }
   claim terminates
   claim identical(self, Planner { ..old self, timeline: @timeline, variety: @variety })
   claim @timeline.mood == old @timeline.mood, @timeline.wishes == old @timeline.wishes
   claim @variety.picks == old @variety.picks + picks_in(result)
-  claim begin_from(result, @horizon()), tell_all((old self).timeline, @timeline, result)
+  claim begin_from(result, @promised()), tell_all((old self).timeline, @timeline, result)
   claim every instruction in result { instruction is not :fade_layer(_) }
   claim flourish_count(result) <= placements.size, play_as_placed(placements, @timeline, result)
   claim @timeline.settled >= old @timeline.settled
@@ -289,11 +337,11 @@ fn Planner.play_flourishes(edit self, placements: [Placement]) -> List<Instructi
 fn Planner.fade_layers(edit self, new_horizon: Size) -> List<Instruction> {
   proved require new_horizon <= @timeline.settled
   claim identical(self, Planner { ..old self, layered_mood: @layered_mood })
-  claim set_layers_in_turn(result, @timeline.opening, @horizon(), new_horizon)
+  claim set_layers_in_turn(result, @timeline.opening, @promised(), new_horizon)
   claim every instruction in result { instruction is :fade_layer(_) }
 
   // The layers have already been set for the opening's first sample, which may be a bar line.
-  from = max(@horizon(), @timeline.opening.starts_at + 1)
+  from = max(@promised(), @timeline.opening.starts_at + 1)
   if from >= new_horizon { return [] }
   if @layered_mood == @timeline.mood and not @timeline.is_held_back() { return [] }
 
@@ -325,16 +373,17 @@ export fn Planner.set_mood(edit self, now: Int, mood: [u8]) -> List<Instruction>
 
   // **What the mixer was told stands.**
   claim @lookahead == old @lookahead, @position >= old @position
-  claim if succeeds { begin_from(result, old @horizon()) and @position == now }
+  claim @promised() == max(old @promised(), @horizon())
+  claim if succeeds { begin_from(result, old @promised()) and @position == now }
   claim if succeeds {
-    set_layers_in_turn(result, @timeline.opening, old @horizon(), @horizon())
+    set_layers_in_turn(result, @timeline.opening, old @promised(), @promised())
   }
 
   claim if succeeds { tell_all((old self).timeline, @timeline, result) }
 
   // **Rewards.**
   claim if succeeds {
-    play_in_key((old @rewards).waiting(), @timeline, @horizon(), result)
+    play_in_key((old @rewards).waiting(), @timeline, @promised(), result)
   }
 
   claim if succeeds { use_up((old @rewards).waiting(), @rewards.waiting(), result) }
@@ -342,7 +391,7 @@ export fn Planner.set_mood(edit self, now: Int, mood: [u8]) -> List<Instruction>
   // **Routes.** This mood has no say in what the call returns.
   claim if succeeds { follows_report(old self, self, result) }
   claim if succeeds {
-    settles_no_more((old self).timeline, @timeline.settled, @horizon(), result)
+    settles_no_more((old self).timeline, @timeline.settled, @promised(), result)
   }
 
   wanted = find_mood(@timeline.score, mood)
@@ -366,16 +415,17 @@ export fn Planner.reward(edit self, now: Int, name: [u8]) -> List<Instruction> f
 
   // **What the mixer was told stands.**
   claim @lookahead == old @lookahead, @position >= old @position
-  claim if succeeds { begin_from(result, old @horizon()) and @position == now }
+  claim @promised() == max(old @promised(), @horizon())
+  claim if succeeds { begin_from(result, old @promised()) and @position == now }
   claim if succeeds {
-    set_layers_in_turn(result, @timeline.opening, old @horizon(), @horizon())
+    set_layers_in_turn(result, @timeline.opening, old @promised(), @promised())
   }
 
   claim if succeeds { tell_all((old self).timeline, @timeline, result) }
 
   // **Rewards.** This one joins those that are still waiting.
   claim if succeeds {
-    play_in_key((old @rewards).waiting(), @timeline, @horizon(), result)
+    play_in_key((old @rewards).waiting(), @timeline, @promised(), result)
   }
 
   claim if succeeds {
@@ -388,7 +438,7 @@ export fn Planner.reward(edit self, now: Int, name: [u8]) -> List<Instruction> f
   // **Routes.**
   claim if succeeds { follows_report(old self, self, result) }
   claim if succeeds {
-    settles_no_more((old self).timeline, @timeline.settled, @horizon(), result)
+    settles_no_more((old self).timeline, @timeline.settled, @promised(), result)
   }
 
   reward = @timeline.score.rewards.find_where(reward => reward.name.bytes == name)
@@ -405,6 +455,14 @@ fn Planner.horizon(self) -> Horizon {
   claim result == @position + @lookahead
 
   @position + @lookahead
+}
+
+// Returns the first sample that no lookahead has taken in. The mixer has been told of everything
+// before it. That's the horizon, except for a while after the lookahead shrinks.
+fn Planner.promised(self) -> Horizon {
+  claim result == @timeline.forgotten
+
+  @timeline.forgotten
 }
 
 spec fn may_follow(position: Int, now: Int) -> Bool {

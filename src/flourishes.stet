@@ -36,7 +36,7 @@ pub fn Turns.add(edit self, placement: Placement) {
   @just_played = flourish.clip
 }
 
-// Nothing is placed before `timeline.forgotten`, which is the end of the lookahead.
+// Nothing is placed before `timeline.forgotten`, which is as far as any lookahead has reached.
 pub fn place(timeline: Timeline, request: Request, turns: Turns) -> Placement {
   proved require request.reward < timeline.score.rewards.size
   claim result.request == request, result.at >= timeline.forgotten

@@ -20,8 +20,8 @@ test "two rewards may share a clip in one key, but not in two" {
   expect refusal_of_shared_chime("D") == "flourish chime_a is listed in both A and D"
 }
 
-fn planner_in(mood: Str, seed: u64) -> Planner {
-  Planner.start(load_score(lanterns_json), Settings { lookahead: 4800, seed }, 0, mood).0
+fn planner_in(mood: Str, seed: u64, source: Str = lanterns_json) -> Planner {
+  Planner.start(load_score(source), Settings { lookahead: 4800, seed }, 0, mood).0
 }
 
 fn starts_in(instructions: [Instruction]) -> List<Text> {
@@ -279,4 +279,107 @@ test "pacing that's empty, or only names moods, changes nothing" {
   ]
   entries = each("", `{"mood": "calm"}, {"mood": "tense"}, {"mood": "solved"}`)
   expect game(reports, paced_json(entries)) == game(reports, lanterns_json)
+}
+
+test "a longer lookahead hands over all that it takes in, and no more" (seed: u64) {
+  var planner = planner_in("calm", seed)
+  expect planner.set_lookahead(400_000, 105_669).is_empty()
+  [:start_segment(start), :stop_segment(stop)] =
+    planner.set_lookahead(400_000, 105_670) else panic("the loop is due")
+  expect start.segment == "river" and start.at == 505_669 and stop.at == 505_669 and stop.voice == 0
+  expect planner.advance(1_000_000).all(instruction => instruction.at() > 505_669)
+}
+
+test "a later mood is timed from the end of a longer lookahead" (seed: u64) {
+  var planner = planner_in("calm", seed), heard = planner.set_lookahead(100_000, 150_000)
+  heard += planner.set_mood(100_000, "tense")
+  heard += planner.advance(1_000_000)
+  expect starts_in(heard)[..2] == ["rising 492669", "lion_dance 588660"]
+  expect fades_in(heard) == both("in 255234")
+}
+
+test "a mood just before the lookahead grows goes ahead, even if another follows" (seed: u64) {
+  var planner = planner_in("calm", seed)
+  expect planner.set_mood(100_000, "tense").is_empty()
+  taken_in = planner.set_lookahead(100_000, 150_000)
+  expect starts_in(taken_in) == ["rising 242234"] and fades_in(taken_in) == both("in 130017")
+
+  if each(false, true) {
+    expect starts_in(planner.advance(1_000_000))[0] == "lion_dance 338226"
+  } else {
+    expect planner.set_mood(100_000, "calm").is_empty()
+    heard = planner.advance(1_000_000)
+    expect starts_in(heard)[0] == "river 359962" and fades_in(heard) == both("out 255234")
+  }
+}
+
+test "the music is quick to follow again once the lookahead is short" (seed: u64) {
+  is_shortened = each(false, true)
+  var planner = planner_in("calm", seed), heard = planner.set_lookahead(10_000, 150_000)
+  if is_shortened { heard += planner.set_lookahead(20_000, 4800) }
+  heard += planner.set_mood(200_000, "tense")
+  heard += planner.advance(1_000_000)
+
+  if is_shortened {
+    expect starts_in(heard)[..2] == ["rising 242234", "lion_dance 338226"]
+    expect fades_in(heard) == both("in 255234")
+  } else {
+    expect starts_in(heard)[0] == "rising 492669" and fades_in(heard) == both("in 380452")
+  }
+}
+
+test "a waiting reward keeps its wait, and a later one is timed from the new end" (seed: u64) {
+  var planner = planner_in("calm", seed)
+  expect planner.reward(100_000, "level").is_empty()
+  expect landings_in(planner.set_lookahead(101_000, 150_000)) == ["gong_d from 118017 on 130017"]
+  expect planner.reward(102_000, "match").is_empty()
+  expect landings_in(planner.advance(1_000_000)) == ["chime_d from 255234 on 255234"]
+}
+
+test "a mood that's being confirmed keeps its moment" (seed: u64) {
+  is_late = each(false, true)
+  var planner = planner_in("calm", seed, paced_json()), heard = planner.set_mood(100_000, "tense")
+  heard += planner.set_lookahead(110_000, 48_000)
+  heard += planner.set_mood(if is_late { 175_931 } else { 175_930 }, "calm")
+  heard += planner.advance(1_000_000)
+
+  if is_late {
+    expect starts_in(heard)[..2] == ["rising 242234", "lion_dance 338226"]
+  } else {
+    expect starts_in(heard) == ["river 505669", "river 1006539"] and fades_in(heard).is_empty()
+  }
+}
+
+test "a bad position leaves the lookahead as it was" (seed: u64) {
+  var planner = planner_in("calm", seed), heard = planner.advance(100_000)
+  expect planner.set_lookahead(99_999, 150_000) fails :position_went_back
+  expect planner.set_lookahead(-1, 150_000) fails :position_out_of_range
+  expect planner.set_lookahead(1 << 33, 150_000) fails :position_jumped
+  heard += planner.set_mood(100_000, "tense")
+  heard += planner.advance(1_000_000)
+  expect starts_in(heard)[0] == "rising 242234" and fades_in(heard) == both("in 130017")
+}
+
+test "giving the same length is just an advance, so a mood can still be taken back" (seed: u64) {
+  var planner = planner_in("calm", seed), heard = planner.set_mood(250_000, "tense")
+  heard += planner.set_lookahead(250_000, 4800)
+  heard += planner.set_mood(250_000, "calm")
+  heard += planner.set_lookahead(1_000_000, 4800)
+  expect heard == planner_in("calm", seed).advance(1_000_000)
+}
+
+// The lookahead has taken in everything before 250,000, and now ends at 104,800.
+fn just_shortened(source: Str = lanterns_json) -> Planner {
+  var planner = planner_in("calm", 1, source)
+  expect planner.set_lookahead(50_000, 150_000).is_empty()
+  expect planner.set_lookahead(100_000, 4800).is_empty()
+  planner
+}
+
+test "what a longer lookahead took in stays final after it shrinks" {
+  var planner = just_shortened(), heard = planner.set_mood(100_000, "tense")
+  heard += planner.reward(100_000, "match")
+  heard += planner.advance(1_000_000)
+  expect starts_in(heard)[0] == "rising 492669" and fades_in(heard) == both("in 255234")
+  expect landings_in(heard) == ["chime_d from 255234 on 255234"]
 }
