@@ -70,8 +70,8 @@ SPEC.md is a short brief, so these were decided here. The owner may want them ot
 - Repeats go by the order of the reports, and not by what's heard. If two rewards share clips, and
   the later one overtakes the earlier, a clip can be heard twice running.
 - Of the moods that are reported at one position, only the last has any effect, unless the lookahead
-  grows between them. If it shrinks between them, the last is timed from its own first report there,
-  since a repeat doesn't restart a count.
+  grows between them. If the last one repeats the mood from just before the lookahead shrank there,
+  it keeps that earlier report's timing.
 - Waiting rewards are only placed again when another mood comes to count.
 - Any number of rewards may be waiting.
 - Names are compared byte for byte, so the game and the score have to encode accents the same way.

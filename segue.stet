@@ -8,6 +8,7 @@ must only panic explicitly
 
 import json
 import ./src/as_written { is_as_written }
+import ./src/beat_log { BeatLog }
 import ./src/confirming { Standing, begins_to_stand, stand }
 import ./src/flourishes { Placement, hold_for }
 import ./src/handover {
@@ -52,8 +53,12 @@ pub type Refusal =
   | position_went_back
   | position_jumped
 
+// A mood, and where the lookahead ended when it was reported.
+data Report { mood: Size, horizon: Horizon }
+
 pub type Planner {
   timeline: Timeline,
+  beat_log: BeatLog,
   variety: Variety,
   rewards: Rewards,
   lookahead: Samples,
@@ -61,12 +66,15 @@ pub type Planner {
   // The last mood that was reported. It only begins to stand once the lookahead's end moves on,
   // since another may yet take its place.
   reported: Size,
+  // The last mood that was reported before the lookahead shrank, until its end moves on again.
+  before_shrinking: Report? = none,
   standing: Standing,
   // The mood that the layers were last set for. It only changes on a bar line.
   layered_mood: Size,
 }
   claim @layered_mood < @timeline.score.moods.size
   claim @reported < @timeline.score.moods.size, @standing.mood < @timeline.score.moods.size
+  claim @beat_log.is_from(@timeline.score)
   // **Confirming.** A mood that's left standing is never kept waiting past its moment.
   claim @standing.mood == @timeline.mood or @standing.counts_at >= @position + @lookahead
   // **Nothing that has been inside the lookahead is still undecided.** What a timeline has
@@ -131,6 +139,7 @@ export fn Planner.start(
   opening.push(cue_start(score, timeline.opening, edit variety))
   planner = Planner {
     timeline,
+    beat_log: BeatLog(),
     variety,
     rewards: Rewards(settings.seed, opening_mood),
     lookahead,
@@ -222,18 +231,26 @@ export fn Planner.set_lookahead(edit self, now: Int, lookahead: u32) -> List<Ins
   horizon = position + max(@lookahead, Int(lookahead))
   var due = List<Instruction>()
   if horizon > @horizon() {
-    if @reported != @standing.mood { @standing = stand(@timeline, @reported) }
+    if @reported != @standing.mood {
+      @standing = stand(@timeline, @beat_log, @reported, @horizon(), @reported_at())
+    }
+
+    @before_shrinking = none
     if @standing.mood != @timeline.mood and @standing.counts_at < horizon {
       // Up to the moment when the new mood counts, everything is settled for the old one.
-      due = @hand_over(@standing.counts_at)
+      due = @hand_over(position, @standing.counts_at)
       @timeline.head_for(@standing.mood)
-      due.append(@hand_over(horizon))
+      due.append(@hand_over(position, horizon))
     } else {
-      due = @hand_over(horizon)
+      due = @hand_over(position, horizon)
     }
   }
 
   @position = position
+  if lookahead < @lookahead {
+    @before_shrinking = Report { mood: @reported, horizon: @reported_at() }
+  }
+
   @lookahead = Int(lookahead)
   due
 }
@@ -253,7 +270,7 @@ spec fn follows_report(was: Planner, now: Planner, instructions: [Instruction]) 
   is_timed = if standing.mood == was.standing.mood {
     standing == was.standing
   } else {
-    begins_to_stand(standing, was.timeline)
+    begins_to_stand(standing, was.timeline, was.horizon(), was.reported_at())
   }
 
   is_timed
@@ -267,13 +284,14 @@ spec fn follows_report(was: Planner, now: Planner, instructions: [Instruction]) 
     }
 }
 
-// Hands over all that starts before this sample and is still to be told, while one mood counts.
-fn Planner.hand_over(edit self, until: Horizon) -> List<Instruction> {
+// Hands over all that starts before `until` and is still to be told, while one mood counts.
+fn Planner.hand_over(edit self, position: Position, until: Horizon) -> List<Instruction> {
   proved require @standing.mood == @timeline.mood or until <= @standing.counts_at
   claim terminates
   claim @position == old @position, @lookahead == old @lookahead
   claim @promised() == max(old @promised(), until)
   claim @reported == old @reported, @standing == old @standing
+  claim @before_shrinking == old @before_shrinking
   claim @timeline.mood == old @timeline.mood, @timeline.wishes == old @timeline.wishes
   claim @variety.picks == old @variety.picks + picks_in(result)
   claim begin_from(result, old @promised()), tell_all((old self).timeline, @timeline, result)
@@ -292,6 +310,7 @@ fn Planner.hand_over(edit self, until: Horizon) -> List<Instruction> {
   plays = @play_flourishes(placements)
   proof tell_in_turn((old self).timeline, settled, @timeline, due, plays)
   due.append(plays)
+  @beat_log.catch_up(@timeline, position)
   @timeline.forget(horizon)
   due
 }
@@ -445,7 +464,7 @@ export fn Planner.reward(edit self, now: Int, name: [u8]) -> List<Instruction> f
     else fail :unknown_reward
 
   due = @advance(now)
-  @rewards.add(@timeline, reward)
+  @rewards.add(@timeline.score, reward, @beat_log.next_beat(@timeline, @horizon()))
   due
 }
 
@@ -463,6 +482,13 @@ fn Planner.promised(self) -> Horizon {
   claim result == @timeline.forgotten
 
   @timeline.forgotten
+}
+
+// Returns where the last mood is timed from, if it has yet to stand. A report from before the
+// lookahead shrank keeps its timing, even if it has been repeated since.
+fn Planner.reported_at(self) -> Horizon {
+  if @before_shrinking is some(report) and report.mood == @reported { return report.horizon }
+  @horizon()
 }
 
 spec fn may_follow(position: Int, now: Int) -> Bool {

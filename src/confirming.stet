@@ -1,6 +1,7 @@
 // Works out when a reported mood comes to count. It only reads the timeline, so a mood that's
 // overtaken before then has no effect.
 
+import ./beat_log { BeatLog }
 import ./tempo { sample_at }
 import ./timeline { Horizon, Timeline, near_horizon }
 
@@ -8,30 +9,42 @@ import ./timeline { Horizon, Timeline, near_horizon }
 // the lookahead ending at `counts_at`.
 pub data Standing { mood: Size, counts_at: Horizon }
 
-// The mood begins to stand at the end of the timeline's lookahead.
-pub spec fn begins_to_stand(standing: Standing, timeline: Timeline) -> Bool {
+// The mood begins to stand while the lookahead ends at `horizon`. It ended at `reported_at` when
+// the mood was reported, and any beats are counted from there.
+pub spec fn begins_to_stand(
+  standing: Standing,
+  timeline: Timeline,
+  horizon: Int,
+  reported_at: Int,
+) -> Bool {
   timeline.score.moods.get(standing.mood) is some(mood)
     and if standing.mood == timeline.mood or mood.pacing.confirm_beats == 0 {
-      standing.counts_at == timeline.forgotten
+      standing.counts_at == horizon
     } else {
-      standing.counts_at >= timeline.forgotten
+      standing.counts_at >= reported_at
     }
 }
 
 // The beats can be counted ahead of time, since only another mood could change the plan, and that
 // would cancel this one.
-pub fn stand(timeline: Timeline, mood: Size) -> Standing {
-  proved require mood < timeline.score.moods.size
-  claim result.mood == mood, begins_to_stand(result, timeline)
+pub fn stand(
+  timeline: Timeline,
+  log: BeatLog,
+  mood: Size,
+  horizon: Horizon,
+  reported_at: Horizon,
+) -> Standing {
+  proved require mood < timeline.score.moods.size, log.is_from(timeline.score)
+  claim result.mood == mood, begins_to_stand(result, timeline, horizon, reported_at)
 
   beats = timeline.score.moods[mood].pacing.confirm_beats
-  if mood == timeline.mood or beats == 0 { return Standing { mood, counts_at: timeline.forgotten } }
+  if mood == timeline.mood or beats == 0 { return Standing { mood, counts_at: horizon } }
 
-  var ahead = copy timeline, from = timeline.forgotten, counts_at = from
+  var ahead = copy timeline, from = reported_at, counts_at = from
   for _ in 0..beats {
     _ = ahead.settle(from)
     ahead.forget(from)
-    counts_at = near_horizon(sample_at(ahead.next_beat(from, :beat).time))
+    counts_at = near_horizon(sample_at(log.next_beat(ahead, from).time))
     from = near_horizon(counts_at + 1)
   }
 

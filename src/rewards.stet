@@ -3,7 +3,7 @@
 import random
 import ./flourishes { Placement, Request, Turns, place }
 import ./score { Score }
-import ./timeline { Horizon, Timeline }
+import ./timeline { Beat, Horizon, Timeline }
 
 pub type Rewards {
   rng: random.Rng,
@@ -39,16 +39,15 @@ pub fn Rewards.new(seed: u64, mood: Size) -> Rewards {
   Rewards { rng: random.stream(seed, -1), mood }
 }
 
-// The wait begins at the end of the lookahead.
-pub fn Rewards.add(edit self, timeline: Timeline, reward: Size) {
-  proved require reward < timeline.score.rewards.size, timeline.forgotten <= timeline.settled
+// The wait begins on `first_beat`.
+pub fn Rewards.add(edit self, score: Score, reward: Size, first_beat: Beat) {
+  proved require reward < score.rewards.size
   claim @placed == old @placed
   claim @unplaced.last() is some(request)
     and request.reward == reward
     and @unplaced == old @unplaced + [request]
 
-  first_beat = timeline.next_beat(timeline.forgotten, :beat)
-  wait_ends = first_beat.number + timeline.score.rewards[reward].max_wait_beats
+  wait_ends = first_beat.number + score.rewards[reward].max_wait_beats
   @unplaced.push(Request { reward, wait_ends, lot: @rng.next() })
 }
 

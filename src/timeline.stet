@@ -100,7 +100,7 @@ pub type Timeline {
   // It's from the latest pass that's final.
   pub readonly planned: Change,
   // The final changes, in order, apart from those that have been forgotten.
-  recent: List<Change> = [],
+  pub readonly recent: List<Change> = [],
   pub readonly forgotten: Horizon,
   // Every change that was ever made final, and every hold that was ever granted.
   pub readonly history: ProofOnly<List<Change>> = proof_only([]),
@@ -341,7 +341,7 @@ fn bar_moods_before_exit(score: Score, change: Change, from: Horizon, mood: Size
 
 // Looks only in the pass that the change leaves, from its beat `earliest` on. The beat at the exit
 // belongs to the next one.
-fn beat_before_exit(
+pub fn beat_before_exit(
   score: Score,
   change: Change,
   from: Horizon,

@@ -383,3 +383,59 @@ test "what a longer lookahead took in stays final after it shrinks" {
   expect starts_in(heard)[0] == "rising 492669" and fades_in(heard) == both("in 255234")
   expect landings_in(heard) == ["chime_d from 255234 on 255234"]
 }
+
+test "a mood's beats are counted from the end of a shorter lookahead" {
+  // Its fourth beat is at 223,930, though nothing can be heard of it before 250,000.
+  var planner = just_shortened(paced_json()), heard = planner.set_mood(100_000, "tense")
+  is_late = each(false, true)
+  heard += planner.set_mood(if is_late { 219_131 } else { 219_130 }, "calm")
+  heard += planner.advance(1_000_000)
+  expect starts_in(heard)[0] == "river 505669"
+  expect fades_in(heard) == if is_late { both("in 255234") + both("out 380452") } else { [] }
+}
+
+test "a reward's wait is counted from the end of a shorter lookahead, across a loop" {
+  // From 286,539, the eighth beat is the loop's downbeat, at 505,669. From there, it's at 724,800.
+  (now, promised, is_heard) = each(
+    (281_739, 505_669, true),
+    (281_739, 505_670, false),
+    (281_740, 505_670, true),
+    (500_869, 724_800, true),
+    (500_869, 724_801, false),
+  )
+
+  var planner = planner_in("calm", 1)
+  _ = planner.set_lookahead(now, u32(promised - now))
+  expect planner.set_lookahead(now, 4800).is_empty() and planner.reward(now, "match").is_empty()
+  expect flourishes_in(planner.advance(1_000_000)).size == if is_heard { 1 } else { 0 }
+}
+
+test "a mood just before the lookahead shrinks keeps its moment, even if it's repeated" {
+  var planner = planner_in("calm", 1, paced_json()), heard = planner.set_lookahead(100_000, 150_000)
+  heard += planner.set_mood(100_000, "tense")
+  heard += planner.set_lookahead(100_000, 4800)
+  repeats: List<Text> = each([], ["tense"], ["solved", "tense"])
+  for mood in repeats { heard += planner.set_mood(100_000, mood) }
+
+  // Its fourth beat from 250,000 is at 349,147.
+  heard += planner.advance(1_000_000)
+  expect fades_in(heard) == both("in 380452")
+}
+
+test "a mood that was taken back before the lookahead shrank is timed afresh" {
+  var planner = planner_in("calm", 1, paced_json()), heard = planner.set_lookahead(100_000, 150_000)
+  for mood in ["tense", "calm"] { heard += planner.set_mood(100_000, mood) }
+  heard += planner.set_lookahead(100_000, 4800)
+  heard += planner.set_mood(100_000, "tense")
+  expect fades_in(heard + planner.advance(1_000_000)) == both("in 255234")
+}
+
+test "a mood with nothing to confirm counts at once, though the lookahead then shrinks" {
+  var planner = planner_in("calm", 1, paced_json()), heard = planner.set_lookahead(100_000, 150_000)
+  heard += planner.set_mood(100_000, "solved")
+  heard += planner.set_lookahead(100_000, 4800)
+
+  // This doesn't count until 286,539, so it doesn't overtake the other.
+  heard += planner.set_mood(160_000, "tense")
+  expect starts_in(heard + planner.advance(1_000_000))[0] == "lanterns 255234"
+}
