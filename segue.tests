@@ -419,3 +419,44 @@ test "the largest position and lookahead leave room for a flourish" {
   last = max_position + Int(widest.lookahead) - 1
   expect describe(planner.reward(max_position, "gem")) == ["{last} play gem on {last}"]
 }
+
+test "the widest lookahead can be set at the largest position, and taken back" {
+  slow = load_score(garden_json.replace(`120, "bars": 4`, `1, "bars": 4`))
+  var planner = Planner.start(slow, Settings { ..settings, lookahead: 0 }, max_position, "calm").0
+  expect planner.set_lookahead(max_position, u32.max_value()).size == 2 * ((1 << 32) / 960_000)
+  expect planner.set_lookahead(max_position, 0).is_empty()
+  expect planner.set_mood(max_position, "tense").is_empty()
+  expect planner.set_lookahead(max_position, u32.max_value()).is_empty()
+}
+
+test "a reward is placed again if its mood goes and comes back within a lookahead that shrank" {
+  source = `
+    {"sample_rate": 1000, "moods": ["calm", "tense"], "pacing": [{"mood": "tense", "stay_beats": 6}],
+     "rewards": [{"name": "level", "lands_on": "bar", "max_wait_beats": 4, "flourishes": [
+       {"clip": "gong_d", "key": "D", "length_samples": 100},
+       {"clip": "gong_a", "key": "A", "length_samples": 100}]}],
+     "segments": [
+      {"name": "garden", "key": "D", "moods": ["calm"], "bpm": 60, "bars": 1, "variations": ["a"],
+       "exits": [{"after_bars": [1], "to": ["garden", "chase"]}]},
+      {"name": "chase", "key": "D", "moods": ["tense"], "bpm": 60, "bars": 2, "variations": ["b"],
+       "exits": [{"after_bars": [1], "to": ["drums"]}, {"after_bars": [2], "to": ["horns", "garden"]}]},
+      {"name": "horns", "key": "D", "moods": ["tense"], "bpm": 60, "bars": 1, "variations": ["c"],
+       "lead_in_samples": 6000, "exits": [{"after_bars": [1], "to": ["garden"]}]},
+      {"name": "drums", "key": "A", "moods": ["tense"], "bpm": 60, "bars": 1, "variations": ["d"],
+       "exits": [{"after_bars": [1], "to": ["garden"]}]}]}
+    `
+
+  // The chase begins at 4100, and the reward is placed over its second bar.
+  var planner = Planner.start(load_score(source), settings, 0, "calm").0
+  _ = planner.set_mood(0, "tense")
+  _ = planner.set_mood(5000, "calm")
+  _ = planner.reward(5000, "level")
+  _ = planner.set_lookahead(5000, 2000)
+  _ = planner.set_lookahead(5000, 100)
+
+  // It's now too late for the horns' lead-in, so the stay goes on with the drums, in another key.
+  _ = planner.set_mood(5100, "tense")
+  _ = planner.set_mood(5200, "calm")
+  expect describe(planner.advance(9000))
+    == ["8100 start drums as 2", "8100 stop 1 over 0", "8100 play gong_a on 8100"]
+}

@@ -64,10 +64,13 @@ pub fn Rewards.take_due(edit self, timeline: Timeline, horizon: Horizon) -> List
       and (old self).waiting().has(placement.request)
   }
 
+  // This comes first, since a mood may go and come back, with another plan, before a lookahead that
+  // shrank gets any further.
+  if @mood != timeline.mood { @start_over(timeline.mood) }
+
   // Nothing is placed until the lookahead moves, so a mood that's taken back at once leaves no
   // trace.
   if horizon == timeline.forgotten { return [] }
-  if @mood != timeline.mood { @start_over(timeline.mood) }
   if not @unplaced.is_empty() { @place_all(timeline) }
   if horizon <= @first_due { return [] }
   @remove_before(horizon)
