@@ -1,7 +1,7 @@
 // Listens to what a mixer would play, and holds it against the composer's file. It works from the
 // rules in README.md, with exact fractions, and shares no logic with the planner.
 
-import ./sessions { Answer, Call, make_calls, make_score, play, samples }
+import ./sessions { Answer, Call, each_game, make_calls, make_score, play, samples }
 import /src/instructions { FadeLayer, PlayFlourish, StartSegment, StopSegment }
 import /src/score { Flourish, Pacing, Reward }
 import /src/score_file { ScoreFile, SegmentEntry }
@@ -48,7 +48,10 @@ data Line { time: i128, length: i128, is_bar: Bool }
 
 data Recording { file: ScoreFile, answers: List<Answer>, voices: List<Voice> }
 
-fn record(seed: u64) -> Recording { record_calls(make_score(seed), make_calls(seed), seed) }
+fn record(seed: u64) -> Recording { record_calls(make_score(seed), each_game(seed), seed) }
+
+// The lookahead never changes in this one.
+fn record_plain(seed: u64) -> Recording { record_calls(make_score(seed), make_calls(seed), seed) }
 
 // Plays a game, and expects each change of segment to be exactly on an allowed exit.
 fn record_calls(file: ScoreFile, calls: [Call], seed: u64) -> Recording {
@@ -75,7 +78,7 @@ fn record_calls(file: ScoreFile, calls: [Call], seed: u64) -> Recording {
       // The music hasn't run out.
       expect ways.any(way => {
         (downbeat + way.beats * beat) / parts - way.to.lead_in_samples
-          >= answers[answers.size - 1].horizon
+          >= answers[answers.size - 1].promised
       })
 
       beats = Int(segment.bars) * segment.beats_per_bar
@@ -112,29 +115,56 @@ fn pacing_of(file: ScoreFile, mood: Str) -> Pacing {
   file.pacing.first_where(entry => entry.mood == mood) else Pacing { mood }
 }
 
-// A mood that came to count, and where the lookahead ended at that moment.
+// A mood that came to count, and the furthest that any lookahead had reached at that moment.
 data Count { mood: Text, horizon: Int }
+
+// Returns the range of calls around this one in which the lookahead's end doesn't move on.
+fn Recording.standstill(self, call: Int) -> (Int, Int) {
+  var first = call, end = call + 1
+  while first > 0 and @answers[first].reach == @answers[first - 1].horizon { first -= 1 }
+  while end < @answers.size and @answers[end].reach == @answers[end - 1].horizon { end += 1 }
+  (first, end)
+}
+
+// These calls are a standstill, up to its last mood. Of those that were reported with each length
+// of lookahead, only the last has any effect, and a repeat doesn't restart the count.
+fn timed_from(answers: [Answer]) -> Int {
+  moods = answers.filter(answer => answer.report is :mood(_))
+  var from = moods[moods.size - 1]
+  for earlier in reverse moods {
+    if earlier.horizon == from.horizon { continue }
+    if earlier.report != from.report { break }
+    from = earlier
+  }
+
+  from.horizon
+}
 
 fn Recording.counts(self) -> List<Count> {
   parts = parts_per_sample(@file)
   beats = @lines().map(line => Int(line.time / parts))
   :mood(opening) = @answers[0].report else panic("the music starts in a mood")
   var counts: List<Count> = [Count { mood: opening, horizon: @answers[0].horizon }]
+  var cancel_by: Int? = none, reported_in = 0
   for i, answer in @answers {
     :mood(mood) = answer.report else continue
-    horizon = answer.horizon
-    if @answers[i + 1..].any(later => later.horizon == horizon and later.report is :mood(_)) {
-      continue
-    }
+    (first, end) = @standstill(i)
+    if @answers[i + 1..end].any(later => later.report is :mood(_)) { continue }
 
     // The last one is written down ahead of time, and struck out if it's cancelled.
-    latest = counts[counts.size - 1]
-    if latest.mood == mood { continue }
-    if counts.size > 1 and horizon <= latest.horizon { _ = counts.pop() }
+    if counts.last()?.mood == mood { continue }
+    if cancel_by.take() is some(moment)
+        and @answers[reported_in + 1..i + 1].all(each => each.reach <= moment) {
+      _ = counts.pop()
+    }
+
     if counts.last()?.mood == mood { continue }
 
+    horizon = timed_from(@answers[first..i + 1])
     wait = beats.filter(beat => beat >= horizon).first_items(pacing_of(@file, mood).confirm_beats)
-    counts.push(Count { mood, horizon: wait.last() else horizon })
+    cancel_by = wait.last()
+    reported_in = i
+    counts.push(Count { mood, horizon: max(answer.promised, wait.last() else horizon) })
   }
 
   counts
@@ -257,7 +287,8 @@ fn check_flourishes(recording: Recording) -> Int {
   var count = 0, free_at = Map<Text, Int>(), unplayed = List<Turn>()
   for answer in recording.answers {
     for played in flourishes_in(answer) {
-      // The oldest report that could explain it is used up, since its wait is the first to run out.
+      // Of the reports that could explain it, the one whose wait is the first to run out is used
+      // up.
       index = unplayed.find_where(turn => {
         flourish_behind(turn.reward, played) is not none
           and played.at >= turn.horizon
@@ -277,6 +308,7 @@ fn check_flourishes(recording: Recording) -> Int {
     }
 
     if turn_for(recording.file, answer) is some(turn) { unplayed.push(turn) }
+    unplayed.sort_by(turn => turn.horizon)
   }
 
   count
@@ -289,7 +321,7 @@ test "a reward plays at most once, on its grid, within its wait, and in the musi
 }
 
 test "the made-up games do have flourishes to check" {
-  expect List.filled_by(20, seed => check_flourishes(record(u64(seed)))).sum() >= 100
+  expect List.filled_by(20, seed => check_flourishes(record_plain(u64(seed)))).sum() >= 100
 }
 
 // Returns each way to play one of the flourishes on the first beat where any of them fits.
@@ -338,36 +370,50 @@ fn Recording.right_answers(self, turn: Turn, horizon: Int, earlier: [Turn]) -> L
 fn Turn.is_due(self, horizon: Int) -> Bool { @played is some(played) and played.at < horizon }
 
 // Adds a call at each moment when a mood comes to count. Another test shows that it's not needed.
-fn with_calls_at(counts: [Count], calls: [Call]) -> List<Call> {
-  lookahead = counts[0].horizon - calls[0].now
-  extra = counts.map(count => Call { now: count.horizon - lookahead, report: :position })
-  (calls + extra).sorted_by(call => call.now)
+fn Recording.with_calls_at_counts(self, calls: [Call]) -> List<Call> {
+  counts = @counts()
+  var all: List<Call> = [calls[0]]
+  for i, call in calls[1..] {
+    lookahead = @answers[i].horizon - calls[i].now
+    for count in counts {
+      if not @answers[i].promised < count.horizon < @answers[i + 1].promised { continue }
+      now = min(call.now, count.horizon - lookahead)
+      all.push(Call { now, report: :lookahead(u32(count.horizon - now)) })
+    }
+
+    all.push(call)
+  }
+
+  all
 }
 
 test "a reward gets the earliest flourish that fits, and is only dropped if none does" (seed: u64) {
   file = make_score(seed)
-  counts = record(seed).counts()
-  calls = with_calls_at(counts, make_calls(seed))
+  game = each_game(seed)
+  recording = record_calls(file, game, seed)
+  counts = recording.counts()
+  calls = recording.with_calls_at_counts(game)
   answers = play(file, calls, seed)
   var waiting = List<Turn>(), handed_over = List<Turn>(), placed = List<Turn>()
-  var reported = List<Turn>(), placed_for = counts[0].mood
+  var reported = List<Turn>(), placed_for = 1
   for i, answer in answers {
     due = waiting
-      .filter(turn => turn.is_due(answer.horizon))
+      .filter(turn => turn.is_due(answer.promised))
       .sorted_by(turn => turn.played?.at else 0)
     expect flourishes_in(answer) == due.filter_map(turn => turn.played)
-    waiting.retain(turn => not turn.is_due(answer.horizon))
+    waiting.retain(turn => not turn.is_due(answer.promised))
     handed_over += due
 
     if turn_for(file, answer) is some(turn) { reported.push(turn) }
 
-    // Of the moods that are reported at one position, only the last counts.
-    if calls.get(i + 1)?.now == calls[i].now { continue }
-    mood = mood_at(counts, answer.horizon)
-    if mood != placed_for {
+    // Until more is taken in, only the last mood to count has a say.
+    if answers.get(i + 1)?.promised == answer.promised { continue }
+    mood = mood_at(counts, answer.promised)
+    counted = counts.count(count => count.horizon <= answer.promised)
+    if counted != placed_for {
       reported = replace(edit waiting, []) + reported
       placed = copy handed_over
-      placed_for = mood
+      placed_for = counted
     }
 
     if reported.is_empty() { continue }
@@ -380,7 +426,7 @@ test "a reward gets the earliest flourish that fits, and is only dropped if none
     planned = record_calls(file, calls[..i + 1] + [cancel, later], seed)
     chosen = flourishes_in(planned.answers[i + 2])
     for turn in replace(edit reported, []) {
-      right = planned.right_answers(turn, answer.horizon, placed)
+      right = planned.right_answers(turn, answer.promised, placed)
       played = right.first_where(each => chosen.has(each))
       expect (played is none) == right.is_empty()
       waiting.push(Turn { ..turn, played })
@@ -576,6 +622,7 @@ test "every change of segment is a best one for the mood that counts, as far as 
 }
 
 test "the made-up games do meet each rule about staying" {
-  decisions = List.filled_by(100, seed => record(u64(seed)).decisions()).flat_map(each => each)
+  decisions =
+    List.filled_by(100, seed => record_plain(u64(seed)).decisions()).flat_map(each => each)
   for reason in Reason.all { expect decisions.count(each => each.reason == reason) >= 5 }
 }

@@ -121,7 +121,7 @@ fn make_reward(edit rng: Rng, name: Str, rate: SampleRate) -> Reward {
   Reward { name, lands_on, max_wait_beats: u8(rng.between(1, longest_wait)), flourishes }
 }
 
-pub type Report = position | mood(Text) | reward(Text)
+pub type Report = position | mood(Text) | reward(Text) | lookahead(u32)
 pub data Call { now: Int, report: Report }
 
 // The first call starts the music. The last leaves time for any route to be played.
@@ -146,11 +146,44 @@ pub fn make_calls(seed: u64) -> List<Call> {
   calls + [Call { now: now + samples(rate, 240_000), report: :position }]
 }
 
-// A call, the first sample beyond its lookahead, and what it returned.
-pub data Answer { report: Report, horizon: Int, instructions: List<Instruction> }
+// Changes the lookahead between some of the calls, often at the position of one of them.
+fn with_lookaheads(calls: [Call], rate: SampleRate, edit rng: Rng) -> List<Call> {
+  lengths = [0, 100, 900, 5000, 20_000].map(ms => u32(samples(rate, ms))) + [u32(1)]
+  var mixed: List<Call> = [calls[0]]
+  for i, call in calls[1..] {
+    var now = calls[i].now
+    for _ in 0..any_of(edit rng, [0, 0, 0, 1, 1, 2]) {
+      between = rng.between(now, min(call.now, now + samples(rate, 15_000)))
+      now = any_of(edit rng, [now, between])
+      mixed.push(Call { now, report: :lookahead(any_of(edit rng, lengths)) })
+    }
+
+    mixed.push(call)
+  }
+
+  mixed
+}
+
+// Has the test run on a game as it's made, and again with changes of lookahead.
+pub fn each_game(seed: u64) -> List<Call> {
+  var rng = random.stream(seed, 6)
+  calls = make_calls(seed)
+  if each(false, true) { with_lookaheads(calls, make_sample_rate(seed), edit rng) } else { calls }
+}
+
+// A call, and what it returned.
+pub data Answer {
+  report: Report,
+  // The first sample beyond its lookahead, and how far that got before the call shortened it.
+  horizon: Int,
+  reach: Int,
+  // The first sample beyond every lookahead so far.
+  promised: Int,
+  instructions: List<Instruction>,
+}
 
 pub fn play(file: ScoreFile, calls: [Call], seed: u64) -> List<Answer> {
-  lookahead = samples(file.sample_rate, [0, 100, 5000][Int(seed % 3)])
+  var lookahead = samples(file.sample_rate, [0, 100, 5000][Int(seed % 3)])
   settings = Settings { lookahead: u32(lookahead), seed }
   :mood(mood) = calls[0].report else panic("the first call has a mood")
   started = Planner.start(load_score(json.encode(file)), settings, calls[0].now, mood)
@@ -162,13 +195,15 @@ pub fn play(file: ScoreFile, calls: [Call], seed: u64) -> List<Answer> {
       :mood(name) => planner.set_mood(call.now, name)
       :reward(name) => planner.reward(call.now, name)
       :position => planner.advance(call.now)
+      :lookahead(length) => planner.set_lookahead(call.now, length)
     }
 
-    answers.push(Answer {
-      report: call.report,
-      horizon: call.now + settings.lookahead,
-      instructions,
-    })
+    old_end = call.now + lookahead
+    if call.report is :lookahead(length) { lookahead = Int(length) }
+    horizon = call.now + lookahead
+    reach = max(old_end, horizon)
+    promised = max(reach, answers.last()?.promised else reach)
+    answers.push(Answer { report: call.report, horizon, reach, promised, instructions })
   }
 
   answers
@@ -179,15 +214,15 @@ fn all_heard(answers: [Answer]) -> List<Instruction> {
 }
 
 test "no instruction lands inside a lookahead that was already reported" (seed: u64) {
-  answers = play(make_score(seed), make_calls(seed), seed)
+  answers = play(make_score(seed), each_game(seed), seed)
   for i in 1..answers.size {
-    expect answers[i].instructions.all(instruction => instruction.at() >= answers[i - 1].horizon)
+    expect answers[i].instructions.all(instruction => instruction.at() >= answers[i - 1].promised)
   }
 }
 
 test "a mixer needs only the samples to put each layer's fades in order" (seed: u64) {
   var set_at = Map<Text, Int>()
-  for answer in play(make_score(seed), make_calls(seed), seed) {
+  for answer in play(make_score(seed), each_game(seed), seed) {
     for instruction in answer.instructions {
       :fade_layer(fade) = instruction else continue
       if set_at.get(fade.layer) is some(earlier) { expect earlier < fade.at }
@@ -197,7 +232,7 @@ test "a mixer needs only the samples to put each layer's fades in order" (seed: 
 }
 
 test "extra calls, and moods that are taken back at once, change nothing" (seed: u64) {
-  calls = make_calls(seed)
+  calls = each_game(seed)
   var rng = random.stream(seed, 2), busy = List<Call>(), mood = calls[0].report
   for i, call in calls[..calls.size - 1] {
     busy.push(call)
@@ -215,13 +250,45 @@ test "extra calls, and moods that are taken back at once, change nothing" (seed:
   expect quiet.size == noisy.size and quiet.all(instruction => noisy.has(instruction))
 }
 
+test "with no report afterwards, changing the lookahead changes nothing that's heard" (seed: u64) {
+  file = make_score(seed)
+  calls = each_game(seed)
+  var rng = random.stream(seed, 7)
+  last_report = rng.below(calls.size - 1)
+
+  // Both games end with the same lookahead, so that they get equally far.
+  end = Call {
+    now: calls[calls.size - 1].now,
+    report: :lookahead(u32(samples(file.sample_rate, 20_000))),
+  }
+
+  frames = calls[last_report..calls.size - 1].map(call => Call { now: call.now, report: :position })
+  changes = with_lookaheads(frames + [end], file.sample_rate, edit rng)[1..]
+
+  expected = all_heard(play(file, calls[..last_report + 1] + [end], seed))
+  heard = all_heard(play(file, calls[..last_report + 1] + changes, seed))
+  expect heard.size == expected.size and expected.all(instruction => heard.has(instruction))
+}
+
+test "giving the lookahead the length that it has is just an advance" (seed: u64) {
+  calls = each_game(seed)
+  answers = play(make_score(seed), calls, seed)
+  var same = copy calls
+  for i, edit call in same {
+    if call.report is :position { call.report = :lookahead(u32(answers[i].horizon - call.now)) }
+  }
+
+  expect play(make_score(seed), same, seed).map(answer => answer.instructions)
+    == answers.map(answer => answer.instructions)
+}
+
 // Returns all that's heard but the flourishes.
 fn music_heard(answers: [Answer]) -> List<Instruction> {
   all_heard(answers).filter(instruction => instruction is not :play_flourish(_))
 }
 
 test "rewards that haven't begun have no say in where the music goes" (seed: u64) {
-  calls = make_calls(seed)
+  calls = each_game(seed)
   end = calls[calls.size - 1]
   var rng = random.stream(seed, 4), plain = copy calls[..calls.size - 1], rewarded = copy plain
 
@@ -246,11 +313,11 @@ test "rewards that haven't begun have no say in where the music goes" (seed: u64
 }
 
 test "a flourish is handed over by the first call whose lookahead takes it in" (seed: u64) {
-  answers = play(make_score(seed), make_calls(seed), seed)
+  answers = play(make_score(seed), each_game(seed), seed)
   for i in 1..answers.size {
     for instruction in answers[i].instructions {
       :play_flourish(played) = instruction else continue
-      expect answers[i - 1].horizon <= played.at < answers[i].horizon
+      expect answers[i - 1].promised <= played.at < answers[i].reach
     }
   }
 }
@@ -263,9 +330,10 @@ test "a mood that's overtaken before it counts changes nothing" (seed: u64) {
   for edit layer in file.layers { layer.moods.push("fleeting") }
   file.segments[0].moods.push("fleeting")
 
-  // Each one stands for 20 seconds, after a lull in which the last real mood has come to count.
-  var calls = make_calls(seed), wavering = List<Call>(), mood = calls[0].report, delay = 0
-  lull = samples(file.sample_rate, 20_000)
+  // Each one stands for 40 seconds, after a lull in which the last real mood has come to count,
+  // even if it was timed from a lookahead of 20 seconds that then shrank.
+  var calls = each_game(seed), wavering = List<Call>(), mood = calls[0].report, delay = 0
+  lull = samples(file.sample_rate, 40_000)
   last = calls.size - 1
   for i, edit call in calls {
     call.now += delay
@@ -281,4 +349,16 @@ test "a mood that's overtaken before it counts changes nothing" (seed: u64) {
   expected = all_heard(play(file, calls, seed))
   heard = all_heard(play(file, wavering, seed))
   expect heard.size == expected.size and expected.all(instruction => heard.has(instruction))
+}
+
+test "the made-up games do have reports inside a lookahead that has shrunk" {
+  var rng = random.new(1), answers = List<Answer>()
+  for seed in u64(0)..20 {
+    calls = with_lookaheads(make_calls(seed), make_sample_rate(seed), edit rng)
+    answers += play(make_score(seed), calls, seed)
+      .filter(answer => answer.horizon < answer.promised)
+  }
+
+  expect answers.count(answer => answer.report is :mood(_)) >= 20
+  expect answers.count(answer => answer.report is :reward(_)) >= 20
 }
