@@ -100,4 +100,18 @@ int main() {
   }
   paced.advance(now + segue_max_step / 2);
   finish("play 600 long stays at 60 frames a second", paced_mixer.fades > 300);
+
+  now += segue_max_step / 2 + segue_max_step;
+  before = paced_mixer.starts;
+  paced.set_lookahead(now, UINT32_MAX);
+  int64_t taken_in = paced_mixer.starts - before;
+  finish("set the widest lookahead in the longest step", taken_in >= 2 * segue_max_step / (9 * second));
+
+  // All of this is counted on beats that were handed over long before.
+  for (int64_t end = now + 600 * second; now < end; now += frame) {
+    paced.set_lookahead(now, now / frame % 2 ? 0 : UINT32_MAX / 2);
+    paced.set_mood(now, now / frame % 2 ? "m1" : "m3");
+    paced.reward(now, "gem");
+  }
+  finish("change it, the mood and the rewards in every frame", paced_mixer.starts == before + taken_in);
 }

@@ -112,6 +112,10 @@ class SEGUE_VISIBLE Planner {
     send(accepted(segue_Planner_reward(planner_.get(), now, detail::bytes(name))));
   }
 
+  void set_lookahead(int64_t now, uint32_t lookahead) {
+    send(accepted(segue_Planner_set_lookahead(planner_.get(), now, lookahead)));
+  }
+
  private:
   Planner(Mixer &mixer, const segue_PlannerInstructionListTuple &started)
       : mixer_(mixer), planner_(started.item0) {

@@ -99,10 +99,29 @@ static void a_bad_report_is_thrown_and_the_music_goes_on() {
   EXPECT((mixer.downbeats == std::vector<int64_t>{4460, 100'678}));
 }
 
+static void the_lookahead_can_change() {
+  DownbeatMixer mixer;
+  segue::Planner planner(segue::Score(two_tempos), mixer, settings, 0, "êm đềm");
+  planner.set_lookahead(50, 99'578);  // The next lead-in begins at 99,628.
+  EXPECT(refusal([&] { planner.set_lookahead(49, UINT32_MAX); }) == segue_Refusal_position_went_back);
+  planner.advance(50);
+  EXPECT(mixer.downbeats.size() == 1);
+
+  planner.set_lookahead(50, 99'579);
+  EXPECT((mixer.downbeats == std::vector<int64_t>{4410, 100'628}));
+
+  planner.set_lookahead(50, 0);
+  planner.advance(182'043);
+  EXPECT(mixer.downbeats.size() == 2);
+  planner.advance(182'044);
+  EXPECT(mixer.downbeats.size() == 3);
+}
+
 int main() {
   instructions_reach_the_mixer();
   a_month_of_two_tempos_does_not_drift();
   a_bad_score_is_thrown_with_its_reason();
   a_bad_report_is_thrown_and_the_music_goes_on();
+  the_lookahead_can_change();
   std::cout << "The C++ tests passed.\n";
 }
