@@ -74,6 +74,7 @@ pub type Planner {
 }
   claim @layered_mood < @timeline.score.moods.size
   claim @reported < @timeline.score.moods.size, @standing.mood < @timeline.score.moods.size
+  claim if @before_shrinking is some(report) { report.horizon >= @position + @lookahead }
   claim @beat_log.is_from(@timeline.score)
   // **Confirming.** A mood that's left standing is never kept waiting past its moment.
   claim @standing.mood == @timeline.mood or @standing.counts_at >= @position + @lookahead
