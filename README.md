@@ -50,6 +50,25 @@ mood comes to count, the waiting rewards are placed again on the new plan, in th
 reported and beyond the lookahead. Once a flourish is handed over, the music is final to its end,
 even for a change within its key.
 
+### Change the lookahead
+A long lookahead covers a stall, but the music is slower to follow a mood. So a game can keep it
+long just while it needs to.
+```cpp
+planner.set_lookahead(now, 150000);  // The mixer gets the next three seconds at once.
+load_level();
+planner.set_lookahead(mixer_position(), 4800);
+```
+It takes any length that a planner can start with, and reports the position like any other call.
+Giving the length that it already has is just an advance.
+- Later moods and rewards are timed from the end of the new lookahead. Earlier ones keep their
+  timing, so with no report afterwards, the change isn't heard at all.
+- A mood that's reported just before the lookahead grows goes ahead as if the position had moved on,
+  even if another mood follows at that position.
+- Shortening it takes nothing back. What the old length takes in at that call's position stays
+  final, so in the example, nothing that's reported is heard until 150,000 samples after the second
+  call. The beats of a confirmation or a wait are still counted from the new end, and **a reward is
+  dropped if its whole wait falls before the old end.**
+
 ## Write a score
 A score is JSON. [lanterns.json](hosts/cpp/lanterns.json) uses nearly all of it but pacing. Fields
 with a default can be left out, and an unknown field is an error. A clip's name stands for the same
@@ -105,7 +124,8 @@ the dance's next exit.
   the last of them, whether or not the game calls there. Until then it affects nothing.
 - Repeating the report doesn't restart the count. Reporting another mood cancels it, up to and
   including that moment. The mood that already counts needs no confirming.
-- Of the moods that are reported at one position, only the last has any effect.
+- Of the moods that are reported at one position, only the last has any effect, unless the lookahead
+  grows between them.
 
 **Staying.**
 - Once a bridge is handed over on the way to a mood with a stay, the music keeps heading for that
@@ -140,27 +160,31 @@ These are proved, for every loaded score and every series of calls:
   the composer's tempo gives, for a trillion beats. Through any changes of tempo, and for any length
   of time, it's timed to within a 100,000th of a sample, and never early. So it's on the exact
   sample unless it falls that close before the next one, and then it may be on that one.
-- **The lookahead.** It keeps its length, and the position never goes back. No call returns an
-  instruction that falls inside an earlier call's lookahead, or undoes a change of segment. Every
-  segment that starts inside the lookahead has been handed over. No two calls set layers on the same
-  sample.
-- **Confirming.** Only the last mood that's reported at a position can come to count. With no
-  `confirm_beats`, it counts at once. Otherwise it's given a moment, which a repeat doesn't move. It
-  has no say in the route before then, or ever if it's overtaken by then. If it's left standing, it
-  counts as of that moment, whenever the calls come. That the moment is on the right beat is only
-  tested.
+- **The lookahead.** It has the length that the game last gave it, and the position never goes back.
+  No call returns an instruction that falls inside an earlier call's lookahead, even one that has
+  been shortened since, or undoes a change of segment. So after each call, the mixer has every
+  instruction that it will ever get for the current lookahead. Every segment that starts inside it
+  has been handed over. No two calls set layers on the same sample.
+- **Confirming.** Only the last mood that's reported before the position moves, or the lookahead
+  grows, can come to count. With no `confirm_beats`, it counts at once. Otherwise it's then given a
+  moment, which neither a repeat nor a change of lookahead moves. It has no say in the route before
+  that moment, or ever if it's overtaken by then. If it's left standing, it counts as of that
+  moment, whenever the calls come. That the moment is on the right beat, and counted from the right
+  lookahead, is only tested.
 - **Routes.** The music opens with the first segment that suits its mood. Each change of segment is
-  one that the rules above and in NOTES.md allow, stays included, for the last mood that counted
-  in time for it. Only the lookahead, or a flourish that starts inside it, makes a mood too late. An
-  exit is missed once the next segment's lead-in should have begun, even if it's a loop's. Unless
-  another mood counts first, the music gets there. From the first exit that a stay lets the mood
-  choose, no route that was still open is quicker, counting each segment in whole samples.
+  one that the rules above and in NOTES.md allow, stays included, for the last mood that counted in
+  time for it. Only a lookahead, present or past, or a flourish that starts inside one, makes a mood
+  too late. An exit is missed once the next segment's lead-in should have begun, even if it's a
+  loop's. Unless another mood counts first, the music gets there. From the first exit that a stay
+  lets the mood choose, no route that was still open is quicker, counting each segment in whole
+  samples.
 - **Stays.** The music never leaves a mood before its stay is over, unless an urgent mood counts or
   the segment has no exit left that stays in it. A mood that counts waits for at most one other's
   bridges and stay, beyond the music that's already final, and then chooses the next exit.
-- **Rewards.** A flourish is only returned by the call whose lookahead first takes in its start. It
-  belongs to a reward that was reported, and there are never more flourishes than reports. Which
-  report it answers, and that it's played at all, are only tested.
+- **Rewards.** A flourish is only returned by the call whose lookahead first takes in its start,
+  which is the old lookahead if the call shortens it. It belongs to a reward that was reported, and
+  there are never more flourishes than reports. Which report it answers, and that it's played at
+  all, are only tested.
 - **Keys.** For all of a flourish's length, every segment that can be heard is in its key. That
   includes lead-ins, fading tails, and changes that are planned later. The key is checked on every
   call that hands one over. That a waiting flourish always passes that check is only tested.
@@ -178,6 +202,7 @@ nothing.
 
 These are only tested, mostly on made-up scores and games that are checked with exact fractions. The
 scores have sample rates from the whole range, tempos with three decimal places, stems and pacing.
+Each game is played with and without changes of lookahead.
 - A reward plays at most once. It gets the earliest beat or bar in its wait where one of its
   flourishes fits, again after each change of mood, and is only dropped if none does. Its flourishes
   don't overlap, and one is only repeated as NOTES.md allows.
@@ -185,16 +210,18 @@ scores have sample rates from the whole range, tempos with three decimal places,
   between two moods, which way and for how long is proved, but finding the bar line and the two
   moods isn't.
 - A mood that's taken back at once or overtaken before it counts, an extra call, or a stall, changes
-  nothing that's heard, down to the choices made by chance.
+  nothing that's heard, down to the choices made by chance. Nor does a change of lookahead with no
+  report after it.
 - The seed decides those choices, and each exit, variation or flourish in a tie gets its turn.
 - The C++ wrapper passes everything on.
 
 Four internal assumptions are checked at run time: that the graph of routes can be built, that a
 route's time fits its type, that the position of a flourish or of a mood's moment does, and that a
 flourish's key still fits when it's handed over. If one failed, or memory ran out, the process would
-end. A call takes about 650 bytes for each loop that it catches up on, so the longest step needs
-120 MB if the loops last half a second. A waiting reward takes about 250 bytes. Nothing checks that
-the clips are as long as the score says.
+end. A call takes about 650 bytes for each loop that it catches up on or takes in. If the loops last
+half a second, the longest step needs 120 MB, or 230 MB if it also sets the widest lookahead. A
+waiting reward takes about 250 bytes, and so does each loop inside the lookahead. Nothing checks
+that the clips are as long as the score says.
 
 In one run of [scale.cpp](hosts/cpp/scale.cpp), a score of 10,000 segments loaded in 0.3 s, and a
 day's play at 60 frames a second took 0.3 s. With 200,000 rewards waiting, a change of mood took
