@@ -159,38 +159,41 @@ These are proved, for every loaded score and every series of calls:
 - **No drift.** Until the tempo changes, each segment's first downbeat is on the very sample that
   the composer's tempo gives, for a trillion beats. Through any changes of tempo, and for any length
   of time, it's timed to within a 100,000th of a sample, and never early. So it's on the exact
-  sample unless it falls that close before the next one, and then it may be on that one.
+  sample unless it falls that close before the next one, and then it may be on that one. The timing
+  of flourishes and of layers' fades is only tested.
 - **The lookahead.** It has the length that the game last gave it, and the position never goes back.
   No call returns an instruction that falls inside an earlier call's lookahead, even one that has
   been shortened since, or undoes a change of segment. So after each call, the mixer has every
   instruction that it will ever get for the current lookahead. Every segment that starts inside it
   has been handed over. No two calls set layers on the same sample.
 - **Confirming.** Only the last mood that's reported before the position moves, or the lookahead
-  grows, can come to count. With no `confirm_beats`, it counts at once. Otherwise it's then given a
-  moment, which neither a repeat nor a change of lookahead moves. It has no say in the route before
-  that moment, or ever if it's overtaken by then. If it's left standing, it counts as of that
-  moment, whenever the calls come. That the moment is on the right beat, and counted from the right
-  lookahead, is only tested.
+  grows, can come to count. With no `confirm_beats`, it counts at once. Otherwise the planner fixes
+  the sample where it will count, and neither a repeat nor a change of lookahead moves that. The mood
+  has no say in the route before then, and none at all if it's overtaken first. If it's left
+  standing, it counts from that sample, whenever the calls come. That the sample is on the right
+  beat, counted from the right lookahead, is only tested.
 - **Routes.** The music opens with the first segment that suits its mood. Each change of segment is
   one that the rules above and in NOTES.md allow, stays included, for the last mood that counted in
-  time for it. Only a lookahead, present or past, or a flourish that starts inside one, makes a mood
-  too late. An exit is missed once the next segment's lead-in should have begun, even if it's a
-  loop's. Unless another mood counts first, the music gets there. From the first exit that a stay
-  lets the mood choose, no route that was still open is quicker, counting each segment in whole
-  samples.
+  time for it. A mood is too late for an exit only if the next segment's lead-in, even a loop's,
+  would begin in music that's already final. Music is only final as far as a lookahead has reached,
+  or to the end of a flourish that was handed over. Unless another mood counts first, the music
+  reaches the mood. Once any stay lets it go, it takes the quickest route that's still open, counting
+  each segment in whole samples.
 - **Stays.** The music never leaves a mood before its stay is over, unless an urgent mood counts or
   the segment has no exit left that stays in it. A mood that counts waits for at most one other's
   bridges and stay, beyond the music that's already final, and then chooses the next exit.
 - **Rewards.** A flourish is only returned by the call whose lookahead first takes in its start,
   which is the old lookahead if the call shortens it. It belongs to a reward that was reported, and
-  there are never more flourishes than reports. Which report it answers, and that it's played at
-  all, are only tested.
+  there are never more flourishes than reports. Which report it answers, that it's played at all,
+  that it lands on a beat, and its `lands_at`, are only tested.
 - **Keys.** For all of a flourish's length, every segment that can be heard is in its key. That
   includes lead-ins, fading tails, and changes that are planned later. The key is checked on every
-  call that hands one over. That a waiting flourish always passes that check is only tested.
-- **Variations.** A segment never starts with the clip that was just heard, in it or in another
-  segment, unless it has no other. It only gets the clip that it had last time if it has no other,
-  or only the one that was just heard.
+  call that hands one over, and a clash would end the process. That no clash ever comes up is only
+  tested.
+- **Variations.** The same variation is never played twice running, even by two segments that share
+  it, unless the second has no other. A segment also avoids the variation that it had last time, if
+  that leaves it one to play. Stems and flourishes don't count here, so a clip that was just heard
+  as one of those may come next as a variation.
 - A planner refuses only an unknown name or a bad position, and then changes nothing. Every call
   to one comes to an end. No index or sum in Segue's own code can overflow.
 
@@ -206,9 +209,9 @@ Each game is played with and without changes of lookahead.
 - A reward plays at most once. It gets the earliest beat or bar in its wait where one of its
   flourishes fits, again after each change of mood, and is only dropped if none does. Its flourishes
   don't overlap, and one is only repeated as NOTES.md allows.
-- On each bar line, layers follow a staying mood, or else the one that counts. Which layers fade
-  between two moods, which way and for how long is proved, but finding the bar line and the two
-  moods isn't.
+- The opening mood's layers are on from the start. On each bar line after that, layers follow a
+  staying mood, or else the one that counts, and the mixer gets their fades. Just one step of this is
+  proved: given two moods and a bar line, which layers fade, which way and for how long.
 - A mood that's taken back at once or overtaken before it counts, an extra call, or a stall, changes
   nothing that's heard, down to the choices made by chance. Nor does a change of lookahead with no
   report after it.
@@ -225,4 +228,6 @@ that the clips are as long as the score says.
 
 In one run of [scale.cpp](hosts/cpp/scale.cpp), a score of 10,000 segments loaded in 0.3 s, and a
 day's play at 60 frames a second took 0.3 s. With 200,000 rewards waiting, a change of mood took
-4 ms. Reporting a mood with 255 beats to confirm took 10 µs.
+4 ms. Reporting a mood with 255 beats to confirm took 10 µs. Long waits cost more: with a reward
+reported on each beat of a 255-beat wait, and none of its 12 flourishes in key, a change of mood took
+0.2 s.
