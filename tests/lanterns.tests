@@ -439,3 +439,51 @@ test "a mood with nothing to confirm counts at once, though the lookahead then s
   heard += planner.set_mood(160_000, "tense")
   expect starts_in(heard + planner.advance(1_000_000))[0] == "lanterns 255234"
 }
+
+// Changes one part of a score.
+fn changed(part: Str, replacement: Str, source: Str = lanterns_json) -> Text {
+  expect source.count(part) == 1
+  source.replace(part, replacement)
+}
+
+// Adds calm segments of two bars, each with the one that it leads to, and gives river's loop these
+// places to go.
+fn with_calm_segments(from_river: Str, segments: [(Str, Str)]) -> Text {
+  entry = `
+    {"name": "NAME", "key": "D", "moods": ["calm"], "bpm": 92, "bars": 2, "variations": ["NAME"],
+     "exits": [{"after_bars": [2], "to": ["NEXT"]}]}
+    `
+  entries = segments.map(((name, next)) => entry.replace("NAME", name).replace("NEXT", next))
+  source = changed("],\n  \"rewards\"", ", {entries.join(", ")}], \"rewards\"")
+  changed(`"to": ["river"]`, `"to": [` + from_river + "]", source)
+}
+
+fn starts_while_calm(source: Str, seed: u64) -> List<Text> {
+  (started, opening) =
+    Planner.start(load_score(source), Settings { lookahead: 4800, seed }, 0, "calm")
+  var planner = started
+  starts_in(opening + planner.advance(1_100_000))
+}
+
+const only_river: List<Text> = ["river 4800", "river 505669", "river 1006539"]
+
+test "a steady mood loops rather than take a segment that leads out of it" (seed: u64) {
+  source = with_calm_segments(`"river", "ripples"`, [("ripples", "lanterns")])
+  expect starts_while_calm(source, seed) == only_river
+}
+
+test "with no way to stay for good, the music stays for another segment if it can" (seed: u64) {
+  source = with_calm_segments(`"ripples"`, [("ripples", "lanterns")])
+  expect starts_while_calm(source, seed)
+    == ["river 4800", "ripples 505669", "lanterns 756104", "river 1006539"]
+}
+
+test "a longer way round is only taken if it never leaves the mood" (seed: u64) {
+  (next, expected) = each(
+    ("lanterns", only_river),
+    ("river", ["river 4800", "ripples 505669", "eddy 756104", "river 1006539"]),
+  )
+
+  source = with_calm_segments(`"river", "ripples"`, [("ripples", "eddy"), ("eddy", next)])
+  expect starts_while_calm(source, seed) == expected
+}
