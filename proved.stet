@@ -5,7 +5,7 @@ part proofs/drift, proofs/quickest, proofs/staying
 
 import ./src/as_written { is_as_written }
 import ./src/heading { Wish, follows, is_bound, is_bridge, is_open, is_right, suits }
-import ./src/routes { samples_to }
+import ./src/routes { is_circuit, samples_to }
 import ./src/score { Exit, Mood, Score }
 import ./src/score_file { ScoreFile }
 import ./src/tempo { Bpm, beat_length, beats_never_drift, is_beat_length, ticks_per_sample }
@@ -130,6 +130,39 @@ pub spec fn whole_samples(score: Score, changes: [Change]) -> Int {
   changes.sum(change => {
     score.segments.get(change.from.segment).map(segment => samples_to(segment, change.exit)) else 0
   })
+}
+
+// **Steady moods.** Take any run of changes that one mood was the last to count in time for, from
+// one that a stay lets it choose. If that one is out of a segment that suits the mood, and had an
+// open way to stay in it forever, then every one of them stays in it.
+pub proof fn no_steady_mood_is_left(
+  timeline: Timeline,
+  wish: Wish,
+  start: Size,
+  end: Size,
+  circuit: Set<Int>,
+) {
+  require start < end <= timeline.history.size, wish.mood < timeline.score.moods.size
+
+  spec score = timeline.score
+  spec mood = score.moods[wish.mood]
+  spec changes = timeline.history[start..end]
+
+  require every change in changes {
+    timeline.wishes.last_where(each => each.since <= change.to.starts_at) == wish
+  }
+
+  spec first = changes[0].from
+
+  require changes[0].aim.mood == wish.mood, suits(score, first.segment, mood)
+  require is_circuit(score.segments, mood.name, circuit)
+  require any exit in score.segments[first.segment].exits {
+    is_open(score, first, exit, wish.since)
+      and exit.beat >= changes[0].aim.first_beat
+      and circuit.has(exit.to)
+  }
+
+  claim every change in changes { suits(score, change.to.segment, mood) }
 }
 
 // **Staying.** Say the music arrives in the mood that it was heading for. Until that mood's

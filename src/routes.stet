@@ -81,3 +81,13 @@ pub fn travel_times(segments: [Segment], mood: Str) -> List<Size> {
 
   times
 }
+
+// Each of these segments suits the mood, and has an exit to one of them. So from any of them, the
+// music could stay in the mood forever.
+pub spec fn is_circuit(segments: [Segment], mood: Str, circuit: Set<Int>) -> Bool {
+  every index in circuit {
+    segments.get(index) is some(segment)
+      and segment.moods.has(mood)
+      and any exit in segment.exits { circuit.has(exit.to) }
+  }
+}

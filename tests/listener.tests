@@ -621,6 +621,53 @@ test "every change of segment is a best one for the mood that counts, as far as 
   }
 }
 
+// Returns the segments from which the music could stay in the mood forever. A walk through more
+// segments than the score has must have come round to one of them again.
+fn endless_in(file: ScoreFile, mood: Str) -> List<Text> {
+  suited = file.segments.filter(segment => segment.moods.has(mood))
+  var names = suited.map(segment => segment.name)
+  for _ in suited {
+    names = suited
+      .filter(segment => segment.exits.any(exit => exit.to.any(to => names.has(to))))
+      .map(segment => segment.name)
+  }
+
+  names
+}
+
+// Returns how many times the music could have strayed, by a segment that suits the mood for now.
+fn check_steady_moods(recording: Recording) -> Int {
+  wishes = recording.wishes()
+  decisions = recording.decisions()
+  var steady: Wish? = none, dead_ends = 0
+  for i, next in recording.voices[1..] {
+    wish = wishes.last_where(each => each.free_from <= next.start.at) else panic("none")
+    ways = decisions[i].ways.filter(way => way.to.moods.has(wish.mood))
+    endless = endless_in(recording.file, wish.mood)
+    if decisions[i].mood == wish.mood
+        and recording.voices[i].segment.moods.has(wish.mood)
+        and ways.any(way => endless.has(way.to.name)) {
+      steady = wish
+      dead_ends += ways.count(way => not endless.has(way.to.name))
+    }
+
+    if steady == wish { expect next.segment.moods.has(wish.mood) }
+  }
+
+  dead_ends
+}
+
+test "while a mood counts, music with an open way to stay in it forever never leaves it" (
+  seed: u64,
+) {
+  _ = check_steady_moods(record(seed))
+}
+
+test "the made-up games do have dead ends within a mood" {
+  dead_ends = List.filled_by(200, seed => check_steady_moods(record_plain(u64(seed))))
+  expect dead_ends.count(count => count > 0) >= 5
+}
+
 test "the made-up games do meet each rule about staying" {
   decisions =
     List.filled_by(100, seed => record_plain(u64(seed)).decisions()).flat_map(each => each)
