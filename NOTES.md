@@ -7,6 +7,9 @@ SPEC.md is a short brief, so these were decided here. The owner may want them ot
   rendered. So their beats are counted from the new end, and only what would be heard before the old
   end is put off. A reward whose whole wait falls before the old end is therefore dropped. Counting
   from the old end would play it, but later than its wait allows.
+- **May one mood's stay take the music out of the mood that counts?** Where a segment suits both,
+  rules 9 and 13 can clash. The stay comes first: it chooses the exits before its end, even one to a
+  segment that only suits the staying mood, and the mood that counts only gets those from there on.
 
 ## Rules that must always hold
 1. The music only leaves a segment at an exit that I, the composer, allowed, for a segment that I
@@ -28,6 +31,8 @@ SPEC.md is a short brief, so these were decided here. The owner may want them ot
 11. After each call, my mixer has every instruction that starts inside the current lookahead.
 12. If I report no mood or reward afterwards, changing the lookahead changes only when instructions
     arrive, and never what's heard, down to the choices made by chance.
+13. While a mood keeps counting, music that has an open way to stay in it forever never leaves it.
+    Another mood's stay may close that way, as in rules 5 and 9.
 
 ## Other rules
 - What a lookahead has once taken in stays final, even if the lookahead is then made shorter. That

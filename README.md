@@ -101,7 +101,10 @@ recording wherever it appears.
 | | `urgent` = false | Whether it ignores other moods' stays. |
 
 When the mood changes, the music takes the exits and bridges that get to it soonest. While a segment
-suits the mood, it plays on to its last exit that stays in the mood.
+suits the mood, it plays on to its last open exit from which the music could go on forever, through
+segments that suit the mood. If none is open, it takes its last one to any segment that suits the
+mood. **A detour through a bridge counts as leaving the mood,** even if it leads straight back. So
+to have an interlude played in a steady mood, list that mood in its `moods`.
 
 ### Pace the moods
 If a game's tension hovers around a threshold, the music lurches to and fro. Pacing steadies it.
@@ -179,6 +182,10 @@ These are proved, for every loaded score and every series of calls:
   or to the end of a flourish that was handed over. Unless another mood counts first, the music
   reaches the mood. Once any stay lets it go, it takes the quickest route that's still open, counting
   each segment in whole samples.
+- **Steady moods.** Say a segment suits the mood that counts, and has an open exit from which the
+  music could stay in that mood forever. Then every segment after it suits the mood too, until
+  another counts. That holds once any other mood's stay has let the music go, for the exits that the
+  stay left open.
 - **Stays.** The music never leaves a mood before its stay is over, unless an urgent mood counts or
   the segment has no exit left that stays in it. A mood that counts waits for at most one other's
   bridges and stay, beyond the music that's already final, and then chooses the next exit.

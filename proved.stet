@@ -1,7 +1,7 @@
 // Laws about a whole piece of music, which follow from the claims about each call. Nothing here is
 // run.
 
-part proofs/drift, proofs/quickest, proofs/staying
+part proofs/drift, proofs/quickest, proofs/staying, proofs/steady
 
 import ./src/as_written { is_as_written }
 import ./src/heading { Wish, follows, is_bound, is_bridge, is_open, is_right, suits }
@@ -163,6 +163,9 @@ pub proof fn no_steady_mood_is_left(
   }
 
   claim every change in changes { suits(score, change.to.segment, mood) }
+
+  prove every change in changes { is_right(score, change, wish.mood, wish.since) }
+  best_changes_stay_endless(score, wish, first, changes, changes[changes.size - 1].to)
 }
 
 // **Staying.** Say the music arrives in the mood that it was heading for. Until that mood's

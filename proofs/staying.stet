@@ -76,8 +76,15 @@ proof fn held_changes_use_up_the_stay(
       change.from,
     )
     prove every exit in segment.exits { is_open(score, change.from, exit, wish.since) }
-    prove if is_bridge(score, change.from.segment) {
-      mood.travel_times[change.from.segment]
+    if is_bridge(score, change.from.segment) {
+      prove change.aim.mood == staying and change.aim.first_beat == 0
+      prove not suits(score, change.from.segment, mood)
+      prove every exit in segment.exits {
+        samples_to(segment, change.exit) + mood.travel_times[last.segment]
+          <= samples_to(segment, exit) + mood.travel_times[exit.to]
+      }
+
+      prove mood.travel_times[change.from.segment]
         == samples_to(segment, change.exit) + mood.travel_times[last.segment]
     }
   }

@@ -130,6 +130,8 @@ pub spec fn is_as_good(score: Score, mood: Mood, from: Int, exit: Exit, other: E
   other_time_left = mood.travel_times.get(other.to) else return false
 
   if suits(score, from, mood) {
+    stays_forever = mood.is_endless.get(exit.to) == true
+    if stays_forever != (mood.is_endless.get(other.to) == true) { return stays_forever }
     stays = suits(score, exit.to, mood)
     if stays != suits(score, other.to, mood) { return stays }
     if exit.beat != other.beat { return exit.beat > other.beat }

@@ -1,4 +1,4 @@
-// Finds the way from any segment to any mood.
+// Finds the way from any segment to any mood, and where the music can stay in one.
 
 part proofs/edges
 
@@ -90,4 +90,79 @@ pub spec fn is_circuit(segments: [Segment], mood: Str, circuit: Set<Int>) -> Boo
       and segment.moods.has(mood)
       and any exit in segment.exits { circuit.has(exit.to) }
   }
+}
+
+// The flagged segments are a circuit, and they include every other.
+pub spec fn are_endless(segments: [Segment], mood: Str, is_endless: [Bool]) -> Bool {
+  is_endless.size == segments.size
+    and (every i, segment in segments {
+      if is_endless[i] {
+        segment.moods.has(mood) and any exit in segment.exits { is_endless.get(exit.to) == true }
+      }
+    })
+    and has_every_circuit(segments, mood, is_endless)
+}
+
+spec fn has_every_circuit(segments: [Segment], mood: Str, flags: [Bool]) -> Bool {
+  every circuit: Set<Int> {
+    if is_circuit(segments, mood, circuit) {
+      every index in circuit { flags.get(index) == true }
+    }
+  }
+}
+
+// Returns, for each segment, whether the music could go on forever from there, through segments
+// that suit the mood.
+pub fn find_endless(segments: [Segment], mood: Str) -> List<Bool> {
+  proved require every segment in segments {
+    every exit in segment.exits { exit.to < segments.size }
+  }
+
+  claim are_endless(segments, mood, result)
+
+  // Each segment that suits the mood is taken to be endless, and relies on the first of its exits
+  // that hasn't been ruled out. It's only looked at again if that one turns out to be a dead end.
+  var is_endless = segments.map(segment => segment.moods.has(mood))
+  var unsure = List.filled_by(segments.size, index => index)
+  var relying_on = List.filled(segments.size, List<Int>())
+  var ruled_out = List.filled(segments.size, 0)
+  while unsure.pop() is some(index) {
+    invariant is_endless.size == segments.size, relying_on.size == segments.size
+    invariant ruled_out.size == segments.size
+    invariant every i in unsure { 0 <= i < segments.size }
+    invariant every list in relying_on {
+      every i in list { 0 <= i < segments.size }
+    }
+
+    invariant has_every_circuit(segments, mood, is_endless)
+    invariant every i, segment in segments {
+      0 <= ruled_out[i] <= segment.exits.size
+        and every k in 0..ruled_out[i] { not is_endless[segment.exits[k].to] }
+    }
+
+    invariant every i, segment in segments {
+      if is_endless[i] {
+        segment.moods.has(mood)
+          and (unsure.has(i)
+            or (segment.exits.get(ruled_out[i]) is some(exit)
+              and is_endless[exit.to]
+              and relying_on[exit.to].has(i)))
+      }
+    }
+
+    if not is_endless[index] { continue }
+    match segments[index].exits.get(ruled_out[index]) {
+      some(exit) if is_endless[exit.to] => relying_on[exit.to].push(index)
+      some(_) => {
+        ruled_out[index] += 1
+        unsure.push(index)
+      }
+      none => {
+        is_endless[index] = false
+        unsure.extend(relying_on[index])
+      }
+    }
+  }
+
+  is_endless
 }

@@ -33,3 +33,20 @@ test "a segment that's too long to time is refused" {
     reason: "segment fanfare is too long, at 2^32 samples or more",
   }
 }
+
+// The garden and the slow rise are calm, and so is the chase, but it doesn't loop.
+test "a segment is endless only if every step of some way on suits the mood" {
+  (way_on, expected) = each(
+    (`["fanfare", "garden"], "fade`, [true, true, false, true, false]),
+    (`["fanfare"], "fade`, [true, false, false, false, false]),
+    // A bridge leaves the mood, though it leads straight back.
+    (`["rise", "fanfare"], "fade`, [true, false, false, false, false]),
+  )
+
+  source = garden_json
+    .replace(`"slow_rise", "key": "D",`, `"slow_rise", "key": "D", "moods": ["calm"],`)
+    .replace(`["tense"], "bpm"`, `["tense", "calm"], "bpm"`)
+    .replace(`{"after_bars": [2], "to": ["chase"]},`, "")
+    .replace(`["fanfare", "garden"], "fade`, way_on)
+  expect find_endless(score_file.parse(source).segments, "calm") == expected
+}

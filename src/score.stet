@@ -45,6 +45,8 @@ pub data Mood {
   opening: Size,
   // For each segment, how many samples it takes to get to this mood. That's 0 if it suits it.
   travel_times: List<Size>,
+  // For each segment, whether the music could stay in this mood forever from there.
+  is_endless: List<Bool>,
 }
 
 pub type Grid = beat | bar
@@ -74,6 +76,7 @@ pub type Score {
   claim every mood in @moods {
     mood.opening == @segments.find_where(segment => segment.moods.has(mood.name))
       and routes.are_travel_times(@segments, mood.name, mood.travel_times)
+      and routes.are_endless(@segments, mood.name, mood.is_endless)
   }
   claim have_one_key_each(@rewards.flat_map(reward => reward.flourishes))
 
@@ -118,7 +121,9 @@ pub fn Score.new(
     opening = segments.find_where(segment => segment.moods.has(name))
       else refuse("no segment suits the mood {name}")
     pacing = paced.first_where(entry => entry.mood == name) else Pacing { mood: name }
-    moods.push(Mood { name, pacing, opening, travel_times: routes.travel_times(segments, name) })
+    travel_times = routes.travel_times(segments, name)
+    is_endless = routes.find_endless(segments, name)
+    moods.push(Mood { name, pacing, opening, travel_times, is_endless })
   }
 
   Score { segments, moods, layers, rewards }

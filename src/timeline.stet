@@ -456,12 +456,15 @@ type Rank = (Preference, u64)
 
 fn preference(index: Size, segment: Segment, exit: Exit, mood: Mood) -> Preference {
   proved require index < mood.travel_times.size, exit.to < mood.travel_times.size
+  proved require exit.to < mood.is_endless.size
 
   is_repeat = exit.to == index
   time_left = mood.travel_times[exit.to]
   if mood.travel_times[index] == 0 {
-    // Stay in the mood if possible, and play as much of this segment as that allows.
-    (if time_left == 0 { 0 } else { 1 }, -exit.beat, time_left, is_repeat)
+    // Stay in the mood forever if possible, or else for one more segment, and play as much of this
+    // one as that allows.
+    risk = if mood.is_endless[exit.to] { 0 } else if time_left == 0 { 1 } else { 2 }
+    (risk, -exit.beat, time_left, is_repeat)
   } else {
     // Arrive as soon as possible, and of equal routes take the one that reacts first.
     (routes.time_to(segment, exit) + time_left, exit.beat, 0, is_repeat)

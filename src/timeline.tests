@@ -276,3 +276,32 @@ test "a stay is over once the music changes segment for an urgent mood, but not 
     expect timeline.planned.from.stay is none and timeline.play(16_000) == ["chase 15600 16000"]
   }
 }
+
+// The garden loops after one bar. After four, it can go on to the slow rise, which is calm too, but
+// only leads to the chase.
+fn garden_with_dead_end() -> Text {
+  garden_json
+    .replace(`"slow_rise", "key": "D",`, `"slow_rise", "key": "D", "moods": ["calm"],`)
+    .replace(
+      `{"after_bars": [4], "to": ["garden", "slow_rise"]}`,
+      `{"after_bars": [1], "to": ["garden"]}, {"after_bars": [4], "to": ["slow_rise"]}`,
+    )
+}
+
+test "an early loop is preferred to a later dead end, for as long as it's open" {
+  is_late = each(false, true)
+  var timeline = Timeline(score_file.parse(garden_with_dead_end()), calm, 0, 1)
+  timeline.head_for(tense)
+  _ = timeline.settle(if is_late { 2001 } else { 2000 })
+  timeline.head_for(calm)
+  expect timeline.play(8001)[0] == if is_late { "slow_rise 8000 8000" } else { "garden 2000 2000" }
+}
+
+test "a staying mood keeps out of a dead end too" {
+  score = paced(`{"mood": "calm", "stay_beats": 8}`, garden_with_dead_end())
+  var timeline = Timeline(score, tense, 0, 1)
+  timeline.head_for(calm)
+  expect timeline.play(2001) == ["garden 2000 2000"]
+  timeline.head_for(tense)
+  expect timeline.play(7751) == ["garden 4000 4000", "rise 7750 8000"]
+}

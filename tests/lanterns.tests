@@ -454,8 +454,8 @@ fn with_calm_segments(from_river: Str, segments: [(Str, Str)]) -> Text {
      "exits": [{"after_bars": [2], "to": ["NEXT"]}]}
     `
   entries = segments.map(((name, next)) => entry.replace("NAME", name).replace("NEXT", next))
-  source = changed("],\n  \"rewards\"", ", {entries.join(", ")}], \"rewards\"")
-  changed(`"to": ["river"]`, `"to": [` + from_river + "]", source)
+  source = changed(`"to": ["river"]`, `"to": [` + from_river + "]")
+  changed("],\n  \"rewards\"", ", {entries.join(", ")}], \"rewards\"", source)
 }
 
 fn starts_while_calm(source: Str, seed: u64) -> List<Text> {

@@ -527,6 +527,8 @@ fn best_ways(
 ) -> List<Way> {
   var ways = copy open
   if from.moods.has(mood) {
+    endless = endless_in(file, mood)
+    keep_least(edit ways, way => if endless.has(way.to.name) { 0 } else { 1 })
     keep_least(edit ways, way => if way.to.moods.has(mood) { 0 } else { 1 })
     keep_least(edit ways, way => -way.beats)
     keep_least(edit ways, way => time_left[way.to.name])
