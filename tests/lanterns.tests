@@ -487,3 +487,35 @@ test "a longer way round is only taken if it never leaves the mood" (seed: u64) 
   source = with_calm_segments(`"river", "ripples"`, [("ripples", "eddy"), ("eddy", next)])
   expect starts_while_calm(source, seed) == expected
 }
+
+fn with_chime_length(clip: Str, samples: Int, source: Str = lanterns_json) -> Text {
+  entry = `"CLIP", "key": "D", "length_samples": `.replace("CLIP", clip)
+  changed("{entry}30000", "{entry}{samples}", source)
+}
+
+fn long_chime() -> Text { with_chime_length("chime_d2", 120_000) }
+
+// Reports some matches while the music is about to rise and change key.
+fn chimes_for(matches: Int, source: Str, seed: u64) -> List<Text> {
+  var planner = planner_in("calm", seed, source), heard = planner.set_mood(100_000, "tense")
+  for _ in 0..matches { heard += planner.reward(200_000, "match") }
+  heard += planner.advance(1_100_000)
+  flourishes_in(heard).map(play => "{play.clip} {play.lands_at}")
+}
+
+test "a later match lands before an earlier one, if there's room" (seed: u64) {
+  longer_wait = changed(`"name": "match",`, `"name": "match", "max_wait_beats": 12,`, long_chime())
+  expect chimes_for(3, each(long_chime(), longer_wait), seed)
+    == ["chime_d1 223930", "chime_d1 255234", "chime_a 403433"]
+}
+
+test "a match is only dropped once its wait has no room left" (seed: u64) {
+  expect chimes_for(5, long_chime(), seed)
+    == ["chime_d1 223930", "chime_d1 255234", "chime_d1 307598", "chime_a 403433"]
+}
+
+test "a chime may start on the sample where another ends, but no sooner" (seed: u64) {
+  (samples, lands_at) = each((31_304, 255_234), (31_305, 281_416))
+  expect chimes_for(3, with_chime_length("chime_d1", samples, long_chime()), seed)
+    == ["chime_d1 223930", "chime_d1 {lands_at}", "chime_a 403433"]
+}
