@@ -324,19 +324,22 @@ test "the made-up games do have flourishes to check" {
   expect List.filled_by(20, seed => check_flourishes(record_plain(u64(seed)))).sum() >= 100
 }
 
-// Returns each way to play one of the flourishes on the first beat where any of them fits.
+// Returns each way to play one of the flourishes on the first beat where any of them fits, beyond
+// the horizon and clear of the reward's own.
 fn Recording.earliest_fits(
   self,
   flourishes: [Flourish],
   beats: [Int],
-  free_at: Int,
+  horizon: Int,
+  own: [PlayFlourish],
 ) -> List<PlayFlourish> {
   for lands_at in beats {
     fits = flourishes.filter_map(flourish => {
       at = lands_at - flourish.lead_in_samples
       end = at + flourish.length_samples
       under = @voices.filter(voice => voice.start.at < end and at < voice.silent_at)
-      if at < free_at or under.any(voice => voice.segment.key != flourish.key) { return none }
+      if at < horizon or under.any(voice => voice.segment.key != flourish.key) { return none }
+      if own.any(other => other.at < end and at < other.at + other.samples) { return none }
       PlayFlourish { at, lands_at, samples: flourish.length_samples, clip: flourish.clip }
     })
 
@@ -351,20 +354,19 @@ fn Recording.right_answers(self, turn: Turn, horizon: Int, earlier: [Turn]) -> L
   reward = turn.reward
   beats = @landings(turn)
   previous = earlier.filter_map(each => each.played).last()
-  latest = earlier.filter(each => each.reward == reward).filter_map(each => each.played).last()
-  free_at = max(horizon, latest.map(played => played.at + played.samples) else 0)
+  own = earlier.filter(each => each.reward == reward).filter_map(each => each.played)
 
-  for unwelcome in [[latest?.clip, previous?.clip], [none, previous?.clip]] {
+  for unwelcome in [[own.last()?.clip, previous?.clip], [none, previous?.clip]] {
     welcome = reward.flourishes.filter(flourish => {
       unwelcome.all(clip => clip != flourish.clip)
         or reward.flourishes.all(other => other == flourish or other.key != flourish.key)
     })
 
-    fits = @earliest_fits(welcome, beats, free_at)
+    fits = @earliest_fits(welcome, beats, horizon, own)
     if not fits.is_empty() { return fits }
   }
 
-  @earliest_fits(reward.flourishes, beats, free_at)
+  @earliest_fits(reward.flourishes, beats, horizon, own)
 }
 
 fn Turn.is_due(self, horizon: Int) -> Bool { @played is some(played) and played.at < horizon }
@@ -433,6 +435,26 @@ test "a reward gets the earliest flourish that fits, and is only dropped if none
       placed.push(Turn { ..turn, played })
     }
   }
+}
+
+test "if any of a burst goes unheard, what's heard leaves no room for it" (seed: u64) {
+  // The last mood counts at once, so the music that's heard is what the burst was placed on.
+  var file = make_score(seed)
+  for edit entry in file.pacing { entry.confirm_beats = 0 }
+  reward = file.rewards[0]
+  game = each_game(seed).filter(call => call.report != :reward(reward.name))
+  last = game.size - 1
+  size = each(3, 50)
+  burst = List.filled(size, Call { now: game[last - 1].now, report: :reward(reward.name) })
+  recording = record_calls(file, game[..last] + burst + [game[last]], seed)
+  _ = check_flourishes(recording)
+
+  heard = recording.answers.flat_map(flourishes_in)
+    .filter(played => flourish_behind(reward, played) is not none)
+  if heard.size == size { return }
+  answer = recording.answers[last]
+  beats = recording.landings(Turn { reward, horizon: answer.horizon })
+  expect recording.earliest_fits(reward.flourishes, beats, answer.promised, heard).is_empty()
 }
 
 // Returns the fewest parts from the segment's downbeat to one in the mood.
