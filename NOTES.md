@@ -33,6 +33,8 @@ SPEC.md is a short brief, so these were decided here. The owner may want them ot
     arrive, and never what's heard, down to the choices made by chance.
 13. While a mood keeps counting, music that has an open way to stay in it forever never leaves it.
     Another mood's stay may close that way, as in rules 5 and 9.
+14. A reward is dropped only if none of its flourishes fits in its wait, and one reward's flourishes
+    never overlap.
 
 ## Other rules
 - What a lookahead has once taken in stays final, even if the lookahead is then made shorter. That
@@ -68,12 +70,13 @@ SPEC.md is a short brief, so these were decided here. The owner may want them ot
   other, so its bridges hold, and a new stay begins.
 - Segments in different keys may share a clip, as a variation or a stem, and a flourish's clip may
   be one of those too.
-- One reward's flourishes never overlap each other, but those of different rewards may.
+- A later report may land before an earlier one of the same reward, which keeps its place. One
+  flourish may start on the sample where another ends. Those of different rewards may overlap.
 - A reward avoids the flourish that was placed just before it, for any reward, and then its own last
   one. When the mood changes, it starts again from the last ones that were handed over. It repeats
   one only if that's the reward's only one in that key, or if no other fits within the wait.
-- Repeats go by the order of the reports, and not by what's heard. If two rewards share clips, and
-  the later one overtakes the earlier, a clip can be heard twice running.
+- Repeats go by the order of the reports, and not by what's heard. If a later report lands before
+  an earlier one, a clip can be heard twice running.
 - Of the moods that are reported at one position, only the last has any effect, unless the lookahead
   grows between them. If the last one repeats the mood from just before the lookahead shrank there,
   it keeps that earlier report's timing.

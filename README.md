@@ -50,6 +50,9 @@ mood comes to count, the waiting rewards are placed again on the new plan, in th
 reported and beyond the lookahead. Once a flourish is handed over, the music is final to its end,
 even for a change within its key.
 
+One reward's flourishes never overlap, so a burst is spread over its wait. Earlier reports keep
+their places, and a later one may take a gap before them.
+
 ### Change the lookahead
 A long lookahead covers a stall, but the music is slower to follow a mood. So a game can keep it
 long just while it needs to.

@@ -19,21 +19,35 @@ pub data Request {
 // The flourish starts at `at`. If none fits, that's the last beat of the wait.
 pub data Placement { request: Request, flourish: Flourish?, at: Horizon }
 
-data Played { clip: Text, ends_at: Size }
+// The samples that a flourish takes up.
+data Span { from: Size, until: Size }
 
-// What a flourish has to know of those that come before it.
+// What a flourish has to know of those that got their places before it.
 pub data Turns {
-  // What was last played for each reward, by its index.
-  latest: Map<Size, Played> = Map(),
+  // Each reward's last clip, by its index.
+  latest: Map<Size, Text> = Map(),
+  // When each reward's flourishes play, in order of time.
+  taken: Map<Size, List<Span>> = Map(),
   // The last clip of all. Rewards may share one.
   just_played: Text? = none,
 }
 
-pub fn Turns.add(edit self, placement: Placement) {
+// Nothing will be placed before the horizon, so any span that's over by then is forgotten.
+pub fn Turns.add(edit self, placement: Placement, horizon: Horizon) {
   flourish = placement.flourish else return
-  ends_at = placement.at + flourish.length_samples
-  @latest[placement.request.reward] = Played { clip: flourish.clip, ends_at }
+  @latest[placement.request.reward] = flourish.clip
   @just_played = flourish.clip
+
+  edit taken = @taken.get_or_insert(placement.request.reward, [])
+  taken.retain(span => span.until > horizon)
+  span = Span { from: placement.at, until: placement.at + flourish.length_samples }
+  taken.insert(taken.partition_point(other => other.from < span.from), span)
+}
+
+// The spans are in order, and apart, so only the first that ends after `from` needs a look.
+fn is_free(taken: [Span], from: Int, until: Int) -> Bool {
+  next = taken.get(taken.partition_point(span => span.until <= from)) else return true
+  until <= next.from
 }
 
 // Nothing is placed before `timeline.forgotten`, which is as far as any lookahead has reached.
@@ -44,23 +58,24 @@ pub fn place(timeline: Timeline, request: Request, turns: Turns) -> Placement {
     timeline.score.rewards[request.reward].flourishes.has(flourish)
   }
 
-  // A burst of one reward plays its flourishes one after another, and not in a heap.
   reward = timeline.score.rewards[request.reward]
-  latest = turns.latest.get(request.reward)
-  earliest = max(timeline.forgotten, latest?.ends_at else 0)
+  latest: Str? = turns.latest.get(request.reward)
+
+  // A burst of one reward plays its flourishes one at a time, and not in a heap.
+  taken = turns.taken.get(request.reward) else []
 
   // The reward's own last flourish is a second choice, and the one that was just played is a third.
   others = reward.flourishes.filter(flourish => not is_repeat(reward, flourish, turns.just_played))
-  var fresh = others.filter(flourish => not is_repeat(reward, flourish, latest?.clip))
-  stale = others.filter(flourish => is_repeat(reward, flourish, latest?.clip))
+  var fresh = others.filter(flourish => not is_repeat(reward, flourish, latest))
+  stale = others.filter(flourish => is_repeat(reward, flourish, latest))
   repeats = reward.flourishes.filter(flourish => is_repeat(reward, flourish, turns.just_played))
   var lots = random.new(request.lot)
   lots.shuffle(edit fresh)
 
   (beats, last_beat) = landing_beats(timeline, reward, request.wait_ends)
-  (flourish, at) = first_fit(timeline, fresh, beats, earliest)
-    else first_fit(timeline, stale, beats, earliest)
-    else first_fit(timeline, repeats, beats, earliest)
+  (flourish, at) = first_fit(timeline, fresh, beats, taken)
+    else first_fit(timeline, stale, beats, taken)
+    else first_fit(timeline, repeats, beats, taken)
     else return Placement { request, flourish: none, at: last_beat }
   Placement { request, flourish, at }
 }
@@ -93,15 +108,18 @@ fn first_fit(
   timeline: Timeline,
   flourishes: [Flourish],
   beats: [Horizon],
-  earliest: Int,
+  taken: [Span],
 ) -> (Flourish, Horizon)? {
-  require timeline.forgotten <= earliest
-  claim if result is some((flourish, at)) { flourishes.has(flourish) and at >= earliest }
+  claim if result is some((flourish, at)) { flourishes.has(flourish) and at >= timeline.forgotten }
 
   for lands_at in beats {
     for flourish in flourishes {
       at = lands_at - flourish.lead_in_samples
-      if at >= earliest and timeline.can_hold(hold_for(flourish, at)) { return (flourish, at) }
+      if at < timeline.forgotten or not is_free(taken, at, at + flourish.length_samples) {
+        continue
+      }
+
+      if timeline.can_hold(hold_for(flourish, at)) { return (flourish, at) }
     }
   }
 

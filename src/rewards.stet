@@ -104,7 +104,7 @@ fn Rewards.place_all(edit self, timeline: Timeline) {
     }
 
     if placement.flourish is none { misses[burst] = placement.at }
-    @planned.add(placement)
+    @planned.add(placement, timeline.forgotten)
     @first_due = min(@first_due, placement.at)
     @placed.push(placement)
   }
@@ -118,7 +118,7 @@ fn Rewards.remove_before(edit self, horizon: Horizon) -> List<Placement> {
   claim every placement in @placed { (old @placed).has(placement) and placement.at >= horizon }
 
   due = @placed.filter(placement => placement.at < horizon).sorted_by(placement => placement.at)
-  for placement in due { @played.add(placement) }
+  for placement in due { @played.add(placement, horizon) }
   @placed.retain(placement => placement.at >= horizon)
   @first_due = @placed.map(placement => placement.at).min() else Int.max_value()
   due
