@@ -117,11 +117,21 @@ static void the_lookahead_can_change() {
   EXPECT(mixer.downbeats.size() == 3);
 }
 
+static void a_missed_deadline_is_refused_and_changes_nothing() {
+  DownbeatMixer mixer;
+  segue::Planner planner(segue::Score(two_tempos), mixer, settings, 0, "êm đềm");
+  int64_t now = 200'000, deadline = now - 1;
+  EXPECT(refusal([&] { planner.set_lookahead(now, deadline - now); }).has_value());
+  planner.advance(100'000);
+  EXPECT((mixer.downbeats == std::vector<int64_t>{4410, 100'628}));
+}
+
 int main() {
   instructions_reach_the_mixer();
   a_month_of_two_tempos_does_not_drift();
   a_bad_score_is_thrown_with_its_reason();
   a_bad_report_is_thrown_and_the_music_goes_on();
   the_lookahead_can_change();
+  a_missed_deadline_is_refused_and_changes_nothing();
   std::cout << "The C++ tests passed.\n";
 }
