@@ -12,8 +12,9 @@ compile() {
     dist/segue_rt.o dist/c/libsegue.a -pthread -o "dist/$name"
 }
 
-# The sanitizers catch anything that the wrapper leaks, or frees twice.
-compile tests -fsanitize=address,undefined -fno-sanitize-recover=all
+# The sanitizers catch anything that the wrapper leaks, or frees twice. -Wconversion catches a
+# number that's cut short on its way to the library, which could then no longer refuse it.
+compile tests -Wconversion -fsanitize=address,undefined -fno-sanitize-recover=all
 dist/tests
 
 compile demo

@@ -126,12 +126,47 @@ static void a_missed_deadline_is_refused_and_changes_nothing() {
   EXPECT((mixer.downbeats == std::vector<int64_t>{4410, 100'628}));
 }
 
+// Returns the numbers on either side of each power of two, where a narrower type would wrap.
+static std::vector<int64_t> edges_of_every_width() {
+  std::vector<int64_t> numbers = {INT64_MIN, INT64_MAX};
+  for (int bits = 0; bits < 63; bits++) {
+    for (int64_t offset : {-1, 0, 1}) {
+      numbers.push_back((int64_t{1} << bits) + offset);
+      numbers.push_back(-(int64_t{1} << bits) + offset);
+    }
+  }
+  return numbers;
+}
+
+static void a_lookahead_is_exactly_the_length_given_or_refused() {
+  segue::Score score(two_tempos);
+  for (int64_t length : edges_of_every_width()) {
+    bool is_valid = 0 <= length && length <= 4'294'967'295;
+
+    // The music opens where the lookahead ends.
+    DownbeatMixer opening;
+    segue_Settings given = settings;
+    given.lookahead = length;
+    auto start_refusal = refusal([&] { segue::Planner(score, opening, given, 0, "êm đềm"); });
+    EXPECT(start_refusal.has_value() == !is_valid);
+    EXPECT(opening.downbeats == (is_valid ? std::vector<int64_t>{length} : std::vector<int64_t>{}));
+
+    // A lookahead takes in just what an advance by its length would.
+    DownbeatMixer heard, expected;
+    segue::Planner planner(score, heard, {0, 1}, 0, "êm đềm"), plain(score, expected, {0, 1}, 0, "êm đềm");
+    EXPECT(refusal([&] { planner.set_lookahead(0, length); }) == start_refusal);
+    if (is_valid) plain.advance(length);
+    EXPECT(heard.downbeats == expected.downbeats);
+  }
+}
+
 int main() {
   instructions_reach_the_mixer();
   a_month_of_two_tempos_does_not_drift();
   a_bad_score_is_thrown_with_its_reason();
   a_bad_report_is_thrown_and_the_music_goes_on();
   the_lookahead_can_change();
+  a_lookahead_is_exactly_the_length_given_or_refused();
   a_missed_deadline_is_refused_and_changes_nothing();
   std::cout << "The C++ tests passed.\n";
 }
