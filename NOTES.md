@@ -35,6 +35,7 @@ SPEC.md is a short brief, so these were decided here. The owner may want them ot
     Another mood's stay may close that way, as in rules 5 and 9.
 14. A reward is dropped only if none of its flourishes fits in its wait, and one reward's flourishes
     never overlap.
+15. A lookahead is either exactly the length that I gave, or refused.
 
 ## Other rules
 - What a lookahead has once taken in stays final, even if the lookahead is then made shorter. That

@@ -25,10 +25,10 @@ planner.advance(now);  // Every frame.
 planner.set_mood(now, "tense");
 planner.reward(now, "match");
 ```
-`now` is the mixer's sample position. The lookahead is in samples too, and has to cover what the
-mixer renders ahead, plus the longest time between two calls. A call with an unknown name or a bad
-position throws `segue::Refused`, and changes nothing. Use a planner from one thread at a time, and
-not the audio thread, since it allocates.
+`now` is the mixer's sample position. The lookahead is in samples too, from 0 to 4,294,967,295, and
+has to cover what the mixer renders ahead, plus the longest time between two calls. A call with an
+unknown name, a bad position or a lookahead outside that range throws `segue::Refused`, and changes
+nothing. Use a planner from one thread at a time, and not the audio thread, since it allocates.
 
 The mixer is only given instructions that are final, so none is ever taken back. They don't come in
 order of time, so it has to queue each one for its sample, `at`. Those with the same sample can be
@@ -204,8 +204,9 @@ These are proved, for every loaded score and every series of calls:
   it, unless the second has no other. A segment also avoids the variation that it had last time, if
   that leaves it one to play. Stems and flourishes don't count here, so a clip that was just heard
   as one of those may come next as a variation.
-- A planner refuses only an unknown name or a bad position, and then changes nothing. Every call
-  to one comes to an end. No index or sum in Segue's own code can overflow.
+- A planner refuses an unknown name, a bad position or a lookahead that's out of range, and nothing
+  else. A refused call changes nothing. Every call to a planner comes to an end. No index or sum in
+  Segue's own code can overflow.
 
 The claims are on the exports in [segue.stet](segue.stet) and on the types that they use.
 [proved.stet](proved.stet) has the laws about drift, whole routes and stays. The proofs rely on
@@ -226,7 +227,7 @@ Each game is played with and without changes of lookahead.
   nothing that's heard, down to the choices made by chance. Nor does a change of lookahead with no
   report after it.
 - The seed decides those choices, and each exit, variation or flourish in a tie gets its turn.
-- The C++ wrapper passes everything on.
+- The C++ wrapper passes everything on, and any signed 64-bit lookahead arrives as it was given.
 
 Four internal assumptions are checked at run time: that the graph of routes can be built, that a
 route's time fits its type, that the position of a flourish or of a mood's moment does, and that a

@@ -21,7 +21,7 @@ import ./src/instructions {
 }
 import ./src/layers
 import ./src/rewards { Rewards }
-import ./src/score { BadScore, Samples, Score }
+import ./src/score { BadScore, Score }
 import ./src/score_file { ScoreFile }
 import ./src/tempo { ticks_per_sample }
 import ./src/timeline { Horizon, Timeline }
@@ -34,13 +34,18 @@ export const max_position = 1 << 50
 // is returned, so a wild position would otherwise use up the game's memory.
 export const max_step = 1 << 32
 
+// The longest lookahead, in samples. The shortest is 0.
+export const max_lookahead = 4_294_967_295
+
 type Position = Int where 0 <= it <= max_position
+type Lookahead = Int where 0 <= it <= max_lookahead
 
 pub data Settings {
   // How far beyond the reported position the mixer needs its instructions, in samples. It has to
   // cover what the mixer renders ahead, plus the longest time between two calls. `set_lookahead`
-  // can change it later.
-  lookahead: u32,
+  // can change it later. The type is wider than its range, since C++ would wrap a bad length to fit
+  // a narrower one, and it could then no longer be refused.
+  lookahead: Int,
   // The same seed and the same reports give the same music.
   seed: u64,
 }
@@ -52,6 +57,7 @@ pub type Refusal =
   | position_out_of_range
   | position_went_back
   | position_jumped
+  | lookahead_out_of_range
 
 // A mood, and where the lookahead ended when it was reported.
 data Report { mood: Size, horizon: Horizon }
@@ -61,7 +67,7 @@ pub type Planner {
   beat_log: BeatLog,
   variety: Variety,
   rewards: Rewards,
-  lookahead: Samples,
+  lookahead: Lookahead,
   position: Position,
   // The last mood that was reported. It only begins to stand once the lookahead's end moves on,
   // since another may yet take its place.
@@ -102,7 +108,10 @@ export fn Planner.start(
   mood: [u8],
 ) -> (Planner, List<Instruction>) fails Refusal {
   claim terminates
-  claim succeeds == (0 <= now <= max_position and score.moods.any(each => each.name.bytes == mood))
+  claim succeeds
+    == (0 <= now <= max_position
+      and 0 <= settings.lookahead <= max_lookahead
+      and score.moods.any(each => each.name.bytes == mood))
   claim if succeeds {
     timeline = result.0.timeline
     result.1.last() is some(last)
@@ -131,7 +140,7 @@ export fn Planner.start(
   }
 
   position = Position.of(now) else fail :position_out_of_range
-  lookahead = Int(settings.lookahead)
+  lookahead = Lookahead.of(settings.lookahead) else fail :lookahead_out_of_range
   opening_mood = find_mood(score, mood)
   timeline = Timeline(score, opening_mood, position + lookahead, settings.seed)
 
@@ -185,15 +194,15 @@ export fn Planner.advance(edit self, now: Int) -> List<Instruction> fails Refusa
     settles_no_more((old self).timeline, @timeline.settled, @promised(), result)
   }
 
-  @set_lookahead(now, u32(@lookahead))
+  @set_lookahead(now, @lookahead)
 }
 
 // Reports the position, and gives the lookahead a new length. A longer one hands over all that it
 // takes in. With a shorter one, what the old one took in by this position stays final.
-export fn Planner.set_lookahead(edit self, now: Int, lookahead: u32) -> List<Instruction>
+export fn Planner.set_lookahead(edit self, now: Int, lookahead: Int) -> List<Instruction>
     fails Refusal {
   claim terminates
-  claim succeeds == may_follow(old @position, now)
+  claim succeeds == (may_follow(old @position, now) and 0 <= lookahead <= max_lookahead)
   claim if fails { identical(self, old self) }
   claim if succeeds { @variety.picks == old @variety.picks + picks_in(result) }
   claim if succeeds { @position == now and @lookahead == lookahead }
@@ -227,9 +236,10 @@ export fn Planner.set_lookahead(edit self, now: Int, lookahead: u32) -> List<Ins
   position = Position.of(now) else fail :position_out_of_range
   if position < @position { fail :position_went_back }
   if position - @position > max_step { fail :position_jumped }
+  length = Lookahead.of(lookahead) else fail :lookahead_out_of_range
 
   // The old length holds up to this call, or an advance just before it would change the plan.
-  horizon = position + max(@lookahead, Int(lookahead))
+  horizon = position + max(@lookahead, length)
   var due = List<Instruction>()
   if horizon > @horizon() {
     if @reported != @standing.mood {
@@ -248,11 +258,11 @@ export fn Planner.set_lookahead(edit self, now: Int, lookahead: u32) -> List<Ins
   }
 
   @position = position
-  if lookahead < @lookahead {
+  if length < @lookahead {
     @before_shrinking = Report { mood: @reported, horizon: @reported_at() }
   }
 
-  @lookahead = Int(lookahead)
+  @lookahead = length
   due
 }
 

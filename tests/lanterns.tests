@@ -519,3 +519,30 @@ test "a chime may start on the sample where another ends, but no sooner" (seed: 
   expect chimes_for(3, with_chime_length("chime_d1", samples, long_chime()), seed)
     == ["chime_d1 223930", "chime_d1 {lands_at}", "chime_a 403433"]
 }
+
+test "a lookahead that's out of range is refused, and doesn't move the position" (seed: u64) {
+  var planner = planner_in("calm", seed)
+  for lookahead in [-1, 4_294_967_296] {
+    expect planner.set_lookahead(200_000, lookahead) fails :lookahead_out_of_range
+    expect Planner.start(
+      load_score(lanterns_json),
+      Settings { lookahead, seed },
+      0,
+      "calm",
+    ) fails :lookahead_out_of_range
+  }
+
+  heard = planner.set_mood(100_000, "tense") + planner.advance(1_100_000)
+  expect starts_in(heard)[0] == "rising 242234"
+}
+
+test "the shortest and the longest lookahead are accepted, at the start or later" {
+  lookahead = each(0, 4_294_967_295)
+  (_, opening) =
+    Planner.start(load_score(lanterns_json), Settings { lookahead, seed: 1 }, 0, "calm")
+  expect starts_in(opening) == ["river {lookahead}"]
+
+  // A loop is 16 beats at 92 bpm, which is 11,520,000 / 23 samples.
+  loops = (200_000 + lookahead - 4800) * 23 / 11_520_000
+  expect starts_in(planner_in("calm", 1).set_lookahead(200_000, lookahead)).size == loops
+}

@@ -62,6 +62,7 @@ struct Refused : std::runtime_error {
       case segue_Refusal_position_out_of_range: return "the sample position is out of range";
       case segue_Refusal_position_went_back: return "the sample position went back";
       case segue_Refusal_position_jumped: return "the sample position moved by over segue_max_step";
+      case segue_Refusal_lookahead_out_of_range: return "the lookahead is below 0 or over segue_max_lookahead";
     }
     return "the call was refused";
   }
@@ -112,7 +113,7 @@ class SEGUE_VISIBLE Planner {
     send(accepted(segue_Planner_reward(planner_.get(), now, detail::bytes(name))));
   }
 
-  void set_lookahead(int64_t now, uint32_t lookahead) {
+  void set_lookahead(int64_t now, int64_t lookahead) {
     send(accepted(segue_Planner_set_lookahead(planner_.get(), now, lookahead)));
   }
 

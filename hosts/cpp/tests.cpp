@@ -121,7 +121,7 @@ static void a_missed_deadline_is_refused_and_changes_nothing() {
   DownbeatMixer mixer;
   segue::Planner planner(segue::Score(two_tempos), mixer, settings, 0, "êm đềm");
   int64_t now = 200'000, deadline = now - 1;
-  EXPECT(refusal([&] { planner.set_lookahead(now, deadline - now); }).has_value());
+  EXPECT(refusal([&] { planner.set_lookahead(now, deadline - now); }) == segue_Refusal_lookahead_out_of_range);
   planner.advance(100'000);
   EXPECT((mixer.downbeats == std::vector<int64_t>{4410, 100'628}));
 }
@@ -148,7 +148,7 @@ static void a_lookahead_is_exactly_the_length_given_or_refused() {
     segue_Settings given = settings;
     given.lookahead = length;
     auto start_refusal = refusal([&] { segue::Planner(score, opening, given, 0, "êm đềm"); });
-    EXPECT(start_refusal.has_value() == !is_valid);
+    EXPECT(is_valid ? !start_refusal : start_refusal == segue_Refusal_lookahead_out_of_range);
     EXPECT(opening.downbeats == (is_valid ? std::vector<int64_t>{length} : std::vector<int64_t>{}));
 
     // A lookahead takes in just what an advance by its length would.
