@@ -546,3 +546,35 @@ test "the shortest and the longest lookahead are accepted, at the start or later
   loops = (200_000 + lookahead - 4800) * 23 / 11_520_000
   expect starts_in(planner_in("calm", 1).set_lookahead(200_000, lookahead)).size == loops
 }
+
+fn refusal_of(source: Str) -> Text {
+  _ = load_score(source) catch BadScore(bad) { return bad.reason }
+  "accepted"
+}
+
+// "level" may only land on the next beat.
+fn hasty_gong(lead_in: Int) -> Text {
+  source = changed(`"max_wait_beats": 12`, `"max_wait_beats": 1`)
+  changed(`"lead_in_samples": 12000`, `"lead_in_samples": ` + "{lead_in}", source)
+}
+
+test "a flourish whose lead-in outlasts its reward's wait is refused" {
+  expect refusal_of(hasty_gong(each(32_000, 31_305)))
+    == "the lead-in of gong_d doesn't fit in the wait of reward level"
+}
+
+test "a lead-in that's just shorter than the wait loads, and can be heard" (seed: u64) {
+  var planner = planner_in("calm", seed, hasty_gong(31_304))
+  heard = planner.reward(344_348, "level") + planner.advance(1_100_000)
+  expect landings_in(heard) == ["gong_d from 349148 on 380452"]
+}
+
+test "a wait is measured in the flourish's own key, however slow the others are" {
+  (lead_in, expected) = each(
+    (173_887, "the lead-in of chime_a doesn't fit in the wait of reward match"),
+    (173_886, "accepted"),
+  )
+
+  lengths = `"lead_in_samples": LEAD, "length_samples": 200000`.replace("LEAD", "{lead_in}")
+  expect refusal_of(changed(`"length_samples": 20000`, lengths)) == expected
+}
