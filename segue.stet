@@ -7,7 +7,7 @@
 must only panic explicitly
 
 import json
-import ./src/as_written { is_as_written }
+import ./src/as_written { is_as_written, lead_ins_fit }
 import ./src/beat_log { BeatLog }
 import ./src/confirming { Standing, begins_to_stand, stand }
 import ./src/flourishes { Placement, hold_for }
@@ -94,7 +94,9 @@ pub type Planner {
 // Reads and checks a composer's score, which is JSON in UTF-8.
 export fn load_score(source: [u8]) -> Score fails BadScore {
   claim if succeeds {
-    json.decode_strict<ScoreFile>(source) returns file and is_as_written(file, result)
+    json.decode_strict<ScoreFile>(source) returns file
+      and is_as_written(file, result)
+      and lead_ins_fit(file)
   }
 
   score_file.parse(source)

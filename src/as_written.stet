@@ -69,3 +69,17 @@ pub spec fn has_place(entry: SegmentEntry, group: ExitEntry, beat: Int) -> Bool 
   (any bars in group.after_bars { bars * entry.beats_per_bar == beat })
     or (any beats in group.after_beats { beats == beat })
 }
+
+// Each flourish's lead-in is shorter than its reward's wait, at the exact tempo of some segment in
+// its key.
+pub spec fn lead_ins_fit(file: ScoreFile) -> Bool {
+  every reward in file.rewards {
+    every flourish in reward.flourishes {
+      any entry in file.segments {
+        entry.key == flourish.key
+          and flourish.lead_in_samples * entry.bpm.units
+            < reward.max_wait_beats * 60_000 * file.sample_rate
+      }
+    }
+  }
+}
