@@ -97,7 +97,7 @@ recording wherever it appears.
 | | `lands_on` = "beat" | Or "bar". |
 | | `max_wait_beats` = 8 | How many beats it may land on, counted as they're played from the end of the lookahead when it's reported. If no flourish fits, it's kept in case a new mood makes room, and dropped after the last. |
 | Flourish | `clip`, `key` | It's only played where every segment that can be heard has that key. Rewards may share a clip, in one key. |
-| | `lead_in_samples` = 0, `length_samples` | The length includes the lead-in. |
+| | `lead_in_samples` = 0, `length_samples` | The length includes the lead-in. The lead-in has to be shorter than `max_wait_beats` of the slowest segment in its key, or it could never be heard. |
 | Pacing | `mood` | One of the score's, listed at most once. A mood that isn't listed has the defaults. |
 | | `confirm_beats` = 0 | How many beats it has to stand for before it counts, up to 255. |
 | | `stay_beats` = 0 | How many beats the music keeps to it on arriving, up to 255. |
@@ -157,8 +157,10 @@ is no part of that plan.
 These are proved, for every loaded score and every series of calls:
 - **The score.** A loaded score has the segments, tempos, keys, lead-ins, clips, moods, pacing,
   layers and rewards that were decoded from the composer's file. It has each exit that's written
-  there, and no other. No two of its flourishes have the same clip in different keys. Decoding the
-  JSON, with its defaults, and which files are refused, are only tested.
+  there, and no other. No two of its flourishes have the same clip in different keys. Each
+  flourish's lead-in is shorter than its reward's wait, at the tempo of some segment in its key.
+  Decoding the JSON, with its defaults, and that a good file isn't refused, are only tested, as are
+  the other reasons to refuse one.
 - **Exits.** A segment is only left at one of its exits, for the segment that the exit names. The
   mixer gets one start and one stop for each such change, with the lead-in and the fade in their
   places. There is always an exit left to take.

@@ -1,7 +1,7 @@
 // Reads the JSON that the composer writes. README.md describes it.
 
 import json { Json }
-import ./as_written { allows, are_distinct, has_details, has_exits, is_as_written }
+import ./as_written { allows, are_distinct, has_details, has_exits, is_as_written, lead_ins_fit }
 import ./score { BeatCount, Exit, Layer, Pacing, Reward, Samples, Score, Segment, Stem, refuse }
 import ./tempo { Bpm, SampleRate, beat_length }
 
@@ -63,7 +63,9 @@ fn Names.check(self, names: [Text], user: Str) {
 
 pub fn parse(source: [u8]) -> Score {
   claim if succeeds {
-    json.decode_strict<ScoreFile>(source) returns file and is_as_written(file, result)
+    json.decode_strict<ScoreFile>(source) returns file
+      and is_as_written(file, result)
+      and lead_ins_fit(file)
   }
 
   // Strictly, since a misspelled field would otherwise take its default without a word.
@@ -72,7 +74,7 @@ pub fn parse(source: [u8]) -> Score {
 }
 
 fn resolve(file: ScoreFile) -> Score {
-  claim if succeeds { is_as_written(file, result) }
+  claim if succeeds { is_as_written(file, result) and lead_ins_fit(file) }
 
   if file.moods.is_empty() { refuse("the score has no moods") }
 
@@ -112,21 +114,44 @@ fn resolve(file: ScoreFile) -> Score {
     })
   }
 
-  check_rewards(file.rewards, Set.of(segments.map(segment => segment.key)))
+  check_rewards(file)
   Score(segments, file.moods, file.pacing, file.layers, file.rewards)
 }
 
-fn check_rewards(rewards: [Reward], keys: Set<Text>) {
-  _ = Names("reward", rewards.map(reward => reward.name))
-  for reward in rewards {
+fn check_rewards(file: ScoreFile) {
+  claim if succeeds { lead_ins_fit(file) }
+
+  _ = Names("reward", file.rewards.map(reward => reward.name))
+  slowest = slowest_by_key(file.segments)
+  for reward in file.rewards {
     if reward.flourishes.is_empty() { refuse("reward {reward.name} has no flourishes") }
     _ = Names("flourish", reward.flourishes.map(flourish => flourish.clip))
 
-    // It would never be heard, and most likely its key is just spelled another way.
-    if reward.flourishes.first_where(flourish => not keys.has(flourish.key)) is some(stray) {
-      refuse("flourish {stray.clip} is in {stray.key}, and no segment is")
+    for flourish in reward.flourishes {
+      // It would never be heard, and most likely its key is just spelled another way.
+      bpm = slowest.get(flourish.key)
+        else refuse("flourish {flourish.clip} is in {flourish.key}, and no segment is")
+
+      // Nor would this. A `beat_length` is rounded up, and would let in one as long as the wait.
+      if flourish.lead_in_samples * bpm.units
+          >= Int(reward.max_wait_beats) * 60_000 * file.sample_rate {
+        refuse("the lead-in of {flourish.clip} doesn't fit in the wait of reward {reward.name}")
+      }
     }
   }
+}
+
+fn slowest_by_key(entries: [SegmentEntry]) -> Map<Text, Bpm> {
+  claim every key, bpm in result {
+    any entry in entries { entry.key == key and entry.bpm == bpm }
+  }
+
+  var slowest = Map<Text, Bpm>()
+  for entry in entries {
+    slowest[entry.key] = min(entry.bpm, slowest.get(entry.key) else entry.bpm)
+  }
+
+  slowest
 }
 
 fn read_exits(entry: SegmentEntry, segment_names: Names) -> List<Exit> {

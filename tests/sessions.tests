@@ -49,6 +49,16 @@ pub fn make_score(seed: u64) -> ScoreFile {
     rewards[1].flourishes.push(Flourish { ..flourish, length_samples: flourish.length_samples + 1 })
   }
 
+  // A lead-in that outlasts its wait would be refused, so it's cut to the longest that isn't.
+  for edit reward in rewards {
+    wait = Int(reward.max_wait_beats) * 60_000 * sample_rate
+    for edit flourish in reward.flourishes {
+      in_key = segments.filter(segment => segment.key == flourish.key)
+      longest = in_key.map(segment => (wait - 1) / segment.bpm.units).max() else panic("it has one")
+      flourish.lead_in_samples = min(flourish.lead_in_samples, longest)
+    }
+  }
+
   ScoreFile { sample_rate, moods, pacing: make_pacing(seed), layers, segments, rewards }
 }
 
