@@ -578,3 +578,12 @@ test "a wait is measured in the flourish's own key, however slow the others are"
   lengths = `"lead_in_samples": LEAD, "length_samples": 200000`.replace("LEAD", "{lead_in}")
   expect refusal_of(changed(`"length_samples": 20000`, lengths)) == expected
 }
+
+test "a segment can't have one clip as two stems, or as a stem and a variation" {
+  clip = each("river_tranh", "river_a")
+  expect refusal_of(changed("river_trong", clip)) == "segment river's clip {clip} is listed twice"
+}
+
+test "different segments may share a stem" {
+  expect refusal_of(changed("rising_trong", "river_trong")) == "accepted"
+}
