@@ -7,7 +7,7 @@
 must only panic explicitly
 
 import json
-import ./src/as_written { is_as_written, lead_ins_fit }
+import ./src/as_written { clips_are_distinct, is_as_written, lead_ins_fit }
 import ./src/beat_log { BeatLog }
 import ./src/confirming { Standing, begins_to_stand, stand }
 import ./src/flourishes { Placement, hold_for }
@@ -98,6 +98,8 @@ export fn load_score(source: [u8]) -> Score fails BadScore {
       and is_as_written(file, result)
       and lead_ins_fit(file)
   }
+
+  claim if succeeds { clips_are_distinct(result.segments) }
 
   score_file.parse(source)
 }

@@ -83,3 +83,10 @@ pub spec fn lead_ins_fit(file: ScoreFile) -> Bool {
     }
   }
 }
+
+// No segment has a clip twice, whether as a variation or as a stem.
+pub spec fn clips_are_distinct(segments: [Segment]) -> Bool {
+  every segment in segments {
+    are_distinct(segment.variations + segment.stems.map(stem => stem.clip))
+  }
+}

@@ -114,3 +114,22 @@ test "a mood has the pacing that's listed for it, or else none" {
   expect parse(waltz.replace(`"segments"`, plain)).moods[0].pacing
     == Pacing { mood: "calm", confirm_beats: 0, stay_beats: 0, urgent: false }
 }
+
+test "a segment loads just if its variations and stems are all different clips" {
+  clips = List.filled_by(4, _ => each("a", "b", "c", "d"))
+  var source = waltz
+    .replace(
+      `"segments"`,
+      `"layers": [{"name": "x", "moods": []}, {"name": "y", "moods": []}], "segments"`,
+    )
+    .replace(`["one", "two"]`, `["#0", "#1"], "stems": {"x": "#2", "y": "#3"}`)
+  for i, clip in clips { source = source.replace("#{i}", clip) }
+
+  doubled = clips.filter(clip => clips.count(other => other == clip) > 1)
+  _ = parse(source) catch BadScore(bad) {
+    expect doubled.any(clip => bad.reason.ends_with(" {clip} is listed twice"))
+    return
+  }
+
+  expect doubled.is_empty()
+}
