@@ -87,7 +87,7 @@ recording wherever it appears.
 | | `bpm`, `beats_per_bar` = 4, `bars` | The tempo is from 1 to 1,000, with up to three decimal places. |
 | | `lead_in_samples` = 0 | How long its clips and stems play before the first downbeat. |
 | | `variations` | Clips to choose from, at random. It avoids the clip that was just heard, and then the one that it played last time. |
-| | `stems` = {} | A clip for each layer that has a part here, by the layer's name. |
+| | `stems` = {} | A clip for each layer that has a part here, by the layer's name. No clip may be two of a segment's stems, or a stem and one of its variations. Different segments may share clips. |
 | | `exits` | At least one. To loop, a segment needs an exit to itself. |
 | Exit | `after_bars` = [], `after_beats` = [] | Places to leave, counted from the first downbeat. The next segment's first downbeat falls there. |
 | | `to` | The segments that may follow. Their lead-ins have to fit between the first downbeat and the exit. |
@@ -157,10 +157,10 @@ is no part of that plan.
 These are proved, for every loaded score and every series of calls:
 - **The score.** A loaded score has the segments, tempos, keys, lead-ins, clips, moods, pacing,
   layers and rewards that were decoded from the composer's file. It has each exit that's written
-  there, and no other. No two of its flourishes have the same clip in different keys. Each
-  flourish's lead-in is shorter than its reward's wait, at the tempo of some segment in its key.
-  Decoding the JSON, with its defaults, and that a good file isn't refused, are only tested, as are
-  the other reasons to refuse one.
+  there, and no other. No segment has a clip twice, among its variations and stems. No two
+  flourishes have the same clip in different keys. Each flourish's lead-in is shorter than its
+  reward's wait, at the tempo of some segment in its key. Decoding the JSON, with its defaults, and
+  that a good file isn't refused, are only tested, as are the other reasons to refuse one.
 - **Exits.** A segment is only left at one of its exits, for the segment that the exit names. The
   mixer gets one start and one stop for each such change, with the lead-in and the fade in their
   places. There is always an exit left to take.

@@ -1,7 +1,9 @@
 // Reads the JSON that the composer writes. README.md describes it.
 
 import json { Json }
-import ./as_written { allows, are_distinct, has_details, has_exits, is_as_written, lead_ins_fit }
+import ./as_written {
+  allows, are_distinct, clips_are_distinct, has_details, has_exits, is_as_written, lead_ins_fit,
+}
 import ./score { BeatCount, Exit, Layer, Pacing, Reward, Samples, Score, Segment, Stem, refuse }
 import ./tempo { Bpm, SampleRate, beat_length }
 
@@ -68,6 +70,8 @@ pub fn parse(source: [u8]) -> Score {
       and lead_ins_fit(file)
   }
 
+  claim if succeeds { clips_are_distinct(result.segments) }
+
   // Strictly, since a misspelled field would otherwise take its default without a word.
   file = json.decode_strict<ScoreFile>(source) catch e { refuse("{e}") }
   resolve(file)
@@ -75,6 +79,7 @@ pub fn parse(source: [u8]) -> Score {
 
 fn resolve(file: ScoreFile) -> Score {
   claim if succeeds { is_as_written(file, result) and lead_ins_fit(file) }
+  claim if succeeds { clips_are_distinct(result.segments) }
 
   if file.moods.is_empty() { refuse("the score has no moods") }
 
@@ -95,11 +100,15 @@ fn resolve(file: ScoreFile) -> Score {
         and has_exits(names, file.segments[i], segments[i].exits)
     }
 
+    invariant clips_are_distinct(segments)
+
     user = "segment {entry.name}"
     moods.check(entry.moods, user)
     layer_names.check(entry.stems.keys(), user)
     if entry.variations.is_empty() { refuse("{user} has no variations") }
     _ = Names("variation", entry.variations)
+    stems = entry.stems.map((layer, clip) => Stem { layer, clip })
+    _ = Names("{user}'s clip", entry.variations + stems.map(stem => stem.clip))
 
     segments.push(Segment {
       name: entry.name,
@@ -109,7 +118,7 @@ fn resolve(file: ScoreFile) -> Score {
       beats_per_bar: entry.beats_per_bar,
       lead_in: entry.lead_in_samples,
       variations: entry.variations,
-      stems: entry.stems.map((layer, clip) => Stem { layer, clip }),
+      stems,
       exits: read_exits(entry, segment_names),
     })
   }
