@@ -1,12 +1,7 @@
 # Notes
 
 ## Open questions
-SPEC.md is a short brief, so these were decided here. The owner may want them otherwise.
-- **How soon may a report be heard after the lookahead shrinks?** Later reports are to be "timed from
-  its end", but rule 3 keeps them out of what the longer lookahead took in, which the mixer may have
-  rendered. So their beats are counted from the new end, and only what would be heard before the old
-  end is put off. A reward whose whole wait falls before the old end is therefore dropped. Counting
-  from the old end would play it, but later than its wait allows.
+SPEC.md is a short brief, so this was decided here. The owner may want it otherwise.
 - **May one mood's stay take the music out of the mood that counts?** Where a segment suits both,
   rules 9 and 13 can clash. The stay comes first: it chooses the exits before its end, even one to a
   segment that only suits the staying mood, and the mood that counts only gets those from there on.
@@ -40,6 +35,8 @@ SPEC.md is a short brief, so these were decided here. The owner may want them ot
 ## Other rules
 - What a lookahead has once taken in stays final, even if the lookahead is then made shorter. That
   holds for rules 3 and 7 too.
+- After the lookahead shrinks, a report's beats are counted from the new end, and only what would be
+  heard before the old end is put off. A reward whose whole wait falls before the old end is dropped.
 - A call that shortens the lookahead first moves the position with the old length, so an extra
   advance just before it changes nothing.
 - An instruction is handed over only once it's final, so none is withdrawn, and the game never sees

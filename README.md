@@ -153,6 +153,13 @@ the dance's next exit.
 Rewards are placed on the music as it's planned, stays included. A mood that's still being confirmed
 is no part of that plan.
 
+### Limits
+- A game that wavers faster than any mood is confirmed keeps the old mood's music. With the pacing
+  above, the victory music loops for as long as the next puzzle flips between "calm" and "tense".
+- A tie between exits ignores variations. So the seed may pick a segment whose only clip was just
+  heard, though another exit would have avoided the repeat.
+- "d" and "D" are different keys. A flourish in one is never played over a segment in the other.
+
 ## What's proved, and what's tested
 These are proved, for every loaded score and every series of calls:
 - **The score.** A loaded score has the segments, tempos, keys, lead-ins, clips, moods, pacing,
