@@ -40,6 +40,31 @@ static std::string with_pacing(std::string json) {
   return json.insert(1, pacing.str() + "],");
 }
 
+// The opening can loop, or go to any of the other segments, which all suit its mood. But each of
+// those only leads to the next, and the last to a bridge. The reward has the longest wait, and its
+// flourishes in A never fit.
+static std::string dead_end_score() {
+  std::ostringstream json;
+  json << R"({"sample_rate": 48000, "moods": ["calm"], "rewards": [{"name": "gem",
+    "max_wait_beats": 255, "flourishes": [)";
+  for (int i = 0; i < 12; i++) {
+    json << (i ? "," : "") << R"({"clip": "f)" << i << R"(", "key": ")" << (i % 2 ? 'D' : 'A')
+         << R"(", "length_samples": 24000})";
+  }
+
+  json << R"(]}], "segments": [)";
+  for (int i = 0; i < segments; i++) {
+    bool is_last = i == segments - 1;
+    json << (i ? "," : "") << R"({"name": "s)" << i << R"(", "key": ")" << (i ? 'A' : 'D')
+         << R"(", "moods": [)" << (is_last ? "" : R"("calm")") << R"(], "bpm": 120, "bars": 64,
+            "variations": ["a"], "exits": [{"after_bars": [64], "to": [)";
+    for (int to = 1; i == 0 && to < segments; to++) json << "\"s" << to << "\",";
+    json << "\"s" << (i == 0 || is_last ? 0 : i + 1) << R"("]}]})";
+  }
+  json << "]}";
+  return json.str();
+}
+
 struct CountingMixer : segue::Mixer {
   void start_segment(const segue_StartSegment &) override { starts++; }
   void stop_segment(const segue_StopSegment &) override { stops++; }
@@ -114,4 +139,14 @@ int main() {
     paced.reward(now, "gem");
   }
   finish("change it, the mood and the rewards in every frame", paced_mixer.starts == before + taken_in);
+
+  CountingMixer steady_mixer;
+  segue::Planner steady(segue::Score(dead_end_score()), steady_mixer, {0, 1}, 0, "calm");
+  steady.advance(day);
+  finish("keep out of 10,000 dead ends for a day", steady_mixer.starts == day / (128 * second));
+
+  // Each flourish lasts one beat, so there's room for one on every beat of the wait.
+  for (int i = 0; i < 200'000; i++) steady.reward(day, "gem");
+  steady.advance(2 * day);
+  finish("fill the longest wait from a burst of 200,000 rewards", steady_mixer.flourishes == 255);
 }
