@@ -40,11 +40,15 @@ proof fn each_beat_adds_under_a_tick(
     spec old_excess =
       (change.from.downbeat - first.downbeat) * before.bottom - before.top * ticks_per_sample
     spec beat_excess = length * units - 60_000 * file.sample_rate * ticks_per_sample
+
+    // Each new beat is under a tick too long.
     prove 0 <= beat_excess < units
     prove beats_in(changes) == beats_in(earlier) + change.exit.beat
     prove exact.bottom == before.bottom * units
     prove ticks * exact.bottom - exact.top * ticks_per_sample
       == old_excess * units + beat_excess * change.exit.beat * before.bottom
+
+    // So was each earlier one.
     prove 0 <= old_excess * units <= beats_in(earlier) * before.bottom * units
     prove 0
       <= beat_excess * change.exit.beat * before.bottom

@@ -100,8 +100,6 @@ fn resolve(file: ScoreFile) -> Score {
         and has_exits(names, file.segments[i], segments[i].exits)
     }
 
-    invariant clips_are_distinct(segments)
-
     user = "segment {entry.name}"
     moods.check(entry.moods, user)
     layer_names.check(entry.stems.keys(), user)

@@ -200,8 +200,10 @@ pub fn Timeline.settle(edit self, until: Horizon) -> List<Change> {
     // Each pass is at least a sample long, so their numbers can't outrun the position.
     decreases (1 << 56) - next.to.number
 
-    // Every change here is right for the one mood, as of when it came to count.
+    // The next change is right for the one mood, as of when it came to count.
     invariant is_right(@score, next, @mood, since)
+
+    // So is every one before it.
     invariant every change in changes { is_right(@score, change, @mood, since) }
 
     changes.push(next)
