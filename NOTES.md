@@ -36,7 +36,8 @@ SPEC.md is a short brief, so this was decided here. The owner may want it otherw
 - What a lookahead has once taken in stays final, even if the lookahead is then made shorter. That
   holds for rules 3 and 7 too.
 - After the lookahead shrinks, a report's beats are counted from the new end, and only what would be
-  heard before the old end is put off. A reward whose whole wait falls before the old end is dropped.
+  heard before the old end is put off. A reward whose whole wait falls before the old end is
+  dropped.
 - A call that shortens the lookahead first moves the position with the old length, so an extra
   advance just before it changes nothing.
 - An instruction is handed over only once it's final, so none is withdrawn, and the game never sees

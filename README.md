@@ -218,10 +218,10 @@ These are proved, for every loaded score and every series of calls:
   Segue's own code can overflow.
 
 The claims are on the exports in [segue.stet](segue.stet) and on the types that they use.
-[proved.stet](proved.stet) has the laws about drift, whole routes and stays. The proofs rely on
-those of Stet's own libraries, for JSON, shortest paths and random numbers. A release's `segue.h`
-lists the exports' claims as proved. The header from a plain `stet build` doesn't, since that proves
-nothing.
+[proved.stet](proved.stet) has the laws about drift, whole routes, steady moods and stays. The proofs
+rely on those of Stet's own libraries, for JSON, shortest paths and random numbers. A release's
+`segue.h` lists the exports' claims as proved. The header from a plain `stet build` doesn't, since
+that proves nothing.
 
 These are only tested, mostly on made-up scores and games that are checked with exact fractions. The
 scores have sample rates from the whole range, tempos with three decimal places, stems and pacing.
