@@ -587,3 +587,106 @@ test "a segment can't have one clip as two stems, or as a stem and a variation" 
 test "different segments may share a stem" {
   expect refusal_of(changed("rising_trong", "river_trong")) == "accepted"
 }
+
+// The river suits both "calm" and "curious", but the ripples only suit "calm".
+test "a stay chooses the exits before its end, even one out of the mood that counts" (seed: u64) {
+  (stay, expected, fade_at): (Str, List<Text>, Int) =
+    each(("24", ["ripples 692894", "river 943329"], 943_329), ("16", ["river 692894"], 692_894))
+
+  source = changed(
+    `"segments"`,
+    `"pacing": [{"mood": "calm", "stay_beats": ` + stay + `}], "segments"`,
+    with_calm_segments(`"river", "ripples"`, [("ripples", "river")]),
+  )
+  var planner = planner_in("tense", seed, source), heard = planner.set_mood(10_000, "calm")
+  heard += planner.set_mood(200_000, "curious")
+  heard += planner.advance(1_100_000)
+  expect starts_in(heard) == ["settling 113479", "river 192024"] + expected
+  expect fades_in(heard) == both("out 26536") + ["đàn tranh in {fade_at}"]
+}
+
+test "a steady mood only plays an interlude that suits it, and not a bridge" (seed: u64) {
+  (moods, expected) =
+    each(("[]", only_river), (`["calm"]`, ["river 4800", "fill 505669", "river 630886"]))
+
+  fill = `, {"name": "fill", "key": "D", "bpm": 92, "bars": 1, "variations": ["fill"], "moods": `
+    + moods
+    + `, "exits": [{"after_bars": [1], "to": ["river"]}]}], "rewards"`
+  source = changed("],\n  \"rewards\"", fill, changed(`"to": ["river"]`, `"to": ["river", "fill"]`))
+  expect starts_while_calm(source, seed) == expected
+}
+
+test "a game that wavers faster than any mood is confirmed keeps the old mood's music" (seed: u64) {
+  var planner = planner_in("calm", seed, paced_json()), heard = planner.set_mood(100_000, "solved")
+  for turn in 0..7 {
+    heard += planner.set_mood(600_000 + turn * 72_000, if turn % 2 == 0 { "calm" } else { "tense" })
+  }
+
+  heard += planner.advance(1_100_000)
+  expect starts_in(heard) == [255_234, 505_669, 756_104, 1_006_539].map(at => "lanterns {at}")
+  expect fades_in(heard).is_empty()
+}
+
+test "two rewards may land on one beat, but only over a key that's spelled as theirs" (seed: u64) {
+  (key, expected): (Str, List<Text>) =
+    each((`"D"`, ["gong_d from 118017 on 130017", "chime_d from 130017 on 130017"]), (`"d"`, []))
+
+  var planner = planner_in("calm", seed, changed(`"river", "key": "D"`, `"river", "key": ` + key))
+  var heard = planner.reward(100_000, "level")
+  heard += planner.reward(100_000, "match")
+  heard += planner.advance(1_100_000)
+  expect landings_in(heard) == expected
+}
+
+test "a call gives its changes of segment, then its fades, and then its flourishes" (seed: u64) {
+  var planner = planner_in("calm", seed)
+  expect planner.set_mood(200_000, "tense").is_empty()
+    and planner.reward(200_000, "match").is_empty()
+
+  heard = planner.advance(400_000).map(instruction => match instruction {
+    :start_segment(start) => "start {start.segment} {start.at}"
+    :stop_segment(stop) => "stop {stop.voice} {stop.at}"
+    :fade_layer(fade) => "fade {fade.layer} {fade.at}"
+    :play_flourish(_) => landings_in([instruction])[0]
+  })
+
+  expect heard == [
+    "start rising 242234",
+    "stop 0 255234",
+    "start lion_dance 338226",
+    "stop 1 359962",
+    "fade đàn tranh 255234",
+    "fade trống 255234",
+    "chime_d from 223930 on 223930",
+  ]
+}
+
+test "a start is refused for its position first, then its lookahead, and then its mood" {
+  score = load_score(lanterns_json)
+  bad = Settings { lookahead: -1, seed: 1 }
+  expect Planner.start(score, bad, -1, "sad") fails :position_out_of_range
+  expect Planner.start(score, bad, 0, "sad") fails :lookahead_out_of_range
+}
+
+test "a later call is refused for its name first, then its position, and then its lookahead" {
+  var planner = planner_in("calm", 1)
+  _ = planner.advance(100_000)
+  expect planner.set_lookahead(99_999, -1) fails :position_went_back
+  expect planner.set_mood(99_999, "sad") fails :unknown_mood
+  expect planner.reward(99_999, "coin") fails :unknown_reward
+}
+
+test "a name whose accents are encoded another way is another name" {
+  combining = "tro\u{302}\u{301}ng"
+  expect refusal_of(changed(`trống": "river_trong`, combining + `": "river_trong`))
+    == "segment river names an unknown layer, {combining}"
+}
+
+test "a segment's mistake is reported before a reward's, and that before a missing route" {
+  one_way = changed(`["lanterns", "river"]`, `["lanterns"]`)
+  hasty = changed(`["lanterns", "river"]`, `["lanterns"]`, hasty_gong(32_000))
+  expect refusal_of(changed("river_trong", "river_a", hasty))
+    == "segment river's clip river_a is listed twice"
+  expect refusal_of(hasty) == "the lead-in of gong_d doesn't fit in the wait of reward level"
+  expect refusal_of(one_way) == "no route leads from segment lanterns to calm"
+}
