@@ -2,6 +2,17 @@
 //
 // Each call takes the mixer's current sample position, and returns the instructions that have
 // become final. The game has to pass them all on.
+//
+// Four samples say how far things have got, and each is the first one that isn't covered. None of
+// them is before the one above it.
+// - `lookahead_end` is the position plus the lookahead's length. Reports are timed from there. It
+//   moves back when the lookahead shrinks.
+// - `reach` is how far one call's lookahead got. That's its `lookahead_end`, unless the call
+//   shortened the lookahead, since the old length holds up to that call.
+// - `promised` is the furthest that any call has reached. The mixer has every instruction that
+//   starts before it.
+// - `settled` is how far the changes of segment are final. That's `promised`, or else the end of a
+//   flourish that was handed over, if that's later.
 
 // A panic would end the game, so every index and sum has to be proved.
 must only panic explicitly
@@ -24,7 +35,7 @@ import ./src/rewards { Rewards }
 import ./src/score { BadScore, Score }
 import ./src/score_file { ScoreFile }
 import ./src/tempo { ticks_per_sample }
-import ./src/timeline { Horizon, Timeline }
+import ./src/timeline { PlanPosition, Timeline }
 import ./src/variety { Variety, are_varied }
 
 // That's over 700 years at 48 kHz.
@@ -60,7 +71,7 @@ pub type Refusal =
   | lookahead_out_of_range
 
 // A mood, and where the lookahead ended when it was reported.
-data Report { mood: Size, horizon: Horizon }
+data Report { mood: Size, lookahead_end: PlanPosition }
 
 pub type Planner {
   timeline: Timeline,
@@ -80,14 +91,14 @@ pub type Planner {
 }
   claim @layered_mood < @timeline.score.moods.size
   claim @reported < @timeline.score.moods.size, @standing.mood < @timeline.score.moods.size
-  claim if @before_shrinking is some(report) { report.horizon >= @position + @lookahead }
+  claim if @before_shrinking is some(report) { report.lookahead_end >= @position + @lookahead }
   claim @beat_log.is_from(@timeline.score)
   // **Confirming.** A mood that's left standing is never kept waiting past its moment.
   claim @standing.mood == @timeline.mood or @standing.counts_at >= @position + @lookahead
-  // **Nothing that has been inside the lookahead is still undecided.** What a timeline has
-  // forgotten only grows, so a shorter lookahead can't open any of it again.
-  claim @position + @lookahead <= @timeline.forgotten <= @timeline.settled
-  claim @rewards.are_waiting(@timeline.score, @timeline.forgotten)
+  // **Nothing that has been inside the lookahead is still undecided.** What's promised only
+  // grows, so a shorter lookahead can't open any of it again.
+  claim @position + @lookahead <= @timeline.promised <= @timeline.settled
+  claim @rewards.are_waiting(@timeline.score, @timeline.promised)
   // **No repeats.** Each export claims that the picks are just what it hands over.
   claim are_varied(@timeline.score.segments, @variety.picks)
 
@@ -125,7 +136,7 @@ export fn Planner.start(
       and result.1[..result.1.size - 1].all(instruction => instruction is :fade_layer(_))
       and result.0.position == now
       and result.0.lookahead == settings.lookahead
-      and result.0.promised() == now + settings.lookahead
+      and timeline.promised == now + settings.lookahead
       and timeline.history.is_empty()
       and result.0.rewards.waiting().is_empty()
       and identical(timeline.score, score)
@@ -177,17 +188,17 @@ export fn Planner.advance(edit self, now: Int) -> List<Instruction> fails Refusa
 
   // **What the mixer was told stands.**
   claim @lookahead == old @lookahead, @position >= old @position
-  claim @promised() == max(old @promised(), @horizon())
-  claim if succeeds { begin_from(result, old @promised()) }
+  claim @timeline.promised == max(old @timeline.promised, @lookahead_end())
+  claim if succeeds { begin_from(result, old @timeline.promised) }
   claim if succeeds {
-    set_layers_in_turn(result, @timeline.opening, old @promised(), @promised())
+    set_layers_in_turn(result, @timeline.opening, old @timeline.promised, @timeline.promised)
   }
 
   claim if succeeds { tell_all((old self).timeline, @timeline, result) }
 
   // **Rewards.**
   claim if succeeds {
-    play_in_key((old @rewards).waiting(), @timeline, @promised(), result)
+    play_in_key((old @rewards).waiting(), @timeline, @timeline.promised, result)
   }
 
   claim if succeeds { use_up((old @rewards).waiting(), @rewards.waiting(), result) }
@@ -195,7 +206,7 @@ export fn Planner.advance(edit self, now: Int) -> List<Instruction> fails Refusa
   // **Routes.**
   claim if succeeds { follows_report(old self, self, result) }
   claim if succeeds {
-    settles_no_more((old self).timeline, @timeline.settled, @promised(), result)
+    settles_no_more((old self).timeline, @timeline.settled, @timeline.promised, result)
   }
 
   @set_lookahead(now, @lookahead)
@@ -214,19 +225,19 @@ export fn Planner.set_lookahead(edit self, now: Int, lookahead: Int) -> List<Ins
 
   // **What the mixer was told stands.**
   claim if succeeds {
-    @promised() == max(old @promised(), now + max(old @lookahead, lookahead))
+    @timeline.promised == max(old @timeline.promised, now + max(old @lookahead, lookahead))
   }
 
-  claim if succeeds { begin_from(result, old @promised()) }
+  claim if succeeds { begin_from(result, old @timeline.promised) }
   claim if succeeds {
-    set_layers_in_turn(result, @timeline.opening, old @promised(), @promised())
+    set_layers_in_turn(result, @timeline.opening, old @timeline.promised, @timeline.promised)
   }
 
   claim if succeeds { tell_all((old self).timeline, @timeline, result) }
 
   // **Rewards.**
   claim if succeeds {
-    play_in_key((old @rewards).waiting(), @timeline, @promised(), result)
+    play_in_key((old @rewards).waiting(), @timeline, @timeline.promised, result)
   }
 
   claim if succeeds { use_up((old @rewards).waiting(), @rewards.waiting(), result) }
@@ -234,7 +245,7 @@ export fn Planner.set_lookahead(edit self, now: Int, lookahead: Int) -> List<Ins
   // **Routes.**
   claim if succeeds { follows_report(old self, self, result) }
   claim if succeeds {
-    settles_no_more((old self).timeline, @timeline.settled, @promised(), result)
+    settles_no_more((old self).timeline, @timeline.settled, @timeline.promised, result)
   }
 
   position = Position.of(now) else fail :position_out_of_range
@@ -243,27 +254,27 @@ export fn Planner.set_lookahead(edit self, now: Int, lookahead: Int) -> List<Ins
   length = Lookahead.of(lookahead) else fail :lookahead_out_of_range
 
   // The old length holds up to this call, or an advance just before it would change the plan.
-  horizon = position + max(@lookahead, length)
+  reach = position + max(@lookahead, length)
   var due = List<Instruction>()
-  if horizon > @horizon() {
+  if reach > @lookahead_end() {
     if @reported != @standing.mood {
-      @standing = stand(@timeline, @beat_log, @reported, @horizon(), @reported_at())
+      @standing = stand(@timeline, @beat_log, @reported, @lookahead_end(), @reported_at())
     }
 
     @before_shrinking = none
-    if @standing.mood != @timeline.mood and @standing.counts_at < horizon {
+    if @standing.mood != @timeline.mood and @standing.counts_at < reach {
       // Up to the moment when the new mood counts, everything is settled for the old one.
       due = @hand_over(position, @standing.counts_at)
       @timeline.head_for(@standing.mood)
-      due.append(@hand_over(position, horizon))
+      due.append(@hand_over(position, reach))
     } else {
-      due = @hand_over(position, horizon)
+      due = @hand_over(position, reach)
     }
   }
 
   @position = position
   if length < @lookahead {
-    @before_shrinking = Report { mood: @reported, horizon: @reported_at() }
+    @before_shrinking = Report { mood: @reported, lookahead_end: @reported_at() }
   }
 
   @lookahead = length
@@ -276,8 +287,8 @@ export fn Planner.set_lookahead(edit self, now: Int, lookahead: Int) -> List<Ins
 spec fn follows_report(was: Planner, now: Planner, instructions: [Instruction]) -> Bool {
   standing = now.standing
   wishes = now.timeline.wishes
-  horizon = now.position + max(was.lookahead, now.lookahead)
-  if horizon == was.horizon() {
+  reach = now.position + max(was.lookahead, now.lookahead)
+  if reach == was.lookahead_end() {
     return standing == was.standing and wishes == was.timeline.wishes
   }
 
@@ -285,11 +296,11 @@ spec fn follows_report(was: Planner, now: Planner, instructions: [Instruction]) 
   is_timed = if standing.mood == was.standing.mood {
     standing == was.standing
   } else {
-    begins_to_stand(standing, was.timeline, was.horizon(), was.reported_at())
+    begins_to_stand(standing, was.timeline, was.lookahead_end(), was.reported_at())
   }
 
   is_timed
-    and if standing.mood != was.timeline.mood and standing.counts_at < horizon {
+    and if standing.mood != was.timeline.mood and standing.counts_at < reach {
       wishes.last() is some(wish)
         and wishes == was.timeline.wishes + [wish]
         and wish.mood == standing.mood
@@ -300,44 +311,44 @@ spec fn follows_report(was: Planner, now: Planner, instructions: [Instruction]) 
 }
 
 // Hands over all that starts before `until` and is still to be told, while one mood counts.
-fn Planner.hand_over(edit self, position: Position, until: Horizon) -> List<Instruction> {
+fn Planner.hand_over(edit self, position: Position, until: PlanPosition) -> List<Instruction> {
   proved require @standing.mood == @timeline.mood or until <= @standing.counts_at
   claim terminates
   claim @position == old @position, @lookahead == old @lookahead
-  claim @promised() == max(old @promised(), until)
+  claim @timeline.promised == max(old @timeline.promised, until)
   claim @reported == old @reported, @standing == old @standing
   claim @before_shrinking == old @before_shrinking
   claim @timeline.mood == old @timeline.mood, @timeline.wishes == old @timeline.wishes
   claim @variety.picks == old @variety.picks + picks_in(result)
-  claim begin_from(result, old @promised()), tell_all((old self).timeline, @timeline, result)
-  claim set_layers_in_turn(result, @timeline.opening, old @promised(), @promised())
-  claim play_in_key((old @rewards).waiting(), @timeline, @promised(), result)
+  claim begin_from(result, old @timeline.promised), tell_all((old self).timeline, @timeline, result)
+  claim set_layers_in_turn(result, @timeline.opening, old @timeline.promised, @timeline.promised)
+  claim play_in_key((old @rewards).waiting(), @timeline, @timeline.promised, result)
   claim use_up((old @rewards).waiting(), @rewards.waiting(), result)
-  claim settles_no_more((old self).timeline, @timeline.settled, @promised(), result)
+  claim settles_no_more((old self).timeline, @timeline.settled, @timeline.promised, result)
 
-  horizon = max(@promised(), until)
-  placements = @rewards.take_due(@timeline, horizon)
-  changes = @timeline.settle(horizon)
+  new_promised = max(@timeline.promised, until)
+  placements = @rewards.take_due(@timeline, new_promised)
+  changes = @timeline.settle(new_promised)
   var due = cue_changes(@timeline.score, changes, edit @variety)
-  due.append(@fade_layers(horizon))
+  due.append(@fade_layers(new_promised))
   spec settled = @timeline
 
   plays = @play_flourishes(placements)
   proof tell_in_turn((old self).timeline, settled, @timeline, due, plays)
   due.append(plays)
   @beat_log.catch_up(@timeline, position)
-  @timeline.forget(horizon)
+  @timeline.promise(new_promised)
   due
 }
 
 // Hands over each flourish, with the changes of segment that start before it ends.
 fn Planner.play_flourishes(edit self, placements: [Placement]) -> List<Instruction> {
-  proved require every placement in placements { placement.at >= @promised() }
+  proved require every placement in placements { placement.at >= @timeline.promised }
   claim terminates
   claim identical(self, Planner { ..old self, timeline: @timeline, variety: @variety })
   claim @timeline.mood == old @timeline.mood, @timeline.wishes == old @timeline.wishes
   claim @variety.picks == old @variety.picks + picks_in(result)
-  claim begin_from(result, @promised()), tell_all((old self).timeline, @timeline, result)
+  claim begin_from(result, @timeline.promised), tell_all((old self).timeline, @timeline, result)
   claim every instruction in result { instruction is not :fade_layer(_) }
   claim flourish_count(result) <= placements.size, play_as_placed(placements, @timeline, result)
   claim @timeline.settled >= old @timeline.settled
@@ -367,21 +378,21 @@ fn Planner.play_flourishes(edit self, placements: [Placement]) -> List<Instructi
   due
 }
 
-// Sets the layers on the bar lines between the old horizon and the new one.
-fn Planner.fade_layers(edit self, new_horizon: Size) -> List<Instruction> {
-  proved require new_horizon <= @timeline.settled
+// Sets the layers on the bar lines that are about to be promised.
+fn Planner.fade_layers(edit self, new_promised: Size) -> List<Instruction> {
+  proved require new_promised <= @timeline.settled
   claim identical(self, Planner { ..old self, layered_mood: @layered_mood })
-  claim set_layers_in_turn(result, @timeline.opening, @promised(), new_horizon)
+  claim set_layers_in_turn(result, @timeline.opening, @timeline.promised, new_promised)
   claim every instruction in result { instruction is :fade_layer(_) }
 
   // The layers have already been set for the opening's first sample, which may be a bar line.
-  from = max(@promised(), @timeline.opening.starts_at + 1)
-  if from >= new_horizon { return [] }
+  from = max(@timeline.promised, @timeline.opening.starts_at + 1)
+  if from >= new_promised { return [] }
   if @layered_mood == @timeline.mood and not @timeline.is_held_back() { return [] }
 
   var fades = List<Instruction>()
   score = @timeline.score
-  for next in @timeline.bar_moods(from, new_horizon) {
+  for next in @timeline.bar_moods(from, new_promised) {
     old_mood = replace(edit @layered_mood, next.mood)
     fades += layers.fade(
       score.layers,
@@ -407,17 +418,20 @@ export fn Planner.set_mood(edit self, now: Int, mood: [u8]) -> List<Instruction>
 
   // **What the mixer was told stands.**
   claim @lookahead == old @lookahead, @position >= old @position
-  claim @promised() == max(old @promised(), @horizon())
-  claim if succeeds { begin_from(result, old @promised()) and @position == now }
+  claim @timeline.promised == max(old @timeline.promised, @lookahead_end())
   claim if succeeds {
-    set_layers_in_turn(result, @timeline.opening, old @promised(), @promised())
+    begin_from(result, old @timeline.promised) and @position == now
+  }
+
+  claim if succeeds {
+    set_layers_in_turn(result, @timeline.opening, old @timeline.promised, @timeline.promised)
   }
 
   claim if succeeds { tell_all((old self).timeline, @timeline, result) }
 
   // **Rewards.**
   claim if succeeds {
-    play_in_key((old @rewards).waiting(), @timeline, @promised(), result)
+    play_in_key((old @rewards).waiting(), @timeline, @timeline.promised, result)
   }
 
   claim if succeeds { use_up((old @rewards).waiting(), @rewards.waiting(), result) }
@@ -425,7 +439,7 @@ export fn Planner.set_mood(edit self, now: Int, mood: [u8]) -> List<Instruction>
   // **Routes.** This mood has no say in what the call returns.
   claim if succeeds { follows_report(old self, self, result) }
   claim if succeeds {
-    settles_no_more((old self).timeline, @timeline.settled, @promised(), result)
+    settles_no_more((old self).timeline, @timeline.settled, @timeline.promised, result)
   }
 
   wanted = find_mood(@timeline.score, mood)
@@ -449,17 +463,20 @@ export fn Planner.reward(edit self, now: Int, name: [u8]) -> List<Instruction> f
 
   // **What the mixer was told stands.**
   claim @lookahead == old @lookahead, @position >= old @position
-  claim @promised() == max(old @promised(), @horizon())
-  claim if succeeds { begin_from(result, old @promised()) and @position == now }
+  claim @timeline.promised == max(old @timeline.promised, @lookahead_end())
   claim if succeeds {
-    set_layers_in_turn(result, @timeline.opening, old @promised(), @promised())
+    begin_from(result, old @timeline.promised) and @position == now
+  }
+
+  claim if succeeds {
+    set_layers_in_turn(result, @timeline.opening, old @timeline.promised, @timeline.promised)
   }
 
   claim if succeeds { tell_all((old self).timeline, @timeline, result) }
 
   // **Rewards.** This one joins those that are still waiting.
   claim if succeeds {
-    play_in_key((old @rewards).waiting(), @timeline, @promised(), result)
+    play_in_key((old @rewards).waiting(), @timeline, @timeline.promised, result)
   }
 
   claim if succeeds {
@@ -472,38 +489,30 @@ export fn Planner.reward(edit self, now: Int, name: [u8]) -> List<Instruction> f
   // **Routes.**
   claim if succeeds { follows_report(old self, self, result) }
   claim if succeeds {
-    settles_no_more((old self).timeline, @timeline.settled, @promised(), result)
+    settles_no_more((old self).timeline, @timeline.settled, @timeline.promised, result)
   }
 
   reward = @timeline.score.rewards.find_where(reward => reward.name.bytes == name)
     else fail :unknown_reward
 
   due = @advance(now)
-  @rewards.add(@timeline.score, reward, @beat_log.next_beat(@timeline, @horizon()))
+  @rewards.add(@timeline.score, reward, @beat_log.next_beat(@timeline, @lookahead_end()))
   due
 }
 
 // Returns the first sample beyond the lookahead.
-fn Planner.horizon(self) -> Horizon {
+fn Planner.lookahead_end(self) -> PlanPosition {
   // The exports' claims call this too, so they wouldn't notice a slip here.
   claim result == @position + @lookahead
 
   @position + @lookahead
 }
 
-// Returns the first sample that no lookahead has taken in. The mixer has been told of everything
-// before it. That's the horizon, except for a while after the lookahead shrinks.
-fn Planner.promised(self) -> Horizon {
-  claim result == @timeline.forgotten
-
-  @timeline.forgotten
-}
-
 // Returns where the last mood is timed from, if it has yet to stand. A report from before the
 // lookahead shrank keeps its timing, even if it has been repeated since.
-fn Planner.reported_at(self) -> Horizon {
-  if @before_shrinking is some(report) and report.mood == @reported { return report.horizon }
-  @horizon()
+fn Planner.reported_at(self) -> PlanPosition {
+  if @before_shrinking is some(report) and report.mood == @reported { return report.lookahead_end }
+  @lookahead_end()
 }
 
 spec fn may_follow(position: Int, now: Int) -> Bool {

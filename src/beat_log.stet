@@ -6,7 +6,7 @@
 
 import ./score { Score }
 import ./tempo { sample_at }
-import ./timeline { Beat, Change, Horizon, Timeline, beat_before_exit, is_allowed }
+import ./timeline { Beat, Change, PlanPosition, Timeline, beat_before_exit, is_allowed }
 
 pub type BeatLog {
   // The final changes whose exits are still to be played, in order.
@@ -36,7 +36,7 @@ pub fn BeatLog.catch_up(edit self, timeline: Timeline, position: Size) {
 fn is_played(change: Change, position: Size) -> Bool { sample_at(change.to.downbeat) <= position }
 
 // Returns the first beat at or after a sample, which may be any from the game's position on.
-pub fn BeatLog.next_beat(self, timeline: Timeline, from: Horizon) -> Beat {
+pub fn BeatLog.next_beat(self, timeline: Timeline, from: PlanPosition) -> Beat {
   proved require @is_from(timeline.score), from <= timeline.settled
   claim sample_at(result.time) >= from
 

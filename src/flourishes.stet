@@ -4,7 +4,7 @@
 import random
 import ./score { Flourish, Reward }
 import ./tempo { sample_at }
-import ./timeline { Beat, Hold, Horizon, Timeline, near_horizon }
+import ./timeline { Beat, Hold, PlanPosition, Timeline, plan_position }
 
 // One report of a reward. It stays the same, however often the reward is placed.
 pub data Request {
@@ -17,7 +17,7 @@ pub data Request {
 }
 
 // The flourish starts at `at`. If none fits, that's the last beat of the wait.
-pub data Placement { request: Request, flourish: Flourish?, at: Horizon }
+pub data Placement { request: Request, flourish: Flourish?, at: PlanPosition }
 
 // The samples that a flourish takes up.
 data Span { from: Size, until: Size }
@@ -32,14 +32,14 @@ pub data Turns {
   just_played: Text? = none,
 }
 
-// Nothing will be placed before the horizon, so any span that's over by then is forgotten.
-pub fn Turns.add(edit self, placement: Placement, horizon: Horizon) {
+// Nothing will be placed before `promised`, so any span that's over by then is forgotten.
+pub fn Turns.add(edit self, placement: Placement, promised: PlanPosition) {
   flourish = placement.flourish else return
   @latest[placement.request.reward] = flourish.clip
   @just_played = flourish.clip
 
   edit taken = @taken.get_or_insert(placement.request.reward, [])
-  taken.retain(span => span.until > horizon)
+  taken.retain(span => span.until > promised)
   span = Span { from: placement.at, until: placement.at + flourish.length_samples }
   taken.insert(taken.partition_point(other => other.from < span.from), span)
 }
@@ -50,10 +50,10 @@ fn is_free(taken: [Span], from: Int, until: Int) -> Bool {
   until <= next.from
 }
 
-// Nothing is placed before `timeline.forgotten`, which is as far as any lookahead has reached.
+// Nothing is placed before `timeline.promised`, which is as far as any lookahead has reached.
 pub fn place(timeline: Timeline, request: Request, turns: Turns) -> Placement {
   proved require request.reward < timeline.score.rewards.size
-  claim result.request == request, result.at >= timeline.forgotten
+  claim result.request == request, result.at >= timeline.promised
   claim if result.flourish is some(flourish) {
     timeline.score.rewards[request.reward].flourishes.has(flourish)
   }
@@ -87,17 +87,21 @@ fn is_repeat(reward: Reward, flourish: Flourish, latest_clip: Str?) -> Bool {
 
 // Returns the samples that the reward may still land on, and the last beat of its wait, if the
 // music goes on as it's planned.
-fn landing_beats(timeline: Timeline, reward: Reward, wait_ends: Int) -> (List<Horizon>, Horizon) {
-  claim result.1 >= timeline.forgotten
+fn landing_beats(
+  timeline: Timeline,
+  reward: Reward,
+  wait_ends: Int,
+) -> (List<PlanPosition>, PlanPosition) {
+  claim result.1 >= timeline.promised
 
-  var ahead = copy timeline, from = timeline.forgotten, at = from, beats = List<Horizon>()
+  var ahead = copy timeline, from = timeline.promised, at = from, beats = List<PlanPosition>()
   for _ in 0..reward.max_wait_beats {
     _ = ahead.settle(from)
     beat = ahead.next_beat(from, :beat)
     if beat.number >= wait_ends { break }
-    at = near_horizon(sample_at(beat.time))
+    at = plan_position(sample_at(beat.time))
     if reward.lands_on is :beat or beat.starts_bar { beats.push(at) }
-    from = near_horizon(at + 1)
+    from = plan_position(at + 1)
   }
 
   (beats, at)
@@ -107,17 +111,15 @@ fn landing_beats(timeline: Timeline, reward: Reward, wait_ends: Int) -> (List<Ho
 fn first_fit(
   timeline: Timeline,
   flourishes: [Flourish],
-  beats: [Horizon],
+  beats: [PlanPosition],
   taken: [Span],
-) -> (Flourish, Horizon)? {
-  claim if result is some((flourish, at)) { flourishes.has(flourish) and at >= timeline.forgotten }
+) -> (Flourish, PlanPosition)? {
+  claim if result is some((flourish, at)) { flourishes.has(flourish) and at >= timeline.promised }
 
   for lands_at in beats {
     for flourish in flourishes {
       at = lands_at - flourish.lead_in_samples
-      if at < timeline.forgotten or not is_free(taken, at, at + flourish.length_samples) {
-        continue
-      }
+      if at < timeline.promised or not is_free(taken, at, at + flourish.length_samples) { continue }
 
       if timeline.can_hold(hold_for(flourish, at)) { return (flourish, at) }
     }
@@ -126,6 +128,6 @@ fn first_fit(
   none
 }
 
-pub fn hold_for(flourish: Flourish, at: Horizon) -> Hold {
-  Hold { key: flourish.key, from: at, until: near_horizon(at + flourish.length_samples) }
+pub fn hold_for(flourish: Flourish, at: PlanPosition) -> Hold {
+  Hold { key: flourish.key, from: at, until: plan_position(at + flourish.length_samples) }
 }

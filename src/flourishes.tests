@@ -1,15 +1,15 @@
 import ./score { Flourish }
 
 // Adds a flourish of 100 samples, for the first reward.
-fn Turns.add_at(edit self, at: Horizon, horizon: Horizon) {
+fn Turns.add_at(edit self, at: PlanPosition, promised: PlanPosition) {
   flourish = Flourish { clip: "ting", key: "D", length_samples: 100 }
-  @add(Placement { request: Request { reward: 0, wait_ends: 0, lot: 0 }, flourish, at }, horizon)
+  @add(Placement { request: Request { reward: 0, wait_ends: 0, lot: 0 }, flourish, at }, promised)
 }
 
 // The flourishes take up 200 to 300, 400 to 500 and 600 to 700, but aren't placed in that order.
 fn has_room(from: Int, until: Int) -> Bool {
   var turns = Turns {}
-  for at in [600, 200, 400] { turns.add_at(near_horizon(at), 0) }
+  for at in [600, 200, 400] { turns.add_at(plan_position(at), 0) }
   is_free(turns.taken[0], from, until)
 }
 

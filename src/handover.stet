@@ -5,8 +5,8 @@ import ./instructions { Instruction, PlayFlourish, carry_out, is_about_segment }
 import ./score { Flourish, Score }
 import ./timeline { Change, Pass, Timeline }
 
-pub spec fn begin_from(instructions: [Instruction], horizon: Int) -> Bool {
-  every instruction in instructions { instruction.at() >= horizon }
+pub spec fn begin_from(instructions: [Instruction], promised: Int) -> Bool {
+  every instruction in instructions { instruction.at() >= promised }
 }
 
 // Each call has a stretch of samples to itself for setting layers, and the opening has the first
@@ -14,12 +14,12 @@ pub spec fn begin_from(instructions: [Instruction], horizon: Int) -> Bool {
 pub spec fn set_layers_in_turn(
   instructions: [Instruction],
   opening: Pass,
-  old_horizon: Int,
-  horizon: Int,
+  old_promised: Int,
+  promised: Int,
 ) -> Bool {
   every instruction in instructions {
     if instruction is :fade_layer(fade) {
-      opening.starts_at < fade.at and old_horizon <= fade.at < horizon
+      opening.starts_at < fade.at and old_promised <= fade.at < promised
     }
   }
 }
@@ -59,12 +59,12 @@ pub spec fn flourish_count(instructions: [Instruction]) -> Int {
 pub spec fn play_in_key(
   waiting: [Request],
   now: Timeline,
-  horizon: Int,
+  promised: Int,
   instructions: [Instruction],
 ) -> Bool {
   every instruction in instructions {
     if instruction is :play_flourish(play) {
-      play.at < horizon and any request in waiting {
+      play.at < promised and any request in waiting {
         now.score.rewards.get(request.reward) is some(reward)
           and any flourish in reward.flourishes { is_held(now, flourish, play) }
       }
@@ -102,13 +102,13 @@ pub spec fn is_held(timeline: Timeline, flourish: Flourish, play: PlayFlourish) 
 pub spec fn settles_no_more(
   was: Timeline,
   settled: Int,
-  horizon: Int,
+  promised: Int,
   instructions: [Instruction],
 ) -> Bool {
-  least = max(was.settled, horizon)
+  least = max(was.settled, promised)
   settled == least or any instruction in instructions {
     instruction is :play_flourish(play)
-      and play.at < horizon
+      and play.at < promised
       and least < settled
       and settled == play.at + play.samples
   }

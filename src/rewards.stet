@@ -3,7 +3,7 @@
 import random
 import ./flourishes { Placement, Request, Turns, place }
 import ./score { Score }
-import ./timeline { Beat, Horizon, Timeline }
+import ./timeline { Beat, PlanPosition, Timeline }
 
 pub type Rewards {
   rng: random.Rng,
@@ -24,10 +24,10 @@ pub spec fn Rewards.waiting(self) -> [Request] {
   @placed.map(placement => placement.request) + @unplaced
 }
 
-// Each waiting reward is one of the score's, and none has been kept back past the horizon.
-pub spec fn Rewards.are_waiting(self, score: Score, horizon: Int) -> Bool {
+// Each waiting reward is one of the score's, and none has been kept back past `promised`.
+pub spec fn Rewards.are_waiting(self, score: Score, promised: Int) -> Bool {
   (every request in @unplaced { request.reward < score.rewards.size })
-    and every placement in @placed { is_own(score, placement) and placement.at >= horizon }
+    and every placement in @placed { is_own(score, placement) and placement.at >= promised }
 }
 
 pub spec fn is_own(score: Score, placement: Placement) -> Bool {
@@ -51,15 +51,19 @@ pub fn Rewards.add(edit self, score: Score, reward: Size, first_beat: Beat) {
   @unplaced.push(Request { reward, wait_ends, lot: @rng.next() })
 }
 
-// Removes the rewards whose moment comes before the new horizon, and returns them in order of time.
-pub fn Rewards.take_due(edit self, timeline: Timeline, horizon: Horizon) -> List<Placement> {
-  proved require @are_waiting(timeline.score, timeline.forgotten), timeline.forgotten <= horizon
+// Removes the rewards whose moment comes before `new_promised`, and returns them in order of time.
+pub fn Rewards.take_due(
+  edit self,
+  timeline: Timeline,
+  new_promised: PlanPosition,
+) -> List<Placement> {
+  proved require @are_waiting(timeline.score, timeline.promised), timeline.promised <= new_promised
   claim terminates
-  claim @are_waiting(timeline.score, horizon)
+  claim @are_waiting(timeline.score, new_promised)
   claim result.size + @waiting().size == (old self).waiting().size
   claim every request in @waiting() { (old self).waiting().has(request) }
   claim every placement in result {
-    timeline.forgotten <= placement.at < horizon
+    timeline.promised <= placement.at < new_promised
       and is_own(timeline.score, placement)
       and (old self).waiting().has(placement.request)
   }
@@ -70,10 +74,10 @@ pub fn Rewards.take_due(edit self, timeline: Timeline, horizon: Horizon) -> List
 
   // Nothing is placed until the lookahead moves, so a mood that's taken back at once leaves no
   // trace.
-  if horizon == timeline.forgotten { return [] }
+  if new_promised == timeline.promised { return [] }
   if not @unplaced.is_empty() { @place_all(timeline) }
-  if horizon <= @first_due { return [] }
-  @remove_before(horizon)
+  if new_promised <= @first_due { return [] }
+  @remove_before(new_promised)
 }
 
 // Takes back every placement, since the music that they were made for won't be played.
@@ -85,15 +89,15 @@ fn Rewards.start_over(edit self, mood: Size) {
 }
 
 fn Rewards.place_all(edit self, timeline: Timeline) {
-  proved require @are_waiting(timeline.score, timeline.forgotten)
-  claim @are_waiting(timeline.score, timeline.forgotten), @unplaced.is_empty()
+  proved require @are_waiting(timeline.score, timeline.promised)
+  claim @are_waiting(timeline.score, timeline.promised), @unplaced.is_empty()
   claim @waiting() == (old self).waiting()
 
   // Once one report of a burst fits nowhere, nor do the rest. Searching for each would make a
   // change of mood slow.
-  var misses = Map<(Size, Int), Horizon>()
+  var misses = Map<(Size, Int), PlanPosition>()
   for done, request in @unplaced {
-    invariant every _, at in misses { at >= timeline.forgotten }
+    invariant every _, at in misses { at >= timeline.promised }
     invariant @placed.map(placement => placement.request)
       == (old @placed).map(placement => placement.request) + @unplaced[..done]
 
@@ -104,7 +108,7 @@ fn Rewards.place_all(edit self, timeline: Timeline) {
     }
 
     if placement.flourish is none { misses[burst] = placement.at }
-    @planned.add(placement, timeline.forgotten)
+    @planned.add(placement, timeline.promised)
     @first_due = min(@first_due, placement.at)
     @placed.push(placement)
   }
@@ -112,14 +116,14 @@ fn Rewards.place_all(edit self, timeline: Timeline) {
   @unplaced.clear()
 }
 
-fn Rewards.remove_before(edit self, horizon: Horizon) -> List<Placement> {
+fn Rewards.remove_before(edit self, promised: PlanPosition) -> List<Placement> {
   claim @unplaced == old @unplaced, result.size + @placed.size == old @placed.size
-  claim every placement in result { (old @placed).has(placement) and placement.at < horizon }
-  claim every placement in @placed { (old @placed).has(placement) and placement.at >= horizon }
+  claim every placement in result { (old @placed).has(placement) and placement.at < promised }
+  claim every placement in @placed { (old @placed).has(placement) and placement.at >= promised }
 
-  due = @placed.filter(placement => placement.at < horizon).sorted_by(placement => placement.at)
-  for placement in due { @played.add(placement, horizon) }
-  @placed.retain(placement => placement.at >= horizon)
+  due = @placed.filter(placement => placement.at < promised).sorted_by(placement => placement.at)
+  for placement in due { @played.add(placement, promised) }
+  @placed.retain(placement => placement.at >= promised)
   @first_due = @placed.map(placement => placement.at).min() else Int.max_value()
   due
 }

@@ -12,12 +12,12 @@ import ./stays { Stay, binding, next_stay }
 import ./tempo { BeatLength, Ticks, sample_at, ticks_per_sample }
 
 // A position that the music can be settled up to. It leaves room to plan beyond it.
-pub type Horizon = Int where 0 <= it <= 1 << 52
+pub type PlanPosition = Int where 0 <= it <= 1 << 52
 
-pub fn near_horizon(position: Int) -> Horizon {
+pub fn plan_position(position: Int) -> PlanPosition {
   claim result == position
 
-  Horizon.of(position) else panic("a Horizon has room for 255 beats and a clip after any position")
+  PlanPosition.of(position) else panic("there's room for 255 beats and a clip after any position")
 }
 
 // One playing of a segment. They're numbered from 0.
@@ -96,12 +96,13 @@ pub type Timeline {
   seed: u64,
   pub readonly opening: Pass,
   pub readonly mood: Size,
-  pub readonly settled: Horizon,
+  pub readonly settled: PlanPosition,
   // It's from the latest pass that's final.
   pub readonly planned: Change,
-  // The final changes, in order, apart from those that have been forgotten.
+  // The final changes, in order, apart from those whose old pass is silent by `promised`.
   pub readonly recent: List<Change> = [],
-  pub readonly forgotten: Horizon,
+  // The furthest that any lookahead has reached.
+  pub readonly promised: PlanPosition,
   // Every change that was ever made final, and every hold that was ever granted.
   pub readonly history: ProofOnly<List<Change>> = proof_only([]),
   pub readonly holds: ProofOnly<List<Hold>> = proof_only([]),
@@ -135,18 +136,18 @@ pub type Timeline {
   claim every hold in @holds {
     if @planned.from.starts_at < hold.until { has_key(@score, @planned.from, hold.key) }
   }
-  claim every change in @history { @recent.has(change) or change.silent_at <= @forgotten }
+  claim every change in @history { @recent.has(change) or change.silent_at <= @promised }
   claim every pub method except [hold_key] { @holds == old @holds }
-  claim every pub method except [forget] { @forgotten == old @forgotten }
+  claim every pub method except [promise] { @promised == old @promised }
   claim every pub method except [head_for] { @mood == old @mood and @wishes == old @wishes }
   claim every pub method { identical(@score, old @score) and @opening == old @opening }
 
 // Begins with the mood's opening segment, whose lead-in starts at `start`.
-pub fn Timeline.new(take score: Score, mood: Size, start: Horizon, seed: u64) -> Timeline {
+pub fn Timeline.new(take score: Score, mood: Size, start: PlanPosition, seed: u64) -> Timeline {
   require mood < score.moods.size
   claim never panics
   claim result.settled == start, result.opening.starts_at == start, result.mood == mood
-  claim result.forgotten == start, result.history.is_empty(), result.holds.is_empty()
+  claim result.promised == start, result.history.is_empty(), result.holds.is_empty()
   claim identical(result.score, score), result.opening.segment == score.moods[mood].opening
   claim result.wishes == [Wish { mood, since: start }]
 
@@ -162,7 +163,7 @@ pub fn Timeline.new(take score: Score, mood: Size, start: Horizon, seed: u64) ->
     mood,
     settled: start,
     planned,
-    forgotten: start,
+    promised: start,
     wishes: proof_only([Wish { mood, since: start }]),
   }
 }
@@ -183,7 +184,7 @@ pub fn Timeline.head_for(edit self, mood: Size) {
 }
 
 // Makes final the changes that start before `until`, and returns those that weren't already.
-pub fn Timeline.settle(edit self, until: Horizon) -> List<Change> {
+pub fn Timeline.settle(edit self, until: PlanPosition) -> List<Change> {
   claim never panics
   claim terminates
   claim every change in result { is_allowed(@score, change) }
@@ -223,21 +224,22 @@ pub fn Timeline.settle(edit self, until: Horizon) -> List<Change> {
   changes
 }
 
-// Forgets the passes that are silent by this position, which nothing may ask about again.
-pub fn Timeline.forget(edit self, before: Horizon) {
+// Records that the mixer has all that starts before `until`. It forgets the passes that are silent
+// by then, which nothing may ask about again.
+pub fn Timeline.promise(edit self, until: PlanPosition) {
   claim @settled == old @settled, @planned == old @planned, @history == old @history
-  claim @forgotten == max(old @forgotten, before)
+  claim @promised == max(old @promised, until)
 
   // Otherwise a long game would go on growing, and slowing down.
-  claim every change in @recent { change.silent_at > before }
+  claim every change in @recent { change.silent_at > until }
 
-  @recent.retain(change => change.silent_at > before)
-  @forgotten = max(@forgotten, before)
+  @recent.retain(change => change.silent_at > until)
+  @promised = max(@promised, until)
 }
 
 // Says whether the music that's planned stays in the key throughout the hold.
 pub fn Timeline.can_hold(self, hold: Hold) -> Bool {
-  require @forgotten <= hold.from < hold.until <= 1 << 52
+  require @promised <= hold.from < hold.until <= 1 << 52
 
   var draft = copy self
   _ = draft.settle(hold.until)
@@ -247,7 +249,7 @@ pub fn Timeline.can_hold(self, hold: Hold) -> Bool {
 // Settles the music to the end of a hold that `can_hold` has allowed, so that no later mood can
 // bring in another key. It returns the changes that became final.
 pub fn Timeline.hold_key(edit self, hold: Hold) -> List<Change> {
-  require @forgotten <= hold.from < hold.until <= 1 << 52
+  require @promised <= hold.from < hold.until <= 1 << 52
   claim @holds == old @holds + [hold], @history == old @history + result
   claim @settled == max(old @settled, hold.until)
   claim is_chain(old @planned.from, result, @planned.from)
@@ -283,7 +285,7 @@ fn clashes(score: Score, change: Change, hold: Hold) -> Bool {
 pub data Beat { number: Size, time: Ticks, length: BeatLength, starts_bar: Bool }
 
 // Returns the first beat or bar line at or after a position. One that's before `settled` is final.
-pub fn Timeline.next_beat(self, from: Horizon, grid: Grid) -> Beat {
+pub fn Timeline.next_beat(self, from: PlanPosition, grid: Grid) -> Beat {
   require from <= @settled
   claim from * ticks_per_sample <= result.time < (1 << 54) * ticks_per_sample
 
@@ -312,7 +314,7 @@ pub data BarMood { bar: Beat, mood: Size }
 
 // Returns the bar lines in this stretch where the layers may have to change, in order. Those are
 // each pass's first, and its first after a stay.
-pub fn Timeline.bar_moods(self, from: Horizon, until: Horizon) -> List<BarMood> {
+pub fn Timeline.bar_moods(self, from: PlanPosition, until: PlanPosition) -> List<BarMood> {
   require until <= @settled
   claim every each in result {
     each.mood < @score.moods.size
@@ -325,7 +327,12 @@ pub fn Timeline.bar_moods(self, from: Horizon, until: Horizon) -> List<BarMood> 
   bars.filter(each => sample_at(each.bar.time) < until)
 }
 
-fn bar_moods_before_exit(score: Score, change: Change, from: Horizon, mood: Size) -> List<BarMood> {
+fn bar_moods_before_exit(
+  score: Score,
+  change: Change,
+  from: PlanPosition,
+  mood: Size,
+) -> List<BarMood> {
   proved require is_allowed(score, change), mood < score.moods.size
   claim every each in result {
     each.mood < score.moods.size and from * ticks_per_sample <= each.bar.time
@@ -346,7 +353,7 @@ fn bar_moods_before_exit(score: Score, change: Change, from: Horizon, mood: Size
 pub fn beat_before_exit(
   score: Score,
   change: Change,
-  from: Horizon,
+  from: PlanPosition,
   grid: Grid,
   earliest: u8 = 0,
 ) -> Beat? {

@@ -7,7 +7,7 @@ const tense = 2
 const won = 3
 
 // Settles up to a position, and describes each new pass by its segment, start and downbeat.
-fn Timeline.play(edit self, until: Horizon) -> List<Text> {
+fn Timeline.play(edit self, until: PlanPosition) -> List<Text> {
   changes = @settle(until)
   changes.map(change => {
     "{@score.segments[change.to.segment].name} {change.to.starts_at} {sample_at(change.to.downbeat)}"
@@ -131,11 +131,11 @@ test "a downbeat that's a hair short of a sample is put on that sample, and does
 }
 
 // The rise is entered at 4000 and the chase at 6000, where a beat becomes 400 samples.
-fn next_line(from: Horizon, grid: Grid) -> Int {
+fn next_line(from: PlanPosition, grid: Grid) -> Int {
   var timeline = Timeline(garden(), calm, 0, 1)
   timeline.head_for(tense)
   _ = timeline.settle(9500)
-  timeline.forget(from)
+  timeline.promise(from)
   sample_at(timeline.next_beat(from, grid).time)
 }
 
@@ -159,11 +159,11 @@ test "a beat has the length of the segment that it begins, even if that's only p
 }
 
 test "beats are numbered as they're played, through an early exit and a change of tempo" {
-  var timeline = Timeline(garden(), calm, 0, 1), from: Horizon = 0
+  var timeline = Timeline(garden(), calm, 0, 1), from: PlanPosition = 0
   timeline.head_for(tense)
   for number in 0..30 {
     _ = timeline.settle(from)
-    timeline.forget(from)
+    timeline.promise(from)
     beat = timeline.next_beat(from, :beat)
     expect beat.number == number
     from = sample_at(beat.time) + 1
@@ -179,7 +179,7 @@ test "an exit in the middle of a bar begins a new bar" {
 }
 
 // The chase, in A, has its lead-in from 5600. The rise, in D, is cut at 6000.
-fn can_hold(key: Str, from: Size, until: Horizon) -> Bool {
+fn can_hold(key: Str, from: Size, until: PlanPosition) -> Bool {
   var timeline = Timeline(garden(), calm, 0, 1)
   timeline.head_for(tense)
   timeline.can_hold(Hold { key, from, until })
@@ -197,7 +197,7 @@ test "a key can't be held while a segment in another is fading out" {
   var timeline = Timeline(garden(), tense, 0, 1)
   timeline.head_for(calm)
   expect timeline.play(2799) == ["garden 2000 2000"]
-  timeline.forget(2799)
+  timeline.promise(2799)
   expect not timeline.can_hold(Hold { key: "D", from: 2799, until: 3000 })
   expect timeline.can_hold(Hold { key: "D", from: 2800, until: 3000 })
 }

@@ -64,7 +64,7 @@ fn record_calls(file: ScoreFile, calls: [Call], seed: u64) -> Recording {
     if instruction is :stop_segment(stop) { stops.push(stop) }
   }
 
-  expect starts[0].at == answers[0].horizon and stops.size == starts.size - 1
+  expect starts[0].at == answers[0].lookahead_end and stops.size == starts.size - 1
   var voices = List<Voice>(), downbeat = starts[0].downbeat * parts
   for i, start in starts {
     segment = file.segments.first_where(entry => entry.name == start.segment) else panic("unknown")
@@ -116,13 +116,13 @@ fn pacing_of(file: ScoreFile, mood: Str) -> Pacing {
 }
 
 // A mood that came to count, and the furthest that any lookahead had reached at that moment.
-data Count { mood: Text, horizon: Int }
+data Count { mood: Text, promised: Int }
 
 // Returns the range of calls around this one in which the lookahead's end doesn't move on.
 fn Recording.standstill(self, call: Int) -> (Int, Int) {
   var first = call, end = call + 1
-  while first > 0 and @answers[first].reach == @answers[first - 1].horizon { first -= 1 }
-  while end < @answers.size and @answers[end].reach == @answers[end - 1].horizon { end += 1 }
+  while first > 0 and @answers[first].reach == @answers[first - 1].lookahead_end { first -= 1 }
+  while end < @answers.size and @answers[end].reach == @answers[end - 1].lookahead_end { end += 1 }
   (first, end)
 }
 
@@ -132,19 +132,19 @@ fn timed_from(answers: [Answer]) -> Int {
   moods = answers.filter(answer => answer.report is :mood(_))
   var from = moods[moods.size - 1]
   for earlier in reverse moods {
-    if earlier.horizon == from.horizon { continue }
+    if earlier.lookahead_end == from.lookahead_end { continue }
     if earlier.report != from.report { break }
     from = earlier
   }
 
-  from.horizon
+  from.lookahead_end
 }
 
 fn Recording.counts(self) -> List<Count> {
   parts = parts_per_sample(@file)
   beats = @lines().map(line => Int(line.time / parts))
   :mood(opening) = @answers[0].report else panic("the music starts in a mood")
-  var counts: List<Count> = [Count { mood: opening, horizon: @answers[0].horizon }]
+  var counts: List<Count> = [Count { mood: opening, promised: @answers[0].lookahead_end }]
   var cancel_by: Int? = none, reported_in = 0
   for i, answer in @answers {
     :mood(mood) = answer.report else continue
@@ -160,11 +160,12 @@ fn Recording.counts(self) -> List<Count> {
 
     if counts.last()?.mood == mood { continue }
 
-    horizon = timed_from(@answers[first..i + 1])
-    wait = beats.filter(beat => beat >= horizon).first_items(pacing_of(@file, mood).confirm_beats)
+    lookahead_end = timed_from(@answers[first..i + 1])
+    wait =
+      beats.filter(beat => beat >= lookahead_end).first_items(pacing_of(@file, mood).confirm_beats)
     cancel_by = wait.last()
     reported_in = i
-    counts.push(Count { mood, horizon: max(answer.promised, wait.last() else horizon) })
+    counts.push(Count { mood, promised: max(answer.promised, wait.last() else lookahead_end) })
   }
 
   counts
@@ -172,7 +173,7 @@ fn Recording.counts(self) -> List<Count> {
 
 // Returns the last mood that counted in time for this sample.
 fn mood_at(counts: [Count], sample: Int) -> Text {
-  counts.last_where(count => count.horizon <= sample)?.mood else panic("the music has begun")
+  counts.last_where(count => count.promised <= sample)?.mood else panic("the music has begun")
 }
 
 fn flourishes_in(answer: Answer) -> List<PlayFlourish> {
@@ -217,7 +218,7 @@ fn Recording.layer_moods(self) -> List<(Line, Text)> {
   decisions = @decisions()
   var moods = List<(Line, Text)>()
   for number, line in @lines() {
-    if not line.is_bar or line.time / parts <= @answers[0].horizon { continue }
+    if not line.is_bar or line.time / parts <= @answers[0].lookahead_end { continue }
     var mood = mood_at(counts, Int(line.time / parts))
     if decisions.last_where(decision => decision.first_beat <= number)?.stay is some(stay) {
       is_over = stay.end is some(end) and number >= end
@@ -233,7 +234,7 @@ fn Recording.layer_moods(self) -> List<(Line, Text)> {
 test "on each bar line, the layers follow a staying mood, or else the one that counts" (seed: u64) {
   recording = record(seed)
   parts = parts_per_sample(recording.file)
-  start = recording.answers[0].horizon
+  start = recording.answers[0].lookahead_end
   moods = recording.layer_moods()
   for layer in recording.file.layers {
     var is_on = recording.answers[0].report is :mood(mood) and layer.moods.has(mood)
@@ -259,18 +260,18 @@ test "on each bar line, the layers follow a staying mood, or else the one that c
 }
 
 // A reward that was reported, the end of the lookahead at the time, and the flourish that it gets.
-data Turn { reward: Reward, horizon: Int, played: PlayFlourish? = none }
+data Turn { reward: Reward, lookahead_end: Int, played: PlayFlourish? = none }
 
 fn turn_for(file: ScoreFile, answer: Answer) -> Turn? {
   reward = try file.rewards.first_where(each => answer.report == :reward(each.name))
-  Turn { reward, horizon: answer.horizon }
+  Turn { reward, lookahead_end: answer.lookahead_end }
 }
 
 // Returns the beats or bar lines that are within the reward's wait.
 fn Recording.landings(self, turn: Turn) -> List<Int> {
   parts = parts_per_sample(@file)
   @lines()
-    .filter(line => line.time / parts >= turn.horizon)
+    .filter(line => line.time / parts >= turn.lookahead_end)
     .first_items(turn.reward.max_wait_beats)
     .filter(line => line.is_bar or turn.reward.lands_on is :beat)
     .map(line => Int(line.time / parts))
@@ -291,7 +292,7 @@ fn check_flourishes(recording: Recording) -> Int {
       // up.
       index = unplayed.find_where(turn => {
         flourish_behind(turn.reward, played) is not none
-          and played.at >= turn.horizon
+          and played.at >= turn.lookahead_end
           and recording.landings(turn).has(played.lands_at)
       }) else panic("no reward is waiting for {played.clip} on {played.lands_at}")
 
@@ -308,7 +309,7 @@ fn check_flourishes(recording: Recording) -> Int {
     }
 
     if turn_for(recording.file, answer) is some(turn) { unplayed.push(turn) }
-    unplayed.sort_by(turn => turn.horizon)
+    unplayed.sort_by(turn => turn.lookahead_end)
   }
 
   count
@@ -325,12 +326,12 @@ test "the made-up games do have flourishes to check" {
 }
 
 // Returns each way to play one of the flourishes on the first beat where any of them fits, beyond
-// the horizon and clear of the reward's own.
+// what's promised and clear of the reward's own.
 fn Recording.earliest_fits(
   self,
   flourishes: [Flourish],
   beats: [Int],
-  horizon: Int,
+  promised: Int,
   own: [PlayFlourish],
 ) -> List<PlayFlourish> {
   for lands_at in beats {
@@ -338,7 +339,7 @@ fn Recording.earliest_fits(
       at = lands_at - flourish.lead_in_samples
       end = at + flourish.length_samples
       under = @voices.filter(voice => voice.start.at < end and at < voice.silent_at)
-      if at < horizon or under.any(voice => voice.segment.key != flourish.key) { return none }
+      if at < promised or under.any(voice => voice.segment.key != flourish.key) { return none }
       if own.any(other => other.at < end and at < other.at + other.samples) { return none }
       PlayFlourish { at, lands_at, samples: flourish.length_samples, clip: flourish.clip }
     })
@@ -350,7 +351,7 @@ fn Recording.earliest_fits(
 }
 
 // Returns the flourishes that would be right for a reward, over this music, after some others.
-fn Recording.right_answers(self, turn: Turn, horizon: Int, earlier: [Turn]) -> List<PlayFlourish> {
+fn Recording.right_answers(self, turn: Turn, promised: Int, earlier: [Turn]) -> List<PlayFlourish> {
   reward = turn.reward
   beats = @landings(turn)
   previous = earlier.filter_map(each => each.played).last()
@@ -362,25 +363,25 @@ fn Recording.right_answers(self, turn: Turn, horizon: Int, earlier: [Turn]) -> L
         or reward.flourishes.all(other => other == flourish or other.key != flourish.key)
     })
 
-    fits = @earliest_fits(welcome, beats, horizon, own)
+    fits = @earliest_fits(welcome, beats, promised, own)
     if not fits.is_empty() { return fits }
   }
 
-  @earliest_fits(reward.flourishes, beats, horizon, own)
+  @earliest_fits(reward.flourishes, beats, promised, own)
 }
 
-fn Turn.is_due(self, horizon: Int) -> Bool { @played is some(played) and played.at < horizon }
+fn Turn.is_due(self, promised: Int) -> Bool { @played is some(played) and played.at < promised }
 
 // Adds a call at each moment when a mood comes to count. Another test shows that it's not needed.
 fn Recording.with_calls_at_counts(self, calls: [Call]) -> List<Call> {
   counts = @counts()
   var all: List<Call> = [calls[0]]
   for i, call in calls[1..] {
-    lookahead = @answers[i].horizon - calls[i].now
+    lookahead = @answers[i].lookahead_end - calls[i].now
     for count in counts {
-      if not @answers[i].promised < count.horizon < @answers[i + 1].promised { continue }
-      now = min(call.now, count.horizon - lookahead)
-      all.push(Call { now, report: :lookahead(u32(count.horizon - now)) })
+      if not @answers[i].promised < count.promised < @answers[i + 1].promised { continue }
+      now = min(call.now, count.promised - lookahead)
+      all.push(Call { now, report: :lookahead(u32(count.promised - now)) })
     }
 
     all.push(call)
@@ -411,7 +412,7 @@ test "a reward gets the earliest flourish that fits, and is only dropped if none
     // Until more is taken in, only the last mood to count has a say.
     if answers.get(i + 1)?.promised == answer.promised { continue }
     mood = mood_at(counts, answer.promised)
-    counted = counts.count(count => count.horizon <= answer.promised)
+    counted = counts.count(count => count.promised <= answer.promised)
     if counted != placed_for {
       reported = replace(edit waiting, []) + reported
       placed = copy handed_over
@@ -453,7 +454,7 @@ test "if any of a burst goes unheard, what's heard leaves no room for it" (seed:
     .filter(played => flourish_behind(reward, played) is not none)
   if heard.size == size { return }
   answer = recording.answers[last]
-  beats = recording.landings(Turn { reward, horizon: answer.horizon })
+  beats = recording.landings(Turn { reward, lookahead_end: answer.lookahead_end })
   expect recording.earliest_fits(reward.flourishes, beats, answer.promised, heard).is_empty()
 }
 
@@ -510,9 +511,9 @@ fn Recording.wishes(self) -> List<Wish> {
   // It's too late for the lookahead, and for as long as a flourish has been promised.
   flourishes = @answers.flat_map(flourishes_in)
   @counts().map(count => {
-    promised = flourishes.filter(played => played.at < count.horizon)
+    promised = flourishes.filter(played => played.at < count.promised)
     promised_until = promised.map(played => played.at + played.samples).max() else 0
-    Wish { mood: count.mood, free_from: max(count.horizon, promised_until) }
+    Wish { mood: count.mood, free_from: max(count.promised, promised_until) }
   })
 }
 

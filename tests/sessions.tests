@@ -185,7 +185,7 @@ pub fn each_game(seed: u64) -> List<Call> {
 pub data Answer {
   report: Report,
   // The first sample beyond its lookahead, and how far that got before the call shortened it.
-  horizon: Int,
+  lookahead_end: Int,
   reach: Int,
   // The first sample beyond every lookahead so far.
   promised: Int,
@@ -210,10 +210,10 @@ pub fn play(file: ScoreFile, calls: [Call], seed: u64) -> List<Answer> {
 
     old_end = call.now + lookahead
     if call.report is :lookahead(length) { lookahead = Int(length) }
-    horizon = call.now + lookahead
-    reach = max(old_end, horizon)
+    lookahead_end = call.now + lookahead
+    reach = max(old_end, lookahead_end)
     promised = max(reach, answers.last()?.promised else reach)
-    answers.push(Answer { report: call.report, horizon, reach, promised, instructions })
+    answers.push(Answer { report: call.report, lookahead_end, reach, promised, instructions })
   }
 
   answers
@@ -285,7 +285,9 @@ test "giving the lookahead the length that it has is just an advance" (seed: u64
   answers = play(make_score(seed), calls, seed)
   var same = copy calls
   for i, edit call in same {
-    if call.report is :position { call.report = :lookahead(u32(answers[i].horizon - call.now)) }
+    if call.report is :position {
+      call.report = :lookahead(u32(answers[i].lookahead_end - call.now))
+    }
   }
 
   expect play(make_score(seed), same, seed).map(answer => answer.instructions)
@@ -366,7 +368,7 @@ test "the made-up games do have reports inside a lookahead that has shrunk" {
   for seed in u64(0)..20 {
     calls = with_lookaheads(make_calls(seed), make_sample_rate(seed), edit rng)
     answers += play(make_score(seed), calls, seed)
-      .filter(answer => answer.horizon < answer.promised)
+      .filter(answer => answer.lookahead_end < answer.promised)
   }
 
   expect answers.count(answer => answer.report is :mood(_)) >= 20
