@@ -99,8 +99,14 @@ pub type Planner {
   // grows, so a shorter lookahead can't open any of it again.
   claim @position + @lookahead <= @timeline.promised <= @timeline.settled
   claim @rewards.are_waiting(@timeline.score, @timeline.promised)
-  // **No repeats.** Each export claims that the picks are just what it hands over.
+  // **No repeats.** `is_right_call` says that the picks are just what it hands over.
   claim are_varied(@timeline.score.segments, @variety.picks)
+  // A refused call changes nothing.
+  claim every pub method {
+    if fails { identical(self, old self) }
+  }
+  claim every pub method except [set_lookahead] { @lookahead == old @lookahead }
+  claim every pub method except [set_mood] { @reported == old @reported }
 
 // Reads and checks a composer's score, which is JSON in UTF-8.
 export fn load_score(source: [u8]) -> Score fails BadScore {
@@ -181,33 +187,8 @@ export fn Planner.start(
 export fn Planner.advance(edit self, now: Int) -> List<Instruction> fails Refusal {
   claim terminates
   claim succeeds == may_follow(old @position, now)
-  claim if fails { identical(self, old self) }
-  claim if succeeds { @variety.picks == old @variety.picks + picks_in(result) }
-  claim if succeeds { @position == now }
-  claim @reported == old @reported, identical(@timeline.score, old @timeline.score)
-
-  // **What the mixer was told stands.**
-  claim @lookahead == old @lookahead, @position >= old @position
-  claim @timeline.promised == max(old @timeline.promised, @lookahead_end())
-  claim if succeeds { begin_from(result, old @timeline.promised) }
-  claim if succeeds {
-    set_layers_in_turn(result, @timeline.opening, old @timeline.promised, @timeline.promised)
-  }
-
-  claim if succeeds { tell_all((old self).timeline, @timeline, result) }
-
-  // **Rewards.**
-  claim if succeeds {
-    play_in_key((old @rewards).waiting(), @timeline, @timeline.promised, result)
-  }
-
+  claim if succeeds { is_right_call(old self, self, now, result) }
   claim if succeeds { use_up((old @rewards).waiting(), @rewards.waiting(), result) }
-
-  // **Routes.**
-  claim if succeeds { follows_report(old self, self, result) }
-  claim if succeeds {
-    settles_no_more((old self).timeline, @timeline.settled, @timeline.promised, result)
-  }
 
   @set_lookahead(now, @lookahead)
 }
@@ -218,35 +199,9 @@ export fn Planner.set_lookahead(edit self, now: Int, lookahead: Int) -> List<Ins
     fails Refusal {
   claim terminates
   claim succeeds == (may_follow(old @position, now) and 0 <= lookahead <= max_lookahead)
-  claim if fails { identical(self, old self) }
-  claim if succeeds { @variety.picks == old @variety.picks + picks_in(result) }
-  claim if succeeds { @position == now and @lookahead == lookahead }
-  claim @reported == old @reported, identical(@timeline.score, old @timeline.score)
-
-  // **What the mixer was told stands.**
-  claim if succeeds {
-    @timeline.promised == max(old @timeline.promised, now + max(old @lookahead, lookahead))
-  }
-
-  claim if succeeds { begin_from(result, old @timeline.promised) }
-  claim if succeeds {
-    set_layers_in_turn(result, @timeline.opening, old @timeline.promised, @timeline.promised)
-  }
-
-  claim if succeeds { tell_all((old self).timeline, @timeline, result) }
-
-  // **Rewards.**
-  claim if succeeds {
-    play_in_key((old @rewards).waiting(), @timeline, @timeline.promised, result)
-  }
-
+  claim if succeeds { is_right_call(old self, self, now, result) }
   claim if succeeds { use_up((old @rewards).waiting(), @rewards.waiting(), result) }
-
-  // **Routes.**
-  claim if succeeds { follows_report(old self, self, result) }
-  claim if succeeds {
-    settles_no_more((old self).timeline, @timeline.settled, @timeline.promised, result)
-  }
+  claim if succeeds { @lookahead == lookahead }
 
   position = Position.of(now) else fail :position_out_of_range
   if position < @position { fail :position_went_back }
@@ -279,35 +234,6 @@ export fn Planner.set_lookahead(edit self, now: Int, lookahead: Int) -> List<Ins
 
   @lookahead = length
   due
-}
-
-// **Confirming.** The music only takes up the mood that was last reported before the lookahead's
-// end moved on. It does that once the lookahead has passed the moment when that mood counts, and as
-// of that moment.
-spec fn follows_report(was: Planner, now: Planner, instructions: [Instruction]) -> Bool {
-  standing = now.standing
-  wishes = now.timeline.wishes
-  reach = now.position + max(was.lookahead, now.lookahead)
-  if reach == was.lookahead_end() {
-    return standing == was.standing and wishes == was.timeline.wishes
-  }
-
-  if standing.mood != was.reported { return false }
-  is_timed = if standing.mood == was.standing.mood {
-    standing == was.standing
-  } else {
-    begins_to_stand(standing, was.timeline, was.lookahead_end(), was.reported_at())
-  }
-
-  is_timed
-    and if standing.mood != was.timeline.mood and standing.counts_at < reach {
-      wishes.last() is some(wish)
-        and wishes == was.timeline.wishes + [wish]
-        and wish.mood == standing.mood
-        and settles_no_more(was.timeline, wish.since, standing.counts_at, instructions)
-    } else {
-      wishes == was.timeline.wishes
-    }
 }
 
 // Hands over all that starts before `until` and is still to be told, while one mood counts.
@@ -412,35 +338,9 @@ export fn Planner.set_mood(edit self, now: Int, mood: [u8]) -> List<Instruction>
   claim succeeds
     == (may_follow(old @position, now)
       and @timeline.score.moods.any(each => each.name.bytes == mood))
-  claim if fails { identical(self, old self) }
-  claim if succeeds { @variety.picks == old @variety.picks + picks_in(result) }
-  claim if succeeds { @timeline.score.moods[@reported].name.bytes == mood }
-
-  // **What the mixer was told stands.**
-  claim @lookahead == old @lookahead, @position >= old @position
-  claim @timeline.promised == max(old @timeline.promised, @lookahead_end())
-  claim if succeeds {
-    begin_from(result, old @timeline.promised) and @position == now
-  }
-
-  claim if succeeds {
-    set_layers_in_turn(result, @timeline.opening, old @timeline.promised, @timeline.promised)
-  }
-
-  claim if succeeds { tell_all((old self).timeline, @timeline, result) }
-
-  // **Rewards.**
-  claim if succeeds {
-    play_in_key((old @rewards).waiting(), @timeline, @timeline.promised, result)
-  }
-
+  claim if succeeds { is_right_call(old self, self, now, result) }
   claim if succeeds { use_up((old @rewards).waiting(), @rewards.waiting(), result) }
-
-  // **Routes.** This mood has no say in what the call returns.
-  claim if succeeds { follows_report(old self, self, result) }
-  claim if succeeds {
-    settles_no_more((old self).timeline, @timeline.settled, @timeline.promised, result)
-  }
+  claim if succeeds { @timeline.score.moods[@reported].name.bytes == mood }
 
   wanted = find_mood(@timeline.score, mood)
 
@@ -457,39 +357,14 @@ export fn Planner.reward(edit self, now: Int, name: [u8]) -> List<Instruction> f
   claim succeeds
     == (may_follow(old @position, now)
       and @timeline.score.rewards.any(each => each.name.bytes == name))
-  claim if fails { identical(self, old self) }
-  claim if succeeds { @variety.picks == old @variety.picks + picks_in(result) }
-  claim @reported == old @reported
+  claim if succeeds { is_right_call(old self, self, now, result) }
 
-  // **What the mixer was told stands.**
-  claim @lookahead == old @lookahead, @position >= old @position
-  claim @timeline.promised == max(old @timeline.promised, @lookahead_end())
-  claim if succeeds {
-    begin_from(result, old @timeline.promised) and @position == now
-  }
-
-  claim if succeeds {
-    set_layers_in_turn(result, @timeline.opening, old @timeline.promised, @timeline.promised)
-  }
-
-  claim if succeeds { tell_all((old self).timeline, @timeline, result) }
-
-  // **Rewards.** This one joins those that are still waiting.
-  claim if succeeds {
-    play_in_key((old @rewards).waiting(), @timeline, @timeline.promised, result)
-  }
-
+  // This reward joins those that are still waiting.
   claim if succeeds {
     waiting = @rewards.waiting()
     waiting.last() is some(request)
       and @timeline.score.rewards[request.reward].name.bytes == name
       and use_up((old @rewards).waiting(), waiting[..waiting.size - 1], result)
-  }
-
-  // **Routes.**
-  claim if succeeds { follows_report(old self, self, result) }
-  claim if succeeds {
-    settles_no_more((old self).timeline, @timeline.settled, @timeline.promised, result)
   }
 
   reward = @timeline.score.rewards.find_where(reward => reward.name.bytes == name)
@@ -515,11 +390,66 @@ fn Planner.reported_at(self) -> PlanPosition {
   @lookahead_end()
 }
 
+// A name comes in as bytes, so that one that isn't UTF-8 is refused, and doesn't end the game.
+fn find_mood(score: Score, name: [u8]) -> Size fails Refusal {
+  score.moods.find_where(mood => mood.name.bytes == name) else fail :unknown_mood
+}
+
 spec fn may_follow(position: Int, now: Int) -> Bool {
   position <= now <= min(position + max_step, max_position)
 }
 
-// A name comes in as bytes, so that one that isn't UTF-8 is refused, and doesn't end the game.
-fn find_mood(score: Score, name: [u8]) -> Size fails Refusal {
-  score.moods.find_where(mood => mood.name.bytes == name) else fail :unknown_mood
+// What every call that isn't refused guarantees, whatever else it reports.
+spec fn is_right_call(
+  was: Planner,
+  now: Planner,
+  position: Int,
+  instructions: [Instruction],
+) -> Bool {
+  old_promised = was.timeline.promised
+  promised = now.timeline.promised
+  reach = position + max(was.lookahead, now.lookahead)
+
+  now.position == position
+    // **What the mixer was told stands.**
+    and promised == max(old_promised, reach)
+    and begin_from(instructions, old_promised)
+    and set_layers_in_turn(instructions, now.timeline.opening, old_promised, promised)
+    and tell_all(was.timeline, now.timeline, instructions)
+    // **No repeats.**
+    and now.variety.picks == was.variety.picks + picks_in(instructions)
+    // **Keys.**
+    and play_in_key(was.rewards.waiting(), now.timeline, promised, instructions)
+    // **Routes.** A mood that this call reports has no say in what it returns.
+    and follows_report(was, now, instructions)
+    and settles_no_more(was.timeline, now.timeline.settled, promised, instructions)
+}
+
+// **Confirming.** The music only takes up the mood that was last reported before the lookahead's
+// end moved on. It does that once the lookahead has passed the moment when that mood counts, and as
+// of that moment.
+spec fn follows_report(was: Planner, now: Planner, instructions: [Instruction]) -> Bool {
+  standing = now.standing
+  wishes = now.timeline.wishes
+  reach = now.position + max(was.lookahead, now.lookahead)
+  if reach == was.lookahead_end() {
+    return standing == was.standing and wishes == was.timeline.wishes
+  }
+
+  if standing.mood != was.reported { return false }
+  is_timed = if standing.mood == was.standing.mood {
+    standing == was.standing
+  } else {
+    begins_to_stand(standing, was.timeline, was.lookahead_end(), was.reported_at())
+  }
+
+  is_timed
+    and if standing.mood != was.timeline.mood and standing.counts_at < reach {
+      wishes.last() is some(wish)
+        and wishes == was.timeline.wishes + [wish]
+        and wish.mood == standing.mood
+        and settles_no_more(was.timeline, wish.since, standing.counts_at, instructions)
+    } else {
+      wishes == was.timeline.wishes
+    }
 }
