@@ -20,7 +20,7 @@ must only panic explicitly
 import json
 import ./src/as_written { clips_are_distinct, is_as_written, lead_ins_fit }
 import ./src/beat_log { BeatLog }
-import ./src/confirming { Standing, begins_to_stand, stand }
+import ./src/confirming { Confirming, stands_by }
 import ./src/flourishes { Placement, hold_for }
 import ./src/handover {
   begin_from, flourish_count, play_as_placed, tell_in_turn, use_up, play_in_key, set_layers_in_turn,
@@ -70,9 +70,6 @@ pub type Refusal =
   | position_jumped
   | lookahead_out_of_range
 
-// A mood, and where the lookahead ended when it was reported.
-data Report { mood: Size, lookahead_end: PlanPosition }
-
 pub type Planner {
   timeline: Timeline,
   beat_log: BeatLog,
@@ -80,21 +77,14 @@ pub type Planner {
   rewards: Rewards,
   lookahead: Lookahead,
   position: Position,
-  // The last mood that was reported. It only begins to stand once the lookahead's end moves on,
-  // since another may yet take its place.
-  reported: Size,
-  // The last mood that was reported before the lookahead shrank, until its end moves on again.
-  before_shrinking: Report? = none,
-  standing: Standing,
+  confirming: Confirming,
   // The mood that the layers were last set for. It only changes on a bar line.
   layered_mood: Size,
 }
   claim @layered_mood < @timeline.score.moods.size
-  claim @reported < @timeline.score.moods.size, @standing.mood < @timeline.score.moods.size
-  claim if @before_shrinking is some(report) { report.lookahead_end >= @position + @lookahead }
   claim @beat_log.is_from(@timeline.score)
   // **Confirming.** A mood that's left standing is never kept waiting past its moment.
-  claim @standing.mood == @timeline.mood or @standing.counts_at >= @position + @lookahead
+  claim @confirming.is_up_to_date(@timeline, @position + @lookahead)
   // **Nothing that has been inside the lookahead is still undecided.** What's promised only
   // grows, so a shorter lookahead can't open any of it again.
   claim @position + @lookahead <= @timeline.promised <= @timeline.settled
@@ -106,7 +96,7 @@ pub type Planner {
     if fails { identical(self, old self) }
   }
   claim every pub method except [set_lookahead] { @lookahead == old @lookahead }
-  claim every pub method except [set_mood] { @reported == old @reported }
+  claim every pub method except [set_mood] { @confirming.latest == old @confirming.latest }
 
 // Reads and checks a composer's score, which is JSON in UTF-8.
 export fn load_score(source: [u8]) -> Score fails BadScore {
@@ -156,8 +146,8 @@ export fn Planner.start(
       and timeline.opening.segment == score.moods[timeline.mood].opening
       and timeline.settled == now + settings.lookahead
       and timeline.wishes == [Wish { mood: timeline.mood, since: timeline.settled }]
-      and result.0.reported == timeline.mood
-      and result.0.standing.mood == timeline.mood
+      and result.0.confirming.latest.mood == timeline.mood
+      and result.0.confirming.standing.mood == timeline.mood
   }
 
   position = Position.of(now) else fail :position_out_of_range
@@ -175,8 +165,7 @@ export fn Planner.start(
     rewards: Rewards(settings.seed, opening_mood),
     lookahead,
     position,
-    reported: opening_mood,
-    standing: Standing { mood: opening_mood, counts_at: timeline.settled },
+    confirming: Confirming(opening_mood, position + lookahead),
     layered_mood: opening_mood,
   }
 
@@ -212,15 +201,11 @@ export fn Planner.set_lookahead(edit self, now: Int, lookahead: Int) -> List<Ins
   reach = position + max(@lookahead, length)
   var due = List<Instruction>()
   if reach > @lookahead_end() {
-    if @reported != @standing.mood {
-      @standing = stand(@timeline, @beat_log, @reported, @lookahead_end(), @reported_at())
-    }
-
-    @before_shrinking = none
-    if @standing.mood != @timeline.mood and @standing.counts_at < reach {
+    @confirming.end_moves_on(@timeline, @beat_log, @lookahead_end())
+    if @confirming.counting_before(@timeline, reach) is some(standing) {
       // Up to the moment when the new mood counts, everything is settled for the old one.
-      due = @hand_over(position, @standing.counts_at)
-      @timeline.head_for(@standing.mood)
+      due = @hand_over(position, standing.counts_at)
+      @timeline.head_for(standing.mood)
       due.append(@hand_over(position, reach))
     } else {
       due = @hand_over(position, reach)
@@ -228,22 +213,19 @@ export fn Planner.set_lookahead(edit self, now: Int, lookahead: Int) -> List<Ins
   }
 
   @position = position
-  if length < @lookahead {
-    @before_shrinking = Report { mood: @reported, lookahead_end: @reported_at() }
-  }
-
+  if length < @lookahead { @confirming.end_moves_back() }
   @lookahead = length
   due
 }
 
 // Hands over all that starts before `until` and is still to be told, while one mood counts.
 fn Planner.hand_over(edit self, position: Position, until: PlanPosition) -> List<Instruction> {
-  proved require @standing.mood == @timeline.mood or until <= @standing.counts_at
+  proved require @confirming.standing.mood == @timeline.mood
+    or until <= @confirming.standing.counts_at
   claim terminates
   claim @position == old @position, @lookahead == old @lookahead
   claim @timeline.promised == max(old @timeline.promised, until)
-  claim @reported == old @reported, @standing == old @standing
-  claim @before_shrinking == old @before_shrinking
+  claim @confirming == old @confirming
   claim @timeline.mood == old @timeline.mood, @timeline.wishes == old @timeline.wishes
   claim @variety.picks == old @variety.picks + picks_in(result)
   claim begin_from(result, old @timeline.promised), tell_all((old self).timeline, @timeline, result)
@@ -340,13 +322,15 @@ export fn Planner.set_mood(edit self, now: Int, mood: [u8]) -> List<Instruction>
       and @timeline.score.moods.any(each => each.name.bytes == mood))
   claim if succeeds { is_right_call(old self, self, now, result) }
   claim if succeeds { use_up((old @rewards).waiting(), @rewards.waiting(), result) }
-  claim if succeeds { @timeline.score.moods[@reported].name.bytes == mood }
+  claim if succeeds {
+    @timeline.score.moods[@confirming.latest.mood].name.bytes == mood
+  }
 
   wanted = find_mood(@timeline.score, mood)
 
   // What's inside the lookahead by now is settled first, for the old mood.
   due = @advance(now)
-  @reported = wanted
+  @confirming.report(wanted, @lookahead_end())
   due
 }
 
@@ -381,13 +365,6 @@ fn Planner.lookahead_end(self) -> PlanPosition {
   claim result == @position + @lookahead
 
   @position + @lookahead
-}
-
-// Returns where the last mood is timed from, if it has yet to stand. A report from before the
-// lookahead shrank keeps its timing, even if it has been repeated since.
-fn Planner.reported_at(self) -> PlanPosition {
-  if @before_shrinking is some(report) and report.mood == @reported { return report.lookahead_end }
-  @lookahead_end()
 }
 
 // A name comes in as bytes, so that one that isn't UTF-8 is refused, and doesn't end the game.
@@ -429,21 +406,14 @@ spec fn is_right_call(
 // end moved on. It does that once the lookahead has passed the moment when that mood counts, and as
 // of that moment.
 spec fn follows_report(was: Planner, now: Planner, instructions: [Instruction]) -> Bool {
-  standing = now.standing
+  standing = now.confirming.standing
   wishes = now.timeline.wishes
   reach = now.position + max(was.lookahead, now.lookahead)
   if reach == was.lookahead_end() {
-    return standing == was.standing and wishes == was.timeline.wishes
+    return standing == was.confirming.standing and wishes == was.timeline.wishes
   }
 
-  if standing.mood != was.reported { return false }
-  is_timed = if standing.mood == was.standing.mood {
-    standing == was.standing
-  } else {
-    begins_to_stand(standing, was.timeline, was.lookahead_end(), was.reported_at())
-  }
-
-  is_timed
+  stands_by(was.confirming, standing, was.timeline, was.lookahead_end())
     and if standing.mood != was.timeline.mood and standing.counts_at < reach {
       wishes.last() is some(wish)
         and wishes == was.timeline.wishes + [wish]
