@@ -1,7 +1,8 @@
 // Turns a game's changing mood into instructions for its mixer.
 //
 // Each call takes the mixer's current sample position, and returns the instructions that have
-// become final. The game has to pass them all on.
+// become final. The game has to pass them all on. The exports come first, then `move_to`, which
+// does the work for each of them, and last the terms that their claims share.
 //
 // Four samples say how far things have got, and each is the first one that isn't covered. None of
 // them is before the one above it.
@@ -85,13 +86,13 @@ pub type Planner {
   claim @beat_log.is_from(@timeline.score)
   // **Confirming.** A mood that's left standing is never kept waiting past its moment.
   claim @confirming.is_up_to_date(@timeline, @position + @lookahead)
-  // **Nothing that has been inside the lookahead is still undecided.** What's promised only
-  // grows, so a shorter lookahead can't open any of it again.
+  // **Nothing that has been inside the lookahead is still undecided.** What's promised only grows,
+  // so a shorter lookahead can't open any of it again.
   claim @position + @lookahead <= @timeline.promised <= @timeline.settled
   claim @rewards.are_waiting(@timeline.score, @timeline.promised)
-  // **No repeats.** `is_right_call` says that the picks are just what it hands over.
+  // **No repeats.** `is_right_call` says that the picks are just what a call hands over.
   claim are_varied(@timeline.score.segments, @variety.picks)
-  // A refused call changes nothing.
+  // A refused call changes nothing, and only one call each changes the lookahead or reports a mood.
   claim every pub method {
     if fails { identical(self, old self) }
   }
@@ -179,7 +180,53 @@ export fn Planner.advance(edit self, now: Int) -> List<Instruction> fails Refusa
   claim if succeeds { is_right_call(old self, self, now, result) }
   claim if succeeds { use_up((old @rewards).waiting(), @rewards.waiting(), result) }
 
-  @set_lookahead(now, @lookahead)
+  @move_to(@check_position(now), @lookahead)
+}
+
+// Reports a mood. Once it counts, which is at once unless the score has it confirmed, it takes the
+// place of any that the music was still heading for.
+export fn Planner.set_mood(edit self, now: Int, mood: [u8]) -> List<Instruction> fails Refusal {
+  claim terminates
+  claim succeeds
+    == (may_follow(old @position, now)
+      and @timeline.score.moods.any(each => each.name.bytes == mood))
+  claim if succeeds { is_right_call(old self, self, now, result) }
+  claim if succeeds { use_up((old @rewards).waiting(), @rewards.waiting(), result) }
+  claim if succeeds {
+    @timeline.score.moods[@confirming.latest.mood].name.bytes == mood
+  }
+
+  wanted = find_mood(@timeline.score, mood)
+
+  // What's inside the lookahead by now is settled first, for the old mood.
+  due = @advance(now)
+  @confirming.report(wanted, @lookahead_end())
+  due
+}
+
+// Reports a reward. If a flourish fits soon enough, a later call returns it, once the lookahead has
+// taken in its first sample.
+export fn Planner.reward(edit self, now: Int, name: [u8]) -> List<Instruction> fails Refusal {
+  claim terminates
+  claim succeeds
+    == (may_follow(old @position, now)
+      and @timeline.score.rewards.any(each => each.name.bytes == name))
+  claim if succeeds { is_right_call(old self, self, now, result) }
+
+  // This reward joins those that are still waiting.
+  claim if succeeds {
+    waiting = @rewards.waiting()
+    waiting.last() is some(request)
+      and @timeline.score.rewards[request.reward].name.bytes == name
+      and use_up((old @rewards).waiting(), waiting[..waiting.size - 1], result)
+  }
+
+  reward = @timeline.score.rewards.find_where(reward => reward.name.bytes == name)
+    else fail :unknown_reward
+
+  due = @advance(now)
+  @rewards.add(@timeline.score, reward, @beat_log.next_beat(@timeline, @lookahead_end()))
+  due
 }
 
 // Reports the position, and gives the lookahead a new length. A longer one hands over all that it
@@ -192,29 +239,43 @@ export fn Planner.set_lookahead(edit self, now: Int, lookahead: Int) -> List<Ins
   claim if succeeds { use_up((old @rewards).waiting(), @rewards.waiting(), result) }
   claim if succeeds { @lookahead == lookahead }
 
-  position = Position.of(now) else fail :position_out_of_range
-  if position < @position { fail :position_went_back }
-  if position - @position > max_step { fail :position_jumped }
+  position = @check_position(now)
   length = Lookahead.of(lookahead) else fail :lookahead_out_of_range
 
   // The old length holds up to this call, or an advance just before it would change the plan.
-  reach = position + max(@lookahead, length)
+  due = @move_to(position, max(@lookahead, length))
+  if length < @lookahead {
+    @confirming.end_moves_back()
+    @lookahead = length
+  }
+
+  due
+}
+
+// Moves the lookahead on, and hands over all that it takes in.
+fn Planner.move_to(edit self, position: Position, lookahead: Lookahead) -> List<Instruction> {
+  proved require position >= @position, lookahead >= @lookahead
+  claim terminates
+  claim is_right_call(old self, self, position, result)
+  claim use_up((old @rewards).waiting(), @rewards.waiting(), result)
+  claim @lookahead == lookahead, @confirming.latest == old @confirming.latest
+
+  reach = position + lookahead
+  if reach == @lookahead_end() { return [] }
+
+  @confirming.end_moves_on(@timeline, @beat_log, @lookahead_end())
   var due = List<Instruction>()
-  if reach > @lookahead_end() {
-    @confirming.end_moves_on(@timeline, @beat_log, @lookahead_end())
-    if @confirming.counting_before(@timeline, reach) is some(standing) {
-      // Up to the moment when the new mood counts, everything is settled for the old one.
-      due = @hand_over(position, standing.counts_at)
-      @timeline.head_for(standing.mood)
-      due.append(@hand_over(position, reach))
-    } else {
-      due = @hand_over(position, reach)
-    }
+  if @confirming.counting_before(@timeline, reach) is some(standing) {
+    // Up to the moment when the new mood counts, everything is settled for the old one.
+    due = @hand_over(position, standing.counts_at)
+    @timeline.head_for(standing.mood)
+    due.append(@hand_over(position, reach))
+  } else {
+    due = @hand_over(position, reach)
   }
 
   @position = position
-  if length < @lookahead { @confirming.end_moves_back() }
-  @lookahead = length
+  @lookahead = lookahead
   due
 }
 
@@ -313,58 +374,19 @@ fn Planner.fade_layers(edit self, new_promised: Size) -> List<Instruction> {
   fades
 }
 
-// Reports a mood. Once it counts, which is at once unless the score has it confirmed, it takes the
-// place of any that the music was still heading for.
-export fn Planner.set_mood(edit self, now: Int, mood: [u8]) -> List<Instruction> fails Refusal {
-  claim terminates
-  claim succeeds
-    == (may_follow(old @position, now)
-      and @timeline.score.moods.any(each => each.name.bytes == mood))
-  claim if succeeds { is_right_call(old self, self, now, result) }
-  claim if succeeds { use_up((old @rewards).waiting(), @rewards.waiting(), result) }
-  claim if succeeds {
-    @timeline.score.moods[@confirming.latest.mood].name.bytes == mood
-  }
-
-  wanted = find_mood(@timeline.score, mood)
-
-  // What's inside the lookahead by now is settled first, for the old mood.
-  due = @advance(now)
-  @confirming.report(wanted, @lookahead_end())
-  due
-}
-
-// Reports a reward. If a flourish fits soon enough, a later call returns it, once the lookahead has
-// taken in its first sample.
-export fn Planner.reward(edit self, now: Int, name: [u8]) -> List<Instruction> fails Refusal {
-  claim terminates
-  claim succeeds
-    == (may_follow(old @position, now)
-      and @timeline.score.rewards.any(each => each.name.bytes == name))
-  claim if succeeds { is_right_call(old self, self, now, result) }
-
-  // This reward joins those that are still waiting.
-  claim if succeeds {
-    waiting = @rewards.waiting()
-    waiting.last() is some(request)
-      and @timeline.score.rewards[request.reward].name.bytes == name
-      and use_up((old @rewards).waiting(), waiting[..waiting.size - 1], result)
-  }
-
-  reward = @timeline.score.rewards.find_where(reward => reward.name.bytes == name)
-    else fail :unknown_reward
-
-  due = @advance(now)
-  @rewards.add(@timeline.score, reward, @beat_log.next_beat(@timeline, @lookahead_end()))
-  due
-}
-
 // Returns the first sample beyond the lookahead.
 fn Planner.lookahead_end(self) -> PlanPosition {
   // The exports' claims call this too, so they wouldn't notice a slip here.
   claim result == @position + @lookahead
 
   @position + @lookahead
+}
+
+fn Planner.check_position(self, now: Int) -> Position fails Refusal {
+  position = Position.of(now) else fail :position_out_of_range
+  if position < @position { fail :position_went_back }
+  if position - @position > max_step { fail :position_jumped }
+  position
 }
 
 // A name comes in as bytes, so that one that isn't UTF-8 is refused, and doesn't end the game.

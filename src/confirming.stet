@@ -62,12 +62,7 @@ pub fn Confirming.end_moves_on(
   claim stands_by(old self, @standing, timeline, lookahead_end)
 
   @kept = @latest
-  if @latest.mood != @standing.mood {
-    @standing = Standing {
-      mood: @latest.mood,
-      counts_at: moment_for(@latest, timeline, log, lookahead_end),
-    }
-  }
+  if @latest.mood != @standing.mood { @standing = stand(@latest, timeline, log, lookahead_end) }
 }
 
 // Returns the standing mood, if the music isn't heading for it yet, and it counts before `reach`.
@@ -82,29 +77,39 @@ pub spec fn stands_by(
   timeline: Timeline,
   lookahead_end: Int,
 ) -> Bool {
-  if standing.mood != was.latest.mood { return false }
-  if standing.mood == was.standing.mood { return standing == was.standing }
+  if was.latest.mood == was.standing.mood { return standing == was.standing }
+  begins_to_stand(standing, was.latest, timeline, lookahead_end)
+}
 
-  timeline.score.moods.get(standing.mood) is some(mood)
-    and if standing.mood == timeline.mood or mood.pacing.confirm_beats == 0 {
+spec fn begins_to_stand(
+  standing: Standing,
+  report: Report,
+  timeline: Timeline,
+  lookahead_end: Int,
+) -> Bool {
+  standing.mood == report.mood
+    and timeline.score.moods.get(report.mood) is some(mood)
+    and if report.mood == timeline.mood or mood.pacing.confirm_beats == 0 {
       standing.counts_at == lookahead_end
     } else {
-      standing.counts_at >= was.latest.timed_from
+      standing.counts_at >= report.timed_from
     }
 }
 
-// Returns the sample where a report will count. The beats can be counted ahead of time, since only
-// another mood could change the plan, and that would cancel this one.
-fn moment_for(
+// The beats can be counted ahead of time, since only another mood could change the plan, and that
+// would cancel this one.
+fn stand(
   report: Report,
   timeline: Timeline,
   log: BeatLog,
   lookahead_end: PlanPosition,
-) -> PlanPosition {
+) -> Standing {
   proved require report.mood < timeline.score.moods.size, log.is_from(timeline.score)
+  claim begins_to_stand(result, report, timeline, lookahead_end)
 
-  beats = timeline.score.moods[report.mood].pacing.confirm_beats
-  if report.mood == timeline.mood or beats == 0 { return lookahead_end }
+  mood = report.mood
+  beats = timeline.score.moods[mood].pacing.confirm_beats
+  if mood == timeline.mood or beats == 0 { return Standing { mood, counts_at: lookahead_end } }
 
   var ahead = copy timeline, from = report.timed_from, counts_at = from
   for _ in 0..beats {
@@ -114,5 +119,5 @@ fn moment_for(
     from = plan_position(counts_at + 1)
   }
 
-  counts_at
+  Standing { mood, counts_at }
 }
