@@ -45,7 +45,7 @@ fn aim_for(score: Score, from: Pass, mood: Size, not_before: Size, seed: u64) ->
 
   usual = try best_exit(score, from, staying, not_before, seed)
   if usual.beat >= end { return Aim { mood, first_beat: end } }
-  if score.moods[stay.mood].travel_times[usual.to] == 0 { return staying }
+  if score.moods[stay.mood].is_suited_by(usual.to) { return staying }
 
   // The music has to leave the staying mood, which puts that off to its last exit. So the only
   // exits from this beat on are those on it.
@@ -80,17 +80,31 @@ fn best_exit(score: Score, from: Pass, aim: Aim, not_before: Size, seed: u64) ->
       }
     }
 
+    // Most exits lose on their rank, which is quicker to find than whether they're open.
     rank = (preference(from.segment, segment, exit, mood), lots.next())
-    if exit.beat < aim.first_beat or start_after(score, from, exit) < not_before { continue }
     if best is some((best_rank, _)) and best_rank <= rank { continue }
+    if exit.beat < aim.first_beat or start_after(score, from, exit) < not_before { continue }
     best = (rank, exit)
   }
 
   best.map(((_, exit)) => exit)
 }
 
-// The lowest is best.
-type Preference = (Int, Int, Int, Bool)
+// What counts against an exit. The first field that tells two apart decides, for the lower.
+data Preference is Ordered {
+  // A segment that suits the mood stays in it forever if it can, or else for one more segment. It
+  // plays as much of itself as that allows, and if it has to leave, comes back as soon as it can.
+  is_dead_end: Bool = false,
+  leaves_mood: Bool = false,
+  earliness: Int = 0,
+  time_away: Int = 0,
+  // Any other segment arrives as soon as it can, and of equal routes takes the first to react.
+  arrival: Int = 0,
+  lateness: Int = 0,
+  is_repeat: Bool,
+}
+
+// A lot decides between equal preferences.
 type Rank = (Preference, u64)
 
 fn preference(index: Size, segment: Segment, exit: Exit, mood: Mood) -> Preference {
@@ -99,14 +113,20 @@ fn preference(index: Size, segment: Segment, exit: Exit, mood: Mood) -> Preferen
 
   is_repeat = exit.to == index
   time_left = mood.travel_times[exit.to]
-  if mood.travel_times[index] == 0 {
-    // Stay in the mood forever if possible, or else for one more segment, and play as much of this
-    // one as that allows.
-    risk = if mood.is_endless[exit.to] { 0 } else if time_left == 0 { 1 } else { 2 }
-    (risk, -exit.beat, time_left, is_repeat)
+  if mood.is_suited_by(index) {
+    Preference {
+      is_dead_end: not mood.is_endless[exit.to],
+      leaves_mood: not mood.is_suited_by(exit.to),
+      earliness: -exit.beat,
+      time_away: time_left,
+      is_repeat,
+    }
   } else {
-    // Arrive as soon as possible, and of equal routes take the one that reacts first.
-    (routes.time_to(segment, exit) + time_left, exit.beat, 0, is_repeat)
+    Preference {
+      arrival: routes.time_to(segment, exit) + time_left,
+      lateness: exit.beat,
+      is_repeat,
+    }
   }
 }
 

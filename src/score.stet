@@ -49,6 +49,13 @@ pub data Mood {
   is_endless: List<Bool>,
 }
 
+// Says whether the segment at this index suits the mood, without comparing any names.
+pub fn Mood.is_suited_by(self, segment: Size) -> Bool {
+  proved require segment < @travel_times.size
+
+  @travel_times[segment] == 0
+}
+
 pub type Grid = beat | bar
 
 // A short clip that's played over the music. Its lead-in comes before the beat that it lands on.

@@ -21,15 +21,15 @@ pub fn next_stay(score: Score, from: Size, stay: Stay?, exit: Exit, mood: Size) 
   proved require from < score.segments.size, exit.to < score.segments.size, mood < score.moods.size
   claim is_next_stay(score, from, stay, exit, mood, result)
 
-  times = score.moods[mood].travel_times
-  if BeatCount.of(score.moods[mood].pacing.stay_beats) is some(beats) {
+  goal = score.moods[mood]
+  if BeatCount.of(goal.pacing.stay_beats) is some(beats) {
     if score.segments[exit.to].moods.is_empty() { return Stay { mood, beats: none } }
-    if times[from] > 0 and times[exit.to] == 0 { return Stay { mood, beats } }
+    if goal.is_suited_by(exit.to) and not goal.is_suited_by(from) { return Stay { mood, beats } }
   }
 
   // A loop doesn't end a stay, even if it's played for an urgent mood.
   old_stay = try stay
-  goes_on = exit.to == from or (old_stay.mood == mood and times[exit.to] == 0)
+  goes_on = exit.to == from or (old_stay.mood == mood and goal.is_suited_by(exit.to))
   if not goes_on { return none }
   beats = old_stay.beats else return old_stay
   if exit.beat >= beats { return none }
