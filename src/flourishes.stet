@@ -2,9 +2,10 @@
 // the timeline, so it can't hold up a change.
 
 import random
+import ./keys { Hold, can_hold }
 import ./score { Flourish, Reward }
 import ./tempo { sample_at }
-import ./timeline { Beat, Hold, PlanPosition, Timeline, plan_position }
+import ./timeline { Beat, PlanPosition, Timeline, plan_position }
 
 // One report of a reward. It stays the same, however often the reward is placed.
 pub data Request {
@@ -121,7 +122,7 @@ fn first_fit(
       at = lands_at - flourish.lead_in_samples
       if at < timeline.promised or not is_free(taken, at, at + flourish.length_samples) { continue }
 
-      if timeline.can_hold(hold_for(flourish, at)) { return (flourish, at) }
+      if can_hold(timeline, hold_for(flourish, at)) { return (flourish, at) }
     }
   }
 

@@ -22,4 +22,10 @@ pub const garden_json = `
      "variations": ["fanfare"], "exits": [{"after_bars": [1], "to": ["fanfare", "garden"]}]}]}
   `
 
+// The indexes of its moods.
+pub const calm = 0
+pub const curious = 1
+pub const tense = 2
+pub const won = 3
+
 pub fn garden() -> Score { score_file.parse(garden_json) }

@@ -3,6 +3,7 @@
 
 import ./exits { plan }
 import ./heading { Wish, follows, is_next_stay, is_open, is_right, may_be_planned_early, may_stay }
+import ./keys { Hold, has_key, respects, stays_in_key }
 import ./score { Exit, Grid, Score }
 import ./stays { Stay, binding }
 import ./tempo { BeatLength, Ticks, sample_at, ticks_per_sample }
@@ -71,20 +72,6 @@ pub spec fn is_chain(first: Pass, changes: [Change], last: Pass) -> Bool {
   changes[0].from == first
     and changes[changes.size - 1].to == last
     and every i in 1..changes.size { changes[i].from == changes[i - 1].to }
-}
-
-// A stretch of samples in which nothing but one key may be heard.
-pub data Hold { key: Text, from: Size, until: Size }
-
-// The pass that this change ends is in the held key, if any of it is heard during the hold.
-pub spec fn respects(score: Score, change: Change, hold: Hold) -> Bool {
-  if change.from.starts_at < hold.until and hold.from < change.silent_at {
-    has_key(score, change.from, hold.key)
-  }
-}
-
-pub spec fn has_key(score: Score, pass: Pass, key: Str) -> Bool {
-  score.segments.get(pass.segment) is some(segment) and segment.key == key
 }
 
 pub type Timeline {
@@ -233,15 +220,6 @@ pub fn Timeline.promise(edit self, until: PlanPosition) {
   @promised = max(@promised, until)
 }
 
-// Says whether the music that's planned stays in the key throughout the hold.
-pub fn Timeline.can_hold(self, hold: Hold) -> Bool {
-  require @promised <= hold.from < hold.until <= 1 << 52
-
-  var draft = copy self
-  _ = draft.settle(hold.until)
-  draft.stays_in_key(hold)
-}
-
 // Settles the music to the end of a hold that `can_hold` has allowed, so that no later mood can
 // bring in another key. It returns the changes that became final.
 pub fn Timeline.hold_key(edit self, hold: Hold) -> List<Change> {
@@ -254,7 +232,7 @@ pub fn Timeline.hold_key(edit self, hold: Hold) -> List<Change> {
   }
 
   changes = @settle(hold.until)
-  if not @stays_in_key(hold) {
+  if not stays_in_key(self, hold) {
     panic("the music goes as it was planned until the mood changes")
   }
 
@@ -263,18 +241,6 @@ pub fn Timeline.hold_key(edit self, hold: Hold) -> List<Change> {
 
   @holds = proof_only(@holds + [hold])
   changes
-}
-
-fn Timeline.stays_in_key(self, hold: Hold) -> Bool {
-  not clashes(@score, @planned, hold) and not @recent.any(change => clashes(@score, change, hold))
-}
-
-fn clashes(score: Score, change: Change, hold: Hold) -> Bool {
-  proved require is_allowed(score, change)
-  claim result == not respects(score, change, hold)
-
-  is_heard = change.from.starts_at < hold.until and hold.from < change.silent_at
-  is_heard and score.segments[change.from.segment].key != hold.key
 }
 
 // Beats are numbered from 0, through all the passes that are played.

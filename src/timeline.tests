@@ -1,10 +1,5 @@
-import ./samples { garden, garden_json }
+import ./samples { calm, curious, garden, garden_json, tense, won }
 import ./score_file
-
-const calm = 0
-const curious = 1
-const tense = 2
-const won = 3
 
 // Settles up to a position, and describes each new pass by its segment, start and downbeat.
 fn Timeline.play(edit self, until: PlanPosition) -> List<Text> {
@@ -176,30 +171,6 @@ test "an exit in the middle of a bar begins a new bar" {
   timeline.head_for(tense)
   _ = timeline.settle(1)
   expect sample_at(timeline.next_beat(1, :bar).time) == 1500
-}
-
-// The chase, in A, has its lead-in from 5600. The rise, in D, is cut at 6000.
-fn can_hold(key: Str, from: Size, until: PlanPosition) -> Bool {
-  var timeline = Timeline(garden(), calm, 0, 1)
-  timeline.head_for(tense)
-  timeline.can_hold(Hold { key, from, until })
-}
-
-test can_hold {
-  "D", 0, 5600      => true
-  "D", 0, 5601      => false
-  "A", 0, 100       => false
-  "A", 5999, 7000   => false
-  "A", 6000, 20_000 => true
-}
-
-test "a key can't be held while a segment in another is fading out" {
-  var timeline = Timeline(garden(), tense, 0, 1)
-  timeline.head_for(calm)
-  expect timeline.play(2799) == ["garden 2000 2000"]
-  timeline.promise(2799)
-  expect not timeline.can_hold(Hold { key: "D", from: 2799, until: 3000 })
-  expect timeline.can_hold(Hold { key: "D", from: 2800, until: 3000 })
 }
 
 test "a later mood waits for the first exit after a hold" {
