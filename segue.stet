@@ -357,11 +357,11 @@ fn Planner.fade_layers(edit self, new_promised: Size) -> List<Instruction> {
   // The layers have already been set for the opening's first sample, which may be a bar line.
   from = max(@timeline.promised, @timeline.opening.starts_at + 1)
   if from >= new_promised { return [] }
-  if @layered_mood == @timeline.mood and not @timeline.is_held_back() { return [] }
+  if @layered_mood == @timeline.mood and not layers.is_held_back(@timeline) { return [] }
 
   var fades = List<Instruction>()
   score = @timeline.score
-  for next in @timeline.bar_moods(from, new_promised) {
+  for next in layers.bar_moods(@timeline, from, new_promised) {
     old_mood = replace(edit @layered_mood, next.mood)
     fades += layers.fade(
       score.layers,

@@ -4,9 +4,10 @@
 // This is kept apart from the timeline, which is copied to look ahead, so that a long lookahead
 // doesn't slow that down.
 
+import ./beats { Beat, beat_before_exit, next_beat }
 import ./score { Score }
 import ./tempo { sample_at }
-import ./timeline { Beat, Change, PlanPosition, Timeline, beat_before_exit, is_allowed }
+import ./timeline { Change, PlanPosition, Timeline, is_allowed }
 
 pub type BeatLog {
   // The final changes whose exits are still to be played, in order.
@@ -47,5 +48,5 @@ pub fn BeatLog.next_beat(self, timeline: Timeline, from: PlanPosition) -> Beat {
     return beat
   }
 
-  timeline.next_beat(from, :beat)
+  next_beat(timeline, from)
 }

@@ -2,10 +2,11 @@
 // the timeline, so it can't hold up a change.
 
 import random
+import ./beats { next_beat }
 import ./keys { Hold, can_hold }
 import ./score { Flourish, Reward }
 import ./tempo { sample_at }
-import ./timeline { Beat, PlanPosition, Timeline, plan_position }
+import ./timeline { PlanPosition, Timeline, plan_position }
 
 // One report of a reward. It stays the same, however often the reward is placed.
 pub data Request {
@@ -98,7 +99,7 @@ fn landing_beats(
   var ahead = copy timeline, from = timeline.promised, at = from, beats = List<PlanPosition>()
   for _ in 0..reward.max_wait_beats {
     _ = ahead.settle(from)
-    beat = ahead.next_beat(from, :beat)
+    beat = next_beat(ahead, from)
     if beat.number >= wait_ends { break }
     at = plan_position(sample_at(beat.time))
     if reward.lands_on is :beat or beat.starts_bar { beats.push(at) }

@@ -1,9 +1,10 @@
 // Keeps each reward waiting until the lookahead takes in its flourish, or its wait runs out.
 
 import random
+import ./beats { Beat }
 import ./flourishes { Placement, Request, Turns, place }
 import ./score { Score }
-import ./timeline { Beat, PlanPosition, Timeline }
+import ./timeline { PlanPosition, Timeline }
 
 pub type Rewards {
   rng: random.Rng,

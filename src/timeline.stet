@@ -1,12 +1,15 @@
 // Keeps track of which segment follows which, and when. Everything that starts before `settled` is
 // final. One more change is always planned, and that one is replaced whenever the mood changes.
+//
+// exits.stet chooses each change, keys.stet says what key the music is in, and beats.stet counts
+// its beats.
 
 import ./exits { plan }
 import ./heading { Wish, follows, is_next_stay, is_open, is_right, may_be_planned_early, may_stay }
 import ./keys { Hold, has_key, respects, stays_in_key }
-import ./score { Exit, Grid, Score }
-import ./stays { Stay, binding }
-import ./tempo { BeatLength, Ticks, sample_at, ticks_per_sample }
+import ./score { Exit, Score }
+import ./stays { Stay }
+import ./tempo { Ticks, ticks_per_sample }
 
 // A position that the music can be settled up to. It leaves room to plan beyond it.
 pub type PlanPosition = Int where 0 <= it <= 1 << 52
@@ -241,101 +244,4 @@ pub fn Timeline.hold_key(edit self, hold: Hold) -> List<Change> {
 
   @holds = proof_only(@holds + [hold])
   changes
-}
-
-// Beats are numbered from 0, through all the passes that are played.
-pub data Beat { number: Size, time: Ticks, length: BeatLength, starts_bar: Bool }
-
-// Returns the first beat or bar line at or after a position. One that's before `settled` is final.
-pub fn Timeline.next_beat(self, from: PlanPosition, grid: Grid) -> Beat {
-  require from <= @settled
-  claim from * ticks_per_sample <= result.time < (1 << 54) * ticks_per_sample
-
-  for change in @recent {
-    if beat_before_exit(@score, change, from, grid) is some(beat) { return beat }
-  }
-
-  if beat_before_exit(@score, @planned, from, grid) is some(beat) { return beat }
-  next = @planned.to
-  Beat {
-    number: next.beats_before,
-    time: next.downbeat,
-    length: @score.segments[next.segment].beat_length,
-    starts_bar: true,
-  }
-}
-
-// Says whether any pass that's still heard keeps to a mood other than the one that counts.
-pub fn Timeline.is_held_back(self) -> Bool {
-  binding(@score, @planned.from.stay, @mood) is not none
-    or @recent.any(change => binding(@score, change.from.stay, @mood) is not none)
-}
-
-// A bar line, and the mood that the layers follow from there on.
-pub data BarMood { bar: Beat, mood: Size }
-
-// Returns the bar lines in this stretch where the layers may have to change, in order. Those are
-// each pass's first, and its first after a stay.
-pub fn Timeline.bar_moods(self, from: PlanPosition, until: PlanPosition) -> List<BarMood> {
-  require until <= @settled
-  claim every each in result {
-    each.mood < @score.moods.size
-      and from * ticks_per_sample <= each.bar.time < until * ticks_per_sample
-  }
-
-  var bars = List<BarMood>()
-  for change in @recent { bars += bar_moods_before_exit(@score, change, from, @mood) }
-  bars += bar_moods_before_exit(@score, @planned, from, @mood)
-  bars.filter(each => sample_at(each.bar.time) < until)
-}
-
-fn bar_moods_before_exit(
-  score: Score,
-  change: Change,
-  from: PlanPosition,
-  mood: Size,
-) -> List<BarMood> {
-  proved require is_allowed(score, change), mood < score.moods.size
-  claim every each in result {
-    each.mood < score.moods.size and from * ticks_per_sample <= each.bar.time
-  }
-
-  first = beat_before_exit(score, change, from, :bar) else return []
-  stay = binding(score, change.from.stay, mood) else return [BarMood { bar: first, mood }]
-  staying = BarMood { bar: first, mood: stay.mood }
-  end = stay.beats else return [staying]
-  if first.number >= change.from.beats_before + end { return [BarMood { bar: first, mood }] }
-
-  after = beat_before_exit(score, change, from, :bar, earliest: end) else return [staying]
-  [staying, BarMood { bar: after, mood }]
-}
-
-// Looks only in the pass that the change leaves, from its beat `earliest` on. The beat at the exit
-// belongs to the next one.
-pub fn beat_before_exit(
-  score: Score,
-  change: Change,
-  from: PlanPosition,
-  grid: Grid,
-  earliest: u8 = 0,
-) -> Beat? {
-  proved require is_allowed(score, change)
-  claim if result is some(beat) { from * ticks_per_sample <= beat.time < change.to.downbeat }
-
-  segment = score.segments[change.from.segment]
-  wait = max(from * ticks_per_sample - change.from.downbeat, 0)
-  first = max(Int((wait + segment.beat_length - 1) / segment.beat_length), Int(earliest))
-  if first >= change.exit.beat { return none }
-  count = match grid {
-    :beat => first
-    :bar => first.round_up(segment.beats_per_bar)
-  }
-
-  if count >= change.exit.beat { return none }
-  Beat {
-    number: change.from.beats_before + count,
-    time: change.from.downbeat + count * segment.beat_length,
-    length: segment.beat_length,
-    starts_bar: count % segment.beats_per_bar == 0,
-  }
 }

@@ -1,5 +1,6 @@
 import ./samples { calm, curious, garden, garden_json, tense, won }
 import ./score_file
+import ./tempo { sample_at }
 
 // Settles up to a position, and describes each new pass by its segment, start and downbeat.
 fn Timeline.play(edit self, until: PlanPosition) -> List<Text> {
@@ -123,54 +124,6 @@ test "a downbeat that's a hair short of a sample is put on that sample, and does
   for loops in 1..=1000 {
     expect changes[4 * loops - 1].to.starts_at == loops * 104_945_797
   }
-}
-
-// The rise is entered at 4000 and the chase at 6000, where a beat becomes 400 samples.
-fn next_line(from: PlanPosition, grid: Grid) -> Int {
-  var timeline = Timeline(garden(), calm, 0, 1)
-  timeline.head_for(tense)
-  _ = timeline.settle(9500)
-  timeline.promise(from)
-  sample_at(timeline.next_beat(from, grid).time)
-}
-
-test next_line {
-  0, :beat    => 0
-  1, :beat    => 500
-  1, :bar     => 2000
-  3999, :beat => 4000
-  5501, :beat => 6000
-  6001, :beat => 6400
-  6001, :bar  => 7600
-  9201, :bar  => 10_800
-}
-
-test "a beat has the length of the segment that it begins, even if that's only planned" {
-  var timeline = Timeline(garden(), calm, 0, 1)
-  timeline.head_for(tense)
-  _ = timeline.settle(each(5501, 9500))
-  expect sample_at(timeline.next_beat(5500, :beat).length) == 500
-  expect sample_at(timeline.next_beat(5501, :beat).length) == 400
-}
-
-test "beats are numbered as they're played, through an early exit and a change of tempo" {
-  var timeline = Timeline(garden(), calm, 0, 1), from: PlanPosition = 0
-  timeline.head_for(tense)
-  for number in 0..30 {
-    _ = timeline.settle(from)
-    timeline.promise(from)
-    beat = timeline.next_beat(from, :beat)
-    expect beat.number == number
-    from = sample_at(beat.time) + 1
-  }
-}
-
-test "an exit in the middle of a bar begins a new bar" {
-  early_exit = garden_json.replace(`"after_bars": [2, 4]`, `"after_beats": [3]`)
-  var timeline = Timeline(score_file.parse(early_exit), calm, 0, 1)
-  timeline.head_for(tense)
-  _ = timeline.settle(1)
-  expect sample_at(timeline.next_beat(1, :bar).time) == 1500
 }
 
 test "a later mood waits for the first exit after a hold" {
