@@ -1,3 +1,4 @@
+import ./beat_walk { BeatWalk }
 import ./layers { bar_moods }
 import ./samples { calm, garden, garden_json, tense }
 import ./score_file
@@ -31,31 +32,24 @@ test "a beat has the length of the segment that it begins, even if that's only p
 }
 
 test "beats are numbered as they're played, through an early exit and a change of tempo" {
-  var timeline = Timeline(garden(), calm, 0, 1), from: PlanPosition = 0
+  var timeline = Timeline(garden(), calm, 0, 1)
   timeline.head_for(tense)
-  for number in 0..30 {
-    _ = timeline.settle(from)
-    timeline.promise(from)
-    beat = next_beat(timeline, from)
-    expect beat.number == number
-    from = sample_at(beat.time) + 1
-  }
+  var walk = BeatWalk(timeline, 0)
+  for number in 0..30 { expect walk.next().0.number == number }
 }
 
 // A game meets bar lines in two ways, which have to agree. A reward goes through the beats until
 // one starts a bar, and the layers are given the bar lines in a stretch that has been settled.
 fn next_bar(timeline: Timeline, from: PlanPosition) -> Int {
-  var ahead = copy timeline, at = from
+  var walk = BeatWalk(timeline, from), settled = copy timeline
   loop {
-    _ = ahead.settle(at)
-    beat = next_beat(ahead, at)
-    at = sample_at(beat.time) + 1
-    if beat.starts_bar { break }
-  }
+    (beat, at) = walk.next()
+    if not beat.starts_bar { continue }
 
-  _ = ahead.settle(at)
-  expect bar_moods(ahead, from, at).map(each => sample_at(each.bar.time)) == [at - 1]
-  at - 1
+    _ = settled.settle(at + 1)
+    expect bar_moods(settled, from, at + 1).map(each => sample_at(each.bar.time)) == [at]
+    return at
+  }
 }
 
 fn bar_from(from: PlanPosition) -> Int { next_bar(on_way_to_chase(from), from) }

@@ -5,8 +5,8 @@
 // latest one begins to stand, and its moment is fixed. It counts when a call reaches past that.
 
 import ./beat_log { BeatLog }
-import ./tempo { sample_at }
-import ./timeline { PlanPosition, Timeline, plan_position }
+import ./beat_walk { BeatWalk }
+import ./timeline { PlanPosition, Timeline }
 
 // A mood, and where the lookahead ended when it was reported. Its beats are counted from there.
 pub data Report { mood: Size, timed_from: PlanPosition }
@@ -111,13 +111,7 @@ fn stand(
   beats = timeline.score.moods[mood].pacing.confirm_beats
   if mood == timeline.mood or beats == 0 { return Standing { mood, counts_at: lookahead_end } }
 
-  var ahead = copy timeline, from = report.timed_from, counts_at = from
-  for _ in 0..beats {
-    _ = ahead.settle(from)
-    ahead.promise(from)
-    counts_at = plan_position(sample_at(log.next_beat(ahead, from).time))
-    from = plan_position(counts_at + 1)
-  }
-
+  var walk = BeatWalk(timeline, report.timed_from), counts_at = report.timed_from
+  for _ in 0..beats { counts_at = walk.next(log).1 }
   Standing { mood, counts_at }
 }

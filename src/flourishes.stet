@@ -2,10 +2,9 @@
 // the timeline, so it can't hold up a change.
 
 import random
-import ./beats { next_beat }
+import ./beat_walk { BeatWalk }
 import ./keys { Hold, can_hold }
 import ./score { Flourish, Reward }
-import ./tempo { sample_at }
 import ./timeline { PlanPosition, Timeline, plan_position }
 
 // One report of a reward. It stays the same, however often the reward is placed.
@@ -96,17 +95,16 @@ fn landing_beats(
 ) -> (List<PlanPosition>, PlanPosition) {
   claim result.1 >= timeline.promised
 
-  var ahead = copy timeline, from = timeline.promised, at = from, beats = List<PlanPosition>()
+  var walk = BeatWalk(timeline, timeline.promised)
+  var beats = List<PlanPosition>(), last_beat = timeline.promised
   for _ in 0..reward.max_wait_beats {
-    _ = ahead.settle(from)
-    beat = next_beat(ahead, from)
+    (beat, at) = walk.next()
     if beat.number >= wait_ends { break }
-    at = plan_position(sample_at(beat.time))
     if reward.lands_on is :beat or beat.starts_bar { beats.push(at) }
-    from = plan_position(at + 1)
+    last_beat = at
   }
 
-  (beats, at)
+  (beats, last_beat)
 }
 
 // Finds the earliest beat on which any of the flourishes fits. Returns that one, and its start.
