@@ -1,4 +1,5 @@
 import ./src/samples { garden, garden_json }
+import ./src/score_edits { changed, with_changes, with_list }
 
 const settings = Settings { lookahead: 100, seed: 1 }
 
@@ -81,7 +82,7 @@ test "a bad report is refused, and loses nothing" {
 
 test "the position may be up to 2^50, and move by up to 2^32" {
   // A loop is 960,000 samples, so the longest step doesn't return too many.
-  slow = load_score(garden_json.replace(`120, "bars": 4`, `1, "bars": 4`))
+  slow = load_score(changed(garden_json, `120, "bars": 4`, `1, "bars": 4`))
   var planner = Planner.start(slow, settings, (1 << 50) - (1 << 32) - 1, "calm").0
   expect planner.advance(1 << 50) fails :position_jumped
   expect planner.advance((1 << 50) - 1).size == 2 * ((1 << 32) / 960_000)
@@ -91,14 +92,12 @@ test "the position may be up to 2^50, and move by up to 2^32" {
 
 fn layered_garden() -> Score {
   layer_list = `
-    "layers": [{"name": "zither", "moods": ["curious", "tense"], "fade_beats": 2},
-               {"name": "flute", "moods": ["calm"]}], "segments"
+    {"name": "zither", "moods": ["curious", "tense"], "fade_beats": 2},
+    {"name": "flute", "moods": ["calm"]}
     `
-  load_score(
-    garden_json
-      .replace(`"segments"`, layer_list)
-      .replace(`"garden_b"],`, `"garden_b"], "stems": {"zither": "garden_zither"},`)
-  )
+  source =
+    changed(garden_json, `"garden_b"],`, `"garden_b"], "stems": {"zither": "garden_zither"},`)
+  load_score(with_list(source, "layers", layer_list))
 }
 
 test "the opening mood's layers are on from the start, and a segment comes with its stems" {
@@ -133,19 +132,20 @@ test "a mood that's reported as the music starts leaves the opening's layers unt
   expect describe(planner.advance(2001)) == ["2100 zither in over 1000", "2100 flute out over 0"]
 }
 
+fn garden_with_rewards(rewards: Str) -> Text { with_list(garden_json, "rewards", rewards) }
+
 fn rewarding_planner(seed: u64 = 1) -> Planner {
   rewards = `
-    "rewards": [
-      {"name": "gem", "max_wait_beats": 4, "flourishes": [
-        {"clip": "gem_d", "key": "D", "lead_in_samples": 100, "length_samples": 700},
-        {"clip": "gem_a", "key": "A", "length_samples": 300}]},
-      {"name": "level", "lands_on": "bar", "flourishes": [
-        {"clip": "level_d", "key": "D", "length_samples": 3000}]},
-      {"name": "combo", "flourishes": [
-        {"clip": "short", "key": "D", "length_samples": 100},
-        {"clip": "long", "key": "D", "length_samples": 6000}]}], "segments"
+    {"name": "gem", "max_wait_beats": 4, "flourishes": [
+      {"clip": "gem_d", "key": "D", "lead_in_samples": 100, "length_samples": 700},
+      {"clip": "gem_a", "key": "A", "length_samples": 300}]},
+    {"name": "level", "lands_on": "bar", "flourishes": [
+      {"clip": "level_d", "key": "D", "length_samples": 3000}]},
+    {"name": "combo", "flourishes": [
+      {"clip": "short", "key": "D", "length_samples": 100},
+      {"clip": "long", "key": "D", "length_samples": 6000}]}
     `
-  score = load_score(garden_json.replace(`"segments"`, rewards))
+  score = load_score(garden_with_rewards(rewards))
   Planner.start(score, Settings { ..settings, seed }, 0, "calm").0
 }
 
@@ -265,12 +265,9 @@ test "a flourish waits for as many beats as its reward allows, and no more" {
 
   // This lead-in just fits before the last beat of the wait.
   lead_in = (wait - 1) * 500 + if is_too_long { 1 } else { 0 }
-  rewards = `"rewards": [{"name": "gem", "max_wait_beats": WAIT, "flourishes": [`
-    + `{"clip": "gem", "key": "D", "lead_in_samples": LEAD, "length_samples": 200000}]}], "segments"`
-  source = garden_json
-    .replace(`"segments"`, rewards)
-    .replace("WAIT", "{wait}")
-    .replace("LEAD", "{lead_in}")
+  gem = `{"name": "gem", "max_wait_beats": WAIT, "flourishes": [`
+    + `{"clip": "gem", "key": "D", "lead_in_samples": LEAD, "length_samples": 200000}]}`
+  source = garden_with_rewards(with_changes(gem, [("WAIT", "{wait}"), ("LEAD", "{lead_in}")]))
 
   var planner = Planner.start(load_score(source), settings, 0, "calm").0
   answer = describe(planner.added_by(0, "gem"))
@@ -283,9 +280,9 @@ test "a flourish waits for as many beats as its reward allows, and no more" {
 
 test "no beat is skipped, even at the fastest tempo and the lowest rate" {
   // A beat is 60 samples, and the lead-in just fits before the second.
-  rewards = `"rewards": [{"name": "gem", "flourishes": [`
-    + `{"clip": "gem", "key": "D", "lead_in_samples": 60, "length_samples": 61}]}], "segments"`
-  fast = garden_json.replace(`"segments"`, rewards).replace(`120, "bars": 4`, `1000, "bars": 4`)
+  gem = `{"name": "gem", "flourishes": [`
+    + `{"clip": "gem", "key": "D", "lead_in_samples": 60, "length_samples": 61}]}`
+  fast = changed(garden_with_rewards(gem), `120, "bars": 4`, `1000, "bars": 4`)
   var planner = Planner.start(load_score(fast), settings, 0, "calm").0
   expect describe(planner.added_by(0, "gem")) == ["100 play gem on 160"]
 }
@@ -294,21 +291,21 @@ type Choice = exit | variation | flourish
 
 // Returns the first 40 choices of one kind, in a score where no other kind can affect them.
 fn chosen(kind: Choice, seed: u64) -> List<Text> {
-  rewards = `
-    "rewards": [{"name": "gem", "flourishes": [
+  gem = `
+    {"name": "gem", "flourishes": [
       {"clip": "x", "key": "D", "length_samples": 1},
       {"clip": "y", "key": "D", "length_samples": 1},
-      {"clip": "z", "key": "D", "length_samples": 1}]}], "segments"
+      {"clip": "z", "key": "D", "length_samples": 1}]}
     `
-  var source = garden_json.replace(`"segments"`, rewards)
+  var source = garden_with_rewards(gem)
   if kind is :variation {
-    source = source.replace(`"garden_b"`, `"garden_b", "garden_c"`)
+    source = changed(source, `"garden_b"`, `"garden_b", "garden_c"`)
   }
 
   if kind is :exit {
-    source = source
-      .replace(`rise", "key": "D",`, `rise", "key": "D", "moods": ["calm"],`)
-      .replace(`[3], "to": ["chase"]`, `[3], "to": ["garden"]`)
+    source =
+      changed(source, `rise", "key": "D",`, `rise", "key": "D", "moods": ["calm"],`, times: 2)
+    source = changed(source, `[3], "to": ["chase"]`, `[3], "to": ["garden"]`)
   }
 
   var planner = Planner.start(load_score(source), Settings { ..settings, seed }, 0, "calm").0
@@ -350,14 +347,17 @@ test "a clip that two segments share isn't played twice running" {
   for i in 1..clips.size { expect clips[i] != clips[i - 1] }
 }
 
-test "a flourish that two rewards share isn't played twice running" {
+// Both of the rewards get the same two flourishes, where they say CHIMES.
+fn garden_with_shared_chimes(rewards: Str) -> Text {
   chimes = `[{"clip": "ting", "key": "D", "length_samples": 100},`
     + ` {"clip": "tong", "key": "D", "length_samples": 100}]`
-  rewards = `
-    "rewards": [{"name": "gem", "flourishes": CHIMES},
-                {"name": "coin", "flourishes": CHIMES}], "segments"
-    `
-  source = garden_json.replace(`"segments"`, rewards).replace("CHIMES", chimes)
+  garden_with_rewards(changed(rewards, "CHIMES", chimes, times: 2))
+}
+
+test "a flourish that two rewards share isn't played twice running" {
+  source = garden_with_shared_chimes(
+    `{"name": "gem", "flourishes": CHIMES}, {"name": "coin", "flourishes": CHIMES}`
+  )
   var planner = Planner.start(load_score(source), settings, 0, "calm").0, clips = List<Text>()
   for turn in 0..10 {
     clips.push(planner.flourish_for(turn * 1000, if turn % 2 == 0 { "gem" } else { "coin" }))
@@ -368,13 +368,11 @@ test "a flourish that two rewards share isn't played twice running" {
 
 // "level" waits for the bar at 2100. Two later gems, which share its clips, come before it.
 fn overtaken_level(seed: u64) -> Planner {
-  chimes = `[{"clip": "ting", "key": "D", "length_samples": 100},`
-    + ` {"clip": "tong", "key": "D", "length_samples": 100}]`
   rewards = `
-    "rewards": [{"name": "level", "lands_on": "bar", "flourishes": CHIMES},
-                {"name": "gem", "flourishes": CHIMES}], "segments"
+    {"name": "level", "lands_on": "bar", "flourishes": CHIMES},
+    {"name": "gem", "flourishes": CHIMES}
     `
-  score = load_score(garden_json.replace(`"segments"`, rewards).replace("CHIMES", chimes))
+  score = load_score(garden_with_shared_chimes(rewards))
   var planner = Planner.start(score, Settings { ..settings, seed }, 0, "calm").0
   for reward in ["level", "gem", "gem"] { _ = planner.reward(1, reward) }
   planner
@@ -409,9 +407,9 @@ test "an unknown reward is refused" {
 }
 
 test "the largest position and lookahead leave room for a flourish" {
-  rewards = `"rewards": [{"name": "gem", "max_wait_beats": 255, "flourishes": [`
-    + `{"clip": "gem", "key": "D", "length_samples": 1000}]}], "segments"`
-  score = load_score(garden_json.replace(`"segments"`, rewards))
+  gem = `{"name": "gem", "max_wait_beats": 255, "flourishes": [`
+    + `{"clip": "gem", "key": "D", "length_samples": 1000}]}`
+  score = load_score(garden_with_rewards(gem))
   widest = Settings { lookahead: u32.max_value(), seed: u64.max_value() }
   var planner = Planner.start(score, widest, max_position - 1, "calm").0
   expect planner.reward(max_position - 1, "gem").is_empty()
@@ -421,7 +419,7 @@ test "the largest position and lookahead leave room for a flourish" {
 }
 
 test "the widest lookahead can be set at the largest position, and taken back" {
-  slow = load_score(garden_json.replace(`120, "bars": 4`, `1, "bars": 4`))
+  slow = load_score(changed(garden_json, `120, "bars": 4`, `1, "bars": 4`))
   var planner = Planner.start(slow, Settings { ..settings, lookahead: 0 }, max_position, "calm").0
   expect planner.set_lookahead(max_position, u32.max_value()).size == 2 * ((1 << 32) / 960_000)
   expect planner.set_lookahead(max_position, 0).is_empty()

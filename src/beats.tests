@@ -1,6 +1,7 @@
 import ./beat_walk { BeatWalk }
 import ./layers { bar_moods }
 import ./samples { calm, garden, garden_json, tense }
+import ./score_edits { changed }
 import ./score_file
 import ./tempo { sample_at }
 
@@ -61,7 +62,7 @@ test bar_from {
 }
 
 test "an exit in the middle of a bar begins a new bar" {
-  early_exit = garden_json.replace(`"after_bars": [2, 4]`, `"after_beats": [3]`)
+  early_exit = changed(garden_json, `"after_bars": [2, 4]`, `"after_beats": [3]`)
   var timeline = Timeline(score_file.parse(early_exit), calm, 0, 1)
   timeline.head_for(tense)
   _ = timeline.settle(1)

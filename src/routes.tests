@@ -1,5 +1,6 @@
 import ./samples { garden, garden_json }
 import ./score { BadScore }
+import ./score_edits { changed, with_changes }
 import ./score_file
 
 // The segments are garden, slow_rise, rise, chase and fanfare.
@@ -15,20 +16,21 @@ test "a mood opens with the first segment that suits it" {
 }
 
 test "a mood that can't always be reached is refused" {
-  one_way = garden_json.replace(`["fanfare", "garden"]}]}]`, `["fanfare"]}]}]`)
+  one_way = changed(garden_json, `["fanfare", "garden"]}]}]`, `["fanfare"]}]}]`)
   expect score_file.parse(one_way) fails BadScore {
     reason: "no route leads from segment fanfare to calm",
   }
 
-  expect score_file.parse(garden_json.replace(`["won"]`, "[]")) fails BadScore {
+  expect score_file.parse(changed(garden_json, `["won"]`, "[]")) fails BadScore {
     reason: "no segment suits the mood won",
   }
 }
 
 test "a segment that's too long to time is refused" {
-  endless = garden_json
-    .replace(`"bpm": 60, "bars": 1`, `"bpm": 1, "bars": 20000`)
-    .replace(`[1], "to": ["fanfare"`, `[20000], "to": ["fanfare"`)
+  endless = with_changes(garden_json, [
+    (`"bpm": 60, "bars": 1`, `"bpm": 1, "bars": 20000`),
+    (`[1], "to": ["fanfare"`, `[20000], "to": ["fanfare"`),
+  ])
   expect score_file.parse(endless) fails BadScore {
     reason: "segment fanfare is too long, at 2^32 samples or more",
   }
@@ -43,10 +45,11 @@ test "a segment is endless only if every step of some way on suits the mood" {
     (`["rise", "fanfare"], "fade`, [true, false, false, false, false]),
   )
 
-  source = garden_json
-    .replace(`"slow_rise", "key": "D",`, `"slow_rise", "key": "D", "moods": ["calm"],`)
-    .replace(`["tense"], "bpm"`, `["tense", "calm"], "bpm"`)
-    .replace(`{"after_bars": [2], "to": ["chase"]},`, "")
-    .replace(`["fanfare", "garden"], "fade`, way_on)
+  source = with_changes(garden_json, [
+    (`"slow_rise", "key": "D",`, `"slow_rise", "key": "D", "moods": ["calm"],`),
+    (`["tense"], "bpm"`, `["tense", "calm"], "bpm"`),
+    (`{"after_bars": [2], "to": ["chase"]},`, ""),
+    (`["fanfare", "garden"], "fade`, way_on),
+  ])
   expect find_endless(score_file.parse(source).segments, "calm") == expected
 }

@@ -1,4 +1,5 @@
 import ./score { BadScore }
+import ./score_edits { changed, refusal_of, with_changes, with_list }
 
 const waltz = `
   {"sample_rate": 1000, "moods": ["calm"], "segments": [
@@ -8,11 +9,9 @@ const waltz = `
   `
 
 // Returns why the waltz is refused once a part of it has been replaced.
-fn refusal(part: Str, replacement: Str) -> Text {
-  expect waltz.count(part) == 1
-  _ = parse(waltz.replace(part, replacement)) catch BadScore(bad) { return bad.reason }
-  "accepted"
-}
+fn refusal(part: Str, replacement: Str) -> Text { refusal_of(changed(waltz, part, replacement)) }
+
+fn list_refusal(field: Str, entries: Str) -> Text { refusal_of(with_list(waltz, field, entries)) }
 
 test "exits are counted in beats, whether they were given in bars or beats" {
   segment = parse(waltz).segments[0]
@@ -23,7 +22,7 @@ test "exits are counted in beats, whether they were given in bars or beats" {
 
 test "a tempo may have a fraction, and names may be in Vietnamese" {
   expect refusal("120", "92.125") == "accepted"
-  expect parse(waltz.replace("waltz", "điệu ru")).segments[0].name == "điệu ru"
+  expect parse(changed(waltz, "waltz", "điệu ru", times: 2)).segments[0].name == "điệu ru"
 }
 
 test "a mistake in the JSON is refused with its place" {
@@ -41,11 +40,9 @@ test "names have to be known, and unique" {
   expect refusal(`"two"`, `"one"`) == "variation one is listed twice"
 
   drum = `{"name": "drum", "moods": []}`
-  expect refusal(`"segments"`, `"layers": [` + "{drum}, {drum}" + `], "segments"`)
-    == "layer drum is listed twice"
+  expect list_refusal("layers", "{drum}, {drum}") == "layer drum is listed twice"
   gem = `{"name": "gem", "flourishes": [{"clip": "ting", "key": "D", "length_samples": 1}]}`
-  expect refusal(`"segments"`, `"rewards": [` + "{gem}, {gem}" + `], "segments"`)
-    == "reward gem is listed twice"
+  expect list_refusal("rewards", "{gem}, {gem}") == "reward gem is listed twice"
 }
 
 test "a score that would leave nothing to play is refused" {
@@ -70,17 +67,14 @@ test "an exit that could never be taken is refused" {
 }
 
 test "a layer's moods, and a stem's layer, have to be known" {
-  expect refusal(`"segments"`, `"layers": [{"name": "drum", "moods": ["sad"]}], "segments"`)
+  expect list_refusal("layers", `{"name": "drum", "moods": ["sad"]}`)
     == "layer drum names an unknown mood, sad"
   expect refusal(`"exits"`, `"stems": {"drum": "waltz_drum"}, "exits"`)
     == "segment waltz names an unknown layer, drum"
 }
 
 fn reward_refusal(flourishes: Str) -> Text {
-  refusal(
-    `"segments"`,
-    `"rewards": [{"name": "gem", "flourishes": [` + flourishes + `]}], "segments"`,
-  )
+  list_refusal("rewards", `{"name": "gem", "flourishes": [` + flourishes + "]}")
 }
 
 test "a reward needs flourishes that could be heard" {
@@ -88,13 +82,13 @@ test "a reward needs flourishes that could be heard" {
   expect reward_refusal(ting) == "accepted"
   expect reward_refusal("") == "reward gem has no flourishes"
   expect reward_refusal("{ting}, {ting}") == "flourish ting is listed twice"
-  expect reward_refusal(ting.replace("D", "d")) == "flourish ting is in d, and no segment is"
-  expect reward_refusal(ting.replace("9", "10")).contains("has to be longer than its lead-in")
+  expect reward_refusal(changed(ting, "D", "d")) == "flourish ting is in d, and no segment is"
+  expect reward_refusal(changed(ting, "9", "10")).contains("has to be longer than its lead-in")
 }
 
 test "a reward lands on any of the next eight beats, unless it says otherwise" {
   gem = `{"name": "gem", "flourishes": [{"clip": "ting", "key": "D", "length_samples": 1}]}`
-  reward = parse(waltz.replace(`"segments"`, `"rewards": [` + gem + `], "segments"`)).rewards[0]
+  reward = parse(with_list(waltz, "rewards", gem)).rewards[0]
   expect reward.lands_on is :beat and reward.max_wait_beats == 8
 }
 
@@ -103,27 +97,22 @@ test "a sample rate or a tempo just outside its range is refused" {
   expect refusal("120", each("0.999", "1000.001")).contains("segments[0].bpm")
 }
 
-fn with_pacing(entries: Str) -> Text { `"pacing": [` + entries + `], "segments"` }
-
 test "a mood has the pacing that's listed for it, or else none" {
   listed = `{"mood": "calm", "confirm_beats": 255, "stay_beats": 254, "urgent": true}`
-  expect parse(waltz.replace(`"segments"`, with_pacing(listed))).moods[0].pacing
+  expect parse(with_list(waltz, "pacing", listed)).moods[0].pacing
     == Pacing { mood: "calm", confirm_beats: 255, stay_beats: 254, urgent: true }
 
-  plain = each(`"segments"`, with_pacing(""), with_pacing(`{"mood": "calm"}`))
-  expect parse(waltz.replace(`"segments"`, plain)).moods[0].pacing
+  plain =
+    each(copy waltz, with_list(waltz, "pacing", ""), with_list(waltz, "pacing", `{"mood": "calm"}`))
+  expect parse(plain).moods[0].pacing
     == Pacing { mood: "calm", confirm_beats: 0, stay_beats: 0, urgent: false }
 }
 
 test "a segment loads just if its variations and stems are all different clips" {
   clips = List.filled_by(4, _ => each("a", "b", "c", "d"))
-  var source = waltz
-    .replace(
-      `"segments"`,
-      `"layers": [{"name": "x", "moods": []}, {"name": "y", "moods": []}], "segments"`,
-    )
-    .replace(`["one", "two"]`, `["#0", "#1"], "stems": {"x": "#2", "y": "#3"}`)
-  for i, clip in clips { source = source.replace("#{i}", clip) }
+  var source = with_list(waltz, "layers", `{"name": "x", "moods": []}, {"name": "y", "moods": []}`)
+  source = changed(source, `["one", "two"]`, `["#0", "#1"], "stems": {"x": "#2", "y": "#3"}`)
+  for i, clip in clips { source = changed(source, "#{i}", clip) }
 
   doubled = clips.filter(clip => clips.count(other => other == clip) > 1)
   _ = parse(source) catch BadScore(bad) {

@@ -1,4 +1,5 @@
 import ./samples { calm, curious, garden, garden_json, tense, won }
+import ./score_edits { changed, with_changes, with_list }
 import ./score_file
 import ./tempo { sample_at }
 
@@ -45,25 +46,27 @@ test "a route may cross another mood" {
 
 test "of equally quick routes, the one that leaves first is taken" (seed: u64) {
   // Either bridge gets to the chase after five bars.
-  tied = garden_json
-    .replace(`["garden", "slow_rise"]`, `["garden", "rise"]`)
-    .replace(`[2, 4], "to": ["rise"]`, `[2], "to": ["slow_rise"]`)
+  tied = with_changes(garden_json, [
+    (`["garden", "slow_rise"]`, `["garden", "rise"]`),
+    (`[2, 4], "to": ["rise"]`, `[2], "to": ["slow_rise"]`),
+  ])
   var timeline = Timeline(score_file.parse(tied), calm, 0, seed)
   timeline.head_for(tense)
   expect timeline.play(10_000) == ["slow_rise 4000 4000", "chase 9600 10000"]
 }
 
 test "music that has to leave its mood plays to the last exit, and hurries back" (seed: u64) {
-  no_loop = garden_json.replace(`{"after_bars": [2], "to": ["chase"]},`, "")
+  no_loop = changed(garden_json, `{"after_bars": [2], "to": ["chase"]},`, "")
   var timeline = Timeline(score_file.parse(no_loop), tense, 0, seed)
   expect timeline.play(9600) == ["garden 3600 3600", "rise 7350 7600", "chase 9200 9600"]
 }
 
 test "the seed decides between exits that are equally good" {
-  tied = garden_json
-    .replace(`"bars": 3`, `"bars": 1`)
-    .replace(`[3], "to": ["chase"]`, `[1], "to": ["chase"]`)
-    .replace(`[2, 4], "to": ["rise"]`, `[4], "to": ["rise"]`)
+  tied = with_changes(garden_json, [
+    (`"bars": 3`, `"bars": 1`),
+    (`[3], "to": ["chase"]`, `[1], "to": ["chase"]`),
+    (`[2, 4], "to": ["rise"]`, `[4], "to": ["rise"]`),
+  ])
   var bridges = Set<Text>()
   for seed in 0..20 {
     var timeline = Timeline(score_file.parse(tied), calm, 0, u64(seed))
@@ -91,16 +94,18 @@ test "a bridge that's final still plays, and the music turns back from there" {
 }
 
 test "another segment of the same mood is preferred to a repeat" (seed: u64) {
-  two_calm = garden_json
-    .replace(`["won"]`, `["won", "calm"]`)
-    .replace(`["garden", "slow_rise"]`, `["garden", "slow_rise", "fanfare"]`)
+  two_calm = with_changes(garden_json, [
+    (`["won"]`, `["won", "calm"]`),
+    (`["garden", "slow_rise"]`, `["garden", "slow_rise", "fanfare"]`),
+  ])
   var timeline = Timeline(score_file.parse(two_calm), calm, 0, seed)
   expect timeline.play(20_001) == ["fanfare 8000 8000", "garden 12000 12000", "fanfare 20000 20000"]
 }
 
 test "ten thousand loops of an awkward length don't drift" {
   // A loop is 16 beats at 110 bpm, which is 96,000 / 11 samples.
-  var timeline = Timeline(score_file.parse(garden_json.replace("120", "110")), calm, 0, 1)
+  var timeline =
+    Timeline(score_file.parse(changed(garden_json, "120", "110", times: 3)), calm, 0, 1)
   changes = timeline.settle(10_000 * 96_000 / 11 + 1)
   expect changes.size == 10_000
   for i, change in changes { expect change.to.starts_at == (i + 1) * 96_000 / 11 }
@@ -109,13 +114,18 @@ test "ten thousand loops of an awkward length don't drift" {
 test "a downbeat that's a hair short of a sample is put on that sample, and doesn't drift" {
   // These four add up to 8 * 10^-20 of a sample less than 104,945,797 samples.
   parts = [("60.013", 44_724), ("60.017", 29_061), ("60.029", 14_584), ("60.037", 16_612)]
+  entry = `
+    {"name": "NAME", "key": "D", "moods": ["calm"], "bpm": BPM, "bars": 20000, "variations": ["a"],
+     "exits": [{"after_beats": [BEATS], "to": ["NEXT"]}]}
+    `
   segments = List.filled_by(4, i => {
-    `{"name": "NAME", "key": "D", "moods": ["calm"], "bpm": BPM, "bars": 20000, "variations": ["a"],`
-        .replace("NAME", "{i}")
-        .replace("BPM", parts[i].0)
-      + ` "exits": [{"after_beats": [BEATS], "to": ["NEXT"]}]}`
-        .replace("BEATS", "{parts[i].1}")
-        .replace("NEXT", "{(i + 1) % 4}")
+    (bpm, beats) = parts[i]
+    with_changes(entry, [
+      ("NAME", "{i}"),
+      ("BPM", bpm),
+      ("BEATS", "{beats}"),
+      ("NEXT", "{(i + 1) % 4}"),
+    ])
   })
 
   source = `{"sample_rate": 1000, "moods": ["calm"], "segments": [` + segments.join(",") + "]}"
@@ -134,7 +144,7 @@ test "a later mood waits for the first exit after a hold" {
 }
 
 fn paced(entries: Str, source: Str = garden_json) -> Score {
-  score_file.parse(source.replace(`"segments"`, `"pacing": [` + entries + `], "segments"`))
+  score_file.parse(with_list(source, "pacing", entries))
 }
 
 test "a bridge only holds once it's final, and only as far as the next segment that isn't one" {
@@ -160,7 +170,7 @@ test "a segment that's only passed through has no stay" {
 // first downbeat at 6000, and an exit after every 1600 samples, which is four beats.
 fn end_of_chase(stay_beats: Int) -> Text {
   var timeline =
-    Timeline(paced(`{"mood": "tense", "stay_beats": N}`.replace("N", "{stay_beats}")), calm, 0, 1)
+    Timeline(paced(changed(`{"mood": "tense", "stay_beats": N}`, "N", "{stay_beats}")), calm, 0, 1)
   timeline.head_for(tense)
   _ = timeline.settle(5601)
   timeline.head_for(calm)
@@ -183,9 +193,10 @@ test "a stay is over once the music changes segment for an urgent mood, but not 
     garden_json
   } else {
     // Now "curious" only suits the slow rise, which is calm too.
-    garden_json
-      .replace(`["calm", "curious"], "bpm"`, `["calm"], "bpm"`)
-      .replace(`"slow_rise", "key": "D",`, `"slow_rise", "key": "D", "moods": ["calm", "curious"],`)
+    with_changes(garden_json, [
+      (`["calm", "curious"], "bpm"`, `["calm"], "bpm"`),
+      (`"slow_rise", "key": "D",`, `"slow_rise", "key": "D", "moods": ["calm", "curious"],`),
+    ])
   }
 
   var timeline = Timeline(paced(entries, source), tense, 0, 1)
@@ -204,12 +215,13 @@ test "a stay is over once the music changes segment for an urgent mood, but not 
 // The garden loops after one bar. After four, it can go on to the slow rise, which is calm too, but
 // only leads to the chase.
 fn garden_with_dead_end() -> Text {
-  garden_json
-    .replace(`"slow_rise", "key": "D",`, `"slow_rise", "key": "D", "moods": ["calm"],`)
-    .replace(
+  with_changes(garden_json, [
+    (`"slow_rise", "key": "D",`, `"slow_rise", "key": "D", "moods": ["calm"],`),
+    (
       `{"after_bars": [4], "to": ["garden", "slow_rise"]}`,
       `{"after_bars": [1], "to": ["garden"]}, {"after_bars": [4], "to": ["slow_rise"]}`,
-    )
+    ),
+  ])
 }
 
 test "an early loop is preferred to a later dead end, for as long as it's open" {

@@ -2,26 +2,24 @@
 
 import /segue { Planner, Settings, load_score }
 import /src/instructions { Instruction, PlayFlourish }
-import /src/score { BadScore }
+import /src/score_edits { changed, refusal_of, with_changes, with_list }
 
 const lanterns_json: Str = embed "../hosts/cpp/lanterns.json"
 
-// Returns why the score is refused if "level" has the chime that "match" lists in A.
-fn refusal_of_shared_chime(key: Str) -> Text {
-  gong = `"clip": "gong_d", "key": "D", "lead_in_samples": 12000, "length_samples": 96000`
-  chime = `"clip": "chime_a", "key": "KEY", "length_samples": 20000`.replace("KEY", key)
-  expect lanterns_json.count(gong) == 1
-  _ = load_score(lanterns_json.replace(gong, chime)) catch BadScore(bad) { return bad.reason }
-  "accepted"
+test "two rewards may share a clip in one key, but not in two" {
+  gong = `"gong_d", "key": "D", "lead_in_samples": 12000, "length_samples": 96000`
+  in_a = changed(lanterns_json, gong, `"chime_a", "key": "A", "length_samples": 20000`)
+  in_d = changed(lanterns_json, gong, `"chime_a", "key": "D", "length_samples": 20000`)
+  expect refusal_of(in_a) == "accepted"
+  expect refusal_of(in_d) == "flourish chime_a is listed in both A and D"
 }
 
-test "two rewards may share a clip in one key, but not in two" {
-  expect refusal_of_shared_chime("A") == "accepted"
-  expect refusal_of_shared_chime("D") == "flourish chime_a is listed in both A and D"
+fn start_in(mood: Str, seed: u64, source: Str) -> (Planner, List<Instruction>) {
+  Planner.start(load_score(source), Settings { lookahead: 4800, seed }, 0, mood)
 }
 
 fn planner_in(mood: Str, seed: u64, source: Str = lanterns_json) -> Planner {
-  Planner.start(load_score(source), Settings { lookahead: 4800, seed }, 0, mood).0
+  start_in(mood, seed, source).0
 }
 
 fn starts_in(instructions: [Instruction]) -> List<Text> {
@@ -126,32 +124,24 @@ const pacing = `
   {"mood": "solved", "urgent": true}
   `
 
-fn paced_json(entries: Str = pacing) -> Text {
-  lanterns_json.replace(`"segments"`, `"pacing": [` + entries + `], "segments"`)
-}
-
-fn pacing_refusal(entries: Str) -> Text {
-  _ = load_score(paced_json(entries)) catch BadScore(bad) { return bad.reason }
-  "accepted"
-}
+fn paced_json(entries: Str = pacing) -> Text { with_list(lanterns_json, "pacing", entries) }
 
 test "pacing is refused for an unknown or repeated mood, a bad number or an unknown field" {
-  expect pacing_refusal(pacing) == "accepted"
-  expect pacing_refusal(pacing + `, {"mood": "angry"}`) == "pacing names an unknown mood, angry"
-  expect pacing_refusal(pacing + `, {"mood": "tense"}`) == "pacing for tense is listed twice"
-  expect pacing_refusal(pacing.replace("24", "256")).contains("pacing[1].stay_beats")
-  expect pacing_refusal(pacing.replace(": 4", ": -1")).contains("pacing[0].confirm_beats")
-  expect pacing_refusal(pacing.replace("stay_beats", "stay_bars")).contains("stay_bars")
+  expect refusal_of(paced_json(pacing)) == "accepted"
+  expect refusal_of(paced_json(pacing + `, {"mood": "angry"}`))
+    == "pacing names an unknown mood, angry"
+  expect refusal_of(paced_json(pacing + `, {"mood": "tense"}`))
+    == "pacing for tense is listed twice"
+  expect refusal_of(paced_json(changed(pacing, "24", "256"))).contains("pacing[1].stay_beats")
+  expect refusal_of(paced_json(changed(pacing, ": 4", ": -1", times: 2)))
+    .contains("pacing[0].confirm_beats")
+  expect refusal_of(paced_json(changed(pacing, "stay_beats", "stay_bars", times: 2)))
+    .contains("stay_bars")
 }
 
 // Makes each report, of a mood or a reward, and then advances to 1,000,000.
-fn game(
-  reports: [(Int, Str)],
-  source: Str = paced_json(),
-  mood: Str = "calm",
-) -> List<Instruction> {
-  settings = Settings { lookahead: 4800, seed: 1 }
-  var planner = Planner.start(load_score(source), settings, 0, mood).0, heard = List<Instruction>()
+fn game(reports: [(Int, Str)], source: Str, mood: Str = "calm") -> List<Instruction> {
+  var planner = planner_in(mood, 1, source), heard = List<Instruction>()
   for (now, name) in reports {
     is_reward = name is "match" | "level"
     heard += if is_reward { planner.reward(now, name) } else { planner.set_mood(now, name) }
@@ -159,6 +149,8 @@ fn game(
 
   heard + planner.advance(1_000_000)
 }
+
+fn paced_game(reports: [(Int, Str)]) -> List<Instruction> { game(reports, paced_json()) }
 
 fn fades_in(instructions: [Instruction]) -> List<Text> {
   instructions.filter_map(instruction => {
@@ -170,11 +162,11 @@ fn fades_in(instructions: [Instruction]) -> List<Text> {
 fn both(fade: Str) -> List<Text> { ["đàn tranh {fade}", "trống {fade}"] }
 
 test "a mood counts once it has stood for its beats" {
-  heard = game([(100_000, "tense")])
+  heard = paced_game([(100_000, "tense")])
   expect starts_in(heard) == ["rising 242234", "lion_dance 338226", "lion_dance 685999"]
   expect fades_in(heard) == both("in 255234")
 
-  later = game([(130_000, "tense")])
+  later = paced_game([(130_000, "tense")])
   expect starts_in(later)[0] == "rising 492669" and fades_in(later) == both("in 255234")
 }
 
@@ -185,21 +177,21 @@ test "a repeat doesn't restart the count, and nor does a mood that's taken back 
     (150_000, "tense"),
   ])
 
-  heard = game(reports)
+  heard = paced_game(reports)
   expect starts_in(heard) == ["rising 242234", "lion_dance 338226", "lion_dance 685999"]
   expect fades_in(heard) == both("in 255234")
 }
 
 test "a mood that's overtaken on the last beat of its count is never heard" {
   reports: List<(Int, Str)> = [(100_000, "tense"), (219_130, "calm")]
-  heard = game(reports)
+  heard = paced_game(reports)
   expect starts_in(heard) == ["river 505669"] and fades_in(heard).is_empty()
   expect fades_in(game(reports, lanterns_json)) == both("in 130017") + both("out 255234")
 }
 
 test "the mood that counts needs no confirming, and a cancelled one begins its count again" {
-  heard = game([(100_000, "tense"), (110_000, "calm"), (130_000, "tense")])
-  expect heard == game([(130_000, "tense")])
+  heard = paced_game([(100_000, "tense"), (110_000, "calm"), (130_000, "tense")])
+  expect heard == paced_game([(130_000, "tense")])
 }
 
 // "tense" counts, and "calm" does too, but not until rising has begun.
@@ -214,32 +206,32 @@ const full_stay: List<Text> = [
 ]
 
 test "a bridge doesn't turn back, and the stay runs across a loop" {
-  heard = game(wavering)
+  heard = paced_game(wavering)
   expect starts_in(heard) == full_stay
   expect fades_in(heard) == both("in 255234") + both("out 881622")
 }
 
 test "an urgent mood cuts a stay short, unless it's overtaken first" {
-  heard = game(wavering + [(460_000, "solved")])
+  heard = paced_game(wavering + [(460_000, "solved")])
   expect starts_in(heard) == [
     "rising 242234", "lion_dance 338226", "settling 533848", "lanterns 612394", "lanterns 862829",
   ]
 
   expect fades_in(heard) == both("in 255234") + both("out 533848")
 
-  overtaken = game(wavering + [(460_000, "solved"), (470_000, "curious")])
+  overtaken = paced_game(wavering + [(460_000, "solved"), (470_000, "curious")])
   expect starts_in(overtaken) == full_stay
   expect fades_in(overtaken) == both("in 255234") + ["trống out 881622"]
 }
 
 test "rewards are placed on the music as a stay has it" {
-  heard = game(wavering + [(500_000, "match"), (700_000, "level")])
+  heard = paced_game(wavering + [(500_000, "match"), (700_000, "level")])
   expect starts_in(heard) == full_stay
   expect landings_in(heard) == ["chime_a from 512112 on 512112", "gong_d from 948167 on 960167"]
 }
 
 test "the opening has no stay, and a lead-in may begin inside one" {
-  heard = game([(10_000, "calm"), (280_000, "tense")], mood: "tense")
+  heard = game([(10_000, "calm"), (280_000, "tense")], paced_json(), mood: "tense")
   expect starts_in(heard)
     == ["settling 113479", "river 192024", "rising 679894", "lion_dance 775885"]
   expect fades_in(heard) == both("out 113479") + both("in 692894")
@@ -247,7 +239,7 @@ test "the opening has no stay, and a lead-in may begin inside one" {
 
 test "a stay ends early if its segment has no exit that stays in the mood" {
   looping = `{"after_bars": [4], "to": ["lion_dance"]},`
-  heard = game(wavering, paced_json().replace(looping, ""))
+  heard = game(wavering, changed(paced_json(), looping, ""))
   expect starts_in(heard)
     == ["rising 242234", "lion_dance 338226", "settling 707735", "river 786281"]
   expect fades_in(heard) == both("in 255234") + both("out 707735")
@@ -265,7 +257,7 @@ test "the layers go back to a stay if an urgent mood is overtaken before the mus
 }
 
 test "the layers leave a stay on the first bar line after it, even within a segment" {
-  entries = `{"mood": "calm", "confirm_beats": 4, "stay_beats": N}`.replace("N", each("5", "8"))
+  entries = changed(`{"mood": "calm", "confirm_beats": 4, "stay_beats": N}`, "N", each("5", "8"))
   heard = game([(10_000, "calm"), (120_000, "curious")], paced_json(entries), mood: "tense")
   expect fades_in(heard) == both("out 113479") + ["đàn tranh in 442459"]
 }
@@ -440,12 +432,6 @@ test "a mood with nothing to confirm counts at once, though the lookahead then s
   expect starts_in(heard + planner.advance(1_000_000))[0] == "lanterns 255234"
 }
 
-// Changes one part of a score.
-fn changed(part: Str, replacement: Str, source: Str = lanterns_json) -> Text {
-  expect source.count(part) == 1
-  source.replace(part, replacement)
-}
-
 // Adds calm segments of two bars, each with the one that it leads to, and gives river's loop these
 // places to go.
 fn with_calm_segments(from_river: Str, segments: [(Str, Str)]) -> Text {
@@ -453,14 +439,14 @@ fn with_calm_segments(from_river: Str, segments: [(Str, Str)]) -> Text {
     {"name": "NAME", "key": "D", "moods": ["calm"], "bpm": 92, "bars": 2, "variations": ["NAME"],
      "exits": [{"after_bars": [2], "to": ["NEXT"]}]}
     `
-  entries = segments.map(((name, next)) => entry.replace("NAME", name).replace("NEXT", next))
-  source = changed(`"to": ["river"]`, `"to": [` + from_river + "]")
-  changed("],\n  \"rewards\"", ", {entries.join(", ")}], \"rewards\"", source)
+  entries =
+    segments.map(((name, next)) => changed(changed(entry, "NAME", name, times: 2), "NEXT", next))
+  source = changed(lanterns_json, `"to": ["river"]`, `"to": [` + from_river + "]")
+  changed(source, "],\n  \"rewards\"", ", {entries.join(", ")}], \"rewards\"")
 }
 
 fn starts_while_calm(source: Str, seed: u64) -> List<Text> {
-  (started, opening) =
-    Planner.start(load_score(source), Settings { lookahead: 4800, seed }, 0, "calm")
+  (started, opening) = start_in("calm", seed, source)
   var planner = started
   starts_in(opening + planner.advance(1_100_000))
 }
@@ -489,8 +475,8 @@ test "a longer way round is only taken if it never leaves the mood" (seed: u64) 
 }
 
 fn with_chime_length(clip: Str, samples: Int, source: Str = lanterns_json) -> Text {
-  entry = `"CLIP", "key": "D", "length_samples": `.replace("CLIP", clip)
-  changed("{entry}30000", "{entry}{samples}", source)
+  entry = changed(`"CLIP", "key": "D", "length_samples": `, "CLIP", clip)
+  changed(source, "{entry}30000", "{entry}{samples}")
 }
 
 fn long_chime() -> Text { with_chime_length("chime_d2", 120_000) }
@@ -504,7 +490,7 @@ fn chimes_for(matches: Int, source: Str, seed: u64) -> List<Text> {
 }
 
 test "a later match lands before an earlier one, if there's room" (seed: u64) {
-  longer_wait = changed(`"name": "match",`, `"name": "match", "max_wait_beats": 12,`, long_chime())
+  longer_wait = changed(long_chime(), `"name": "match",`, `"name": "match", "max_wait_beats": 12,`)
   expect chimes_for(3, each(long_chime(), longer_wait), seed)
     == ["chime_d1 223930", "chime_d1 255234", "chime_a 403433"]
 }
@@ -547,15 +533,10 @@ test "the shortest and the longest lookahead are accepted, at the start or later
   expect starts_in(planner_in("calm", 1).set_lookahead(200_000, lookahead)).size == loops
 }
 
-fn refusal_of(source: Str) -> Text {
-  _ = load_score(source) catch BadScore(bad) { return bad.reason }
-  "accepted"
-}
-
 // "level" may only land on the next beat.
 fn hasty_gong(lead_in: Int) -> Text {
-  source = changed(`"max_wait_beats": 12`, `"max_wait_beats": 1`)
-  changed(`"lead_in_samples": 12000`, `"lead_in_samples": ` + "{lead_in}", source)
+  source = changed(lanterns_json, `"max_wait_beats": 12`, `"max_wait_beats": 1`)
+  changed(source, `"lead_in_samples": 12000`, `"lead_in_samples": ` + "{lead_in}")
 }
 
 test "a flourish whose lead-in outlasts its reward's wait is refused" {
@@ -575,17 +556,18 @@ test "a wait is measured in the flourish's own key, however slow the others are"
     (173_886, "accepted"),
   )
 
-  lengths = `"lead_in_samples": LEAD, "length_samples": 200000`.replace("LEAD", "{lead_in}")
-  expect refusal_of(changed(`"length_samples": 20000`, lengths)) == expected
+  lengths = changed(`"lead_in_samples": LEAD, "length_samples": 200000`, "LEAD", "{lead_in}")
+  expect refusal_of(changed(lanterns_json, `"length_samples": 20000`, lengths)) == expected
 }
 
 test "a segment can't have one clip as two stems, or as a stem and a variation" {
   clip = each("river_tranh", "river_a")
-  expect refusal_of(changed("river_trong", clip)) == "segment river's clip {clip} is listed twice"
+  expect refusal_of(changed(lanterns_json, "river_trong", clip))
+    == "segment river's clip {clip} is listed twice"
 }
 
 test "different segments may share a stem" {
-  expect refusal_of(changed("rising_trong", "river_trong")) == "accepted"
+  expect refusal_of(changed(lanterns_json, "rising_trong", "river_trong")) == "accepted"
 }
 
 // The river suits both "calm" and "curious", but the ripples only suit "calm".
@@ -593,10 +575,10 @@ test "a stay chooses the exits before its end, even one out of the mood that cou
   (stay, expected, fade_at): (Str, List<Text>, Int) =
     each(("24", ["ripples 692894", "river 943329"], 943_329), ("16", ["river 692894"], 692_894))
 
-  source = changed(
-    `"segments"`,
-    `"pacing": [{"mood": "calm", "stay_beats": ` + stay + `}], "segments"`,
+  source = with_list(
     with_calm_segments(`"river", "ripples"`, [("ripples", "river")]),
+    "pacing",
+    `{"mood": "calm", "stay_beats": ` + stay + "}",
   )
   var planner = planner_in("tense", seed, source), heard = planner.set_mood(10_000, "calm")
   heard += planner.set_mood(200_000, "curious")
@@ -612,7 +594,11 @@ test "a steady mood only plays an interlude that suits it, and not a bridge" (se
   fill = `, {"name": "fill", "key": "D", "bpm": 92, "bars": 1, "variations": ["fill"], "moods": `
     + moods
     + `, "exits": [{"after_bars": [1], "to": ["river"]}]}], "rewards"`
-  source = changed("],\n  \"rewards\"", fill, changed(`"to": ["river"]`, `"to": ["river", "fill"]`))
+  source = changed(
+    changed(lanterns_json, `"to": ["river"]`, `"to": ["river", "fill"]`),
+    "],\n  \"rewards\"",
+    fill,
+  )
   expect starts_while_calm(source, seed) == expected
 }
 
@@ -631,7 +617,11 @@ test "two rewards may land on one beat, but only over a key that's spelled as th
   (key, expected): (Str, List<Text>) =
     each((`"D"`, ["gong_d from 118017 on 130017", "chime_d from 130017 on 130017"]), (`"d"`, []))
 
-  var planner = planner_in("calm", seed, changed(`"river", "key": "D"`, `"river", "key": ` + key))
+  var planner = planner_in(
+    "calm",
+    seed,
+    changed(lanterns_json, `"river", "key": "D"`, `"river", "key": ` + key),
+  )
   var heard = planner.reward(100_000, "level")
   heard += planner.reward(100_000, "match")
   heard += planner.advance(1_100_000)
@@ -678,14 +668,14 @@ test "a later call is refused for its name first, then its position, and then it
 
 test "a name whose accents are encoded another way is another name" {
   combining = "tro\u{302}\u{301}ng"
-  expect refusal_of(changed(`trống": "river_trong`, combining + `": "river_trong`))
+  expect refusal_of(changed(lanterns_json, `trống": "river_trong`, combining + `": "river_trong`))
     == "segment river names an unknown layer, {combining}"
 }
 
 test "a segment's mistake is reported before a reward's, and that before a missing route" {
-  one_way = changed(`["lanterns", "river"]`, `["lanterns"]`)
-  hasty = changed(`["lanterns", "river"]`, `["lanterns"]`, hasty_gong(32_000))
-  expect refusal_of(changed("river_trong", "river_a", hasty))
+  one_way = changed(lanterns_json, `["lanterns", "river"]`, `["lanterns"]`)
+  hasty = changed(hasty_gong(32_000), `["lanterns", "river"]`, `["lanterns"]`)
+  expect refusal_of(changed(hasty, "river_trong", "river_a"))
     == "segment river's clip river_a is listed twice"
   expect refusal_of(hasty) == "the lead-in of gong_d doesn't fit in the wait of reward level"
   expect refusal_of(one_way) == "no route leads from segment lanterns to calm"

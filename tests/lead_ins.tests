@@ -2,6 +2,7 @@
 
 import /segue { Planner, Settings, load_score }
 import /src/score { BadScore, BeatCount }
+import /src/score_edits { with_changes }
 import /src/tempo { SampleRate }
 
 // In tenths of a beat per minute. Even the longest wait at the slowest is under 2^32 samples.
@@ -21,13 +22,14 @@ fn score_with(rate: SampleRate, tempos: [Tempo; 2], wait: BeatCount, lead_in: In
      "rewards": [{"name": "gem", "max_wait_beats": WAIT, "flourishes": [
        {"clip": "roll", "key": "D", "lead_in_samples": LEAD, "length_samples": LENGTH}]}]}
     `
-  source
-    .replace("RATE", "{rate}")
-    .replace("FIRST", "{tempos[0] / 10}.{tempos[0] % 10}")
-    .replace("SECOND", "{tempos[1] / 10}.{tempos[1] % 10}")
-    .replace("WAIT", "{wait}")
-    .replace("LEAD", "{lead_in}")
-    .replace("LENGTH", "{lead_in + 1}")
+  with_changes(source, [
+    ("RATE", "{rate}"),
+    ("FIRST", "{tempos[0] / 10}.{tempos[0] % 10}"),
+    ("SECOND", "{tempos[1] / 10}.{tempos[1] % 10}"),
+    ("WAIT", "{wait}"),
+    ("LEAD", "{lead_in}"),
+    ("LENGTH", "{lead_in + 1}"),
+  ])
 }
 
 // A moment to report a reward, and how many samples there are from it to the last beat of its wait.
