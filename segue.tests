@@ -2,6 +2,7 @@ import ./src/samples { garden, garden_json }
 import ./src/score_edits { changed, with_changes, with_list }
 
 const settings = Settings { lookahead: 100, seed: 1 }
+const widest_lookahead = 4_294_967_295
 
 // The first downbeat is at 100.
 fn calm_planner() -> Planner { Planner.start(garden(), settings, 0, "calm").0 }
@@ -410,21 +411,21 @@ test "the largest position and lookahead leave room for a flourish" {
   gem = `{"name": "gem", "max_wait_beats": 255, "flourishes": [`
     + `{"clip": "gem", "key": "D", "length_samples": 1000}]}`
   score = load_score(garden_with_rewards(gem))
-  widest = Settings { lookahead: u32.max_value(), seed: u64.max_value() }
+  widest = Settings { lookahead: widest_lookahead, seed: u64.max_value() }
   var planner = Planner.start(score, widest, max_position - 1, "calm").0
   expect planner.reward(max_position - 1, "gem").is_empty()
 
-  last = max_position + Int(widest.lookahead) - 1
+  last = max_position + widest_lookahead - 1
   expect describe(planner.reward(max_position, "gem")) == ["{last} play gem on {last}"]
 }
 
 test "the widest lookahead can be set at the largest position, and taken back" {
   slow = load_score(changed(garden_json, `120, "bars": 4`, `1, "bars": 4`))
   var planner = Planner.start(slow, Settings { ..settings, lookahead: 0 }, max_position, "calm").0
-  expect planner.set_lookahead(max_position, u32.max_value()).size == 2 * ((1 << 32) / 960_000)
+  expect planner.set_lookahead(max_position, widest_lookahead).size == 2 * ((1 << 32) / 960_000)
   expect planner.set_lookahead(max_position, 0).is_empty()
   expect planner.set_mood(max_position, "tense").is_empty()
-  expect planner.set_lookahead(max_position, u32.max_value()).is_empty()
+  expect planner.set_lookahead(max_position, widest_lookahead).is_empty()
 }
 
 test "a reward is placed again if its mood goes and comes back within a lookahead that shrank" {

@@ -397,7 +397,7 @@ test "a reward's wait is counted from the end of a shorter lookahead, across a l
   )
 
   var planner = planner_in("calm", 1)
-  _ = planner.set_lookahead(now, u32(promised - now))
+  _ = planner.set_lookahead(now, promised - now)
   expect planner.set_lookahead(now, 4800).is_empty() and planner.reward(now, "match").is_empty()
   expect flourishes_in(planner.advance(1_000_000)).size == if is_heard { 1 } else { 0 }
 }

@@ -381,7 +381,7 @@ fn Recording.with_calls_at_counts(self, calls: [Call]) -> List<Call> {
     for count in counts {
       if not @answers[i].promised < count.promised < @answers[i + 1].promised { continue }
       now = min(call.now, count.promised - lookahead)
-      all.push(Call { now, report: :lookahead(u32(count.promised - now)) })
+      all.push(Call { now, report: :lookahead(count.promised - now) })
     }
 
     all.push(call)

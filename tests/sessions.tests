@@ -131,7 +131,7 @@ fn make_reward(edit rng: Rng, name: Str, rate: SampleRate) -> Reward {
   Reward { name, lands_on, max_wait_beats: u8(rng.between(1, longest_wait)), flourishes }
 }
 
-pub type Report = position | mood(Text) | reward(Text) | lookahead(u32)
+pub type Report = position | mood(Text) | reward(Text) | lookahead(Int)
 pub data Call { now: Int, report: Report }
 
 // The first call starts the music. The last leaves time for any route to be played.
@@ -158,7 +158,7 @@ pub fn make_calls(seed: u64) -> List<Call> {
 
 // Changes the lookahead between some of the calls, often at the position of one of them.
 fn with_lookaheads(calls: [Call], rate: SampleRate, edit rng: Rng) -> List<Call> {
-  lengths = [0, 100, 900, 5000, 20_000].map(ms => u32(samples(rate, ms))) + [u32(1)]
+  lengths = [0, 100, 900, 5000, 20_000].map(ms => samples(rate, ms)) + [1]
   var mixed: List<Call> = [calls[0]]
   for i, call in calls[1..] {
     var now = calls[i].now
@@ -194,7 +194,7 @@ pub data Answer {
 
 pub fn play(file: ScoreFile, calls: [Call], seed: u64) -> List<Answer> {
   var lookahead = samples(file.sample_rate, [0, 100, 5000][Int(seed % 3)])
-  settings = Settings { lookahead: u32(lookahead), seed }
+  settings = Settings { lookahead, seed }
   :mood(mood) = calls[0].report else panic("the first call has a mood")
   started = Planner.start(load_score(json.encode(file)), settings, calls[0].now, mood)
 
@@ -209,7 +209,7 @@ pub fn play(file: ScoreFile, calls: [Call], seed: u64) -> List<Answer> {
     }
 
     old_end = call.now + lookahead
-    if call.report is :lookahead(length) { lookahead = Int(length) }
+    if call.report is :lookahead(length) { lookahead = length }
     lookahead_end = call.now + lookahead
     reach = max(old_end, lookahead_end)
     promised = max(reach, answers.last()?.promised else reach)
@@ -269,7 +269,7 @@ test "with no report afterwards, changing the lookahead changes nothing that's h
   // Both games end with the same lookahead, so that they get equally far.
   end = Call {
     now: calls[calls.size - 1].now,
-    report: :lookahead(u32(samples(file.sample_rate, 20_000))),
+    report: :lookahead(samples(file.sample_rate, 20_000)),
   }
 
   frames = calls[last_report..calls.size - 1].map(call => Call { now: call.now, report: :position })
@@ -286,7 +286,7 @@ test "giving the lookahead the length that it has is just an advance" (seed: u64
   var same = copy calls
   for i, edit call in same {
     if call.report is :position {
-      call.report = :lookahead(u32(answers[i].lookahead_end - call.now))
+      call.report = :lookahead(answers[i].lookahead_end - call.now)
     }
   }
 
