@@ -105,6 +105,7 @@ pub spec fn can_be_left(segments: [Segment], segment: Segment) -> Bool {
   }
 }
 
+// Works out the routes to each mood, and refuses one that can't always be reached.
 pub fn Score.new(
   take segments: List<Segment>,
   mood_names: [Text],
@@ -112,6 +113,8 @@ pub fn Score.new(
   take layers: List<Layer>,
   take rewards: List<Reward>,
 ) -> Score {
+  proved require every segment in segments { can_be_left(segments, segment) }
+  proved require have_one_key_each(rewards.flat_map(reward => reward.flourishes))
   claim if succeeds {
     result.segments == segments
       and result.moods.map(mood => mood.name) == mood_names
@@ -119,9 +122,6 @@ pub fn Score.new(
       and result.layers == layers
       and result.rewards == rewards
   }
-
-  for segment in segments { check_exits(segments, segment) }
-  check_keys(rewards.flat_map(reward => reward.flourishes))
 
   var moods = List<Mood>()
   for name in mood_names {
@@ -134,36 +134,6 @@ pub fn Score.new(
   }
 
   Score { segments, moods, layers, rewards }
-}
-
-fn check_exits(segments: [Segment], segment: Segment) {
-  claim succeeds == can_be_left(segments, segment)
-
-  if segment.exits.is_empty() { refuse("segment {segment.name} has no exit") }
-  for exit in segment.exits {
-    next = segments.get(exit.to) else refuse("segment {segment.name} has an exit to nowhere")
-    if next.lead_in * ticks_per_sample > exit.beat * segment.beat_length {
-      refuse("the lead-in of {next.name} doesn't fit in {exit.beat} beats of {segment.name}")
-    }
-  }
-}
-
-fn check_keys(flourishes: [Flourish]) {
-  claim succeeds == have_one_key_each(flourishes)
-
-  var keys = Map<Text, Text>()
-  for done, flourish in flourishes {
-    invariant every earlier in flourishes[..done] { keys.get(earlier.clip) == earlier.key }
-    invariant every clip, key in keys {
-      any earlier in flourishes[..done] { earlier.clip == clip and earlier.key == key }
-    }
-
-    if keys.get(flourish.clip) is some(key) and key != flourish.key {
-      refuse("flourish {flourish.clip} is listed in both {key} and {flourish.key}")
-    }
-
-    keys[flourish.clip] = flourish.key
-  }
 }
 
 pub fn refuse(take reason: Text) -> never { fail BadScore { reason } }

@@ -2,9 +2,13 @@
 
 import json { Json }
 import ./as_written {
-  allows, are_distinct, clips_are_distinct, has_details, has_exits, is_as_written, lead_ins_fit,
+  allows, clips_are_distinct, has_details, has_exits, is_as_written, lead_ins_fit,
 }
+import ./names { Names }
 import ./score { BeatCount, Exit, Layer, Pacing, Reward, Samples, Score, Segment, Stem, refuse }
+import ./score_checks {
+  check_exits, check_layers, check_pacing, check_rewards, check_segment, check_shared_flourishes,
+}
 import ./tempo { Bpm, SampleRate, beat_length }
 
 pub data ScoreFile is Json {
@@ -38,31 +42,6 @@ pub data ExitEntry {
   fade_beats: u8 = 0,
 }
 
-// The positions of the things of one kind, by their names.
-type Names { kind: Text, positions: Map<Text, Size>, names: ProofOnly<List<Text>> }
-  claim every position, name in @names { @positions.get(name) == position }
-  claim every name, position in @positions { @names.get(position) == name }
-
-fn Names.new(kind: Str, names: [Text]) -> Names {
-  claim if succeeds { result.names == names and are_distinct(names) }
-
-  var positions = Map<Text, Size>()
-  for position, name in names {
-    if positions.has(name) { refuse("{kind} {name} is listed twice") }
-    positions[name] = position
-  }
-
-  Names { kind, positions, names: proof_only(names) }
-}
-
-fn Names.find(self, name: Str, user: Str) -> Size {
-  @positions.get(name) else refuse("{user} names an unknown {@kind}, {name}")
-}
-
-fn Names.check(self, names: [Text], user: Str) {
-  for name in names { _ = @find(name, user) }
-}
-
 pub fn parse(source: [u8]) -> Score {
   claim if succeeds {
     json.decode_strict<ScoreFile>(source) returns file
@@ -77,6 +56,7 @@ pub fn parse(source: [u8]) -> Score {
   resolve(file)
 }
 
+// Only the first mistake is reported, so the order of these steps decides which one that is.
 fn resolve(file: ScoreFile) -> Score {
   claim if succeeds { is_as_written(file, result) and lead_ins_fit(file) }
   claim if succeeds { clips_are_distinct(result.segments) }
@@ -86,11 +66,8 @@ fn resolve(file: ScoreFile) -> Score {
   moods = Names("mood", file.moods)
   segment_names = Names("segment", file.segments.map(entry => entry.name))
   layer_names = Names("layer", file.layers.map(layer => layer.name))
-  for layer in file.layers { moods.check(layer.moods, "layer {layer.name}") }
-
-  paced_moods = file.pacing.map(entry => entry.mood)
-  moods.check(paced_moods, "pacing")
-  _ = Names("pacing for", paced_moods)
+  check_layers(file.layers, moods)
+  check_pacing(file.pacing, moods)
 
   spec names = file.segments.map(entry => entry.name)
   var segments = List<Segment>()
@@ -100,65 +77,33 @@ fn resolve(file: ScoreFile) -> Score {
         and has_exits(names, file.segments[i], segments[i].exits)
     }
 
-    user = "segment {entry.name}"
-    moods.check(entry.moods, user)
-    layer_names.check(entry.stems.keys(), user)
-    if entry.variations.is_empty() { refuse("{user} has no variations") }
-    _ = Names("variation", entry.variations)
-    stems = entry.stems.map((layer, clip) => Stem { layer, clip })
-    _ = Names("{user}'s clip", entry.variations + stems.map(stem => stem.clip))
-
-    segments.push(Segment {
-      name: entry.name,
-      key: entry.key,
-      moods: entry.moods,
-      beat_length: beat_length(file.sample_rate, entry.bpm),
-      beats_per_bar: entry.beats_per_bar,
-      lead_in: entry.lead_in_samples,
-      variations: entry.variations,
-      stems,
-      exits: read_exits(entry, segment_names),
-    })
+    check_segment(entry, moods, layer_names)
+    segments.push(read_segment(file, entry, segment_names))
   }
 
   check_rewards(file)
+  for segment in segments { check_exits(segments, segment) }
+  check_shared_flourishes(file.rewards.flat_map(reward => reward.flourishes))
   Score(segments, file.moods, file.pacing, file.layers, file.rewards)
 }
 
-fn check_rewards(file: ScoreFile) {
-  claim if succeeds { lead_ins_fit(file) }
-
-  _ = Names("reward", file.rewards.map(reward => reward.name))
-  slowest = slowest_by_key(file.segments)
-  for reward in file.rewards {
-    if reward.flourishes.is_empty() { refuse("reward {reward.name} has no flourishes") }
-    _ = Names("flourish", reward.flourishes.map(flourish => flourish.clip))
-
-    for flourish in reward.flourishes {
-      // It would never be heard, and most likely its key is just spelled another way.
-      bpm = slowest.get(flourish.key)
-        else refuse("flourish {flourish.clip} is in {flourish.key}, and no segment is")
-
-      // Nor would this. A `beat_length` is rounded up, and would let in one as long as the wait.
-      if flourish.lead_in_samples * bpm.units
-          >= Int(reward.max_wait_beats) * 60_000 * file.sample_rate {
-        refuse("the lead-in of {flourish.clip} doesn't fit in the wait of reward {reward.name}")
-      }
-    }
-  }
-}
-
-fn slowest_by_key(entries: [SegmentEntry]) -> Map<Text, Bpm> {
-  claim every key, bpm in result {
-    any entry in entries { entry.key == key and entry.bpm == bpm }
+fn read_segment(file: ScoreFile, entry: SegmentEntry, segment_names: Names) -> Segment {
+  proved require not entry.variations.is_empty()
+  claim if succeeds {
+    has_details(file, entry, result) and has_exits(segment_names.names, entry, result.exits)
   }
 
-  var slowest = Map<Text, Bpm>()
-  for entry in entries {
-    slowest[entry.key] = min(entry.bpm, slowest.get(entry.key) else entry.bpm)
+  Segment {
+    name: entry.name,
+    key: entry.key,
+    moods: entry.moods,
+    beat_length: beat_length(file.sample_rate, entry.bpm),
+    beats_per_bar: entry.beats_per_bar,
+    lead_in: entry.lead_in_samples,
+    variations: entry.variations,
+    stems: entry.stems.map((layer, clip) => Stem { layer, clip }),
+    exits: read_exits(entry, segment_names),
   }
-
-  slowest
 }
 
 fn read_exits(entry: SegmentEntry, segment_names: Names) -> List<Exit> {

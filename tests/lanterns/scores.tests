@@ -1,7 +1,7 @@
 // Which changes to the demo's score are refused, and in what words.
 
 import ./helpers { hasty_gong, lanterns_json, paced_json, pacing }
-import /src/score_edits { changed, refusal_of }
+import /src/score_edits { changed, refusal_of, with_changes }
 
 test "a name whose accents are encoded another way is another name" {
   combining = "tro\u{302}\u{301}ng"
@@ -62,4 +62,12 @@ test "a segment's mistake is reported before a reward's, and that before a missi
     == "segment river's clip river_a is listed twice"
   expect refusal_of(hasty) == "the lead-in of gong_d doesn't fit in the wait of reward level"
   expect refusal_of(one_way) == "no route leads from segment lanterns to calm"
+}
+
+test "a lead-in that doesn't fit an exit is reported after a reward's, and before a clip's keys" {
+  long_rise = (`"lead_in_samples": 13000`, `"lead_in_samples": 300000`)
+  expect refusal_of(with_changes(hasty_gong(32_000), [long_rise]))
+    == "the lead-in of gong_d doesn't fit in the wait of reward level"
+  expect refusal_of(with_changes(lanterns_json, [long_rise, ("gong_d", "chime_a")]))
+    == "the lead-in of rising doesn't fit in 8 beats of river"
 }
