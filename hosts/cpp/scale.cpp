@@ -2,6 +2,7 @@
 #include <chrono>
 #include <cstdlib>
 #include <iostream>
+#include <optional>
 #include <sstream>
 
 #include "segue.hpp"
@@ -73,80 +74,146 @@ struct CountingMixer : segue::Mixer {
   int64_t starts = 0, stops = 0, fades = 0, flourishes = 0;
 };
 
-static void finish(const char *job, bool is_right) {
+// A planner that starts at 0, what it has told its mixer, and the game's position.
+struct Game {
+  Game(const std::string &json, int64_t lookahead, const char *mood)
+      : planner(segue::Score(json), mixer, {lookahead, 1}, 0, mood) {}
+
+  CountingMixer mixer;
+  segue::Planner planner;
+  int64_t now = 0;
+};
+
+// Times a job, which returns whether its answer was right.
+template <class Job>
+static void measure(const char *name, Job job) {
   using Clock = std::chrono::steady_clock;
-  static Clock::time_point last = Clock::now();
-  Clock::time_point now = Clock::now();
-  std::cout << job << ": " << std::chrono::duration<double>(now - last).count() << " s"
+  Clock::time_point start = Clock::now();
+  bool is_right = job();
+  std::cout << name << ": " << std::chrono::duration<double>(Clock::now() - start).count() << " s"
             << (is_right ? "\n" : ", FAILED\n");
-  last = now;
   if (!is_right) std::exit(1);
 }
 
-int main() {
+// The game has to be new, since this counts its loops from the start.
+static bool skip_a_year(Game &game) {
+  for (; game.now < 365 * day; game.now += segue_max_step) game.planner.advance(game.now);
+  game.now = 365 * day;
+  game.planner.advance(game.now);
+  return game.mixer.starts == 365 * day / (8 * second);
+}
+
+static bool play_a_day(Game &game) {
+  for (int64_t end = game.now + day; game.now < end; game.now += frame) {
+    int64_t now = game.now;
+    game.planner.advance(now);
+    if (now % (20 * second) == 0) game.planner.set_mood(now, "m" + std::to_string(now / second % 97));
+    if (now % second == 0) game.planner.reward(now, "gem");
+  }
+  const CountingMixer &mixer = game.mixer;
+  return mixer.stops == mixer.starts - 1 && mixer.fades > 0 && mixer.flourishes > 10'000;
+}
+
+// The rewards all come within half a second, so only a few can play.
+static bool change_moods_with_rewards_waiting(Game &game) {
+  int64_t before = game.mixer.flourishes;
+  for (int i = 0; i < 200'000; i++) game.planner.reward(game.now + i / 10, "gem");
+  for (int i = 0; i < moods; i++) game.planner.set_mood(game.now + 20'000 + i, "m" + std::to_string(i));
+  game.now += day;
+  game.planner.advance(game.now);
+  return before < game.mixer.flourishes && game.mixer.flourishes < before + 10;
+}
+
+// Each job goes on from where the last left off, so that the later ones run on a year-old game.
+static void measure_a_long_game() {
   std::string json = large_score();
-  finish("begin", true);
+  std::optional<Game> game;
+  measure("load 10,000 segments", [&] { return game.emplace(json, second / 10, "m0").mixer.starts == 1; });
+  measure("skip a year in the largest steps", [&] { return skip_a_year(*game); });
+  measure("play a day at 60 frames a second", [&] { return play_a_day(*game); });
+  measure("change the mood 100 times with 200,000 rewards waiting",
+          [&] { return change_moods_with_rewards_waiting(*game); });
+}
 
-  CountingMixer mixer;
-  segue::Planner planner(segue::Score(json), mixer, {second / 10, 1}, 0, "m0");
-  finish("load 10,000 segments", mixer.starts == 1);
-
-  for (int64_t now = 0; now < 365 * day; now += segue_max_step) planner.advance(now);
-  planner.advance(365 * day);
-  finish("skip a year in the largest steps", mixer.starts == 365 * day / (8 * second));
-
-  for (int64_t now = 365 * day; now < 366 * day; now += frame) {
-    planner.advance(now);
-    if (now % (20 * second) == 0) planner.set_mood(now, "m" + std::to_string(now / second % 97));
-    if (now % second == 0) planner.reward(now, "gem");
+// The game has to be new, since this expects no layer ever to have faded.
+static bool waver(Game &game) {
+  for (int64_t end = game.now + 600 * second; game.now < end; game.now += frame) {
+    game.planner.set_mood(game.now, game.now / frame % 2 ? "m1" : "m3");
   }
-  finish("play a day at 60 frames a second",
-         mixer.stops == mixer.starts - 1 && mixer.fades > 0 && mixer.flourishes > 10'000);
+  return game.mixer.fades == 0;
+}
 
-  // They all come within half a second, so only a few can play.
-  int64_t now = 366 * day, before = mixer.flourishes;
-  for (int i = 0; i < 200'000; i++) planner.reward(now + i / 10, "gem");
-  for (int i = 0; i < moods; i++) planner.set_mood(now + 20'000 + i, "m" + std::to_string(i));
-  planner.advance(now + day);
-  finish("change the mood 100 times with 200,000 rewards waiting",
-         before < mixer.flourishes && mixer.flourishes < before + 10);
-
-  CountingMixer paced_mixer;
-  segue::Planner paced(segue::Score(with_pacing(json)), paced_mixer, {second / 10, 1}, 0, "m0");
-  finish("load it with pacing", paced_mixer.starts == 1);
-
-  for (now = 0; now < 600 * second; now += frame) paced.set_mood(now, now / frame % 2 ? "m1" : "m3");
-  finish("waver in every frame for ten minutes", paced_mixer.fades == 0);
-
-  // Each mood counts after 128 seconds, which is before the last one's stay is over.
+// Each mood counts after 128 seconds, which is before the last one's stay is over.
+static bool play_long_stays(Game &game) {
   for (int turn = 0; turn < 600; turn++) {
-    paced.set_mood(now, turn % 2 ? "m3" : "m1");
-    for (int64_t end = now + 130 * second; now < end; now += frame) paced.advance(now);
+    game.planner.set_mood(game.now, turn % 2 ? "m3" : "m1");
+    for (int64_t end = game.now + 130 * second; game.now < end; game.now += frame) {
+      game.planner.advance(game.now);
+    }
   }
-  paced.advance(now + segue_max_step / 2);
-  finish("play 600 long stays at 60 frames a second", paced_mixer.fades > 300);
+  game.now += segue_max_step / 2;
+  game.planner.advance(game.now);
+  return game.mixer.fades > 300;
+}
 
-  now += segue_max_step / 2 + segue_max_step;
-  before = paced_mixer.starts;
-  paced.set_lookahead(now, UINT32_MAX);
-  int64_t taken_in = paced_mixer.starts - before;
-  finish("set the widest lookahead in the longest step", taken_in >= 2 * segue_max_step / (9 * second));
+static bool set_the_widest_lookahead(Game &game) {
+  int64_t before = game.mixer.starts;
+  game.now += segue_max_step;
+  game.planner.set_lookahead(game.now, segue_max_lookahead);
+  return game.mixer.starts - before >= 2 * segue_max_step / (9 * second);
+}
 
-  // All of this is counted on beats that were handed over long before.
-  for (int64_t end = now + 600 * second; now < end; now += frame) {
-    paced.set_lookahead(now, now / frame % 2 ? 0 : UINT32_MAX / 2);
-    paced.set_mood(now, now / frame % 2 ? "m1" : "m3");
-    paced.reward(now, "gem");
+// The game has to have just set the widest lookahead. All of this is then counted on beats that were
+// handed over long before, and no segment starts.
+static bool change_everything_in_every_frame(Game &game) {
+  int64_t before = game.mixer.starts;
+  for (int64_t end = game.now + 600 * second; game.now < end; game.now += frame) {
+    bool is_odd = game.now / frame % 2;
+    game.planner.set_lookahead(game.now, is_odd ? 0 : segue_max_lookahead / 2);
+    game.planner.set_mood(game.now, is_odd ? "m1" : "m3");
+    game.planner.reward(game.now, "gem");
   }
-  finish("change it, the mood and the rewards in every frame", paced_mixer.starts == before + taken_in);
+  return game.mixer.starts == before;
+}
 
-  CountingMixer steady_mixer;
-  segue::Planner steady(segue::Score(dead_end_score()), steady_mixer, {0, 1}, 0, "calm");
-  steady.advance(day);
-  finish("keep out of 10,000 dead ends for a day", steady_mixer.starts == day / (128 * second));
+// Each job goes on from where the last left off.
+static void measure_a_paced_game() {
+  std::string json = with_pacing(large_score());
+  std::optional<Game> game;
+  measure("load it with pacing", [&] { return game.emplace(json, second / 10, "m0").mixer.starts == 1; });
+  measure("waver in every frame for ten minutes", [&] { return waver(*game); });
+  measure("play 600 long stays at 60 frames a second", [&] { return play_long_stays(*game); });
+  measure("set the widest lookahead in the longest step", [&] { return set_the_widest_lookahead(*game); });
+  measure("change it, the mood and the rewards in every frame",
+          [&] { return change_everything_in_every_frame(*game); });
+}
 
-  // Each flourish lasts one beat, so there's room for one on every beat of the wait.
-  for (int i = 0; i < 200'000; i++) steady.reward(day, "gem");
-  steady.advance(2 * day);
-  finish("fill the longest wait from a burst of 200,000 rewards", steady_mixer.flourishes == 255);
+// The game has to be new, since this counts its loops from the start.
+static bool keep_out_of_dead_ends(Game &game) {
+  game.now = day;
+  game.planner.advance(game.now);
+  return game.mixer.starts == day / (128 * second);
+}
+
+// Each flourish lasts one beat, so there's room for one on every beat of the wait.
+static bool fill_the_longest_wait(Game &game) {
+  for (int i = 0; i < 200'000; i++) game.planner.reward(game.now, "gem");
+  game.now += day;
+  game.planner.advance(game.now);
+  return game.mixer.flourishes == 255;
+}
+
+// The first job includes loading the score, and the second goes on from there.
+static void measure_a_steady_game() {
+  std::optional<Game> game;
+  measure("keep out of 10,000 dead ends for a day",
+          [&] { return keep_out_of_dead_ends(game.emplace(dead_end_score(), 0, "calm")); });
+  measure("fill the longest wait from a burst of 200,000 rewards", [&] { return fill_the_longest_wait(*game); });
+}
+
+// The three games share nothing.
+int main() {
+  measure_a_long_game();
+  measure_a_paced_game();
+  measure_a_steady_game();
 }
